@@ -1,0 +1,188 @@
+// What's known of one setting: its permanent value, and the overrides that are stacked on it. The
+// rules about which value applies are all here, and know nothing of files or clocks.
+//
+// A `text` is all that follows the `=` on the line, so that a value comes back with its comment.
+// Texts are bytes, because a settings file needn't be UTF-8.
+
+pub data Permanent { value: List<u8>, text: List<u8> }
+
+pub data Override {
+  value: List<u8>,
+  text: List<u8>,
+  expiry: List<u8>,  // as the engineer wrote it, such as "in 2h"
+  until: Moment,
+  // The text to restore it with. Its expiry has a date, since "in 2h" would mislead by then.
+  dated_text: List<u8>,
+}
+
+pub fn Override.is_in_force(self, now: Moment) -> Bool { now < @until }
+
+// What's under all the overrides.
+pub type Base =
+  | line(Permanent)
+  | absent   // The first override added the line.
+  | unknown  // The line was already overridden when it was first seen.
+
+// The overrides are oldest first, and the last is the one that the file shows. That one stays even
+// after it has expired, until the file is seen to have changed.
+pub type Stack { pub readonly base: Base, pub readonly overrides: List<Override> = [] }
+
+pub fn Stack.new(take base: Base) -> Stack { Stack { base } }
+
+// What has to be done to the setting's line.
+pub type Due =
+  | nothing
+  | write(List<u8>)
+  | remove
+  | stuck  // The override has expired, and nobody knows what was under it.
+
+spec fn is_newest_in_force(overrides: [Override], index: Int, now: Moment) -> Bool {
+  0 <= index < overrides.size
+    and now < overrides[index].until
+    and every later in index + 1..overrides.size { overrides[later].until <= now }
+}
+
+pub fn Stack.due(self, now: Moment) -> Due {
+  // A line is left alone just when it's permanent, or its override is still in force.
+  claim (result is :nothing)
+    == (@overrides.is_empty() or now < @overrides[@overrides.size - 1].until)
+
+  // An expiry restores the newest override still in force,
+  claim every index in 0..@overrides.size - 1 {
+    if is_newest_in_force(@overrides, index, now) {
+      result is :write(text) and text == @overrides[index].dated_text
+    }
+  }
+
+  // or else the permanent value.
+  claim if not @overrides.is_empty() and @overrides.all(each => each.until <= now) {
+    match @base {
+      :line(permanent) => result is :write(text) and text == permanent.text
+      :absent => result is :remove
+      :unknown => result is :stuck
+    }
+  }
+
+  // However late it's asked, it never writes an expired value or a made-up one.
+  claim if result is :write(text) {
+    (@base is :line(permanent) and text == permanent.text)
+      or @overrides.any(each => each.dated_text == text and now < each.until)
+  }
+
+  // It never removes a line that has a permanent value.
+  claim if result is :remove { @base is :absent }
+
+  shown = @overrides.last() else return :nothing
+  if shown.is_in_force(now) { return :nothing }
+  if @overrides.find_last_where(each => each.is_in_force(now)) is some(index) {
+    return :write(@overrides[index].dated_text)
+  }
+
+  match @base {
+    :line(permanent) => :write(permanent.text)
+    :absent => :remove
+    :unknown => :stuck
+  }
+}
+
+// What a line that was seen in the file turned out to mean.
+//
+// The watcher learns of its own expiries in the same way as of anyone's edits, by seeing the line.
+// So a crash just after it has written a file needs no recovery.
+pub type Outcome =
+  | unchanged
+  | started
+  | rescheduled(was: Moment)
+  | expired(ended: List<Override>)
+  | made_permanent(ended: List<Override>)
+
+// Records a line that has no expiry comment.
+pub fn Stack.see_permanent(edit self, permanent: Permanent, now: Moment) -> Outcome {
+  // No earlier value is left that an expiry could bring back.
+  claim @base == :line(permanent) and @overrides.is_empty()
+
+  is_expiry = @due(now) is :write(_) and @base == :line(permanent) and @have_expired_from(0, now)
+  ended = replace(edit @overrides, [])
+  @base = :line(permanent)
+  if ended.is_empty() {
+    :unchanged
+  } else if is_expiry {
+    :expired(ended)
+  } else {
+    :made_permanent(ended)
+  }
+}
+
+// Records a line that has an expiry comment.
+pub fn Stack.see_override(edit self, seen: Override, now: Moment) -> Outcome {
+  // No override changes the permanent value.
+  claim @base == old @base
+
+  // The line's override is on top, and those under it are the earlier ones, in their order.
+  claim @overrides.last() is some(top)
+    and top.value == seen.value
+    and top.dated_text == seen.dated_text
+  claim @overrides.size - 1 <= (old @overrides).size
+  claim every index in 0..@overrides.size - 1 { @overrides[index] == (old @overrides)[index] }
+
+  // Another value doesn't cost an override that's in force its place, and gets its own time.
+  claim if (old @overrides).last() is some(shown)
+      and now < shown.until
+      and shown.value != seen.value {
+    @overrides == old @overrides + [seen]
+  }
+
+  // The same value with another expiry moves the end, and saving the same expiry again doesn't.
+  claim if (old @overrides).last() is some(shown)
+      and now < shown.until
+      and shown.value == seen.value {
+    @overrides.size == (old @overrides).size
+      and @overrides[@overrides.size - 1].until
+        == if shown.expiry == seen.expiry { shown.until } else { seen.until }
+  }
+
+  if @find_restored(seen, now) is some(index) {
+    ended = @overrides.split_off(index + 1)
+    @overrides[index] = Override { ..seen, until: @overrides[index].until }
+    return :expired(ended)
+  }
+
+  if @overrides.last() is some(shown) and shown.value == seen.value {
+    was = shown.until
+    until = if shown.expiry == seen.expiry { was } else { seen.until }
+    @overrides[@overrides.size - 1] = Override { ..seen, until }
+    return if until == was { :unchanged } else { :rescheduled(was) }
+  }
+
+  @overrides.push(seen)
+  :started
+}
+
+// Finds the hidden override that an expiry has put back on the line, if that's what `seen` is. It
+// may have expired too by now.
+fn Stack.find_restored(self, seen: Override, now: Moment) -> Size? {
+  index = try @overrides.find_last_where(each => each.dated_text == seen.text)
+  if index + 1 < @overrides.size and @have_expired_from(index + 1, now) { index } else { none }
+}
+
+fn Stack.have_expired_from(self, first: Size, now: Moment) -> Bool {
+  @overrides[first..].all(each => not each.is_in_force(now))
+}
+
+// Removes and returns the overrides that have expired under a newer one.
+pub fn Stack.drop_hidden(edit self, now: Moment) -> List<Override> {
+  claim @base == old @base
+  claim result.all(each => each.until <= now)
+  claim if (old @overrides).last() is some(shown) {
+    @overrides
+      == (old @overrides)[..(old @overrides).size - 1].filter(each => now < each.until) + [shown]
+  } else {
+    @overrides.is_empty()
+  }
+
+  shown = @overrides.pop() else return []
+  dropped = @overrides.filter(each => not each.is_in_force(now))
+  @overrides.retain(each => each.is_in_force(now))
+  @overrides.push(shown)
+  dropped
+}

@@ -1,0 +1,149 @@
+// Finds the settings in a file, and changes some of their lines while keeping every other byte.
+
+// `section` has its brackets, and is empty above the first section.
+pub data Key { section: List<u8>, name: List<u8> }
+
+pub fn Key.label(self) -> Text { "{@section.utf8_lossy()} {@name.utf8_lossy()}".trim() }
+
+pub data Span { start: Size, end: Size } where start <= end
+
+pub data Setting {
+  key: Key,
+  value: List<u8>,
+  text: List<u8>,  // the value and its comment
+  expiry: Span?,   // where the time is in `text`, if the comment says that it expires
+  text_span: Span,
+  line_span: Span,  // with its line ending
+}
+
+pub data Parsed {
+  settings: List<Setting> = [],
+  // The lines that have an expiry comment and no setting for it to apply to.
+  strays: List<Text> = [],
+}
+
+const byte_order_mark: [u8; 3] = [0xef, 0xbb, 0xbf]
+const blanks = ascii_set(" \t")
+const comment_marks = ascii_set("#;")
+const letters = ascii_set_where(c => c.is_letter())
+const after_expiry_word = ascii_set(" \t:")
+const note_marks = ascii_set("#;,()")
+
+pub fn parse(contents: [u8]) -> Parsed {
+  var parsed = Parsed {}, section = List<u8>()
+  var start: Size = if contents.starts_with(byte_order_mark) { 3 } else { 0 }
+  while start < contents.size {
+    newline = start + contents[start..].find_or_end('\n')
+    line_span = Span { start, end: min(newline + 1, contents.size) }
+    line = contents[start..newline].strip_suffix("\r") else contents[start..newline]
+    trimmed = line.trim()
+    if trimmed.first() is some('#' | ';') {
+      if starts_with_expiry_word(trimmed[1..]) { parsed.strays.push(trimmed.utf8_lossy()) }
+    } else if parse_setting(line, section, line_span) is some(setting) {
+      parsed.settings.push(setting)
+    } else {
+      comment = find_comment(trimmed)
+      if trimmed.starts_with("[") { section = trimmed[..comment].trim() }
+      if find_expiry(trimmed, comment) is not none { parsed.strays.push(trimmed.utf8_lossy()) }
+    }
+
+    start = line_span.end
+  }
+
+  parsed
+}
+
+fn parse_setting(line: [u8], section: [u8], line_span: Span) -> Setting? {
+  equals = try line.find('=')
+  name = line[..equals].trim()
+  if name.is_empty() or name.starts_with("[") or name.find_in(comment_marks) is not none {
+    return none
+  }
+
+  text_start = line.skip(equals + 1, blanks)
+  text = line[text_start..]
+  comment = find_comment(text)
+  Setting {
+    key: Key { section, name },
+    value: text[..comment].trim(),
+    text,
+    expiry: find_expiry(text, comment),
+    text_span: Span { start: line_span.start + text_start, end: line_span.start + line.size },
+    line_span,
+  }
+}
+
+// Returns where the comment starts, or the size if there's none. A mark that's part of a value, as
+// in `#ff0000`, `mon;tue` or `"Room # 4"`, doesn't start one.
+fn find_comment(text: [u8]) -> Size {
+  for at in quoted_size(text)..text.size {
+    if not comment_marks.has(text[at]) { continue }
+    rest = text[at + 1..]
+    follows_blank = at > 0 and blanks.has(text[at - 1])
+    stands_alone = text[at] == '#' and rest.first() is none | some(' ' | '\t')
+    if follows_blank or stands_alone or starts_with_expiry_word(rest) { return at }
+  }
+
+  text.size
+}
+
+// Returns the size of the quoted string that `text` starts with, or 0 if it doesn't.
+fn quoted_size(text: [u8]) -> Size {
+  quote = text.first() else return 0
+  if quote is not ('"' | '\'') { return 0 }
+  var at = 1
+  while at < text.size {
+    if text[at] == quote { return at + 1 }
+    at += if quote == '"' and text[at] == '\\' { 2 } else { 1 }
+  }
+
+  0
+}
+
+fn is_expiry_word(word: [u8]) -> Bool {
+  ["expires", "expire", "expiry"].any(known => word.equals_no_case_ascii(known))
+}
+
+fn starts_with_expiry_word(comment: [u8]) -> Bool {
+  start = comment.skip(0, blanks)
+  is_expiry_word(comment[start..comment.skip(start, letters)])
+}
+
+// Returns the position after the first expiry word at or beyond `from`.
+fn find_expiry_word(text: [u8], from: Size) -> Size? {
+  var at = from
+  while at < text.size {
+    end = text.skip(at, letters)
+    if is_expiry_word(text[at..end]) { return end }
+    at = end + 1
+  }
+
+  none
+}
+
+// The time runs from the expiry word to a note, or to the end of the line.
+fn find_expiry(text: [u8], comment: Size) -> Span? {
+  start = text.skip(try find_expiry_word(text, comment), after_expiry_word)
+
+  // Two expiries are returned as one that can't be read, so that neither is silently ignored.
+  if find_expiry_word(text, start) is not none { return Span { start, end: text.size } }
+  rest = text[start..]
+  note = min(rest.find_in(note_marks) else rest.size, rest.find_bytes(" - ") else rest.size)
+  Span { start, end: start + rest[..note].trim_end().size }
+}
+
+// Replaces some bytes of a file, or of a line.
+pub data Splice { span: Span, bytes: List<u8> }
+
+// The splices have to be in order, and mustn't overlap.
+pub fn apply(contents: [u8], splices: [Splice]) -> List<u8> {
+  var spliced = List<u8>(), done: Size = 0
+  for splice in splices {
+    spliced.extend(contents[done..splice.span.start])
+    spliced.extend(splice.bytes)
+    done = splice.span.end
+  }
+
+  spliced.extend(contents[done..])
+  spliced
+}

@@ -1,0 +1,77 @@
+// Returns the value and the expiry of a line that's one setting.
+fn read(line: Str) -> (Text, Text?) {
+  [setting] = parse(line).settings else panic("it isn't one setting")
+  expiry = setting.expiry.map(span => setting.text[span.start..span.end].utf8_lossy())
+  (setting.value.utf8_lossy(), expiry)
+}
+
+test "the ways to write an expiry comment" {
+  line = each(
+    "temp = 24 # expires 22:00",
+    "temp=24#expires 22:00",
+    "\ttemp = 24 ; Expires: 22:00  \r\n",
+    "temp = 24 # comfort # expiry 22:00",
+    "temp = 24 #board meeting, expire 22:00 (Ann)",
+    "temp = 24 # expires 22:00 - board meeting",
+    "temp = 24 # expires 22:00, board meeting",
+  )
+  expect read(line) == ("24", "22:00")
+}
+
+test "a comment mark in a value is part of the value" {
+  value = each("#ff0000", "mon;tue", `"Room # 4"`, `"a \" # expires 1:00"`, `12"`, "")
+  expect read("x = {value}") == (value, none)
+  expect read("x = {value} # expires in 2h") == (value, "in 2h")
+}
+
+test "only the whole word in a comment makes an override" {
+  expect read("mode = expires 22:00") == ("expires 22:00", none)
+  expect read("temp = 24 # the last one expired 22:00") == ("24", none)
+}
+
+test "neither of two expiries is chosen" {
+  expect read("temp = 24 # expires 22:00 # expires 23:00").1 == "22:00 # expires 23:00"
+}
+
+test "a setting belongs to the section above it" {
+  parsed = parse("\u{feff}a = 1\n[floor 3] # east\n# b = 2 # expires 1:00\nb = 3\n")
+  expect parsed.settings.map(setting => setting.key.label()) == ["a", "[floor 3] b"]
+  expect parsed.strays.is_empty()
+}
+
+test "an expiry comment that isn't on a setting is noticed" {
+  line = each("# expires 22:00", "[floor3] # expires 22:00", "temp: 24 # a=b, expires 22:00")
+  expect parse(line) == Parsed { strays: [line] }
+}
+
+table Piece | bytes: Str {
+  name      | "a"
+  equals    | "="
+  blank     | " "
+  newline   | "\n"
+  windows   | "\r\n"
+  hash      | "#"
+  semicolon | ";"
+  quote     | "\""
+  backslash | "\\"
+  bracket   | "["
+  word      | "expires"
+}
+
+test "changing one setting leaves every other line as it was" (pieces: List<Piece>) {
+  contents = pieces.map(piece => piece.bytes).join("").into_bytes()
+  before = contents.split('\n').list()
+  for index, setting in parse(contents).settings {
+    changed = apply(contents, [Splice { span: setting.text_span, bytes: "new".bytes }])
+    expect parse(changed).settings[index].key == setting.key
+    expect parse(changed).settings[index].text == "new".bytes
+
+    after = changed.split('\n').list()
+    own_line = contents[..setting.line_span.start].split('\n').count() - 1
+    expect after.size == before.size
+    for number, line in after { expect number == own_line or line == before[number] }
+    expect after[own_line].ends_with("\r") == before[own_line].ends_with("\r")
+  }
+}
+
+test "any bytes can be parsed" (contents: List<u8>) { _ = parse(contents) }

@@ -1,0 +1,122 @@
+import time
+
+// One file, with a watcher that looks at each save. Times are hours since 2027-01-08 00:00 UTC.
+type Desk { memory: Memory = Memory {}, text: Text = "", now: Moment = hour(0) }
+
+fn hour(number: Int) -> Moment { Moment.from_seconds(1_799_366_400) + 1h * number }
+
+fn Desk.save(edit self, text: Str) {
+  @text = text
+  _ = @memory.see(text, Times { saved: @now, now: @now, local: Zone.new_utc() })
+}
+
+fn Desk.at(edit self, number: Int) -> Text {
+  @now = hour(number)
+  _ = @memory.drop_hidden(@now)
+  if @memory.unwound(@now) is some(contents) { @save(contents.utf8_lossy()) }
+  @text
+}
+
+fn after_saves(texts: [Str]) -> Desk {
+  var desk = Desk {}
+  for text in texts { desk.save(text) }
+  desk
+}
+
+test "a value comes back with its comment, and the rest of the file is kept" {
+  var desk = after_saves([
+    "[a]\r\nt = 21  # comfort\r\n[b]\r\nt = 18",
+    "[a]\r\nt = 24 # expires 22:00\r\n[b]\r\nt = 19",
+  ])
+  expect desk.at(21) == "[a]\r\nt = 24 # expires 22:00\r\n[b]\r\nt = 19"
+  expect desk.at(22) == "[a]\r\nt = 21  # comfort\r\n[b]\r\nt = 19"
+  expect desk.memory.entries.is_empty()
+}
+
+test "an override comes back with a date, and keeps its time" {
+  var desk = after_saves(["t = 21", "t = 24 # expires in 9h, Ann", "t = 26 # expires in 2h"])
+  expect desk.at(2) == "t = 24 # expires 2027-01-08 09:00, Ann"
+  expect desk.at(9) == "t = 21"
+}
+
+test "saving the file again doesn't restart an override" {
+  var desk = after_saves(["t = 21", "t = 24 # expires in 2h"])
+  _ = desk.at(1)
+  desk.save("t = 24 # expires in 2h, for the board\nfan = on")
+  expect desk.at(2) == "t = 21\nfan = on"
+}
+
+test "a line that an override added is removed" {
+  var desk = after_saves(["t = 21\n", "boost = on # expires 02:00\nt = 21\n"])
+  expect desk.at(2) == "t = 21\n"
+}
+
+test "an override that was there from the start is left, since nothing is known under it" {
+  var desk = after_saves(["t = 24 # expires 02:00", "t = 26 # expires 01:00"])
+  expect desk.at(1) == "t = 24 # expires 2027-01-08 02:00"
+  expect desk.at(2) == "t = 24 # expires 2027-01-08 02:00"
+}
+
+test "an unclear line is left alone, and doesn't cost the value underneath" {
+  unclear = each("t = 25 # expires tonight", "t = 24 # expires 01:00\nt = 22")
+  var desk = after_saves(["t = 21", "t = 24 # expires 01:00", unclear])
+  expect desk.at(2) == unclear
+  desk.save("t = 25 # expires 03:00")
+  expect desk.at(3) == "t = 21"
+}
+
+test "an old copy that's saved from an editor is unwound to the latest permanent value" {
+  stale = "t = 24 # expires 2027-01-08 01:00"
+  var desk = after_saves(["t = 21", stale, "t = 22"])
+  _ = desk.at(2)
+  desk.save(stale)
+  expect desk.at(2) == "t = 22"
+}
+
+test "a write that wasn't seen until much later still counts as an expiry" {
+  var desk = after_saves(["t = 21", "t = 24 # expires 09:00", "t = 26 # expires 02:00"])
+  written = desk.memory.unwound(hour(2)) else panic("it's due")
+  events = desk.memory.see(written, Times { saved: hour(2), now: hour(12), local: Zone.new_utc() })
+  expect events is [Event { kind: :seen(:expired([_])), .. }]
+  expect desk.at(12) == "t = 21"
+}
+
+type Few = Int where 0 <= it <= 2
+type Hours = Int where 1 <= it <= 6
+type Step = set(Few) | override(Few, Hours) | wait(Hours)
+
+// An edit as the spec describes it. A permanent one has no end.
+data Edit { value: Int, until: Int? }
+
+test "the line always has the newest edit that's still in force" (steps: List<Step>) {
+  var desk = after_saves(["t = 9"]), now = 0
+  var history: List<Edit> = [Edit { value: 9, until: none }]
+  for step in steps {
+    match step {
+      :set(value) => {
+        history.push(Edit { value, until: none })
+        desk.save("t = {value}")
+      }
+      :override(value, hours) => {
+        shown = newest_in_force(history, now)
+        if history[shown].value == value and history[shown].until is not none {
+          history[shown].until = now + hours
+        } else {
+          history.push(Edit { value, until: now + hours })
+        }
+
+        desk.save("t = {value} # expires {time.format(hour(now + hours))}")
+      }
+      :wait(hours) => now += hours
+    }
+
+    expected = history[newest_in_force(history, now)]
+    comment = if expected.until is some(end) { " # expires {time.format(hour(end))}" } else { "" }
+    expect desk.at(now) == "t = {expected.value}{comment}"
+  }
+}
+
+fn newest_in_force(history: [Edit], now: Int) -> Int {
+  history.find_last_where(each => each.until is none or (each.until is some(end) and now < end))
+    else panic("the first is permanent")
+}

@@ -4,6 +4,10 @@ import ./expiry
 import ./lines { Key, Setting, Splice }
 import ./stack { Base, Outcome, Override, Permanent, Stack }
 
+// A line that's gone for less than this is taken to have been cut and pasted, or caught in the
+// middle of a save. After that, its removal is a permanent edit.
+const removal_grace = 1m
+
 // A setting that's simply permanent has no entry, since `contents` has all that's known of it.
 pub type Memory {
   pub readonly contents: List<u8>? = none,
@@ -14,14 +18,20 @@ pub type Memory {
 pub data Entry { stack: Stack, state: State = :clear }
 
 // A line is only changed while it's clear what it means. Otherwise its stack is kept as it was.
-pub type State = clear | repeated | bad_expiry(Text)
+pub type State = clear | repeated | bad_expiry(Text) | removed(at: Moment)
 
 // When the file was saved and when it's being read, which differ after downtime.
 pub data Times { saved: Moment, now: Moment, local: Zone }
 
 // Something that happened to a setting. `after` is its stack as that left it.
 pub data Event { key: Key, kind: EventKind, after: Stack }
-pub type EventKind = seen(Outcome) | expired_hidden(Override)
+
+pub type EventKind =
+  | seen(Outcome)
+  | expired_hidden(Override)
+  | removed
+  | returned
+  | renamed(from: Key)
 
 pub fn Memory.new() -> Memory { Memory {} }
 
@@ -30,10 +40,26 @@ pub fn Memory.see(edit self, contents: [u8], times: Times) -> List<Event> {
   parsed = lines.parse(contents)
   before = lines.parse(@contents else []).settings.group_by(setting => setting.key)
   after = parsed.settings.group_by(setting => setting.key)
+  lost = before.keys().filter(key => not after.has(key))
+  absent = @absent_entries(before, after, times.saved)
 
-  var events = List<Event>(), entries = Map<Key, Entry>()
+  // A new line that comes as another goes may be that one under a new name.
+  new_base: Base = if @contents is none or not lost.is_empty() { :unknown } else { :absent }
+
+  var events = List<Event>(), entries = Map<Key, Entry>(), continued = Set<Key>()
   for key, settings in after {
-    var stack = @entries.get(key)?.stack else Stack.new(@base_of(before.get(key) else []))
+    var stack = Stack.new(new_base)
+    if before.get(key) is some(earlier) {
+      stack = @stack_of(key, earlier)
+    } else if find_origin(absent, settings[0], times.saved) is some(origin) {
+      stack = absent[origin].stack
+      continued.add(origin)
+      kind: EventKind = if origin == key { :returned } else { :renamed(origin) }
+      if not stack.overrides.is_empty() { events.push(Event { key, kind, after: stack }) }
+    } else if @entries.has(key) and (@contents else []).is_empty() {
+      stack = Stack.new(:unknown)  // An empty file may have been a failed save, and not a removal.
+    }
+
     (state, outcome) = see_lines(edit stack, settings, times)
     if outcome is not :unchanged {
       events.push(Event { key, kind: :seen(outcome), after: stack })
@@ -44,27 +70,75 @@ pub fn Memory.see(edit self, contents: [u8], times: Times) -> List<Event> {
     }
   }
 
-  for key, entry in @entries {
-    if not after.has(key) and entry.stack.due(times.now) is :remove {
-      events.push(Event {
-        key,
-        kind: :seen(:expired(entry.stack.overrides)),
-        after: Stack.new(:absent),
-      })
+  for key, entry in absent {
+    if after.has(key) or continued.has(key) { continue }
+    stack = entry.stack
+    if before.has(key) and stack.due(times.now) is :remove {
+      events.push(Event { key, kind: :seen(:expired(stack.overrides)), after: Stack.new(:absent) })
+      continue
     }
+
+    if before.has(key) and not stack.overrides.is_empty() {
+      events.push(Event { key, kind: :removed, after: stack })
+    }
+
+    entries[key] = entry
   }
 
   self = Memory { contents, entries, strays: parsed.strays }
   events
 }
 
-// Returns the permanent value of a setting that has no entry, given its lines in the last save.
-fn Memory.base_of(self, settings: [Setting]) -> Base {
-  match settings {
-    [only] => :line(permanent_of(only))
-    [] if @contents is not none => :absent
-    else => :unknown
+// The lines that have each key, in one save.
+type Save = Map<Key, List<Setting>>
+
+// `earlier` are the setting's lines in the last save.
+fn Memory.stack_of(self, key: Key, earlier: [Setting]) -> Stack {
+  if @entries.get(key) is some(entry) { return entry.stack }
+  Stack.new(if earlier is [only] { :line(permanent_of(only)) } else { :unknown })
+}
+
+// Returns the settings that this save removes, and those removed earlier that could still return.
+fn Memory.absent_entries(self, before: Save, after: Save, saved: Moment) -> Map<Key, Entry> {
+  var absent = Map<Key, Entry>()
+  for key, entry in @entries {
+    if entry.state is :removed(at) and (saved - at < removal_grace or entry.is_overridden(saved)) {
+      absent[key] = entry
+    }
   }
+
+  for key, earlier in before {
+    if not after.has(key) {
+      absent[key] = Entry { stack: @stack_of(key, earlier), state: :removed(saved) }
+    }
+  }
+
+  absent
+}
+
+fn Entry.is_overridden(self, now: Moment) -> Bool {
+  @stack.overrides.last() is some(shown) and shown.is_in_force(now)
+}
+
+// Finds the absent setting that a new line continues. That's one that was only just removed, or
+// else the only one with the very same override, whose name or section may have been changed.
+fn find_origin(absent: Map<Key, Entry>, setting: Setting, saved: Moment) -> Key? {
+  key = setting.key
+  if absent.get(key) is some(entry) and entry.state is :removed(at) and saved - at < removal_grace {
+    return key
+  }
+
+  if setting.expiry is none { return none }
+  same = absent.filter_map((other, entry) => if entry.stack.overrides.last()?.text == setting.text {
+    other
+  } else {
+    none
+  })
+
+  if same.has(key) { return key }
+  if same.filter(other => other.name == key.name) is [only] { return only }
+  if same.filter(other => other.section == key.section) is [only] { return only }
+  none
 }
 
 fn permanent_of(setting: Setting) -> Permanent {
@@ -98,6 +172,7 @@ fn see_lines(edit stack: Stack, settings: [Setting], times: Times) -> (State, Ou
 pub fn Memory.drop_hidden(edit self, now: Moment) -> List<Event> {
   var events = List<Event>()
   for key, edit entry in @entries {
+    if entry.state is :removed(_) { continue }
     for ended in entry.stack.drop_hidden(now) {
       events.push(Event { key, kind: :expired_hidden(ended), after: entry.stack })
     }
@@ -108,7 +183,12 @@ pub fn Memory.drop_hidden(edit self, now: Moment) -> List<Event> {
 
 // Returns what the file should hold now, if an expiry makes that differ from what it does hold.
 pub fn Memory.unwound(self, now: Moment) -> List<u8>? {
-  if @entries.all((_, entry) => entry.stack.due(now) is :nothing | :stuck) { return none }
+  if @entries.all(
+    (_, entry) => entry.state is not :clear or entry.stack.due(now) is :nothing | :stuck
+  ) {
+    return none
+  }
+
   contents = try @contents
   var splices = List<Splice>()
   for setting in lines.parse(contents).settings {

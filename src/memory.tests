@@ -81,6 +81,52 @@ test "a write that wasn't seen until much later still counts as an expiry" {
   expect desk.at(12) == "t = 21"
 }
 
+test "a removed line isn't brought back, even by a later override" {
+  var desk = after_saves(["a = 1\nt = 21\n", "a = 1\nt = 24 # expires 05:00\n", "a = 1\n"])
+  _ = desk.at(1)
+  desk.save("a = 1\nt = 26 # expires 02:00\n")
+  expect desk.at(each(2, 5)) == "a = 1\n"
+}
+
+test "a save that's caught halfway loses nothing" {
+  var desk = after_saves(["a = 1\nt = 21", each("", "a = 1\n"), "a = 1\nt = 24 # expires 02:00"])
+  expect desk.at(2) == "a = 1\nt = 21"
+}
+
+test "a file that a failed save left empty doesn't make its lines look added" {
+  var desk = after_saves(["t = 21", ""])
+  _ = desk.at(1)
+  desk.save("t = 24 # expires 02:00")
+  expect desk.at(2) == "t = 24 # expires 02:00"
+}
+
+test "an override that's commented out for a while keeps what was under it" {
+  var desk = after_saves(["t = 21", "t = 24 # expires in 5h", "# t = 24 # expires in 5h"])
+  _ = desk.at(3)
+  desk.save("t = 24 # expires in 5h")
+  expect desk.at(5) == "t = 21"
+}
+
+test "a line that was removed by hand can be added again the next day" {
+  var desk = after_saves(["a = 1\n", "a = 1\nb = on # expires 22:00\n", "a = 1\n"])
+  _ = desk.at(42)
+  desk.save("a = 1\nb = on # expires 22:00\n")
+  expect desk.at(45).contains("b = on")
+  expect desk.at(46) == "a = 1\n"
+}
+
+test "overrides follow a renamed section or setting" {
+  both = "heat = 24 # expires 02:00\ncool = 24 # expires 02:00"
+  var desk = after_saves(["[a]\nheat = 21\ncool = 26", "[a]\n{both}", "[b]\n{both}"])
+  desk.save("[b]\n{both.replace("heat", "warm")}")
+  expect desk.at(2) == "[b]\nwarm = 21\ncool = 26"
+}
+
+test "a setting that's renamed and overridden in one save isn't removed" {
+  var desk = after_saves(["t = 21", "temp = 24 # expires 02:00"])
+  expect desk.at(2) == "temp = 24 # expires 02:00"
+}
+
 type Few = Int where 0 <= it <= 2
 type Hours = Int where 1 <= it <= 6
 type Step = set(Few) | override(Few, Hours) | wait(Hours)

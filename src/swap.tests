@@ -1,0 +1,88 @@
+import file_details
+import sim
+import server/scenarios { kill, main_host, read_file, run_command, write_file }
+
+// A program that changes "old" to "new", or with an argument only recovers.
+fn program() -> u8 {
+  {
+    root = io.Folder.open_to_edit("site")
+    if Env.args().is_empty() {
+      replace_if_unchanged(root, "a.conf", "old", "new")
+    } else {
+      recover(root)
+    }
+  } catch _ {
+    return 1
+  }
+
+  0
+}
+
+fn with_file(scene: fn()) {
+  scenarios.run(program, autostart: false, files: [("site/a.conf", "old")], scene)
+}
+
+const most_operations = 120
+
+test "the file is replaced, and keeps its permissions" with scenarios {
+  with_file(() => {
+    can_swap = each(true, false)
+    main_host().edit_disk(disk => { disk.supports_swaps = can_swap })
+    main_host().run_function(() => file_details.chmod("site/a.conf", 0o640))
+    expect run_command("").exit_code == 0
+    expect read_file("site/a.conf") == "new"
+    expect main_host().run_function(() => file_details.metadata("site/a.conf", true)?.mode) == 0o640
+    expect main_host().run_function(() => io.list_names("site/.lapse")).is_empty()
+  })
+}
+
+test "a save at any moment is kept" with scenarios {
+  with_file(() => {
+    operation = each(1..=most_operations)
+    (_, saved) = sim.pause_at_file_operation(
+      operation,
+      1m,
+      () => run_command(""),
+      _ => write_file("site/a.conf", "theirs"),
+    )
+    if operation == most_operations { expect saved is none }
+    expect read_file("site/a.conf") == if saved is none { "new" } else { "theirs" }
+  })
+}
+
+test "whatever fails, the file is whole" with scenarios {
+  with_file(() => {
+    _ = simulate(() => run_command(""))
+    expect run_command("recover").exit_code == 0
+    expect read_file("site/a.conf") is some("old" | "new")
+    expect run_command("").exit_code == 0
+    expect read_file("site/a.conf") == "new" and read_file("site/.lapse/conflict-1") is none
+  })
+}
+
+fn crash_with_displaced_save(in_file: Str) {
+  write_file("site/a.conf", in_file)
+  write_file("site/{draft}", "theirs")
+  write_file("site/{swap_note}", bytes.encode(Note {
+    path: "a.conf",
+    expected: "old".bytes,
+    replacement: "new".bytes,
+  }))
+}
+
+test "a save that a crash left swapped out is put back" with scenarios {
+  with_file(() => {
+    crash_with_displaced_save("new")
+    _ = simulate(() => run_command("recover"))
+    expect run_command("recover").exit_code == 0
+    expect read_file("site/a.conf") == "theirs"
+  })
+}
+
+test "if the file was saved again meanwhile, both saves are kept" with scenarios {
+  with_file(() => {
+    crash_with_displaced_save("newer")
+    expect run_command("recover").exit_code == 0
+    expect read_file("site/a.conf") == "newer" and read_file("site/.lapse/conflict-1") == "theirs"
+  })
+}

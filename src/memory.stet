@@ -1,4 +1,5 @@
 // What's remembered of one file. Each save is compared with the one before, to tell what was meant.
+import bytes { Bytes }
 import zone { Zone }
 import ./expiry
 import ./lines { Key, Setting, Splice }
@@ -15,13 +16,15 @@ pub type Memory {
   pub readonly strays: List<Text> = [],
 }
 
+pub Memory is Bytes
+
 pub data Entry { stack: Stack, state: State = :clear }
 
 // A line is only changed while it's clear what it means. Otherwise its stack is kept as it was.
 pub type State = clear | repeated | bad_expiry(Text) | removed(at: Moment)
 
 // When the file was saved and when it's being read, which differ after downtime.
-pub data Times { saved: Moment, now: Moment, local: Zone }
+pub data Times { saved: Moment, now: Moment, local: read Zone }
 
 // Something that happened to a setting. `after` is its stack as that left it.
 pub data Event { key: Key, kind: EventKind, after: Stack }
@@ -34,6 +37,8 @@ pub type EventKind =
   | renamed(from: Key)
 
 pub fn Memory.new() -> Memory { Memory {} }
+
+pub fn Memory.holds(self, contents: [u8]) -> Bool { @contents is some(seen) and seen == contents }
 
 // Records the file's latest contents.
 pub fn Memory.see(edit self, contents: [u8], times: Times) -> List<Event> {

@@ -2,6 +2,7 @@
 import io
 
 pub const folder = ".lapse"
+pub const state = ".lapse/state"
 pub const draft = ".lapse/draft"
 pub const swap_note = ".lapse/swap"
 

@@ -3,6 +3,7 @@
 //
 // A `text` is all that follows the `=` on the line, so that a value comes back with its comment.
 // Texts are bytes, because a settings file needn't be UTF-8.
+import bytes { Bytes }
 
 pub data Permanent { value: List<u8>, text: List<u8> }
 
@@ -26,6 +27,7 @@ pub type Base =
 // The overrides are oldest first, and the last is the one that the file shows. That one stays even
 // after it has expired, until the file is seen to have changed.
 pub type Stack { pub readonly base: Base, pub readonly overrides: List<Override> = [] }
+pub Stack is Bytes
 
 pub fn Stack.new(take base: Base) -> Stack { Stack { base } }
 

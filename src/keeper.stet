@@ -1,0 +1,65 @@
+// Looks after one folder. Each round reads its files, saves what was learned, and unwinds what has
+// expired. A round after a month of downtime is the same as any other.
+import bytes
+import io
+import zone { Zone }
+import ./ledger { Ledger }
+import ./own_files
+import ./scan { Scan }
+import ./swap
+
+pub type Keeper {
+  root: io.Folder,
+  suffixes: List<Text>,
+  local: Zone,
+  ledger: Ledger,
+  last_saved: List<u8> = [],
+}
+
+pub fn Keeper.open(take root: io.Folder, suffixes: [Text], local: Zone) -> Keeper {
+  remembered = ledger.load(root) else Ledger {}
+  Keeper { root, suffixes, local, ledger: remembered }
+}
+
+// Returns the troubles with single files, which don't hold up the others.
+pub fn Keeper.round(edit self) -> List<Text> {
+  // A file is only changed once the ledger is on the disk, with all that the file has told it.
+  claim before swap.replace_if_unchanged(_, _, _, _) { Keeper.save returned _ }
+
+  found = @look()
+  @save()
+
+  var troubles = List<Text>(), has_written = false
+  for sighting in found.files {
+    contents = sighting.contents else continue
+    file = @ledger.files.get(sighting.path) else panic("every sighting is in the ledger")
+    unwound = file.memory.unwound(Clock.now()) else continue
+    has_written = true
+    swap.replace_if_unchanged(@root, sighting.path, contents, unwound) catch io.Error(e) {
+      troubles.push(
+        "{sighting.path}: an override has expired, but the file can't be changed: {e.reason}"
+      )
+    }
+  }
+
+  if not has_written { return found.troubles }
+  troubles.append(@look().troubles)
+  @save()
+  troubles
+}
+
+fn Keeper.look(edit self) -> Scan {
+  swap.recover(@root)
+  found = scan.scan(@root, @suffixes, (path, contents) => @ledger.has_seen(path, contents))
+  @ledger.see(found.files, Clock.now(), @local)
+  found
+}
+
+fn Keeper.save(edit self) {
+  encoded = bytes.encode(@ledger)
+  if encoded == @last_saved and @root.exists(own_files.state) { return }
+  @last_saved.clear()  // A save that fails may leave either version.
+  own_files.prepare(@root)
+  @root.save(own_files.state, encoded)
+  @last_saved = encoded
+}

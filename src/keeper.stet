@@ -6,6 +6,7 @@ import zone { Zone }
 import ./ledger { Ledger }
 import ./own_files
 import ./scan { Scan }
+import ./shift_log
 import ./swap
 
 pub type Keeper {
@@ -14,11 +15,18 @@ pub type Keeper {
   local: Zone,
   ledger: Ledger,
   last_saved: List<u8> = [],
+  is_log_in_doubt: Bool,  // whether some unlogged entries may be in the log after all
 }
 
 pub fn Keeper.open(take root: io.Folder, suffixes: [Text], local: Zone) -> Keeper {
   remembered = ledger.load(root) else Ledger {}
-  Keeper { root, suffixes, local, ledger: remembered }
+  Keeper {
+    root,
+    suffixes,
+    local,
+    is_log_in_doubt: not remembered.unlogged.is_empty(),
+    ledger: remembered,
+  }
 }
 
 // Returns the troubles with single files, which don't hold up the others.
@@ -42,17 +50,34 @@ pub fn Keeper.round(edit self) -> List<Text> {
     }
   }
 
-  if not has_written { return found.troubles }
-  troubles.append(@look().troubles)
-  @save()
+  troubles.append(if has_written { @look().troubles } else { found.troubles })
+  @write_log() catch io.Error(e) { troubles.push("the shift log is behind: {e.unquoted()}") }
   troubles
 }
 
 fn Keeper.look(edit self) -> Scan {
   swap.recover(@root)
   found = scan.scan(@root, @suffixes, (path, contents) => @ledger.has_seen(path, contents))
-  @ledger.see(found.files, Clock.now(), @local)
+  for message in @ledger.see(found.files, Clock.now(), @local) { @record(message) }
   found
+}
+
+fn Keeper.record(edit self, message: Str) {
+  entry = shift_log.entry(message, Clock.now(), @local)
+  io.print_error(entry)
+  @ledger.unlogged.push(entry)
+}
+
+fn Keeper.write_log(edit self) {
+  claim before shift_log.append(_, _, _) { Keeper.save returned _ }
+
+  @save()
+  if @ledger.unlogged.is_empty() { return }
+  is_retry = replace(edit @is_log_in_doubt, true)
+  shift_log.append(@root, @ledger.unlogged, is_retry)
+  @is_log_in_doubt = false
+  @ledger.unlogged.clear()
+  @save()
 }
 
 fn Keeper.save(edit self) {

@@ -2,14 +2,19 @@
 import bytes { Bytes }
 import io
 import zone { Zone }
-import ./memory { Memory, Times }
+import ./memory { Event, Memory, Times }
 import ./own_files { Damaged }
 import ./scan { Sighting }
+import ./wording
 
 // A missing file stays in the ledger, since it may come back.
 pub data Tracked { memory: Memory, is_missing: Bool = false }
 
-pub data Ledger { files: Map<Text, Tracked> = Map() }
+pub data Ledger {
+  files: Map<Text, Tracked> = Map(),
+  unlogged: List<Text> = [],  // entries that may not be in the shift log yet
+}
+
 pub Ledger is Bytes { is_saved = true }
 
 // Returns none if the folder has never been watched.
@@ -22,17 +27,25 @@ pub fn Ledger.has_seen(self, path: Str, contents: [u8]) -> Bool {
   @files.get(path) is some(file) and file.memory.holds(contents)
 }
 
-// Brings the ledger up to date with all the settings files that there are now.
-pub fn Ledger.see(edit self, sightings: [Sighting], now: Moment, local: Zone) {
+// Brings the ledger up to date with all the settings files that there are now, and returns the
+// news.
+pub fn Ledger.see(edit self, sightings: [Sighting], now: Moment, local: Zone) -> List<Text> {
+  var news = List<Text>()
   for _, edit file in @files { file.is_missing = true }
   for sighting in sightings {
     edit file = @files.get_or_insert(sighting.path, Tracked { memory: Memory.new() })
     file.is_missing = false
     contents = sighting.contents else continue
+    var events = List<Event>()
     if not file.memory.holds(contents) {
-      _ = file.memory.see(contents, Times { saved: min(sighting.modified, now), now, local })
+      events = file.memory.see(contents, Times { saved: min(sighting.modified, now), now, local })
     }
 
-    _ = file.memory.drop_hidden(now)
+    events.append(file.memory.drop_hidden(now))
+    for event in events {
+      news.push("{sighting.path}: {wording.describe(event, local)}")
+    }
   }
+
+  news
 }

@@ -97,3 +97,70 @@ test "a missing folder is reported" with scenarios {
       == CommandResult { exit_code: 2, stderr: "lapse: \"x\": no such file or folder\n" }
   })
 }
+
+// The shift log's entries, without their times.
+fn logged() -> List<Text> {
+  (read_file("site/shift.log") else "").lines().map(line => copy line.slice(21, line.size) else "")
+}
+
+test "the shift log tells the story" with scenarios {
+  with_site(() => {
+    run_once()
+    save_and_note("t = 24 # expires 12:00, Ann\n")
+    save_and_note("t = 24 # expires 13:00, Ann\n")
+    save_and_note("t = 25 # expires 10:00\n")
+    save_and_note("t = 26 # expires 10:30\n")
+    wait(2h)
+    run_once()
+    save_and_note("t = 22\n")
+    expect (read_file("site/shift.log") else "").starts_with("2027-03-01 09:00:")
+    expect logged() == [
+      "a.conf: t: overridden: 24 until 2027-03-01 12:00, over 21  # expires 12:00, Ann",
+      "a.conf: t: rescheduled: 24 until 2027-03-01 13:00, and no longer until 2027-03-01 12:00",
+      "a.conf: t: overridden: 25 until 2027-03-01 10:00, over 24 until 2027-03-01 13:00  # expires 10:00",
+      "a.conf: t: overridden: 26 until 2027-03-01 10:30, over 25 until 2027-03-01 10:00  # expires 10:30",
+      "a.conf: t: expired under a newer override: 25 until 2027-03-01 10:00",
+      "a.conf: t: expired: 26 until 2027-03-01 10:30; back to 24 until 2027-03-01 13:00",
+      "a.conf: t: set permanently to 22, which ends 24 until 2027-03-01 13:00",
+    ]
+  })
+}
+
+test "a value can't put control characters in the log" with scenarios {
+  with_site(() => {
+    run_once()
+    save_and_note("t = \u{1b}[2J\r24 # expires 12:00\n")
+    expect logged() is [line] and line.chars.all(c => not c.is_unsafe_to_print())
+  })
+}
+
+test "a log that can't be written holds up no expiry, and catches up" with scenarios {
+  with_site(() => {
+    run_once()
+    save_and_note("t = 24 # expires 10:00\n")
+    main_host().edit_disk(disk => { disk.denied = ["site/shift.log"] })
+    wait(2h)
+    expect run_command("once site").exit_code == 1 and read_file("site/a.conf") == "t = 21\n"
+    main_host().edit_disk(disk => { disk.denied = [] })
+    run_once()
+    expect logged().count(line => line.contains("back to 21")) == 1
+  })
+}
+
+test "whatever fails during an expiry, it's made and logged once" with scenarios {
+  with_site(() => {
+    run_once()
+    save_and_note("t = 24 # expires 12:00\n")
+    save_and_note("t = 26 # expires 10:00\n")
+    scenarios.move_clock(2h)
+    _ = simulate(() => run_command("once site"))
+    run_once()
+    expect read_file("site/a.conf") == "t = 24 # expires 2027-03-01 12:00\n"
+    scenarios.move_clock(2h)
+    run_once()
+    expect read_file("site/a.conf") == "t = 21\n"
+    expect logged().count(line => line.contains("overridden")) == 2
+    expect logged().count(line => line.ends_with("back to 24 until 2027-03-01 12:00")) == 1
+    expect logged().count(line => line.ends_with("back to 21")) == 1
+  })
+}

@@ -1,6 +1,7 @@
 // The names of the watcher's own files, relative to the folder that it watches.
 import io
 
+pub const shift_log = "shift.log"
 pub const folder = ".lapse"
 pub const state = ".lapse/state"
 pub const draft = ".lapse/draft"

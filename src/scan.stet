@@ -1,5 +1,6 @@
 // Finds the settings files below a folder, and reads the ones that nobody is still writing.
 import io
+import ./own_files
 
 pub data Sighting {
   path: Text,
@@ -20,38 +21,35 @@ const still_time = 1s
 pub fn is_hidden(path: Str) -> Bool { path.starts_with(".") or path.contains("/.") }
 
 pub fn is_settings_file(path: Str, suffixes: [Text]) -> Bool {
-  not is_hidden(path) and suffixes.any(suffix => path.ends_with(suffix))
+  not is_hidden(path)
+    and path != own_files.shift_log
+    and suffixes.any(suffix => path.ends_with(suffix))
 }
 
 // `is_known` says whether a file was already seen with those contents.
 pub fn scan(root: io.Folder, suffixes: [Text], is_known: fn(Str, [u8]) -> Bool) -> Scan {
-  var found = Scan {}
-  entries = root.walk(enter: path => not is_hidden(path), on_failure: (path, e) => {
-    if path.is_empty() { fail e }
-    if e.reason is not :missing { found.troubles.push("{path}: can't be read: {e.reason}") }
-  })
+  var found = Scan {}, waiting = root.list_names().reversed()
+  while waiting.pop() is some(path) {
+    if is_hidden(path) { continue }
 
-  for entry in entries {
-    path = entry.name
-    if entry.stat.kind == :folder or not is_settings_file(path, suffixes) { continue }
-    if entry.stat.kind != :file {
-      found.troubles.push("{path}: is a link or a special file, so it isn't watched")
-      continue
-    }
-
-    var sighting = Sighting { path, modified: entry.stat.modified.moment(), contents: none }
-    read_into(edit sighting, root, is_known) catch e {
-      if e.reason is :missing { continue }
-      why = if e.reason is :changed {
-        "is still being written"
-      } else {
-        "can't be read: {e.reason}"
+    // Each name is looked up by itself, so that one that fails doesn't hide the others.
+    {
+      stat = root.stat(path) else continue
+      if stat.kind == :folder {
+        for name in reverse root.list_names(path) { waiting.push("{path}/{name}") }
+      } else if is_settings_file(path, suffixes) {
+        if stat.kind != :file { fail root.error(path, :not_file) }
+        found.files.push(Sighting { path, modified: stat.modified.moment(), contents: none })
+        read_into(edit found.files[found.files.size - 1], root, is_known)
       }
-
-      found.troubles.push("{path}: {why}")
+    } catch e {
+      match e.reason {
+        :missing => {}
+        :changed => found.troubles.push("{path}: is still being written")
+        :not_file => found.troubles.push("{path}: is a link or a special file, so it isn't watched")
+        else => found.troubles.push("{path}: can't be read: {e.reason}")
+      }
     }
-
-    found.files.push(sighting)
   }
 
   found

@@ -1,0 +1,55 @@
+// How events are put into words for the next shift.
+import zone { Zone }
+import ./expiry
+import ./memory { Event }
+import ./stack { Base, Override, Stack }
+
+pub fn describe(event: Event, local: Zone) -> Text {
+  shown = layer(event.after, event.after.overrides.size, local)
+  what = match event.kind {
+    :seen(:started) => started(event.after, local)
+    :seen(:rescheduled(was)) =>
+      "rescheduled: {shown}, and no longer until {expiry.show(was, local)}"
+    :seen(:expired(ended)) => "expired: {list(ended, local)}; back to {shown}"
+    :seen(:made_permanent(ended)) => "set permanently to {shown}, which ends {list(ended, local)}"
+    :seen(:unchanged) => panic("a line that's unchanged makes no event")
+    :expired_hidden(ended) => "expired under a newer override: {override(ended, local)}"
+    :removed => "line removed, which ends {list(event.after.overrides, local)}"
+    :returned => "line put back: {shown}"
+    :renamed(from) => "renamed from {from.label()}: {shown}"
+  }
+
+  "{event.key.label()}: {what}"
+}
+
+// The comment is included, since it often says who and why.
+fn started(after: Stack, local: Zone) -> Text {
+  newest = after.overrides.last() else panic("an override has just started")
+  comment = newest.text[newest.value.size..].trim().utf8_lossy()
+  "overridden: {override(newest, local)}, over {layer(after, after.overrides.size - 1, local)}  {comment}"
+}
+
+// Describes what the line would be with only the oldest `depth` overrides.
+fn layer(of: Stack, depth: Size, local: Zone) -> Text {
+  if depth == 0 { base(of.base) } else { override(of.overrides[depth - 1], local) }
+}
+
+fn list(overrides: [Override], local: Zone) -> Text {
+  overrides.reversed().map(each => override(each, local)).join(" and ")
+}
+
+fn override(it: Override, local: Zone) -> Text {
+  "{value(it.value)} until {expiry.show(it.until, local)}"
+}
+
+fn base(it: Base) -> Text {
+  match it {
+    :line(permanent) => value(permanent.value)
+    :absent => "(no line)"
+    :unknown => "(unknown)"
+  }
+}
+
+fn value(bytes: [u8]) -> Text {
+  if bytes.is_empty() { "(empty)" } else { bytes.utf8_lossy() }
+}

@@ -3,12 +3,14 @@ import bytes { Bytes }
 import io
 import zone { Zone }
 import ./memory { Event, Memory, Times }
+import ./origins
 import ./own_files { Damaged }
-import ./scan { Sighting }
+import ./scan { Identity, Sighting }
 import ./wording
 
-// A missing file stays in the ledger, since it may come back.
-pub data Tracked { memory: Memory, is_missing: Bool = false }
+// A file that is gone stays in the ledger, since it may come back.
+pub type Presence = here | missing | replaced
+pub data Tracked { identity: Identity, memory: Memory, presence: Presence = :here }
 
 pub data Ledger {
   files: Map<Text, Tracked> = Map(),
@@ -30,15 +32,18 @@ pub fn Ledger.has_seen(self, path: Str, contents: [u8]) -> Bool {
 // Brings the ledger up to date with all the settings files that there are now, and returns the
 // news.
 pub fn Ledger.see(edit self, sightings: [Sighting], now: Moment, local: Zone) -> List<Text> {
-  var news = List<Text>()
-  for _, edit file in @files { file.is_missing = true }
+  var news = @follow_renames(sightings)
   for sighting in sightings {
-    edit file = @files.get_or_insert(sighting.path, Tracked { memory: Memory.new() })
-    file.is_missing = false
     contents = sighting.contents else continue
+    edit file = @files.get_or_insert(sighting.path, Tracked {
+      identity: sighting.identity,
+      memory: Memory.new(),
+    })
+
     var events = List<Event>()
     if not file.memory.holds(contents) {
-      events = file.memory.see(contents, Times { saved: min(sighting.modified, now), now, local })
+      events =
+        file.memory.see(contents, Times { saved: min(sighting.identity.modified, now), now, local })
     }
 
     events.append(file.memory.drop_hidden(now))
@@ -47,5 +52,38 @@ pub fn Ledger.see(edit self, sightings: [Sighting], now: Moment, local: Zone) ->
     }
   }
 
+  news
+}
+
+// Puts what's remembered of each file under the path that it has now.
+fn Ledger.follow_renames(edit self, sightings: [Sighting]) -> List<Text> {
+  found = origins.find(@files, sightings)
+  var news = List<Text>(), files = Map<Text, Tracked>()
+  for sighting in sightings {
+    path = sighting.path
+    origin = found.get(path) else continue
+    files[path] = Tracked { identity: sighting.identity, memory: @files[origin].memory }
+    if origin != path and files[path].memory.has_overrides() {
+      news.push("{path}: came from {origin}, with its overrides")
+    }
+  }
+
+  continued = Set.of(found.values())
+  for path, file in @files {
+    if continued.has(path) { continue }
+    if not files.has(path) {
+      files[path] = Tracked {
+        ..file,
+        presence: if file.presence is :replaced { :replaced } else { :missing },
+      }
+    } else if file.memory.has_overrides() {
+      news.push("{path}: replaced by {found[path]}, which ends the overrides that it had")
+
+      // It may only have been moved aside, as when two files trade names by way of a third.
+      files["{path} (replaced)"] = Tracked { ..file, presence: :replaced }
+    }
+  }
+
+  @files = files
   news
 }

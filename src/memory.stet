@@ -16,7 +16,7 @@ pub type Memory {
   pub readonly strays: List<Text> = [],
 }
 
-pub Memory is Bytes
+pub Memory is Bytes, Equal
 
 pub data Entry { stack: Stack, state: State = :clear }
 
@@ -39,6 +39,21 @@ pub type EventKind =
 pub fn Memory.new() -> Memory { Memory {} }
 
 pub fn Memory.holds(self, contents: [u8]) -> Bool { @contents is some(seen) and seen == contents }
+
+// Whether this very line was the override on top.
+pub fn Memory.shows(self, setting: Setting) -> Bool {
+  @entries.get(setting.key) is some(entry) and entry.stack.overrides.last()?.text == setting.text
+}
+
+pub fn Memory.has_overrides(self) -> Bool {
+  @entries.any(
+    (_, entry) => entry.state is not :removed(_) and not entry.stack.overrides.is_empty()
+  )
+}
+
+pub fn Memory.has_unknown_base(self) -> Bool {
+  @entries.any((_, entry) => entry.stack.base is :unknown)
+}
 
 // Records the file's latest contents.
 pub fn Memory.see(edit self, contents: [u8], times: Times) -> List<Event> {

@@ -1,10 +1,26 @@
 // Finds the settings files below a folder, and reads the ones that nobody is still writing.
 import io
+import unix { FileInfo }
 import ./own_files
+
+// `created` is in nanoseconds, and is none on a disk that doesn't keep it.
+pub data Identity { inode: Int, created: Int?, size: Int, modified: Moment }
+
+// Inodes are reused, so one has to come with the time of creation, or else with a file that hasn't
+// changed. The device is left out, since its number can change at a reboot.
+pub fn Identity.is_same_file(self, other: Identity) -> Bool {
+  if @inode != other.inode { return false }
+  if @created is some(mine) and other.created is some(theirs) { return mine == theirs }
+  @size == other.size and @modified == other.modified
+}
+
+fn identity_of(stat: io.Stat, created: Int? = none) -> Identity {
+  Identity { inode: stat.inode, created, size: stat.size, modified: stat.modified.moment() }
+}
 
 pub data Sighting {
   path: Text,
-  modified: Moment,
+  identity: Identity,
   contents: List<u8>?,  // none if the file can't be read, or is being written
 }
 
@@ -39,7 +55,7 @@ pub fn scan(root: io.Folder, suffixes: [Text], is_known: fn(Str, [u8]) -> Bool) 
         for name in reverse root.list_names(path) { waiting.push("{path}/{name}") }
       } else if is_settings_file(path, suffixes) {
         if stat.kind != :file { fail root.error(path, :not_file) }
-        found.files.push(Sighting { path, modified: stat.modified.moment(), contents: none })
+        found.files.push(Sighting { path, identity: identity_of(stat), contents: none })
         read_into(edit found.files[found.files.size - 1], root, is_known)
       }
     } catch e {
@@ -60,10 +76,11 @@ pub fn scan(root: io.Folder, suffixes: [Text], is_known: fn(Str, [u8]) -> Bool) 
 fn read_into(edit sighting: Sighting, root: io.Folder, is_known: fn(Str, [u8]) -> Bool) {
   file = root.open(sighting.path)
   stat = file.stat()
-  sighting.modified = stat.modified.moment()
+  created = if FileInfo.id_of(file.handle) is :ok(id) { id.created } else { none }
+  sighting.identity = identity_of(stat, created)
   contents = file.read_all()
   if not is_known(sighting.path, contents) {
-    age = Clock.now() - sighting.modified
+    age = Clock.now() - sighting.identity.modified
     is_open = root.is_open_for_writing(sighting.path) else (-still_time < age < still_time)
     if is_open or stat.size != contents.size or root.stat(sighting.path) != stat {
       fail file.error(:changed)

@@ -1,0 +1,92 @@
+import zone { Zone }
+import ./ledger { Ledger }
+import ./scan { Identity }
+
+const overridden = "t = 24 # expires in 1h\n"
+
+// Each `birth` is a different file, even if it has an earlier one's inode.
+fn file(path: Str, inode: Int, birth: Int?, contents: Str = overridden) -> Sighting {
+  identity = Identity { inode, created: birth, size: contents.size, modified: Moment.epoch() }
+  Sighting { path, identity, contents: contents.bytes }
+}
+
+// Starts with the same override over 21 in a.conf and over 18 in b.conf. Returns each file as it
+// would be unwound after those looks at the folder.
+fn unwound_after(looks: [List<Sighting>], keeps_births: Bool = true) -> List<Text> {
+  (a, b): (Int?, Int?) = if keeps_births { (1, 2) } else { (none, none) }
+  start: List<List<Sighting>> = [
+    [file("a.conf", 1, a, "t = 21\n"), file("b.conf", 2, b, "t = 18\n")],
+    [file("a.conf", 1, a), file("b.conf", 2, b)],
+  ]
+  var book = Ledger {}
+  for look in start + looks { _ = book.see(look, Moment.epoch(), Zone.new_utc()) }
+  book.files
+    .filter_map((path, tracked) => {
+      if tracked.presence is not :here { return none }
+      "{path}: {(tracked.memory.unwound(Moment.epoch() + 9h) else "left".bytes).utf8_lossy().trim()}"
+    })
+    .sorted()
+}
+
+test "two files trade names" {
+  expect unwound_after([[file("a.conf", 2, 2), file("b.conf", 1, 1)]])
+    == ["a.conf: t = 18", "b.conf: t = 21"]
+  expect unwound_after([[file("a.conf", 2, none), file("b.conf", 1, none)]], keeps_births: false)
+    == ["a.conf: t = 18", "b.conf: t = 21"]
+}
+
+test "a save that reuses another file's inode isn't a rename" {
+  keeps_births = each(true, false)
+  (third, fourth): (Int?, Int?) = if keeps_births { (3, 4) } else { (none, none) }
+  saved = [file("a.conf", 3, third), file("b.conf", 1, fourth, "t = 25 # expires in 90m\n")]
+  expect unwound_after([saved], keeps_births) == ["a.conf: t = 21", "b.conf: t = 18"]
+}
+
+test "a file is renamed over another" {
+  expect unwound_after([[file("b.conf", 1, 1)]]) == ["b.conf: t = 21"]
+}
+
+test "two files trade names, and are seen halfway" {
+  looks: List<List<Sighting>> = [
+    [file("a.conf", 2, 2)],
+    [file("a.conf", 2, 2), file("b.conf", 1, 1)],
+  ]
+  expect unwound_after(looks) == ["a.conf: t = 18", "b.conf: t = 21"]
+}
+
+test "a file is renamed while it's being written" {
+  busy = Sighting { ..file("c.conf", 1, 1), contents: none }
+  expect unwound_after([[busy], [file("c.conf", 1, 1)]]) == ["c.conf: t = 21"]
+}
+
+test "files leave the folder and come back" {
+  expect unwound_after([[], [file("b.conf", 3, 3), file("c.conf", 1, 1)]])
+    == ["b.conf: t = 18", "c.conf: t = 21"]
+}
+
+test "a file is renamed and saved between two looks" {
+  look = [file("b.conf", 2, 2), file("c.conf", 3, 3, "{overridden}fan = on\n")]
+  expect unwound_after([look]) == ["b.conf: t = 18", "c.conf: t = 21\nfan = on"]
+}
+
+test "files are moved by copying, and told apart by their names or not at all" {
+  expect unwound_after([[file("x/a.conf", 3, 3), file("x/b.conf", 4, 4)]])
+    == ["x/a.conf: t = 21", "x/b.conf: t = 18"]
+  expect unwound_after([[file("c.conf", 3, 3), file("d.conf", 4, 4)]])
+    == ["c.conf: left", "d.conf: left"]
+}
+
+test "a copy is unwound too" {
+  a = file("a.conf", 1, 1, "{overridden}fan = on")
+  looks: List<List<Sighting>> = [[a], [a, file("c.conf", 3, 3, "{overridden}fan = on")]]
+  expect unwound_after(looks) == ["a.conf: t = 21\nfan = on", "c.conf: t = 21\nfan = on"]
+}
+
+test "a draft is seen, and then renamed into place" {
+  draft = file("new.conf", 3, 3, "t = 26 # expires in 2h\n")
+  looks: List<List<Sighting>> = [
+    [file("a.conf", 1, 1), draft],
+    [Sighting { ..draft, path: "a.conf" }],
+  ]
+  expect unwound_after(looks) == ["a.conf: t = 21"]
+}

@@ -4,6 +4,7 @@ import bytes
 import io
 import zone { Zone }
 import ./ledger { Ledger }
+import ./origins { Move }
 import ./own_files
 import ./scan { Scan }
 import ./shift_log
@@ -11,10 +12,11 @@ import ./swap
 
 pub type Keeper {
   root: io.Folder,
-  suffixes: List<Text>,
+  pub readonly suffixes: List<Text>,
   local: Zone,
   ledger: Ledger,
   last_saved: List<u8> = [],
+  may_be_mid_swap: Bool = true,
   is_log_in_doubt: Bool,  // whether some unlogged entries may be in the log after all
 }
 
@@ -29,12 +31,19 @@ pub fn Keeper.open(take root: io.Folder, suffixes: [Text], local: Zone) -> Keepe
   }
 }
 
+// Whether that path still leads to the folder that was opened.
+pub fn Keeper.is_at(self, folder: Path) -> Bool {
+  io.stat(folder) is some(named) and @root.stat() is some(opened) and named.is_same_file(opened)
+}
+
+pub fn Keeper.next_expiry(self, after: Moment) -> Moment? { @ledger.next_expiry(after) }
+
 // Returns the troubles with single files, which don't hold up the others.
-pub fn Keeper.round(edit self) -> List<Text> {
+pub fn Keeper.round(edit self, moves: [Move]) -> List<Text> {
   // A file is only changed once the ledger is on the disk, with all that the file has told it.
   claim before swap.replace_if_unchanged(_, _, _, _) { Keeper.save returned _ }
 
-  found = @look()
+  found = @look(moves)
   @save()
 
   var troubles = List<Text>(), has_written = false
@@ -43,6 +52,7 @@ pub fn Keeper.round(edit self) -> List<Text> {
     file = @ledger.files.get(sighting.path) else panic("every sighting is in the ledger")
     unwound = file.memory.unwound(Clock.now()) else continue
     has_written = true
+    @may_be_mid_swap = true
     swap.replace_if_unchanged(@root, sighting.path, contents, unwound) catch io.Error(e) {
       troubles.push(
         "{sighting.path}: an override has expired, but the file can't be changed: {e.reason}"
@@ -50,15 +60,18 @@ pub fn Keeper.round(edit self) -> List<Text> {
     }
   }
 
-  troubles.append(if has_written { @look().troubles } else { found.troubles })
+  troubles.append(if has_written { @look([]).troubles } else { found.troubles })
   @write_log() catch io.Error(e) { troubles.push("the shift log is behind: {e.unquoted()}") }
   troubles
 }
 
-fn Keeper.look(edit self) -> Scan {
-  swap.recover(@root)
+fn Keeper.look(edit self, moves: [Move]) -> Scan {
+  // Otherwise it's skipped, so that edits are still followed while the watcher's own files fail.
+  if @may_be_mid_swap { swap.recover(@root) }
+  @may_be_mid_swap = false
+
   found = scan.scan(@root, @suffixes, (path, contents) => @ledger.has_seen(path, contents))
-  for message in @ledger.see(found.files, Clock.now(), @local) { @record(message) }
+  for message in @ledger.see(found.files, moves, Clock.now(), @local) { @record(message) }
   found
 }
 

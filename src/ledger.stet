@@ -3,7 +3,7 @@ import bytes { Bytes }
 import io
 import zone { Zone }
 import ./memory { Event, Memory, Times }
-import ./origins
+import ./origins { Move }
 import ./own_files { Damaged }
 import ./scan { Identity, Sighting }
 import ./wording
@@ -29,10 +29,20 @@ pub fn Ledger.has_seen(self, path: Str, contents: [u8]) -> Bool {
   @files.get(path) is some(file) and file.memory.holds(contents)
 }
 
+pub fn Ledger.next_expiry(self, after: Moment) -> Moment? {
+  @files.filter_map((_, file) => file.memory.next_expiry(after)).min()
+}
+
 // Brings the ledger up to date with all the settings files that there are now, and returns the
 // news.
-pub fn Ledger.see(edit self, sightings: [Sighting], now: Moment, local: Zone) -> List<Text> {
-  var news = @follow_renames(sightings)
+pub fn Ledger.see(
+  edit self,
+  sightings: [Sighting],
+  moves: [Move],
+  now: Moment,
+  local: Zone,
+) -> List<Text> {
+  var news = @follow_renames(sightings, moves)
   for sighting in sightings {
     contents = sighting.contents else continue
     edit file = @files.get_or_insert(sighting.path, Tracked {
@@ -56,8 +66,8 @@ pub fn Ledger.see(edit self, sightings: [Sighting], now: Moment, local: Zone) ->
 }
 
 // Puts what's remembered of each file under the path that it has now.
-fn Ledger.follow_renames(edit self, sightings: [Sighting]) -> List<Text> {
-  found = origins.find(@files, sightings)
+fn Ledger.follow_renames(edit self, sightings: [Sighting], moves: [Move]) -> List<Text> {
+  found = origins.find(@files, sightings, moves)
   var news = List<Text>(), files = Map<Text, Tracked>()
   for sighting in sightings {
     path = sighting.path

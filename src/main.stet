@@ -1,16 +1,21 @@
+// lapse watch FOLDER
 // lapse once FOLDER
 //
 // Unwinds the temporary overrides in a folder of settings files.
 import cli
 import io
+import sockets
 import system
 import zone { Zone }
 import ./keeper { Keeper }
+import ./watcher
 
 // Unwinds temporary overrides in settings files, such as `temp = 24 # expires 22:00`.
 data Lapse { command: Command }
 
 type Command =
+  | watch(folder: cli.File, Files)  // follow edits, and unwind each override on time
+
   | once(folder: cli.File, Files)  // note new edits, unwind what has expired, and exit
 
 data Files {
@@ -38,11 +43,23 @@ fn lock(root: io.Folder) -> io.Lock {
   root.lock(2s) catch io.Error { reason: :busy, .. } { fail AlreadyWatched { folder: root.name } }
 }
 
+fn watch(folder: Path, files: Files, local: Zone) -> u8 {
+  root = io.Folder.open_to_edit(folder)
+  _lock = lock(root)
+  var keeper = Keeper.open(root, files.chosen(), local)
+
+  // A signal lets the round finish, though nothing is lost if that takes too long.
+  (_, signal) =
+    sockets.until_signal([:int, :term, :hup], 5s, () => watcher.run(folder, edit keeper))
+  if signal is some(received) { Signals.exit_with_signal(received) }
+  0
+}
+
 fn once(folder: Path, files: Files, local: Zone) -> u8 {
   root = io.Folder.open_to_edit(folder)
   _lock = lock(root)
   var keeper = Keeper.open(root, files.chosen(), local)
-  troubles = keeper.round()
+  troubles = keeper.round([])
   for trouble in troubles { io.print_error(trouble) }
   if troubles.is_empty() { 0 } else { 1 }
 }
@@ -50,6 +67,7 @@ fn once(folder: Path, files: Files, local: Zone) -> u8 {
 fn run(command: Command) -> u8 {
   local = zone.local(system.time_zone())
   match command {
+    :watch(folder, files) => watch(folder.path(), files, local)
     :once(folder, files) => once(folder.path(), files, local)
   }
 }

@@ -55,6 +55,14 @@ pub fn Memory.has_unknown_base(self) -> Bool {
   @entries.any((_, entry) => entry.stack.base is :unknown)
 }
 
+pub fn Memory.next_expiry(self, after: Moment) -> Moment? {
+  @entries
+    .filter_map((_, entry) => {
+      entry.stack.overrides.filter(each => each.is_in_force(after)).map(each => each.until).min()
+    })
+    .min()
+}
+
 // Records the file's latest contents.
 pub fn Memory.see(edit self, contents: [u8], times: Times) -> List<Event> {
   parsed = lines.parse(contents)

@@ -6,9 +6,12 @@ import ./ledger { Tracked }
 import ./lines
 import ./scan { Sighting }
 
+// A rename of a file or a folder that the system reported.
+pub data Move { from: Text, to: Text }
+
 // Maps each file's path to its path in `known`, and leaves out the files that are new. Two files
 // have the same origin if one is a copy of the other.
-pub fn find(known: Map<Text, Tracked>, sightings: [Sighting]) -> Map<Text, Text> {
+pub fn find(known: Map<Text, Tracked>, sightings: [Sighting], moves: [Move]) -> Map<Text, Text> {
   var origins = by_identity(known, sightings)
   present = Set.of(origins.values() + sightings.map(sighting => sighting.path))
   moved = Set.of(origins.values())
@@ -20,6 +23,10 @@ pub fn find(known: Map<Text, Tracked>, sightings: [Sighting]) -> Map<Text, Text>
       if known.has(path) and not moved.has(path) and known[origin].memory.has_unknown_base() {
         origins[path] = path
       }
+    } else if before_moves(path, moves) is some(origin)
+        and known.has(origin)
+        and not present.has(origin) {
+      origins[path] = origin
     } else if known.has(path) {
       origins[path] = path
     } else if by_contents(known, present, sighting) is some(origin) {
@@ -44,6 +51,18 @@ fn by_identity(known: Map<Text, Tracked>, sightings: [Sighting]) -> Map<Text, Te
   }
 
   origins
+}
+
+// Returns the path that a file had before those renames, if they changed it.
+fn before_moves(path: Str, moves: [Move]) -> Text? {
+  var earlier = copy path
+  for move in reverse moves {
+    if earlier.strip_prefix(move.to) is some(rest) and (rest.is_empty() or rest.starts_with("/")) {
+      earlier = move.from + rest
+    }
+  }
+
+  if earlier == path { none } else { earlier }
 }
 
 // Recognizes a copy, or a file that was both renamed and saved since the last look. Files for

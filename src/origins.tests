@@ -19,7 +19,7 @@ fn unwound_after(looks: [List<Sighting>], keeps_births: Bool = true) -> List<Tex
     [file("a.conf", 1, a), file("b.conf", 2, b)],
   ]
   var book = Ledger {}
-  for look in start + looks { _ = book.see(look, Moment.epoch(), Zone.new_utc()) }
+  for look in start + looks { _ = book.see(look, [], Moment.epoch(), Zone.new_utc()) }
   book.files
     .filter_map((path, tracked) => {
       if tracked.presence is not :here { return none }

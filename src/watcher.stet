@@ -1,0 +1,123 @@
+// The event loop. It runs a round whenever a settings file changes or an override expires.
+import file_watch { TreeWatch }
+import io
+import system
+import tasks
+import ./keeper { Keeper }
+import ./origins { Move }
+import ./scan
+
+// A save is often several steps, so a round waits for a pause, though not for long.
+const settle_pause = 50ms
+const longest_settle = 500ms
+
+// A round that met trouble is repeated, less and less often. There's one at the longest interval in
+// any case, because a network disk doesn't report other machines' edits.
+const first_retry = 1s
+const longest_interval = 30s
+
+// A sleep doesn't notice that the clock was set or the machine suspended.
+const clock_check = 1s
+
+pub data FolderGone {}
+
+pub FolderGone is Shown {
+  fn text(self) -> LogLine { "the folder has been moved or removed" }
+}
+
+type Changes {
+  watch: TreeWatch,
+  suffixes: List<Text>,
+  departures: Map<Int, Text> = Map(),  // the first halves of renames
+  moves: List<Move> = [],
+  is_failing: Bool = false,
+}
+
+// Runs until the task is canceled.
+pub fn run(folder: Path, edit keeper: Keeper) {
+  // The watch begins before the first round, so that no save can come unseen between the two.
+  suffixes = copy keeper.suffixes
+  watch = file_watch.watch_tree_filtered(
+    folder,
+    [],
+    (path, is_folder) => is_ignored(path, is_folder, suffixes),
+  )
+  var changes = Changes { watch, suffixes }
+  var retry = first_retry, reported = List<Text>()
+
+  while not tasks.is_canceled() {
+    began = Clock.now()
+    moves = changes.take_moves()
+    troubles = tasks.uncanceled(forever, () => {
+      if not keeper.is_at(folder) { fail FolderGone {} }
+      keeper.round(moves)
+    }) catch io.Error(e) {
+      ["lapse: {e.unquoted()}"]
+    }
+
+    for trouble in troubles {
+      if not reported.has(trouble) { io.print_error(trouble) }
+    }
+
+    if troubles != reported { retry = first_retry }
+    interval = if troubles.is_empty() { longest_interval } else { retry }
+    has_changed = changes.wait(keeper.next_expiry(began), interval)
+    retry = if has_changed { first_retry } else { min(retry * 2, longest_interval) }
+    reported = troubles
+  }
+}
+
+fn is_ignored(raw_path: [u8], is_folder: Bool, suffixes: [Text]) -> Bool {
+  path = system.decode_file_name(raw_path)
+  if is_folder { scan.is_hidden(path) } else { not scan.is_settings_file(path, suffixes) }
+}
+
+// Waits until something has changed, the expiry has come or `longest` has passed. Returns whether
+// something has changed.
+fn Changes.wait(edit self, expiry: Moment?, longest: Duration) -> Bool {
+  give_up = Clock.monotonic() + longest
+  loop {
+    var left = give_up - Clock.monotonic()
+    if expiry is some(moment) { left = min(left, moment - Clock.now()) }
+    if left <= 0s or tasks.is_canceled() { return false }
+    if @receive(min(left, clock_check)) { break }
+  }
+
+  settled = Clock.monotonic() + longest_settle
+  while Clock.monotonic() < settled and @receive(settle_pause) {}
+  true
+}
+
+// Returns whether anything was reported within `limit`.
+fn Changes.receive(edit self, limit: Duration) -> Bool {
+  suffixes = copy @suffixes
+  batch = tasks.limit_waits(limit, () => {
+    @watch.next_skipping((path, is_folder) => is_ignored(path, is_folder, suffixes))
+  }) catch e {
+    // As when the system is out of watches. Rounds find the changes until it works again.
+    if not @is_failing {
+      io.print_error("lapse: the watch failed, so polling: {e.unquoted()}")
+    }
+
+    @is_failing = true
+    _ = tasks.sleep(first_retry)
+    return true
+  }
+
+  @is_failing = false
+  for change in (batch else return false) {
+    path = system.decode_file_name(change.name)
+    if change.kind is :watch_ended { fail FolderGone {} }
+    if change.kind is :moved_away { @departures[change.move_id] = path }
+    if change.kind is :moved_here and @departures.swap_remove(change.move_id) is some(from) {
+      @moves.push(Move { from, to: path })
+    }
+  }
+
+  true
+}
+
+fn Changes.take_moves(edit self) -> List<Move> {
+  @departures.clear()
+  replace(edit @moves, [])
+}

@@ -1,0 +1,106 @@
+// These tests run `lapse watch` on a simulated machine, just after 09:00 UTC on 2027-03-01.
+import server/scenarios {
+  HostProcess, becomes_true, consistently, main_host, move_clock, read_file, run_command,
+  set_disk_fault, start_command, wait,
+}
+import ./main
+
+fn with_watcher(scene: fn(HostProcess)) {
+  scenarios.run(main.main, autostart: false, files: [("site/east/a.conf", "t = 21\n")], () => {
+    process = start_command("watch site")
+    wait(1s)
+    scene(process)
+  })
+}
+
+// Saves as most editors do, by a rename.
+fn save(text: Str, path: Path = "site/east/a.conf") {
+  main_host().run_function(() => io.save(path, text))
+  wait(1s)
+}
+
+fn shows(text: Str, path: Str = "site/east/a.conf") -> Bool { read_file(path) == text }
+
+test "each override is unwound on time, and not before" with scenarios {
+  with_watcher(_ => {
+    save("t = 24 # expires 09:00:40\n")
+    save("t = 26 # expires in 10s\n")
+    save("t = 26 # expires in 20s\n")
+    expect consistently(18.5s, () => shows("t = 26 # expires in 20s\n"))
+    expect becomes_true(1s, () => shows("t = 24 # expires 2027-03-01 09:00:40\n"))
+    expect consistently(15s, () => not shows("t = 21\n"))
+    expect becomes_true(3s, () => shows("t = 21\n"))
+  })
+}
+
+test "a clock that's set forward is noticed" with scenarios {
+  with_watcher(_ => {
+    save("t = 24 # expires 22:00\n")
+    move_clock(14h)
+    expect becomes_true(2s, () => shows("t = 21\n"))
+  })
+}
+
+test "a rename and a first override that come together are followed" with scenarios {
+  with_watcher(_ => {
+    main_host().run_function(() => {
+      io.rename("site/east", "site/west")
+      io.rename("site/west/a.conf", "site/west/b.conf")
+      io.save("site/west/b.conf", "t = 24 # expires in 5s\n")
+    })
+
+    expect becomes_true(6s, () => shows("t = 21\n", "site/west/b.conf"))
+  })
+}
+
+test "half a line isn't taken for a permanent edit" with scenarios {
+  with_watcher(_ => {
+    main_host().run_function(() => {
+      file = io.open_to_write("site/east/a.conf")
+      file.resize(0)
+      file.add("t = 24")
+      _ = tasks.sleep(10s)
+      file.add(" # expires in 5s\n")
+    })
+
+    expect becomes_true(7s, () => shows("t = 21\n"))
+  })
+}
+
+test "edits are followed while the disk is failing, and unwound once it works" with scenarios {
+  with_watcher(process => {
+    main_host().edit_disk(disk => { disk.denied = ["site/.lapse"] })
+    save("t = 22\n")
+    save("t = 24 # expires in 5s\n")
+    wait(1m)
+    main_host().edit_disk(disk => { disk.denied = [] })
+    expect becomes_true(31s, () => shows("t = 22\n"))
+    expect process.stderr().count("denied") == 1
+  })
+}
+
+test "a full disk only delays an expiry" with scenarios {
+  with_watcher(_ => {
+    save("t = 24 # expires in 5s\n")
+    set_disk_fault(:full)
+    wait(10s)
+    set_disk_fault(:ok)
+    expect becomes_true(31s, () => shows("t = 21\n"))
+  })
+}
+
+test "a second copy is refused, and SIGTERM stops the first" with scenarios {
+  with_watcher(process => {
+    second = run_command(each("watch site", "once site"))
+    expect second.exit_code == 2 and second.stderr.contains("another lapse")
+    process.signal(:term)
+    expect process.wait_for_exit(1s) == 143
+  })
+}
+
+test "it stops if its folder is moved" with scenarios {
+  with_watcher(process => {
+    main_host().run_function(() => io.rename("site", "elsewhere"))
+    expect process.wait_for_exit(2s) == 2
+  })
+}

@@ -6,7 +6,7 @@ import zone { Zone }
 import ./ledger { Ledger }
 import ./origins { Move }
 import ./own_files
-import ./scan { Scan }
+import ./scan { Scan, Sighting }
 import ./shift_log
 import ./swap
 
@@ -16,6 +16,7 @@ pub type Keeper {
   local: Zone,
   ledger: Ledger,
   last_saved: List<u8> = [],
+  problem_starts: Map<Text, MonotonicTime> = Map(),
   may_be_mid_swap: Bool = true,
   is_log_in_doubt: Bool,  // whether some unlogged entries may be in the log after all
 }
@@ -38,31 +39,67 @@ pub fn Keeper.is_at(self, folder: Path) -> Bool {
 
 pub fn Keeper.next_expiry(self, after: Moment) -> Moment? { @ledger.next_expiry(after) }
 
-// Returns the troubles with single files, which don't hold up the others.
-pub fn Keeper.round(edit self, moves: [Move]) -> List<Text> {
+// Returns whether anything is wrong. A problem with one file doesn't hold up the others, and goes
+// in the shift log once it has lasted for `patience`.
+pub fn Keeper.round(edit self, moves: [Move], patience: Duration) -> Bool {
   // A file is only changed once the ledger is on the disk, with all that the file has told it.
   claim before swap.replace_if_unchanged(_, _, _, _) { Keeper.save returned _ }
 
-  found = @look(moves)
+  began = Clock.now()
+  var found = @look(moves)
   @save()
 
-  var troubles = List<Text>(), has_written = false
+  failures = @unwind(found)
+  if @may_be_mid_swap { found = @look([]) }
+
+  var problems = found.troubles + @ledger.problems(Clock.now())
+  for sighting in found.files {
+    if @unwound(sighting, began) is none { continue }
+    why = failures.get(sighting.path) else "it's in use"
+    problems.push("{sighting.path}: an override has expired, but the file can't be changed: {why}")
+  }
+
+  for path in swap.conflicts(@root) {
+    problems.push("{path}: is a save that collided with an expiry. Merge it by hand, and remove it")
+  }
+
+  @warn(problems, patience)
+  @write_log()
+  not problems.is_empty()
+}
+
+// Rewrites the files in which an override has expired, and returns why any of them failed.
+fn Keeper.unwind(edit self, found: Scan) -> Map<Text, Text> {
+  var failures = Map<Text, Text>()
   for sighting in found.files {
     contents = sighting.contents else continue
-    file = @ledger.files.get(sighting.path) else panic("every sighting is in the ledger")
-    unwound = file.memory.unwound(Clock.now()) else continue
-    has_written = true
+    unwound = @unwound(sighting, Clock.now()) else continue
     @may_be_mid_swap = true
     swap.replace_if_unchanged(@root, sighting.path, contents, unwound) catch io.Error(e) {
-      troubles.push(
-        "{sighting.path}: an override has expired, but the file can't be changed: {e.reason}"
-      )
+      failures[sighting.path] = "{e.reason}"
     }
   }
 
-  troubles.append(if has_written { @look([]).troubles } else { found.troubles })
-  @write_log() catch io.Error(e) { troubles.push("the shift log is behind: {e.unquoted()}") }
-  troubles
+  failures
+}
+
+fn Keeper.unwound(self, sighting: Sighting, now: Moment) -> List<u8>? {
+  if sighting.contents is none { return none }
+  file = @ledger.files.get(sighting.path) else panic("a file that was read is in the ledger")
+  file.memory.unwound(now)
+}
+
+fn Keeper.warn(edit self, problems: [Text], patience: Duration) {
+  now = Clock.monotonic()
+  @problem_starts = Map.of(problems, problem => (problem, @problem_starts.get(problem) else now))
+  logged = Set.of(@ledger.warnings)
+  @ledger.warnings = @problem_starts.filter_map((problem, start) => {
+    if logged.has(problem) or now - start >= patience { problem } else { none }
+  })
+
+  for problem in @ledger.warnings.filter(each => not logged.has(each)) {
+    @record("ATTENTION {problem}")
+  }
 }
 
 fn Keeper.look(edit self, moves: [Move]) -> Scan {

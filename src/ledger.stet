@@ -15,6 +15,7 @@ pub data Tracked { identity: Identity, memory: Memory, presence: Presence = :her
 pub data Ledger {
   files: Map<Text, Tracked> = Map(),
   unlogged: List<Text> = [],  // entries that may not be in the shift log yet
+  warnings: List<Text> = [],  // the problems that have been logged, and haven't gone away
 }
 
 pub Ledger is Bytes { is_saved = true }
@@ -31,6 +32,30 @@ pub fn Ledger.has_seen(self, path: Str, contents: [u8]) -> Bool {
 
 pub fn Ledger.next_expiry(self, after: Moment) -> Moment? {
   @files.filter_map((_, file) => file.memory.next_expiry(after)).min()
+}
+
+// Returns what a person has to look at, in the files as they were last seen.
+pub fn Ledger.problems(self, now: Moment) -> List<Text> {
+  var found = List<Text>()
+  for path, file in @files {
+    if file.presence is :missing
+        and file.memory.entries.any(
+          (_, entry) => entry.state is not :removed(_) and entry.is_overridden(now)
+        ) {
+      found.push("{path}: is missing, so its overrides won't be unwound unless it comes back")
+    }
+
+    if file.presence is not :here { continue }
+    for line in file.memory.strays {
+      found.push("{path}: this expiry does nothing, since it isn't on a name = value line: {line}")
+    }
+
+    for key, entry in file.memory.entries {
+      if wording.problem(entry, now) is some(why) { found.push("{path}: {key.label()}: {why}") }
+    }
+  }
+
+  found
 }
 
 // Brings the ledger up to date with all the settings files that there are now, and returns the

@@ -59,9 +59,7 @@ fn once(folder: Path, files: Files, local: Zone) -> u8 {
   root = io.Folder.open_to_edit(folder)
   _lock = lock(root)
   var keeper = Keeper.open(root, files.chosen(), local)
-  troubles = keeper.round([])
-  for trouble in troubles { io.print_error(trouble) }
-  if troubles.is_empty() { 0 } else { 1 }
+  if keeper.round([], patience: 0s) { 1 } else { 0 }
 }
 
 fn run(command: Command) -> u8 {

@@ -140,7 +140,7 @@ test "a log that can't be written holds up no expiry, and catches up" with scena
     save_and_note("t = 24 # expires 10:00\n")
     main_host().edit_disk(disk => { disk.denied = ["site/shift.log"] })
     wait(2h)
-    expect run_command("once site").exit_code == 1 and read_file("site/a.conf") == "t = 21\n"
+    expect run_command("once site").exit_code == 2 and read_file("site/a.conf") == "t = 21\n"
     main_host().edit_disk(disk => { disk.denied = [] })
     run_once()
     expect logged().count(line => line.contains("back to 21")) == 1
@@ -162,5 +162,48 @@ test "whatever fails during an expiry, it's made and logged once" with scenarios
     expect logged().count(line => line.contains("overridden")) == 2
     expect logged().count(line => line.ends_with("back to 24 until 2027-03-01 12:00")) == 1
     expect logged().count(line => line.ends_with("back to 21")) == 1
+  })
+}
+
+test "what needs a person is logged once, and the line is left alone" with scenarios {
+  with_site(() => {
+    run_once()
+    (path, text, warning) = each(
+      ("a.conf", "t = 24 # expires tonight\n", "t: the expiry \"tonight\" can't be read"),
+      ("a.conf", "t = 21\nt = 24 # expires now\n", "t: is on more than one line"),
+      ("a.conf", "# expires now\nt = 24\n", "this expiry does nothing"),
+      ("b.conf", "t = 24 # expires 22:00\n", "t: the value underneath was never seen"),
+      ("b.conf", "t = 24 # expires now\n", "t: has expired, but"),
+      (".lapse/conflict-1-a.conf", "t = 23\n", "is a save that collided"),
+    )
+    write_file("site/{path}", text)
+    for _ in 0..2 { expect run_command("once site").exit_code == 1 }
+    expect logged().count(line => line.starts_with("ATTENTION {path}: {warning}")) == 1
+    expect read_file("site/{path}") == text
+  })
+}
+
+test "a missing file is reported, and unwound when it comes back" with scenarios {
+  with_site(() => {
+    run_once()
+    save_and_note("t = 24 # expires 10:00\n")
+    main_host().run_function(() => io.rename("site/a.conf", "site/a.off"))
+    expect run_command("once site").stderr.contains("ATTENTION a.conf: is missing")
+    wait(2h)
+    run_once()
+    main_host().run_function(() => io.rename("site/a.off", "site/b.conf"))
+    run_once()
+    expect read_file("site/b.conf") == "t = 21\n"
+  })
+}
+
+test "a file that can't be read holds up no other" with scenarios {
+  with_site(() => {
+    write_file("site/0.conf", "")
+    run_once()
+    write_file("site/a.conf", "t = 24 # expires now\n")
+    main_host().edit_disk(disk => { disk.denied = ["site/0.conf"] })
+    expect run_command("once site").stderr.contains("ATTENTION 0.conf: can't be read")
+    expect read_file("site/a.conf") == "t = 21\n"
   })
 }

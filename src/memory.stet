@@ -144,7 +144,7 @@ fn Memory.absent_entries(self, before: Save, after: Save, saved: Moment) -> Map<
   absent
 }
 
-fn Entry.is_overridden(self, now: Moment) -> Bool {
+pub fn Entry.is_overridden(self, now: Moment) -> Bool {
   @stack.overrides.last() is some(shown) and shown.is_in_force(now)
 }
 

@@ -40,7 +40,7 @@ pub fn recover(root: io.Folder) {
     }
 
     // The file has been saved yet again. That save stands, and this one is kept for a person.
-    if has_displaced_save(root, note) { root.rename_new(draft, conflict_name(root)) }
+    if has_displaced_save(root, note) { root.rename_new(draft, conflict_name(root, note.path)) }
     root.remove(swap_note)
   }
 
@@ -59,8 +59,16 @@ fn holds(root: io.Folder, path: Str, expected: [u8]) -> Bool {
   contents == expected
 }
 
-fn conflict_name(root: io.Folder) -> Text {
+fn conflict_name(root: io.Folder, path: Str) -> Text {
+  // The name is only a hint for the reader, and all of a long one wouldn't fit.
+  hint = path.replace("/", "-").last_bytes(200)
   var number = 1
-  while root.exists("{own_files.folder}/conflict-{number}") { number += 1 }
-  "{own_files.folder}/conflict-{number}"
+  while root.exists("{own_files.folder}/conflict-{number}-{hint}") { number += 1 }
+  "{own_files.folder}/conflict-{number}-{hint}"
+}
+
+// Returns the paths of the saves that couldn't be put back.
+pub fn conflicts(root: io.Folder) -> List<Text> {
+  names = root.list_names(own_files.folder).filter(name => name.starts_with("conflict-"))
+  names.map(name => "{own_files.folder}/{name}")
 }

@@ -56,7 +56,7 @@ test "whatever fails, the file is whole" with scenarios {
     expect run_command("recover").exit_code == 0
     expect read_file("site/a.conf") is some("old" | "new")
     expect run_command("").exit_code == 0
-    expect read_file("site/a.conf") == "new" and read_file("site/.lapse/conflict-1") is none
+    expect read_file("site/a.conf") == "new" and read_file("site/.lapse/conflict-1-a.conf") is none
   })
 }
 
@@ -83,6 +83,7 @@ test "if the file was saved again meanwhile, both saves are kept" with scenarios
   with_file(() => {
     crash_with_displaced_save("newer")
     expect run_command("recover").exit_code == 0
-    expect read_file("site/a.conf") == "newer" and read_file("site/.lapse/conflict-1") == "theirs"
+    expect read_file("site/a.conf") == "newer"
+      and read_file("site/.lapse/conflict-1-a.conf") == "theirs"
   })
 }

@@ -16,6 +16,9 @@ const longest_settle = 500ms
 const first_retry = 1s
 const longest_interval = 30s
 
+// A problem that passes sooner than this was only a save in progress.
+const patience = 2s
+
 // A sleep doesn't notice that the clock was set or the machine suspended.
 const clock_check = 1s
 
@@ -43,27 +46,29 @@ pub fn run(folder: Path, edit keeper: Keeper) {
     (path, is_folder) => is_ignored(path, is_folder, suffixes),
   )
   var changes = Changes { watch, suffixes }
-  var retry = first_retry, reported = List<Text>()
+  var retry = first_retry, last_failure: Text? = none
 
   while not tasks.is_canceled() {
     began = Clock.now()
     moves = changes.take_moves()
-    troubles = tasks.uncanceled(forever, () => {
+    has_problem = {
       if not keeper.is_at(folder) { fail FolderGone {} }
-      keeper.round(moves)
-    }) catch io.Error(e) {
-      ["lapse: {e.unquoted()}"]
+      answer = tasks.uncanceled(forever, () => keeper.round(moves, patience))
+      last_failure = none
+      answer
+    } catch io.Error(e) {
+      if last_failure != e.unquoted() { io.print_error("lapse: {e.unquoted()}") }
+      last_failure = e.unquoted()
+      true
     }
 
-    for trouble in troubles {
-      if not reported.has(trouble) { io.print_error(trouble) }
+    interval = if has_problem { retry } else { longest_interval }
+    has_news = changes.wait(keeper.next_expiry(began), interval)
+    retry = if has_problem and not has_news {
+      min(retry * 2, longest_interval)
+    } else {
+      first_retry
     }
-
-    if troubles != reported { retry = first_retry }
-    interval = if troubles.is_empty() { longest_interval } else { retry }
-    has_changed = changes.wait(keeper.next_expiry(began), interval)
-    retry = if has_changed { first_retry } else { min(retry * 2, longest_interval) }
-    reported = troubles
   }
 }
 
@@ -72,14 +77,15 @@ fn is_ignored(raw_path: [u8], is_folder: Bool, suffixes: [Text]) -> Bool {
   if is_folder { scan.is_hidden(path) } else { not scan.is_settings_file(path, suffixes) }
 }
 
-// Waits until something has changed, the expiry has come or `longest` has passed. Returns whether
-// something has changed.
+// Waits until something has changed, the expiry has come or `longest` has passed. Returns false in
+// the last case.
 fn Changes.wait(edit self, expiry: Moment?, longest: Duration) -> Bool {
   give_up = Clock.monotonic() + longest
   loop {
     var left = give_up - Clock.monotonic()
-    if expiry is some(moment) { left = min(left, moment - Clock.now()) }
     if left <= 0s or tasks.is_canceled() { return false }
+    if expiry is some(moment) { left = min(left, moment - Clock.now()) }
+    if left <= 0s { return true }
     if @receive(min(left, clock_check)) { break }
   }
 

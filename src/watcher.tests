@@ -104,3 +104,28 @@ test "it stops if its folder is moved" with scenarios {
     expect process.wait_for_exit(2s) == 2
   })
 }
+
+test "an expiry waits for a file that's open for writing, and says so" with scenarios {
+  with_watcher(process => {
+    save("t = 24 # expires in 5s\n")
+    main_host().run_function(() => {
+      file = io.open_to_write("site/east/a.conf")
+      _ = tasks.sleep(10s)
+      file.write_at(file.size(), "fan = on\n")
+    })
+
+    expect becomes_true(1s, () => shows("t = 21\nfan = on\n"))
+    expect process.stderr().count("the file can't be changed: it's in use") == 1
+  })
+}
+
+test "a save that moves the old file aside for a moment raises no warning" with scenarios {
+  with_watcher(process => {
+    save("t = 24 # expires in 5s\n")
+    main_host().run_function(() => io.rename("site/east/a.conf", "site/east/a.conf~"))
+    wait(1s)
+    save("t = 25 # expires in 5s\n")
+    expect becomes_true(5s, () => shows("t = 21\n"))
+    expect not process.stderr().contains("ATTENTION")
+  })
+}

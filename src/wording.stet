@@ -1,7 +1,7 @@
-// How events are put into words for the next shift.
+// How events and problems are put into words for the next shift.
 import zone { Zone }
 import ./expiry
-import ./memory { Event }
+import ./memory { Entry, Event }
 import ./stack { Base, Override, Stack }
 
 pub fn describe(event: Event, local: Zone) -> Text {
@@ -20,6 +20,20 @@ pub fn describe(event: Event, local: Zone) -> Text {
   }
 
   "{event.key.label()}: {what}"
+}
+
+// Says why a person has to look at a setting, if one does.
+pub fn problem(entry: Entry, now: Moment) -> Text? {
+  match entry.state {
+    :removed(_) => none
+    :repeated => "is on more than one line, so it won't be unwound until only one is left"
+    :bad_expiry(written) => "the expiry \"{written}\" can't be read, so it won't be unwound. Write 22:00, 2027-01-08 22:00 or in 2h"
+    :clear if entry.stack.due(now) is :stuck =>
+      "has expired, but the value underneath was never seen. Set it by hand"
+    :clear if entry.stack.base is :unknown =>
+      "the value underneath was never seen. Save the permanent value, and then the override again"
+    :clear => none
+  }
 }
 
 // The comment is included, since it often says who and why.

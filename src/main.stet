@@ -1,5 +1,6 @@
 // lapse watch FOLDER
 // lapse once FOLDER
+// lapse status FOLDER
 //
 // Unwinds the temporary overrides in a folder of settings files.
 import cli
@@ -8,6 +9,8 @@ import sockets
 import system
 import zone { Zone }
 import ./keeper { Keeper }
+import ./ledger
+import ./status
 import ./watcher
 
 // Unwinds temporary overrides in settings files, such as `temp = 24 # expires 22:00`.
@@ -17,6 +20,7 @@ type Command =
   | watch(folder: cli.File, Files)  // follow edits, and unwind each override on time
 
   | once(folder: cli.File, Files)  // note new edits, unwind what has expired, and exit
+  | status(folder: cli.File)       // list the overrides, and what needs attention
 
 data Files {
   // how the names of settings files end (default: .conf, .cfg, .ini, .toml and .properties)
@@ -62,10 +66,24 @@ fn once(folder: Path, files: Files, local: Zone) -> u8 {
   if keeper.round([], patience: 0s) { 1 } else { 0 }
 }
 
+fn is_watched(root: io.Folder) -> Bool {
+  _ = root.lock(0s, shared: true) catch io.Error { reason: :busy, .. } { return true }
+  false
+}
+
+fn show_status(folder: Path, local: Zone) -> u8 {
+  root = io.Folder.open_to_read(folder)
+  book = ledger.load(root) else return io.report(2, "lapse: {root.name} has never been watched")
+  report = status.report(book, is_watched(root), Clock.now(), local)
+  io.write_stdout(report.text)
+  if report.needs_attention { 1 } else { 0 }
+}
+
 fn run(command: Command) -> u8 {
   local = zone.local(system.time_zone())
   match command {
     :watch(folder, files) => watch(folder.path(), files, local)
+    :status(folder) => show_status(folder.path(), local)
     :once(folder, files) => once(folder.path(), files, local)
   }
 }

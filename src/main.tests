@@ -207,3 +207,25 @@ test "a file that can't be read holds up no other" with scenarios {
     expect read_file("site/a.conf") == "t = 21\n"
   })
 }
+
+test "status shows each stack, and says when one is overdue" with scenarios {
+  with_site(() => {
+    expect run_command("status site").exit_code == 2
+    run_once()
+    unwatched = "No watcher is running, so this is as of the last run.\n"
+    expect run_command("status site") == CommandResult { stdout: "No overrides.\n{unwatched}" }
+
+    save_and_note("t = 24 # expires 12:00\n")
+    save_and_note("t = 26 # expires 10:00\n")
+    stack = "a.conf: t = 26 until 2027-03-01 10:00\n  over 24 until 2027-03-01 12:00\n  over 21\n"
+    expect run_command("status site") == CommandResult { stdout: stack + unwatched }
+
+    wait(2h)
+    expect run_command("status site") == CommandResult {
+      exit_code: 1,
+      stdout: "{stack}ATTENTION a.conf: t: is overdue\n{unwatched}",
+    }
+
+    expect read_file("site/a.conf") == "t = 26 # expires 10:00\n"
+  })
+}

@@ -129,3 +129,14 @@ test "a save that moves the old file aside for a moment raises no warning" with 
     expect not process.stderr().contains("ATTENTION")
   })
 }
+
+test "status works beside the watcher, and shows a warning until it's dealt with" with scenarios {
+  with_watcher(_ => {
+    save("t = 24 # expires soon\n")
+    wait(3s)
+    result = run_command("status site")
+    expect result.exit_code == 1 and result.stdout.contains("ATTENTION east/a.conf: t: the expiry")
+    save("t = 24\n")
+    expect run_command("status site") == scenarios.CommandResult { stdout: "No overrides.\n" }
+  })
+}

@@ -44,7 +44,7 @@ fn started(after: Stack, local: Zone) -> Text {
 }
 
 // Describes what the line would be with only the oldest `depth` overrides.
-fn layer(of: Stack, depth: Size, local: Zone) -> Text {
+pub fn layer(of: Stack, depth: Size, local: Zone) -> Text {
   if depth == 0 { base(of.base) } else { override(of.overrides[depth - 1], local) }
 }
 

@@ -67,7 +67,7 @@ fn once(folder: Path, files: Files, local: Zone) -> u8 {
 }
 
 fn is_watched(root: io.Folder) -> Bool {
-  _ = root.lock(0s, shared: true) catch io.Error { reason: :busy, .. } { return true }
+  _lock = root.lock(0s, shared: true) catch io.Error { reason: :busy, .. } { return true }
   false
 }
 

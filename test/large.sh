@@ -1,0 +1,23 @@
+#!/bin/sh
+# Unwinds a campus of 500 files, and one file with 50,000 overrides. It runs in an empty folder.
+set -eu
+
+# write FILE COUNT TEXT
+write() { seq "$2" | sed "s/.*/zone& = $3/" > "$1"; }
+
+mkdir site
+write permanent 200 21
+write overridden 200 '24 # expires now'
+for number in $(seq 500); do cp permanent "site/$number.conf"; done
+write site/big.conf 50000 21
+cp site/big.conf big
+"$PROGRAM" once site
+
+for number in $(seq 500); do cp overridden "site/$number.conf"; done
+write site/big.conf 50000 '24 # expires now'
+"$PROGRAM" once site 2> /dev/null
+
+cmp big site/big.conf
+for number in $(seq 500); do cmp permanent "site/$number.conf"; done
+test "$(grep -c 'back to 21$' site/shift.log)" = 150000
+test "$("$PROGRAM" status site | head -n 1)" = 'No overrides.'

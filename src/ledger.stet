@@ -9,7 +9,7 @@ import ./scan { Identity, Sighting }
 import ./wording
 
 // A file that is gone stays in the ledger, since it may come back.
-pub type Presence = here | missing | replaced
+pub type Presence = here | missing(since: Moment) | replaced
 pub data Tracked { identity: Identity, memory: Memory, presence: Presence = :here }
 
 pub data Ledger {
@@ -38,7 +38,7 @@ pub fn Ledger.next_expiry(self, after: Moment) -> Moment? {
 pub fn Ledger.problems(self, now: Moment) -> List<Text> {
   var found = List<Text>()
   for path, file in @files {
-    if file.presence is :missing
+    if file.presence is :missing(_)
         and file.memory.entries.any(
           (_, entry) => entry.state is not :removed(_) and entry.is_overridden(now)
         ) {
@@ -67,7 +67,7 @@ pub fn Ledger.see(
   now: Moment,
   local: Zone,
 ) -> List<Text> {
-  var news = @follow_renames(sightings, moves)
+  var news = @follow_renames(sightings, moves, now)
   for sighting in sightings {
     contents = sighting.contents else continue
     edit file = @files.get_or_insert(sighting.path, Tracked {
@@ -91,8 +91,13 @@ pub fn Ledger.see(
 }
 
 // Puts what's remembered of each file under the path that it has now.
-fn Ledger.follow_renames(edit self, sightings: [Sighting], moves: [Move]) -> List<Text> {
-  found = origins.find(@files, sightings, moves)
+fn Ledger.follow_renames(
+  edit self,
+  sightings: [Sighting],
+  moves: [Move],
+  now: Moment,
+) -> List<Text> {
+  found = origins.find(@files, sightings, moves, now)
   var news = List<Text>(), files = Map<Text, Tracked>()
   for sighting in sightings {
     path = sighting.path
@@ -109,7 +114,7 @@ fn Ledger.follow_renames(edit self, sightings: [Sighting], moves: [Move]) -> Lis
     if not files.has(path) {
       files[path] = Tracked {
         ..file,
-        presence: if file.presence is :replaced { :replaced } else { :missing },
+        presence: if file.presence is :here { :missing(now) } else { file.presence },
       }
     } else if file.memory.has_overrides() {
       news.push("{path}: replaced by {found[path]}, which ends the overrides that it had")

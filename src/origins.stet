@@ -3,18 +3,27 @@
 // Neither names nor inodes are enough. A rename keeps the inode and changes the name, most editors
 // do the opposite at every save, and the inode that one save frees is often taken by the next.
 import ./ledger { Tracked }
-import ./lines
+import ./lines { Setting }
 import ./scan { Sighting }
+
+// A look in the middle of a rename can miss a file under both names, so it may turn up a bit later.
+const rename_grace = 1m
 
 // A rename of a file or a folder that the system reported.
 pub data Move { from: Text, to: Text }
 
 // Maps each file's path to its path in `known`, and leaves out the files that are new. Two files
 // have the same origin if one is a copy of the other.
-pub fn find(known: Map<Text, Tracked>, sightings: [Sighting], moves: [Move]) -> Map<Text, Text> {
+pub fn find(
+  known: Map<Text, Tracked>,
+  sightings: [Sighting],
+  moves: [Move],
+  now: Moment,
+) -> Map<Text, Text> {
   var origins = by_identity(known, sightings)
   present = Set.of(origins.values() + sightings.map(sighting => sighting.path))
   moved = Set.of(origins.values())
+  gone = just_gone(known, present, now)
   for sighting in sightings {
     path = sighting.path
     if origins.get(path) is some(origin) {
@@ -29,7 +38,7 @@ pub fn find(known: Map<Text, Tracked>, sightings: [Sighting], moves: [Move]) -> 
       origins[path] = origin
     } else if known.has(path) {
       origins[path] = path
-    } else if by_contents(known, present, sighting) is some(origin) {
+    } else if by_contents(known, gone, sighting) is some(origin) {
       origins[path] = origin
     }
   }
@@ -65,26 +74,63 @@ fn before_moves(path: Str, moves: [Move]) -> Text? {
   if earlier == path { none } else { earlier }
 }
 
+// Returns the settings of each file that has only just gone.
+fn just_gone(
+  known: Map<Text, Tracked>,
+  present: Set<Text>,
+  now: Moment,
+) -> Map<Text, List<Setting>> {
+  var gone = Map<Text, List<Setting>>()
+  for path, file in known {
+    is_recent = match file.presence {
+      :here => true
+      :missing(since) => now - since < rename_grace
+      :replaced => false
+    }
+
+    if is_recent and not present.has(path) {
+      gone[path] = lines.parse(file.memory.contents else []).settings
+    }
+  }
+
+  gone
+}
+
 // Recognizes a copy, or a file that was both renamed and saved since the last look. Files for
-// different floors look much alike, so this goes only by overrides, and gives up on a tie.
-fn by_contents(known: Map<Text, Tracked>, present: Set<Text>, sighting: Sighting) -> Text? {
+// different floors look much alike, so this gives up on a tie.
+fn by_contents(
+  known: Map<Text, Tracked>,
+  gone: Map<Text, List<Setting>>,
+  sighting: Sighting,
+) -> Text? {
   contents = try sighting.contents
-  overrides = lines.parse(contents).settings.filter(setting => setting.expiry is not none)
+  settings = lines.parse(contents).settings
+  overrides = settings.filter(setting => setting.expiry is not none)
   if overrides.is_empty() { return none }
 
   var candidates = known.keys().filter(path => {
-    file = known[path]
-    has_just_gone = not present.has(path) and file.presence is :here
-    file.memory.holds(contents)
-      or (has_just_gone and overrides.any(line => file.memory.shows(line)))
+    if known[path].memory.holds(contents) { return true }
+    earlier = gone.get(path) else return false
+    differs_only_by_overrides(earlier, settings)
+      or overrides.any(line => known[path].memory.shows(line))
   })
 
-  prefer(edit candidates, path => not present.has(path) and known[path].presence is :here)
   prefer(edit candidates, path => known[path].memory.holds(contents))
+  prefer(edit candidates, path => gone.has(path))
   prefer(edit candidates, path => file_name(path) == file_name(sighting.path))
 
   first = try candidates.first()
   if candidates.all(path => known[path].memory == known[first].memory) { first } else { none }
+}
+
+fn differs_only_by_overrides(earlier: [Setting], later: [Setting]) -> Bool {
+  if earlier.size != later.size { return false }
+  for index, setting in later {
+    if setting.key != earlier[index].key { return false }
+    if setting.expiry is none and setting.value != earlier[index].value { return false }
+  }
+
+  true
 }
 
 fn prefer(edit candidates: List<Text>, is_better: fn(Str) -> Bool) {

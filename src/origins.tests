@@ -69,6 +69,22 @@ test "a file is renamed and saved between two looks" {
   expect unwound_after([look]) == ["b.conf: t = 18", "c.conf: t = 21\nfan = on"]
 }
 
+test "a file is renamed and its override changed, perhaps with a look that finds neither name" {
+  b = file("b.conf", 2, 2, "{overridden}fan = on\n")
+  renamed = [b, file("c.conf", 3, 3, "t = 24 # expires now\n")]
+  var looks: List<List<Sighting>> = [[b, file("a.conf", 1, 1)], renamed]
+  if each(true, false) { looks.insert(1, [b]) }
+  expect unwound_after(looks) == ["b.conf: t = 18\nfan = on", "c.conf: t = 21"]
+}
+
+test "a new file doesn't take the values of a different one that has gone" {
+  looks: List<List<Sighting>> = [
+    [file("a.conf", 1, 1, "{overridden}floor = 3\n")],
+    [file("c.conf", 3, 3, "t = 25 # expires now\nfloor = 4\n")],
+  ]
+  expect unwound_after(looks) == ["c.conf: left"]
+}
+
 test "files are moved by copying, and told apart by their names or not at all" {
   expect unwound_after([[file("x/a.conf", 3, 3), file("x/b.conf", 4, 4)]])
     == ["x/a.conf: t = 21", "x/b.conf: t = 18"]
@@ -83,10 +99,11 @@ test "a copy is unwound too" {
 }
 
 test "a draft is seen, and then renamed into place" {
+  b = file("b.conf", 2, 2)
   draft = file("new.conf", 3, 3, "t = 26 # expires in 2h\n")
   looks: List<List<Sighting>> = [
-    [file("a.conf", 1, 1), draft],
-    [Sighting { ..draft, path: "a.conf" }],
+    [file("a.conf", 1, 1), b, draft],
+    [Sighting { ..draft, path: "a.conf" }, b],
   ]
-  expect unwound_after(looks) == ["a.conf: t = 21"]
+  expect unwound_after(looks) == ["a.conf: t = 21", "b.conf: t = 18"]
 }

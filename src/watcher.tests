@@ -53,6 +53,18 @@ test "a rename and a first override that come together are followed" with scenar
   })
 }
 
+test "a reported rename is followed, however much else the save changes" with scenarios {
+  with_watcher(_ => {
+    main_host().run_function(() => {
+      io.rename("site/east/a.conf", "site/east/b.conf")
+      io.rename("site/east", "site/west")
+      io.save("site/west/b.conf", "t = 24 # expires in 5s\nfan = on\n")
+    })
+
+    expect becomes_true(6s, () => shows("t = 21\nfan = on\n", "site/west/b.conf"))
+  })
+}
+
 test "half a line isn't taken for a permanent edit" with scenarios {
   with_watcher(_ => {
     main_host().run_function(() => {

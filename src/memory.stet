@@ -69,7 +69,7 @@ pub fn Memory.see(edit self, contents: [u8], times: Times) -> List<Event> {
   before = lines.parse(@contents else []).settings.group_by(setting => setting.key)
   after = parsed.settings.group_by(setting => setting.key)
   lost = before.keys().filter(key => not after.has(key))
-  absent = @absent_entries(before, after, times.saved)
+  absent = Absentees.new(@absent_entries(before, after, times.saved))
 
   // A new line that comes as another goes may be that one under a new name.
   new_base: Base = if @contents is none or not lost.is_empty() { :unknown } else { :absent }
@@ -79,8 +79,8 @@ pub fn Memory.see(edit self, contents: [u8], times: Times) -> List<Event> {
     var stack = Stack.new(new_base)
     if before.get(key) is some(earlier) {
       stack = @stack_of(key, earlier)
-    } else if find_origin(absent, settings[0], times.saved) is some(origin) {
-      stack = absent[origin].stack
+    } else if absent.origin_of(settings[0], times.saved) is some(origin) {
+      stack = absent.entries[origin].stack
       continued.add(origin)
       kind: EventKind = if origin == key { :returned } else { :renamed(origin) }
       if not stack.overrides.is_empty() { events.push(Event { key, kind, after: stack }) }
@@ -98,7 +98,7 @@ pub fn Memory.see(edit self, contents: [u8], times: Times) -> List<Event> {
     }
   }
 
-  for key, entry in absent {
+  for key, entry in absent.entries {
     if after.has(key) or continued.has(key) { continue }
     stack = entry.stack
     if before.has(key) and stack.due(times.now) is :remove {
@@ -148,24 +148,38 @@ pub fn Entry.is_overridden(self, now: Moment) -> Bool {
   @stack.overrides.last() is some(shown) and shown.is_in_force(now)
 }
 
-// Finds the absent setting that a new line continues. That's one that was only just removed, or
-// else the only one with the very same override, whose name or section may have been changed.
-fn find_origin(absent: Map<Key, Entry>, setting: Setting, saved: Moment) -> Key? {
-  key = setting.key
-  if absent.get(key) is some(entry) and entry.state is :removed(at) and saved - at < removal_grace {
-    return key
+// The absent settings by the text of their override, with their name or with their section. A
+// rename changes one of the two.
+data Absentees {
+  entries: Map<Key, Entry>,
+  by_name: Map<(List<u8>, List<u8>), List<Key>> = Map(),
+  by_section: Map<(List<u8>, List<u8>), List<Key>> = Map(),
+}
+
+fn Absentees.new(take entries: Map<Key, Entry>) -> Absentees {
+  var absent = Absentees { entries: Map() }
+  for key, entry in entries {
+    shown = entry.stack.overrides.last() else continue
+    absent.by_name.get_or_insert((shown.text, key.name), []).push(key)
+    absent.by_section.get_or_insert((shown.text, key.section), []).push(key)
   }
 
-  if setting.expiry is none { return none }
-  same = absent.filter_map((other, entry) => if entry.stack.overrides.last()?.text == setting.text {
-    other
-  } else {
-    none
-  })
+  absent.entries = entries
+  absent
+}
 
-  if same.has(key) { return key }
-  if same.filter(other => other.name == key.name) is [only] { return only }
-  if same.filter(other => other.section == key.section) is [only] { return only }
+// Finds the absent setting that a new line continues. That's one that was only just removed, or
+// else the only one with the very same override, whose name or section may have been changed.
+fn Absentees.origin_of(self, setting: Setting, saved: Moment) -> Key? {
+  key = setting.key
+  if @entries.get(key) is some(entry) and entry.state is :removed(at) {
+    if saved - at < removal_grace or entry.stack.overrides.last()?.text == setting.text {
+      return key
+    }
+  }
+
+  if @by_name.get((setting.text, key.name)) is some([only]) { return only }
+  if @by_section.get((setting.text, key.section)) is some([only]) { return only }
   none
 }
 

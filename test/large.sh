@@ -14,7 +14,13 @@ cp site/big.conf big
 "$PROGRAM" once site
 
 for number in $(seq 500); do cp overridden "site/$number.conf"; done
-write site/big.conf 50000 '24 # expires now'
+write site/big.conf 50000 '24 # expires in 1h'
+"$PROGRAM" once site 2> /dev/null
+
+# A new heading renames all 50,000 at once.
+sed -i '1i [east]' site/big.conf big
+"$PROGRAM" once site 2> /dev/null
+sed -i 's/in 1h/now/' site/big.conf
 "$PROGRAM" once site 2> /dev/null
 
 cmp big site/big.conf

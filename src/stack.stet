@@ -103,7 +103,7 @@ pub fn Stack.see_permanent(edit self, permanent: Permanent, now: Moment) -> Outc
   // No earlier value is left that an expiry could bring back.
   claim @base == :line(permanent) and @overrides.is_empty()
 
-  is_expiry = @due(now) is :write(_) and @base == :line(permanent) and @have_expired_from(0, now)
+  is_expiry = @base == :line(permanent) and @have_expired_from(0, now)
   ended = replace(edit @overrides, [])
   @base = :line(permanent)
   if ended.is_empty() {
@@ -126,6 +126,17 @@ pub fn Stack.see_override(edit self, seen: Override, now: Moment) -> Outcome {
     and top.dated_text == seen.dated_text
   claim @overrides.size - 1 <= (old @overrides).size
   claim every index in 0..@overrides.size - 1 { @overrides[index] == (old @overrides)[index] }
+
+  // A hidden override that's in force keeps its place and its time, even if the top one has
+  // expired.
+  claim every index in 0..(old @overrides).size - 1 {
+    if now < (old @overrides)[index].until {
+      index < @overrides.size and @overrides[index].until == (old @overrides)[index].until
+    }
+  }
+
+  // The first override is recorded just as it was seen.
+  claim if (old @overrides).is_empty() { @overrides == [seen] }
 
   // Another value doesn't cost an override that's in force its place, and gets its own time.
   claim if (old @overrides).last() is some(shown)

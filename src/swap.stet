@@ -13,10 +13,11 @@ Note is Bytes { is_saved = true }
 // Changes the file if it holds `expected` and nobody is writing to it. Read it again to learn
 // whether it did.
 pub fn replace_if_unchanged(root: io.Folder, path: Str, expected: [u8], replacement: [u8]) {
-  // The file isn't touched until a crash could be recovered from, and it has just been checked.
-  claim before exchange(_, _) {
-    io.Folder.save returned _ and last holds(root, path, expected) returned true
-  }
+  // A file isn't touched until a note is on the disk, from this call or an unfinished one.
+  claim before exchange(_, _) { io.Folder.save returned _ or own_files.read returned some(_) }
+
+  // Nor unless its contents have been checked, and were found as they should be.
+  claim before exchange(_, target) { last holds(_, target, _) returned true }
 
   own_files.prepare(root)
   recover(root)

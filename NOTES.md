@@ -9,6 +9,9 @@
   came back would undo it.
 - **What if the value underneath was never seen,** as in a file that arrives with an override in it?
   Nothing is guessed. The line stays, and the next shift is told.
+- **Is `24 # expires 22:00` a new override if it's saved again after 22:00?** Yes, until the next
+  22:00, since tomorrow's edit looks the same. So an old copy saved from an open editor restarts it,
+  and the log says so. One whose expiry has a date is unwound again at once.
 
 ## Rules that must always hold
 1. When an override expires, the line gets the newest override still in force, or else the
@@ -18,3 +21,46 @@
 4. An override isn't ended early, and nothing else in the file changes.
 5. The value underneath isn't forgotten in a save, a rename, a crash or a power cut.
 6. Each expiry is in the shift log, once.
+
+## Other rules
+Lines
+- The word `expires`, `expire` or `expiry` anywhere in a line's comment marks it as temporary.
+- A line whose expiry can't be read, or whose name is repeated in its section, is left alone and
+  reported. Its overrides are kept until it's mended. A date with no time can't be read.
+- An expiry comment that isn't on a `name = value` line does nothing, and is reported. A setting is
+  one line, in any encoding that extends ASCII.
+- A value comes back with the comment that it had. An override comes back with its expiry as a date.
+- Removing a line is a permanent edit, unless it's back within a minute, or comes back with the same
+  override while that's in force. A line that's moved to another existing file counts as added there.
+- An override follows its line to a new name or section if its text is unchanged. If a save adds an
+  override and drops another line, or refills an emptied file, the value underneath is unknown.
+
+Times
+- `22:00` and `in 2h` count from the file's modification time when the override is first seen.
+  Saving the same expiry again doesn't restart it.
+- When the clocks change, a time that comes twice is the first one after the save, and one that's
+  skipped moves forward with the clocks. The time zone is read at startup.
+
+Files
+- Saves less than about 50 ms apart, or during a round, count as one. Edits that inotify doesn't
+  report, as on a network disk, are found within 30 s.
+- A file that's open for writing isn't read or changed until it's closed. Linux only tells that to
+  root or the file's owner. For anyone else, a file is read once it has been still for a second.
+- Hidden files and folders are ignored, and symbolic links aren't followed.
+- A file is replaced whole and keeps its permissions, so its other hard links keep the old contents.
+  It has to be on the same mount as the watched folder.
+- A save that collides with an expiry is put back. If the file has been saved yet again, it's kept
+  as `.lapse/conflict-…` and reported. A disk that can't swap two files, such as NFS, leaves a short
+  gap in which such a save is lost.
+- A file that leaves the folder is remembered, and is unwound when it returns. An exact copy of a
+  file is unwound too.
+- A new file is taken for one that has just gone if it has one of that file's overrides, or differs
+  from it only by overrides. If that fits several files, the values underneath are unknown.
+
+The log and the watcher
+- The log has overrides, what became of them and, marked ATTENTION, each problem that lasts 2 s.
+  Permanent edits that end no override aren't logged. Entries also go to standard error.
+- `shift.log` is created with mode 640, and may be rotated. `.lapse` is private, so open it to
+  whoever should run `status`.
+- Only one `watch` or `once` runs on a folder at a time. `watch` stops if the folder is moved, and
+  neither starts if what's remembered is damaged.

@@ -59,7 +59,8 @@ Files
 
 The log and the watcher
 - The log has overrides, what became of them and, marked ATTENTION, each problem that lasts 2 s.
-  Permanent edits that end no override aren't logged. Entries also go to standard error.
+  `once` logs problems without that wait. Permanent edits that end no override aren't logged. Entries
+  also go to standard error.
 - `shift.log` is created with mode 640, and may be rotated. `.lapse` is private, so open it to
   whoever should run `status`.
 - Only one `watch` or `once` runs on a folder at a time. `watch` stops if the folder is moved, and

@@ -50,8 +50,9 @@ Files
 - A file is replaced whole and keeps its permissions, so its other hard links keep the old contents.
   It has to be on the same mount as the watched folder.
 - A save that collides with an expiry is put back. If the file has been saved yet again, it's kept
-  as `.lapse/conflict-…` and reported. A disk that can't swap two files, such as NFS, leaves a short
-  gap in which such a save is lost.
+  as `.lapse/conflict-…` and reported. If that second save collides with the putting back, it's the
+  one that's kept there. A disk that can't swap two files, such as NFS, leaves a short gap in which
+  such a save is lost.
 - A file that leaves the folder is remembered, and is unwound when it returns. An exact copy of a
   file is unwound too.
 - A new file is taken for one that has just gone if it has one of that file's overrides, or differs

@@ -13,29 +13,83 @@ Note is Bytes { is_saved = true }
 // Changes the file if it holds `expected` and nobody is writing to it. Read it again to learn
 // whether it did.
 pub fn replace_if_unchanged(root: io.Folder, path: Str, expected: [u8], replacement: [u8]) {
-  // A file isn't touched until a note is on the disk, from this call or an unfinished one.
-  claim before exchange(_, _) { io.Folder.save returned _ or own_files.read returned some(_) }
+  claim never uses files except [own_files.prepare, recover, swap_in]
 
-  // Nor unless its contents have been checked, and were found as they should be.
-  claim before exchange(_, target) { last holds(_, target, _) returned true }
+  // It makes the change that was asked for, once any earlier one has been finished,
+  claim before swap_in(_, target, from, to) {
+    target == path and from == expected and to == replacement and recover returned _
+  }
+
+  // and then examines what came out.
+  claim if succeeds {
+    swap_in returned _ and after swap_in(_, _, _, _) returned _ { recover returned _ }
+  }
 
   own_files.prepare(root)
   recover(root)
-  root.stage(path, replacement, at: draft)
-  root.save(swap_note, bytes.encode(Note { path, expected, replacement }))
-  if holds(root, path, expected) { exchange(root, path) }
+  swap_in(root, path, expected, replacement)
   recover(root)
+}
+
+fn swap_in(root: io.Folder, path: Str, expected: [u8], replacement: [u8]) {
+  // A file isn't touched until the new contents and a note of this very change are on the disk,
+  claim before exchange(_, _) {
+    io.Folder.stage(path: path, data: replacement, at: draft) returned _
+      and any save_note(_, note) returned _ {
+        note.path == path and note.expected == expected and note.replacement == replacement
+      }
+  }
+
+  // nor unless the latest check found the expected bytes in it.
+  claim before exchange(_, target) {
+    target == path and last holds(_, path, expected) returned true
+  }
+
+  root.stage(path, replacement, at: draft)
+  save_note(root, Note { path, expected, replacement })
+  if holds(root, path, expected) { exchange(root, path) }
+}
+
+fn save_note(root: io.Folder, note: Note) {
+  claim if succeeds {
+    io.Folder.save(path: swap_note, data: bytes.encode(note), durable: true) returned _
+  }
+
+  root.save(swap_note, bytes.encode(note))
+}
+
+fn read_note(root: io.Folder) -> Note? {
+  saved = try own_files.read(root, swap_note)
+  bytes.try_decode<Note>(saved) else fail Damaged { path: root.name_of(swap_note) }
 }
 
 fn exchange(root: io.Folder, path: Str) {
   // Some disks, such as NFS, can't swap. There the check just before has to do.
+  claim before io.Folder.rename(_, _, _, _, _) { io.Folder.swap returned false }
+
   if not root.swap(draft, path) { root.rename(draft, path) }
 }
 
 // Finishes a replacement, however far it got. Until then, a file may be missing someone's save.
 pub fn recover(root: io.Folder) {
-  if own_files.read(root, swap_note) is some(saved) {
-    note = bytes.try_decode<Note>(saved) else fail Damaged { path: root.name_of(swap_note) }
+  // A save is only put back over the watcher's own bytes, and never over a later save.
+  claim before exchange(_, target) {
+    last read_note returned some(note)
+      and target == note.path
+      and last holds(_, note.path, note.replacement) returned true
+  }
+
+  // What came out of a swap is only thrown away if it's nobody's save.
+  claim before io.Folder.remove(_, _, _) {
+    last read_note returned none
+      or io.Folder.rename_new(from: draft) returned _
+      or (last has_displaced_save returned false
+        and after exchange(_, _) returned _ { has_displaced_save returned false })
+  }
+
+  claim before has_displaced_save(_, note) { last read_note returned some(saved) and saved == note }
+
+  if read_note(root) is some(note) {
     if has_displaced_save(root, note) and holds(root, note.path, note.replacement) {
       exchange(root, note.path)
     }
@@ -49,12 +103,28 @@ pub fn recover(root: io.Folder) {
 }
 
 fn has_displaced_save(root: io.Folder, note: Note) -> Bool {
+  claim if succeeds and not result {
+    io.Folder.exists(_, draft) returned false
+      or holds(_, draft, note.expected) returned true
+      or holds(_, draft, note.replacement) returned true
+  }
+
   root.exists(draft)
     and not holds(root, draft, note.expected)
     and not holds(root, draft, note.replacement)
 }
 
 fn holds(root: io.Folder, path: Str, expected: [u8]) -> Bool {
+  // It's true just when the file was read, and had those very bytes.
+  claim if succeeds {
+    result
+      == any io.Folder.read(_, name, _) returned contents { name == path and contents == expected }
+  }
+
+  claim if succeeds and result {
+    any io.Folder.is_open_for_writing(_, name) returned answer { name == path and answer != true }
+  }
+
   if root.stat(path)?.kind != :file or root.is_open_for_writing(path) == true { return false }
   contents = root.read(path) catch io.Error { reason: :missing | :changed, .. } { return false }
   contents == expected

@@ -36,17 +36,18 @@ test "the file is replaced, and keeps its permissions" with scenarios {
   })
 }
 
-test "a save at any moment is kept" with scenarios {
+test "a save at any moment is kept, even one of the same size" with scenarios {
   with_file(() => {
+    theirs = each("theirs", "odd", "older", "")
     operation = each(1..=most_operations)
     (_, saved) = sim.pause_at_file_operation(
       operation,
       1m,
       () => run_command(""),
-      _ => write_file("site/a.conf", "theirs"),
+      _ => write_file("site/a.conf", theirs),
     )
     if operation == most_operations { expect saved is none }
-    expect read_file("site/a.conf") == if saved is none { "new" } else { "theirs" }
+    expect read_file("site/a.conf") == if saved is none { "new" } else { theirs }
   })
 }
 
@@ -85,5 +86,36 @@ test "if the file was saved again meanwhile, both saves are kept" with scenarios
     expect run_command("recover").exit_code == 0
     expect read_file("site/a.conf") == "newer"
       and read_file("site/.lapse/conflict-1-a.conf") == "theirs"
+  })
+}
+
+test "a save at any moment of putting another back loses neither" with scenarios {
+  with_file(() => {
+    crash_with_displaced_save("new")
+    operation = each(1..=most_operations)
+    (_, saved) = sim.pause_at_file_operation(
+      operation,
+      1m,
+      () => run_command("recover"),
+      _ => write_file("site/a.conf", "now"),
+    )
+    if operation == most_operations { expect saved is none }
+
+    kept = (read_file("site/a.conf"), read_file("site/.lapse/conflict-1-a.conf"))
+    if saved is none {
+      expect kept is (some("theirs"), none)
+    } else {
+      // The earlier save only stands if the later one came just as that was swapped back in.
+      expect kept is (some("now"), none | some("theirs")) | (some("theirs"), some("now"))
+    }
+  })
+}
+
+test "a damaged note stops the recovery, and nothing is thrown away" with scenarios {
+  with_file(() => {
+    crash_with_displaced_save("new")
+    write_file("site/{swap_note}", "nonsense")
+    expect run_command(each("", "recover")).exit_code == 1
+    expect read_file("site/a.conf") == "new" and read_file("site/{draft}") == "theirs"
   })
 }

@@ -72,11 +72,12 @@ fn exchange(root: io.Folder, path: Str) {
 
 // Finishes a replacement, however far it got. Until then, a file may be missing someone's save.
 pub fn recover(root: io.Folder) {
-  // A save is only put back over the watcher's own bytes, and never over a later save.
+  // A save is only put back over bytes that the watcher found or wrote, and not over a later edit.
   claim before exchange(_, target) {
     last read_note returned some(note)
       and target == note.path
-      and last holds(_, note.path, note.replacement) returned true
+      and last holds(_, note.path, found) returned true
+      and (found == note.replacement or found == note.expected)
   }
 
   // What came out of a swap is only thrown away if it's nobody's save.
@@ -90,7 +91,9 @@ pub fn recover(root: io.Folder) {
   claim before has_displaced_save(_, note) { last read_note returned some(saved) and saved == note }
 
   if read_note(root) is some(note) {
-    if has_displaced_save(root, note) and holds(root, note.path, note.replacement) {
+    // The file has its old bytes again if a power cut undid the swap, after a save to the new file.
+    if has_displaced_save(root, note)
+        and (holds(root, note.path, note.replacement) or holds(root, note.path, note.expected)) {
       exchange(root, note.path)
     }
 

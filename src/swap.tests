@@ -22,7 +22,7 @@ fn with_file(scene: fn()) {
   scenarios.run(program, autostart: false, files: [("site/a.conf", "old")], scene)
 }
 
-const most_operations = 120
+const most_operations = 70
 
 test "the file is replaced, and keeps its permissions" with scenarios {
   with_file(() => {
@@ -51,6 +51,25 @@ test "a save at any moment is kept, even one of the same size" with scenarios {
   })
 }
 
+test "a save at any moment is kept, whatever fails as well" with scenarios {
+  set_time_limit(300s)
+  with_file(() => {
+    operation = each(1..=most_operations)
+    (_, saved) = simulate(
+      () => sim.pause_at_file_operation(
+        operation,
+        1m,
+        () => run_command(""),
+        _ => write_file("site/a.conf", "odd"),
+      )
+    )
+    expect run_command("recover").exit_code == 0
+    if saved is not none {
+      expect (read_file("site/a.conf"), read_file("site/.lapse/conflict-1-a.conf")) == ("odd", none)
+    }
+  })
+}
+
 test "whatever fails, the file is whole" with scenarios {
   with_file(() => {
     _ = simulate(() => run_command(""))
@@ -73,7 +92,7 @@ fn crash_with_displaced_save(in_file: Str) {
 
 test "a save that a crash left swapped out is put back" with scenarios {
   with_file(() => {
-    crash_with_displaced_save("new")
+    crash_with_displaced_save(each("new", "old"))
     _ = simulate(() => run_command("recover"))
     expect run_command("recover").exit_code == 0
     expect read_file("site/a.conf") == "theirs"

@@ -29,10 +29,39 @@ const letters = ascii_set_where(c => c.is_letter())
 const after_expiry_word = ascii_set(" \t:")
 const note_marks = ascii_set("#;,()")
 
+spec fn starts_line(contents: [u8], at: Int) -> Bool {
+  at == 0 or contents.get(at - 1) == '\n' or (at == 3 and contents.starts_with(byte_order_mark))
+}
+
+// The setting's `line_span` is one whole line, and its `text` is the rest of that line from
+// `text_span.start`, less the line ending.
+spec fn is_one_line(setting: Setting, contents: [u8]) -> Bool {
+  (line, text) = (setting.line_span, setting.text_span)
+  line.start < text.start
+    and text.end <= line.end <= contents.size
+    and starts_line(contents, line.start)
+    and (line.end == contents.size or contents[line.end - 1] == '\n')
+    and contents[text.start..text.end] == setting.text
+    and (every at in line.start..line.end - 1 { contents[at] != '\n' })
+    and every at in text.end..line.end { contents[at] is '\r' | '\n' }
+    and not setting.text.has('\n')
+}
+
 pub fn parse(contents: [u8]) -> Parsed {
+  // So a splice at a setting's span can't touch another line.
+  claim every setting in result.settings { is_one_line(setting, contents) }
+  claim every index in 1..result.settings.size {
+    result.settings[index - 1].line_span.end <= result.settings[index].line_span.start
+  }
+
   var parsed = Parsed {}, section = List<u8>()
   var start: Size = if contents.starts_with(byte_order_mark) { 3 } else { 0 }
   while start < contents.size {
+    invariant start >= contents.size or starts_line(contents, start)
+    invariant every setting in parsed.settings {
+      is_one_line(setting, contents) and setting.line_span.end <= start
+    }
+
     newline = start + contents[start..].find_or_end('\n')
     line_span = Span { start, end: min(newline + 1, contents.size) }
     line = contents[start..newline].strip_suffix("\r") else contents[start..newline]
@@ -54,6 +83,13 @@ pub fn parse(contents: [u8]) -> Parsed {
 }
 
 fn parse_setting(line: [u8], section: [u8], line_span: Span) -> Setting? {
+  claim if result is some(setting) {
+    setting.line_span == line_span
+      and line_span.start < setting.text_span.start
+      and setting.text_span.end == line_span.start + line.size
+      and setting.text == line[setting.text_span.start - line_span.start..]
+  }
+
   equals = try line.find('=')
   name = line[..equals].trim()
   if name.is_empty() or name.starts_with("[") or name.find_in(comment_marks) is not none {
@@ -135,10 +171,33 @@ fn find_expiry(text: [u8], comment: Size) -> Span? {
 // Replaces some bytes of a file, or of a line.
 pub data Splice { span: Span, bytes: List<u8> }
 
+// Where the last of those splices ends.
+spec fn end_of(splices: [Splice]) -> Int { splices.last()?.span.end else 0 }
+
+spec fn part(contents: [u8], start: Int, end: Int) -> [u8] {
+  if 0 <= start <= end <= contents.size { contents[start..end] } else { [] }
+}
+
+// For each splice, the bytes that were between it and the one before, and then its own.
+spec fn spliced_so_far(contents: [u8], splices: [Splice]) -> [u8] {
+  last = splices.last() else return []
+  earlier = splices[..splices.size - 1]
+  spliced_so_far(contents, earlier) + part(contents, end_of(earlier), last.span.start) + last.bytes
+}
+
+// The contents with each span replaced, and every other byte as it was.
+pub spec fn with_splices(contents: [u8], splices: [Splice]) -> [u8] {
+  spliced_so_far(contents, splices) + part(contents, end_of(splices), contents.size)
+}
+
 // The splices have to be in order, and mustn't overlap.
 pub fn apply(contents: [u8], splices: [Splice]) -> List<u8> {
+  claim result == with_splices(contents, splices)
+
   var spliced = List<u8>(), done: Size = 0
-  for splice in splices {
+  for at, splice in splices {
+    invariant done == end_of(splices[..at]) and spliced == spliced_so_far(contents, splices[..at])
+
     spliced.extend(contents[done..splice.span.start])
     spliced.extend(splice.bytes)
     done = splice.span.end

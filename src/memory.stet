@@ -223,8 +223,46 @@ pub fn Memory.drop_hidden(edit self, now: Moment) -> List<Event> {
   events
 }
 
+// The rules for an expiry, as a change to one line of the file. It's apart from `Stack.due`, so
+// that each checks the other.
+spec fn change_to(setting: Setting, entries: Map<Key, Entry>, now: Moment) -> Splice? {
+  entry = try entries.get(setting.key)
+  overrides = entry.stack.overrides
+  shown = try overrides.last()
+  if entry.state is not :clear or now < shown.until { return none }
+  if overrides.find_last_where(each => now < each.until) is some(newest) {
+    return Splice { span: setting.text_span, bytes: overrides[newest].dated_text }
+  }
+
+  match entry.stack.base {
+    :line(permanent) => Splice { span: setting.text_span, bytes: permanent.text }
+    :absent => Splice { span: setting.line_span, bytes: [] }
+    :unknown => none
+  }
+}
+
+spec fn changes_to(settings: [Setting], entries: Map<Key, Entry>, now: Moment) -> [Splice] {
+  last = settings.last() else return []
+  earlier = changes_to(settings[..settings.size - 1], entries, now)
+  if change_to(last, entries, now) is some(change) { earlier + [change] } else { earlier }
+}
+
 // Returns what the file should hold now, if an expiry makes that differ from what it does hold.
 pub fn Memory.unwound(self, now: Moment) -> List<u8>? {
+  // Each line that's due gets its value, all at once, and no other byte changes.
+  claim if @contents is some(contents) and lines.parse(contents) returns parsed {
+    (result else contents)
+      == lines.with_splices(contents, changes_to(parsed.settings, @entries, now))
+  }
+
+  // A file is never rewritten for nothing, or before one of its overrides has expired.
+  claim if result is some(changed) { @contents is some(contents) and changed != contents }
+  claim if result is not none {
+    any _, entry in @entries {
+      entry.state is :clear and entry.stack.overrides.last() is some(shown) and shown.until <= now
+    }
+  }
+
   if @entries.all(
     (_, entry) => entry.state is not :clear or entry.stack.due(now) is :nothing | :stuck
   ) {
@@ -233,7 +271,10 @@ pub fn Memory.unwound(self, now: Moment) -> List<u8>? {
 
   contents = try @contents
   var splices = List<Splice>()
-  for setting in lines.parse(contents).settings {
+  settings = lines.parse(contents).settings
+  for at, setting in settings {
+    invariant splices == changes_to(settings[..at], @entries, now)
+
     entry = @entries.get(setting.key) else continue
     if entry.state is not :clear { continue }
     match entry.stack.due(now) {

@@ -65,6 +65,16 @@ test "an unclear line is left alone, and doesn't cost the value underneath" {
   expect desk.at(3) == "t = 21"
 }
 
+test "an unclear line is left alone while another line of its file expires" {
+  unclear = each("t = 25 # expires tonight", "t = 24 # expires 01:00\nt = 22")
+  var desk = after_saves([
+    "t = 21\nfan = off",
+    "t = 24 # expires 01:00\nfan = on # expires 02:00",
+    "{unclear}\nfan = on # expires 02:00",
+  ])
+  expect desk.at(2) == "{unclear}\nfan = off"
+}
+
 test "an old copy that's saved from an editor is unwound to the latest permanent value" {
   stale = "t = 24 # expires 2027-01-08 01:00"
   var desk = after_saves(["t = 21", stale, "t = 22"])

@@ -32,7 +32,7 @@ pub fn parse(written: Str, saved: Moment, local: Zone) -> Expiry? {
   Expiry { until, dated: written }
 }
 
-fn dated(until: Moment, local: Zone) -> Expiry { Expiry { until, dated: show(until, local) } }
+pub fn dated(until: Moment, local: Zone) -> Expiry { Expiry { until, dated: show(until, local) } }
 
 fn next_time(time_of_day: time.TimeOfDay, saved: Moment, local: Zone) -> Moment? {
   date = local.to_local(saved).date

@@ -196,8 +196,13 @@ fn see_lines(edit stack: Stack, settings: [Setting], times: Times) -> (State, Ou
   setting = settings[settings.size - 1]
   span = setting.expiry else return (:clear, stack.see_permanent(permanent_of(setting), times.now))
   written = setting.text[span.start..span.end]
-  ends = expiry.parse(written.utf8_lossy(), times.saved, times.local)
+  var ends = expiry.parse(written.utf8_lossy(), times.saved, times.local)
     else return (:bad_expiry(written.utf8_lossy()), :unchanged)
+
+  // An expiry that's saved again keeps its time, so that's the date that it has to come back with.
+  if stack.end_if_shown(setting.value, written) is some(until) and until != ends.until {
+    ends = expiry.dated(until, times.local)
+  }
 
   seen = Override {
     value: setting.value,

@@ -46,6 +46,16 @@ test "saving the file again doesn't restart an override" {
   expect desk.at(2) == "t = 21\nfan = on"
 }
 
+test "an override comes back with its true date, however often the file was saved meanwhile" {
+  var desk = after_saves(["t = 21", "t = 24 # expires in 5h"])
+  _ = desk.at(2)
+  note = each("", ", Ann")
+  desk.save("t = 24 # expires in 5h{note}\nfan = on")
+  desk.save("t = 26 # expires in 1h\nfan = on")
+  expect desk.at(3) == "t = 24 # expires 2027-01-08 05:00{note}\nfan = on"
+  expect desk.at(5) == "t = 21\nfan = on"
+}
+
 test "a line that an override added is removed" {
   var desk = after_saves(["t = 21\n", "boost = on # expires 02:00\nt = 21\n"])
   expect desk.at(2) == "t = 21\n"

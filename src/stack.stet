@@ -162,13 +162,19 @@ pub fn Stack.see_override(edit self, seen: Override, now: Moment) -> Outcome {
 
   if @overrides.last() is some(shown) and shown.value == seen.value {
     was = shown.until
-    until = if shown.expiry == seen.expiry { was } else { seen.until }
+    until = @end_if_shown(seen.value, seen.expiry) else seen.until
     @overrides[@overrides.size - 1] = Override { ..seen, until }
     return if until == was { :unchanged } else { :rescheduled(was) }
   }
 
   @overrides.push(seen)
   :started
+}
+
+// Returns when the line's override ends, if it has this value and its expiry was written this way.
+pub fn Stack.end_if_shown(self, value: [u8], expiry: [u8]) -> Moment? {
+  shown = try @overrides.last()
+  if shown.value == value and shown.expiry == expiry { shown.until } else { none }
 }
 
 // Finds the hidden override that an expiry has put back on the line, if that's what `seen` is. It

@@ -33,7 +33,8 @@ Lines
 - Removing a line is a permanent edit, unless it's back within a minute, or comes back with the same
   override while that's in force. A line that's moved to another existing file counts as added there.
 - An override follows its line to a new name or section if its text is unchanged. If a save adds an
-  override and drops another line, or refills an emptied file, the value underneath is unknown.
+  override and drops a line that wasn't due to go, or refills an emptied file, the value underneath
+  is unknown.
 
 Times
 - `22:00` and `in 2h` count from the file's modification time when the override is first seen.

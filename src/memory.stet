@@ -68,11 +68,14 @@ pub fn Memory.see(edit self, contents: [u8], times: Times) -> List<Event> {
   parsed = lines.parse(contents)
   before = lines.parse(@contents else []).settings.group_by(setting => setting.key)
   after = parsed.settings.group_by(setting => setting.key)
-  lost = before.keys().filter(key => not after.has(key))
   absent = Absentees.new(@absent_entries(before, after, times.saved))
 
-  // A new line that comes as another goes may be that one under a new name.
-  new_base: Base = if @contents is none or not lost.is_empty() { :unknown } else { :absent }
+  // A new line that comes as another goes may be that one under a new name. That doesn't matter if
+  // the other was due to go, since nothing was under it either.
+  is_line_lost = before.any((key, earlier) => {
+    not after.has(key) and @stack_of(key, earlier).due(times.now) is not :remove
+  })
+  new_base: Base = if @contents is none or is_line_lost { :unknown } else { :absent }
 
   var events = List<Event>(), entries = Map<Key, Entry>(), continued = Set<Key>()
   for key, settings in after {

@@ -46,6 +46,31 @@ test "a permanent edit at any moment of an expiry stands" with scenarios {
   })
 }
 
+test "a line that's added for a while at any moment of another's removal is removed too"
+    with scenarios {
+  set_time_limit(120s)
+  with_site(() => {
+    run_once()
+    save("a.conf", "t = 9\nfan = on # expires 10:00\n")
+    run_once()
+    move_clock(2h)
+
+    operation = each(1..=most_operations)
+    _ = sim.pause_at_file_operation(
+      operation,
+      1m,
+      () => run_command("once site"),
+      _ => {
+        write_file("site/a.conf", "{read_file("site/a.conf") else ""}pump = on # expires 12:00\n")
+      },
+    )
+
+    move_clock(2h)
+    run_once()
+    expect read_file("site/a.conf") == "t = 9\n"
+  })
+}
+
 test "two runs at once unwind and log an override once" with scenarios {
   with_site(() => {
     run_once()

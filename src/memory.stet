@@ -63,22 +63,92 @@ pub fn Memory.next_expiry(self, after: Moment) -> Moment? {
     .min()
 }
 
+// Whether the entry, or the lack of one, is right for the lines that have its key.
+spec fn fits(entry: Entry?, settings: [Setting]) -> Bool {
+  // A permanent edit leaves nothing that an expiry could act on.
+  if settings.all(setting => setting.expiry is none) { return entry is none }
+  some(Entry { stack, state }) = entry else return false
+  [only] = settings else return state is :repeated
+  state is :bad_expiry(_)
+    or (state is :clear
+      and stack.overrides.last() is some(top)
+      and top.value == only.value
+      and top.text == only.text)
+}
+
+// Whether a stack still has the same permanent value, and each hidden override that's in force.
+spec fn keeps(was: Stack, stack: Stack, now: Moment) -> Bool {
+  stack.base == was.base and every index in 0..was.overrides.size - 1 {
+    if now < was.overrides[index].until {
+      index < stack.overrides.size and stack.overrides[index].until == was.overrides[index].until
+    }
+  }
+}
+
+// Whether the entry has what was known of its setting, from an entry or else from its lines.
+spec fn follows(entry: Entry, was: Entry?, earlier: [Setting], now: Moment) -> Bool {
+  if was is some(known) { return keeps(known.stack, entry.stack, now) }
+  [only] = earlier else return entry.stack.base is :unknown
+  entry.stack.base is :line(under) and under.value == only.value and under.text == only.text
+}
+
 // Records the file's latest contents.
 pub fn Memory.see(edit self, contents: [u8], times: Times) -> List<Event> {
+  claim @contents == contents
+
+  // What's remembered of each setting in the file agrees with its lines.
+  claim if lines.parse(contents) returns parsed and by_key(parsed.settings) returns save {
+    every key, settings in save { fits(@entries.get(key), settings) }
+  }
+
+  // What was under a line is still there, unless a permanent edit has taken its place.
+  claim if lines.parse(old @contents else []) returns parsed
+      and by_key(parsed.settings) returns save {
+    every key, entry in @entries {
+      if save.get(key) is some(earlier) {
+        follows(entry, (old @entries).get(key), earlier, times.now)
+      }
+    }
+  }
+
+  // Nothing is guessed about a file that's seen for the first time.
+  claim if old @contents is none and (old @entries).is_empty() {
+    every _, entry in @entries { entry.stack.base is :unknown }
+  }
+
   parsed = lines.parse(contents)
-  before = lines.parse(@contents else []).settings.group_by(setting => setting.key)
-  after = parsed.settings.group_by(setting => setting.key)
+  before = by_key(lines.parse(@contents else []).settings)
+  after = by_key(parsed.settings)
   absent = Absentees.new(@absent_entries(before, after, times.saved))
+
+  prove if @contents is none { before.is_empty() }
+  prove if @contents is none and @entries.is_empty() { absent.entries.is_empty() }
 
   // A new line that comes as another goes may be that one under a new name. That doesn't matter if
   // the other was due to go, since nothing was under it either.
   is_line_lost = before.any((key, earlier) => {
     not after.has(key) and @stack_of(key, earlier).due(times.now) is not :remove
   })
+
   new_base: Base = if @contents is none or is_line_lost { :unknown } else { :absent }
 
   var events = List<Event>(), entries = Map<Key, Entry>(), continued = Set<Key>()
   for key, settings in after {
+    invariant every done, its in after {
+      if not _rest.has(done) { fits(entries.get(done), its) }
+    }
+
+    invariant if @contents is none and @entries.is_empty() {
+      every _, entry in entries { entry.stack.base is :unknown }
+    }
+
+    invariant every done, _ in entries { after.has(done) and not _rest.has(done) }
+    invariant every done, entry in entries {
+      if before.get(done) is some(earlier) {
+        follows(entry, @entries.get(done), earlier, times.now)
+      }
+    }
+
     var stack = Stack.new(new_base)
     if before.get(key) is some(earlier) {
       stack = @stack_of(key, earlier)
@@ -102,6 +172,15 @@ pub fn Memory.see(edit self, contents: [u8], times: Times) -> List<Event> {
   }
 
   for key, entry in absent.entries {
+    invariant if @contents is none and @entries.is_empty() {
+      every _, kept in entries { kept.stack.base is :unknown }
+    }
+
+    invariant every done, its in after { fits(entries.get(done), its) }
+    invariant every done, kept in entries {
+      if before.get(done) is some(earlier) { follows(kept, @entries.get(done), earlier, times.now) }
+    }
+
     if after.has(key) or continued.has(key) { continue }
     stack = entry.stack
     if before.has(key) and stack.due(times.now) is :remove {
@@ -123,6 +202,16 @@ pub fn Memory.see(edit self, contents: [u8], times: Times) -> List<Event> {
 // The lines that have each key, in one save.
 type Save = Map<Key, List<Setting>>
 
+fn by_key(settings: [Setting]) -> Save {
+  claim if settings.is_empty() { result.is_empty() }
+  claim every setting in settings { result.has(setting.key) }
+  claim every key, group in result {
+    not group.is_empty() and group == settings.filter(setting => setting.key == key)
+  }
+
+  settings.group_by(setting => setting.key)
+}
+
 // `earlier` are the setting's lines in the last save.
 fn Memory.stack_of(self, key: Key, earlier: [Setting]) -> Stack {
   if @entries.get(key) is some(entry) { return entry.stack }
@@ -131,6 +220,15 @@ fn Memory.stack_of(self, key: Key, earlier: [Setting]) -> Stack {
 
 // Returns the settings that this save removes, and those removed earlier that could still return.
 fn Memory.absent_entries(self, before: Save, after: Save, saved: Moment) -> Map<Key, Entry> {
+  claim every key, entry in result {
+    entry.state is :removed(_)
+      and if before.get(key) is some(earlier) {
+        every now: Moment { follows(entry, @entries.get(key), earlier, now) }
+      } else {
+        @entries.get(key) == entry
+      }
+  }
+
   var absent = Map<Key, Entry>()
   for key, entry in @entries {
     if entry.state is :removed(at) and (saved - at < removal_grace or entry.is_overridden(saved)) {
@@ -160,6 +258,8 @@ data Absentees {
 }
 
 fn Absentees.new(take entries: Map<Key, Entry>) -> Absentees {
+  claim identical(result.entries, entries)
+
   var absent = Absentees { entries: Map() }
   for key, entry in entries {
     shown = entry.stack.overrides.last() else continue
@@ -192,6 +292,12 @@ fn permanent_of(setting: Setting) -> Permanent {
 
 // `settings` are all the lines that have one key.
 fn see_lines(edit stack: Stack, settings: [Setting], times: Times) -> (State, Outcome) {
+  claim if settings.all(setting => setting.expiry is none) {
+    result.0 is :clear and stack.overrides.is_empty()
+  } else {
+    fits(Entry { stack, state: result.0 }, settings) and keeps(old stack, stack, times.now)
+  }
+
   if settings.size > 1 and settings.any(setting => setting.expiry is not none) {
     return (:repeated, :unchanged)
   }
@@ -218,8 +324,23 @@ fn see_lines(edit stack: Stack, settings: [Setting], times: Times) -> (State, Ou
   (:clear, stack.see_override(seen, times.now))
 }
 
+// Whether nothing has gone from an entry but overrides that had expired under a newer one.
+spec fn is_tidied(was: Entry, entry: Entry, now: Moment) -> Bool {
+  (earlier, overrides) = (was.stack.overrides, entry.stack.overrides)
+  entry.state == was.state
+    and entry.stack.base == was.stack.base
+    and overrides.last() == earlier.last()
+    and overrides.filter(each => now < each.until) == earlier.filter(each => now < each.until)
+}
+
 // Forgets the overrides that have expired under newer ones, which leaves the file as it is.
 pub fn Memory.drop_hidden(edit self, now: Moment) -> List<Event> {
+  claim @contents == old @contents
+  claim every key: Key { @entries.has(key) == (old @entries).has(key) }
+  claim every key, entry in @entries {
+    (old @entries).get(key) is some(was) and is_tidied(was, entry, now)
+  }
+
   var events = List<Event>()
   for key, edit entry in @entries {
     if entry.state is :removed(_) { continue }

@@ -123,6 +123,7 @@ pub fn Stack.see_override(edit self, seen: Override, now: Moment) -> Outcome {
   // The line's override is on top, and those under it are the earlier ones, in their order.
   claim @overrides.last() is some(top)
     and top.value == seen.value
+    and top.text == seen.text
     and top.dated_text == seen.dated_text
   claim @overrides.size - 1 <= (old @overrides).size
   claim every index in 0..@overrides.size - 1 { @overrides[index] == (old @overrides)[index] }

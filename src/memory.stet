@@ -1,7 +1,7 @@
 // What's remembered of one file. Each save is compared with the one before, to tell what was meant.
 import bytes { Bytes }
 import zone { Zone }
-import ./expiry
+import ./expiry { Expiry }
 import ./lines { Key, Setting, Splice }
 import ./stack { Base, Outcome, Override, Permanent, Stack }
 
@@ -76,7 +76,8 @@ spec fn fits(entry: Entry?, settings: [Setting]) -> Bool {
       and top.text == only.text)
 }
 
-// Whether a stack still has the same permanent value, and each hidden override that's in force.
+// Whether a stack still has its permanent value, and each override that's in force. Only the top
+// one's end may move, and only if the line has the same value.
 spec fn keeps(was: Stack, stack: Stack, now: Moment) -> Bool {
   stack.base == was.base and every index in 0..was.overrides.size - 1 {
     if now < was.overrides[index].until {
@@ -90,6 +91,24 @@ spec fn follows(entry: Entry, was: Entry?, earlier: [Setting], now: Moment) -> B
   if was is some(known) { return keeps(known.stack, entry.stack, now) }
   [only] = earlier else return entry.stack.base is :unknown
   entry.stack.base is :line(under) and under.value == only.value and under.text == only.text
+}
+
+// Whether a line with an expiry that can be read will be unwound, and at that time. It only has
+// another if it's one of `earlier`, saved again or restored.
+spec fn is_timed(entry: Entry?, earlier: [Override], settings: [Setting], times: Times) -> Bool {
+  [only] = settings else return true
+  if only.expiry is none { return true }
+  some(Entry { stack, state }) = entry else return false
+  ends = expiry_of(only, times) else return state is :bad_expiry(_)
+  top = stack.overrides.last() else return false
+  state is :clear
+    and (top.until == ends.until or any each in earlier {
+      each.until == top.until and (each.expiry == top.expiry or each.dated_text == only.text)
+    })
+}
+
+spec fn overrides_in(entry: Entry?) -> [Override] {
+  if entry is some(known) { known.stack.overrides } else { [] }
 }
 
 // Records the file's latest contents.
@@ -107,6 +126,18 @@ pub fn Memory.see(edit self, contents: [u8], times: Times) -> List<Event> {
     every key, entry in @entries {
       if save.get(key) is some(earlier) {
         follows(entry, (old @entries).get(key), earlier, times.now)
+      }
+    }
+  }
+
+  // An override on a line that was already there ends when its comment says.
+  claim if lines.parse(old @contents else []) returns was
+      and by_key(was.settings) returns earlier
+      and lines.parse(contents) returns parsed
+      and by_key(parsed.settings) returns save {
+    every key, settings in save {
+      if earlier.has(key) {
+        is_timed(@entries.get(key), overrides_in((old @entries).get(key)), settings, times)
       }
     }
   }
@@ -142,6 +173,12 @@ pub fn Memory.see(edit self, contents: [u8], times: Times) -> List<Event> {
       every _, entry in entries { entry.stack.base is :unknown }
     }
 
+    invariant every done, its in after {
+      if before.has(done) and not _rest.has(done) {
+        is_timed(entries.get(done), overrides_in(@entries.get(done)), its, times)
+      }
+    }
+
     invariant every done, _ in entries { after.has(done) and not _rest.has(done) }
     invariant every done, entry in entries {
       if before.get(done) is some(earlier) {
@@ -174,6 +211,12 @@ pub fn Memory.see(edit self, contents: [u8], times: Times) -> List<Event> {
   for key, entry in absent.entries {
     invariant if @contents is none and @entries.is_empty() {
       every _, kept in entries { kept.stack.base is :unknown }
+    }
+
+    invariant every done, its in after {
+      if before.has(done) {
+        is_timed(entries.get(done), overrides_in(@entries.get(done)), its, times)
+      }
     }
 
     invariant every done, its in after { fits(entries.get(done), its) }
@@ -290,6 +333,12 @@ fn permanent_of(setting: Setting) -> Permanent {
   Permanent { value: setting.value, text: setting.text }
 }
 
+// Returns none if the line has no expiry, or one that can't be read.
+fn expiry_of(setting: Setting, times: Times) -> Expiry? {
+  span = try setting.expiry
+  expiry.parse(setting.text[span.start..span.end].utf8_lossy(), times.saved, times.local)
+}
+
 // `settings` are all the lines that have one key.
 fn see_lines(edit stack: Stack, settings: [Setting], times: Times) -> (State, Outcome) {
   claim if settings.all(setting => setting.expiry is none) {
@@ -298,6 +347,8 @@ fn see_lines(edit stack: Stack, settings: [Setting], times: Times) -> (State, Ou
     fits(Entry { stack, state: result.0 }, settings) and keeps(old stack, stack, times.now)
   }
 
+  claim is_timed(Entry { stack, state: result.0 }, (old stack).overrides, settings, times)
+
   if settings.size > 1 and settings.any(setting => setting.expiry is not none) {
     return (:repeated, :unchanged)
   }
@@ -305,8 +356,7 @@ fn see_lines(edit stack: Stack, settings: [Setting], times: Times) -> (State, Ou
   setting = settings[settings.size - 1]
   span = setting.expiry else return (:clear, stack.see_permanent(permanent_of(setting), times.now))
   written = setting.text[span.start..span.end]
-  var ends = expiry.parse(written.utf8_lossy(), times.saved, times.local)
-    else return (:bad_expiry(written.utf8_lossy()), :unchanged)
+  var ends = expiry_of(setting, times) else return (:bad_expiry(written.utf8_lossy()), :unchanged)
 
   // An expiry that's saved again keeps its time, so that's the date that it has to come back with.
   if stack.end_if_shown(setting.value, written) is some(until) and until != ends.until {

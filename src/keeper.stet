@@ -20,8 +20,19 @@ pub type Keeper {
   may_be_mid_swap: Bool = true,
   is_log_in_doubt: Bool,  // whether some unlogged entries may be in the log after all
 }
+  // `last_saved` is empty, or is what the latest save put on the disk.
+  claim every method {
+    @last_saved.is_empty()
+      or (@last_saved == old @last_saved and save_state never called)
+      or (last save_state(_, encoded) returned _ and encoded == @last_saved)
+  }
+
+// Whether all that's remembered now is on the disk.
+spec fn Keeper.is_saved(self) -> Bool { @last_saved == bytes.encode(@ledger) }
 
 pub fn Keeper.open(take root: io.Folder, suffixes: [Text], local: Zone) -> Keeper {
+  claim if succeeds { result.last_saved.is_empty() }
+
   remembered = ledger.load(root) else Ledger {}
   Keeper {
     root,
@@ -43,7 +54,12 @@ pub fn Keeper.next_expiry(self, after: Moment) -> Moment? { @ledger.next_expiry(
 // in the shift log once it has lasted for `patience`.
 pub fn Keeper.round(edit self, moves: [Move], patience: Duration) -> Bool {
   // A file is only changed once the ledger is on the disk, with all that the file has told it.
-  claim before swap.replace_if_unchanged(_, _, _, _) { Keeper.save returned _ }
+  claim before swap.replace_if_unchanged(_, _, _, _) {
+    Ledger.see returned _ and after Ledger.see(_, _, _, _, _) returned _ { Keeper.save returned _ }
+  }
+
+  // A round that ends well leaves nothing unsaved, and nothing unlogged.
+  claim if succeeds { @is_saved() and @ledger.unlogged.is_empty() }
 
   began = Clock.now()
   var found = @look(moves)
@@ -70,10 +86,22 @@ pub fn Keeper.round(edit self, moves: [Move], patience: Duration) -> Bool {
 
 // Rewrites the files in which an override has expired, and returns why any of them failed.
 fn Keeper.unwind(edit self, found: Scan) -> Map<Text, Text> {
+  proved require @is_saved()
+
+  // A file is only changed from the bytes that are remembered of it, to those that are due now.
+  claim before swap.replace_if_unchanged(_, path, expected, replacement) {
+    (old @ledger).files.get(path) is some(file)
+      and file.memory.contents == expected
+      and last Clock.now returned now
+      and file.memory.unwound(now) == replacement
+  }
+
+  claim identical(@ledger, old @ledger)
+
   var failures = Map<Text, Text>()
   for sighting in found.files {
-    contents = sighting.contents else continue
     unwound = @unwound(sighting, Clock.now()) else continue
+    contents = @ledger.files[sighting.path].memory.contents else panic("it has just been unwound")
     @may_be_mid_swap = true
     swap.replace_if_unchanged(@root, sighting.path, contents, unwound) catch io.Error(e) {
       failures[sighting.path] = "{e.reason}"
@@ -119,7 +147,20 @@ fn Keeper.record(edit self, message: Str) {
 }
 
 fn Keeper.write_log(edit self) {
-  claim before shift_log.append(_, _, _) { Keeper.save returned _ }
+  // The entries are saved, with the changes that they describe, before any is in the log,
+  claim before shift_log.append(_, entries, _) {
+    entries == (old @ledger).unlogged
+      and any Keeper.save(keeper) returned _ {
+        keeper.is_saved() and identical(keeper.ledger, old @ledger)
+      }
+  }
+
+  // and they're only dropped once they've been added.
+  claim @ledger.unlogged == (old @ledger).unlogged or shift_log.append returned _
+
+  // An attempt that may have got some of them there makes the next one look for those.
+  claim before shift_log.append(_, _, is_retry) { is_retry == old @is_log_in_doubt }
+  claim not shift_log.append failed _ or @is_log_in_doubt
 
   @save()
   if @ledger.unlogged.is_empty() { return }
@@ -131,10 +172,21 @@ fn Keeper.write_log(edit self) {
 }
 
 fn Keeper.save(edit self) {
+  claim if succeeds { @is_saved() }
+  claim identical(@ledger, old @ledger)
+
   encoded = bytes.encode(@ledger)
   if encoded == @last_saved and @root.exists(own_files.state) { return }
   @last_saved.clear()  // A save that fails may leave either version.
-  own_files.prepare(@root)
-  @root.save(own_files.state, encoded)
+  save_state(@root, encoded)
   @last_saved = encoded
+}
+
+fn save_state(root: io.Folder, encoded: [u8]) {
+  claim if succeeds {
+    io.Folder.save(path: own_files.state, data: encoded, durable: true) returned _
+  }
+
+  own_files.prepare(root)
+  root.save(own_files.state, encoded)
 }

@@ -20,6 +20,9 @@ pub data Ledger {
 
 pub Ledger is Bytes { is_saved = true }
 
+// What's saved is read back as it was.
+claim every book: Ledger { bytes.try_decode<Ledger>(bytes.encode(book)) == book }
+
 // Returns none if the folder has never been watched.
 pub fn load(root: io.Folder) -> Ledger? {
   saved = try own_files.read(root, own_files.state)
@@ -67,8 +70,24 @@ pub fn Ledger.see(
   now: Moment,
   local: Zone,
 ) -> List<Text> {
+  // Each file that was read is remembered with the bytes that it had.
+  claim every at, sighting in sightings {
+    if sighting.contents is not none
+        and every later in at + 1..sightings.size { sightings[later].path != sighting.path } {
+      @files.get(sighting.path) is some(file) and file.memory.contents == sighting.contents
+    }
+  }
+
   var news = @follow_renames(sightings, moves, now)
-  for sighting in sightings {
+  for done, sighting in sightings {
+    invariant every at in 0..done {
+      if sightings[at].contents is not none
+          and every later in at + 1..done { sightings[later].path != sightings[at].path } {
+        @files.get(sightings[at].path) is some(file)
+          and file.memory.contents == sightings[at].contents
+      }
+    }
+
     contents = sighting.contents else continue
     edit file = @files.get_or_insert(sighting.path, Tracked {
       identity: sighting.identity,

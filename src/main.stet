@@ -10,8 +10,26 @@ import system
 import zone { Zone }
 import ./keeper { Keeper }
 import ./ledger
+import ./shift_log
 import ./status
+import ./swap
 import ./watcher
+
+// There's no way to change a file but these, so their claims cover the whole program.
+claim never uses files except [
+  files.read,
+  lock,
+  is_watched,
+  io.Folder.open_to_edit,
+  keeper.save_state,
+  swap.replace_if_unchanged,
+  swap.recover,
+  shift_log.append,
+]
+
+claim never uses swap.replace_if_unchanged except [Keeper.unwind]
+claim never uses keeper.save_state except [Keeper.save]
+claim never uses shift_log.append except [Keeper.write_log]
 
 // Unwinds temporary overrides in settings files, such as `temp = 24 # expires 22:00`.
 data Lapse { command: Command }

@@ -36,10 +36,13 @@ pub fn find(
         and known.has(origin)
         and not present.has(origin) {
       origins[path] = origin
+    } else if known.get(path) is some(file) and is_recent(file, now) {
+      origins[path] = path
+    } else if by_contents(known, gone, sighting, now) is some(origin)
+        and (gone.has(origin) or not known.has(path)) {
+      origins[path] = origin
     } else if known.has(path) {
       origins[path] = path
-    } else if by_contents(known, gone, sighting) is some(origin) {
-      origins[path] = origin
     }
   }
 
@@ -74,6 +77,16 @@ fn before_moves(path: Str, moves: [Move]) -> Text? {
   if earlier == path { none } else { earlier }
 }
 
+// Whether the file was there at the last look, or not long before. One that went earlier may have
+// lived on under another name, so what's remembered of it gives way to a recent one.
+fn is_recent(file: Tracked, now: Moment) -> Bool {
+  match file.presence {
+    :here => true
+    :missing(since) => now - since < rename_grace
+    :replaced => false
+  }
+}
+
 // Returns the settings of each file that has only just gone.
 fn just_gone(
   known: Map<Text, Tracked>,
@@ -82,13 +95,7 @@ fn just_gone(
 ) -> Map<Text, List<Setting>> {
   var gone = Map<Text, List<Setting>>()
   for path, file in known {
-    is_recent = match file.presence {
-      :here => true
-      :missing(since) => now - since < rename_grace
-      :replaced => false
-    }
-
-    if is_recent and not present.has(path) {
+    if is_recent(file, now) and not present.has(path) {
       gone[path] = lines.parse(file.memory.contents else []).settings
     }
   }
@@ -102,6 +109,7 @@ fn by_contents(
   known: Map<Text, Tracked>,
   gone: Map<Text, List<Setting>>,
   sighting: Sighting,
+  now: Moment,
 ) -> Text? {
   contents = try sighting.contents
   settings = lines.parse(contents).settings
@@ -114,6 +122,10 @@ fn by_contents(
     differs_only_by_overrides(earlier, settings)
       or overrides.any(line => known[path].memory.shows(line))
   })
+
+  if candidates.any(path => gone.has(path)) {
+    candidates.retain(path => is_recent(known[path], now))
+  }
 
   prefer(edit candidates, path => known[path].memory.holds(contents))
   prefer(edit candidates, path => gone.has(path))

@@ -12,14 +12,21 @@ fn file(path: Str, inode: Int, birth: Int?, contents: Str = overridden) -> Sight
 
 // Starts with the same override over 21 in a.conf and over 18 in b.conf. Returns each file as it
 // would be unwound after those looks at the folder.
-fn unwound_after(looks: [List<Sighting>], keeps_births: Bool = true) -> List<Text> {
+fn unwound_after(
+  looks: [List<Sighting>],
+  keeps_births: Bool = true,
+  interval: Duration = 0s,
+) -> List<Text> {
   (a, b): (Int?, Int?) = if keeps_births { (1, 2) } else { (none, none) }
   start: List<List<Sighting>> = [
     [file("a.conf", 1, a, "t = 21\n"), file("b.conf", 2, b, "t = 18\n")],
     [file("a.conf", 1, a), file("b.conf", 2, b)],
   ]
   var book = Ledger {}
-  for look in start + looks { _ = book.see(look, [], Moment.epoch(), Zone.new_utc()) }
+  for number, look in start + looks {
+    _ = book.see(look, [], Moment.epoch() + interval * number, Zone.new_utc())
+  }
+
   book.files
     .filter_map((path, tracked) => {
       if tracked.presence is not :here { return none }
@@ -106,4 +113,24 @@ test "a draft is seen, and then renamed into place" {
     [Sighting { ..draft, path: "a.conf" }, b],
   ]
   expect unwound_after(looks) == ["a.conf: t = 21", "b.conf: t = 18"]
+}
+
+test "a file that went long ago doesn't undo a permanent edit to the one that has just gone" {
+  // Both renames come with a save. The first is a permanent edit, so the file looks like a new one.
+  (path, text) =
+    each(("a.conf", "t = 25 # expires now\n"), ("a.conf", overridden), ("d.conf", overridden))
+  looks: List<List<Sighting>> = [
+    [file("a.conf", 1, 1)],
+    [file("c.conf", 3, 3, "t = 22\n")],
+    [file(path, 4, 4, text)],
+  ]
+  expect unwound_after(looks, interval: 2m) == ["{path}: t = 22"]
+}
+
+test "a file that went long ago is still itself, if no other has just gone" {
+  (path, text) =
+    each(("a.conf", "t = 25 # expires now\n"), ("a.conf", overridden), ("a/a.conf", overridden))
+  b = file("b.conf", 2, 2)
+  looks: List<List<Sighting>> = [[b], [b, file(path, 3, 3, text)]]
+  expect unwound_after(looks, interval: 2m) == ["{path}: t = 21", "b.conf: t = 18"]
 }

@@ -56,9 +56,10 @@ Files
   such a save is lost.
 - A file that leaves the folder is remembered, and is unwound when it returns. An exact copy of a
   file is unwound too.
-- A new file is taken for one that has just gone if it has one of that file's overrides, or differs
-  from it only by overrides. If that fits several files, the values underneath are unknown. A file
-  that went over a minute ago gives way to one that has just gone, even if the name was its own.
+- A new file is taken for one that has just gone if it has one of that file's overrides, differs
+  from it only by overrides, or is exactly that file unwound. If that fits several files, the values
+  underneath are unknown. A file that went over a minute ago gives way to one that has just gone,
+  even if the name was its own.
 
 The log and the watcher
 - The log has overrides, what became of them and, marked ATTENTION, each problem that lasts 2 s.

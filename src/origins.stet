@@ -87,16 +87,16 @@ fn is_recent(file: Tracked, now: Moment) -> Bool {
   }
 }
 
-// Returns the settings of each file that has only just gone.
-fn just_gone(
-  known: Map<Text, Tracked>,
-  present: Set<Text>,
-  now: Moment,
-) -> Map<Text, List<Setting>> {
-  var gone = Map<Text, List<Setting>>()
+// A file that has only just gone. The watcher may have replaced it with `unwound`, and not seen
+// that before it was renamed.
+data Gone { settings: List<Setting>, unwound: List<u8>? }
+
+fn just_gone(known: Map<Text, Tracked>, present: Set<Text>, now: Moment) -> Map<Text, Gone> {
+  var gone = Map<Text, Gone>()
   for path, file in known {
     if is_recent(file, now) and not present.has(path) {
-      gone[path] = lines.parse(file.memory.contents else []).settings
+      settings = lines.parse(file.memory.contents else []).settings
+      gone[path] = Gone { settings, unwound: file.memory.unwound(now) }
     }
   }
 
@@ -107,19 +107,21 @@ fn just_gone(
 // different floors look much alike, so this gives up on a tie.
 fn by_contents(
   known: Map<Text, Tracked>,
-  gone: Map<Text, List<Setting>>,
+  gone: Map<Text, Gone>,
   sighting: Sighting,
   now: Moment,
 ) -> Text? {
   contents = try sighting.contents
   settings = lines.parse(contents).settings
   overrides = settings.filter(setting => setting.expiry is not none)
-  if overrides.is_empty() { return none }
+  if overrides.is_empty() and not gone.any((_, file) => file.unwound == contents) { return none }
 
   var candidates = known.keys().filter(path => {
+    if gone.get(path) is some(file) and file.unwound == contents { return true }
+    if overrides.is_empty() { return false }
     if known[path].memory.holds(contents) { return true }
     earlier = gone.get(path) else return false
-    differs_only_by_overrides(earlier, settings)
+    differs_only_by_overrides(earlier.settings, settings)
       or overrides.any(line => known[path].memory.shows(line))
   })
 

@@ -71,6 +71,36 @@ test "a line that's added for a while at any moment of another's removal is remo
   })
 }
 
+test "a rename at any moment of an expiry costs no value, and no entry in the log" with scenarios {
+  set_time_limit(120s)
+  with_site(() => {
+    save("a.conf", "t = 9\nfan = 1\n")
+    run_once()
+    save("a.conf", "t = 9\nfan = 2 # expires {each("10:00", "12:00")}\n")
+    run_once()
+    save("a.conf", "t = 24 # expires 10:00\nfan = 3 # expires 10:00\n")
+    run_once()
+    move_clock(2h)
+
+    operation = each(1..=most_operations)
+    (_, renamed) = sim.pause_at_file_operation(
+      operation,
+      1m,
+      () => run_command("once site"),
+      _ => main_host().run_function(() => io.rename("site/a.conf", "site/b.conf")),
+    )
+    if operation == most_operations { expect renamed is none }
+
+    run_once()
+    move_clock(2h)
+    run_once()
+    expect read_file(if renamed is none { "site/a.conf" } else { "site/b.conf" })
+      == "t = 9\nfan = 1\n"
+    log = read_file("site/shift.log") else ""
+    expect log.count("t: expired: 24") == 1 and log.count("fan: expired: 3") == 1
+  })
+}
+
 test "two runs at once unwind and log an override once" with scenarios {
   with_site(() => {
     run_once()

@@ -31,7 +31,7 @@ pub type Keeper {
 spec fn Keeper.is_saved(self) -> Bool { @last_saved == bytes.encode(@ledger) }
 
 pub fn Keeper.open(take root: io.Folder, suffixes: [Text], local: Zone) -> Keeper {
-  claim if succeeds { result.last_saved.is_empty() }
+  claim if succeeds { result.last_saved.is_empty() and result.may_be_mid_swap }
 
   remembered = ledger.load(root) else Ledger {}
   Keeper {
@@ -97,6 +97,7 @@ fn Keeper.unwind(edit self, found: Scan) -> Map<Text, Text> {
   }
 
   claim identical(@ledger, old @ledger)
+  claim swap.replace_if_unchanged never called or @may_be_mid_swap
 
   var failures = Map<Text, Text>()
   for sighting in found.files {
@@ -131,6 +132,10 @@ fn Keeper.warn(edit self, problems: [Text], patience: Duration) {
 }
 
 fn Keeper.look(edit self, moves: [Move]) -> Scan {
+  // No file is read while a save may be swapped out of it.
+  claim before Ledger.see(_, _, _, _, _) { not old @may_be_mid_swap or swap.recover returned _ }
+  claim before swap.recover(_) { scan.scan never called }
+
   // Otherwise it's skipped, so that edits are still followed while the watcher's own files fail.
   if @may_be_mid_swap { swap.recover(@root) }
   @may_be_mid_swap = false

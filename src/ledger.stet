@@ -34,6 +34,10 @@ pub fn Ledger.has_seen(self, path: Str, contents: [u8]) -> Bool {
 }
 
 pub fn Ledger.next_expiry(self, after: Moment) -> Moment? {
+  // A watcher that sleeps until then misses no expiry, and doesn't spin.
+  claim every _, file in @files { file.memory.is_in_time(result, after) }
+  claim if result is some(moment) { after < moment }
+
   @files.filter_map((_, file) => file.memory.next_expiry(after)).min()
 }
 

@@ -55,7 +55,19 @@ pub fn Memory.has_unknown_base(self) -> Bool {
   @entries.any((_, entry) => entry.stack.base is :unknown)
 }
 
+// Whether `wake` is no later than the end of any override that's in force.
+pub spec fn Memory.is_in_time(self, wake: Moment?, now: Moment) -> Bool {
+  every _, entry in @entries {
+    every each in entry.stack.overrides {
+      each.until <= now or (wake is some(moment) and moment <= each.until)
+    }
+  }
+}
+
 pub fn Memory.next_expiry(self, after: Moment) -> Moment? {
+  claim @is_in_time(result, after)
+  claim if result is some(moment) { after < moment }
+
   @entries
     .filter_map((_, entry) => {
       entry.stack.overrides.filter(each => each.is_in_force(after)).map(each => each.until).min()

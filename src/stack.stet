@@ -103,6 +103,18 @@ pub fn Stack.see_permanent(edit self, permanent: Permanent, now: Moment) -> Outc
   // No earlier value is left that an expiry could bring back.
   claim @base == :line(permanent) and @overrides.is_empty()
 
+  // Each override that this ends is reported, and as expired just when that's all that happened.
+  claim match result {
+    :unchanged => (old @overrides).is_empty()
+    :expired(ended) | :made_permanent(ended) => ended == old @overrides and not ended.is_empty()
+    :started | :rescheduled(_) => false
+  }
+
+  claim if result is not :unchanged {
+    (result is :expired(_))
+      == (old @base == :line(permanent) and (old @overrides).all(each => each.until <= now))
+  }
+
   is_expiry = @base == :line(permanent) and @have_expired_from(0, now)
   ended = replace(edit @overrides, [])
   @base = :line(permanent)
@@ -155,6 +167,15 @@ pub fn Stack.see_override(edit self, seen: Override, now: Moment) -> Outcome {
         == if shown.expiry == seen.expiry { shown.until } else { seen.until }
   }
 
+  // No override leaves the stack before its time, or without being reported.
+  claim if result is :expired(ended) {
+    @overrides.size < (old @overrides).size
+      and ended == (old @overrides)[@overrides.size..]
+      and ended.all(each => each.until <= now)
+  } else {
+    @overrides.size == (old @overrides).size + if result is :started { 1 } else { 0 }
+  }
+
   if @find_restored(seen, now) is some(index) {
     ended = @overrides.split_off(index + 1)
     @overrides[index] = Override { ..seen, until: @overrides[index].until }
@@ -193,6 +214,8 @@ fn Stack.have_expired_from(self, first: Size, now: Moment) -> Bool {
 pub fn Stack.drop_hidden(edit self, now: Moment) -> List<Override> {
   claim @base == old @base
   claim result.all(each => each.until <= now)
+  claim result
+    == (old @overrides)[..max((old @overrides).size - 1, 0)].filter(each => each.until <= now)
   claim if (old @overrides).last() is some(shown) {
     @overrides
       == (old @overrides)[..(old @overrides).size - 1].filter(each => now < each.until) + [shown]

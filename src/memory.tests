@@ -1,18 +1,30 @@
 import time
+import ./wording
 
 // One file, with a watcher that looks at each save. Times are hours since 2027-01-08 00:00 UTC.
-type Desk { memory: Memory = Memory {}, text: Text = "", now: Moment = hour(0) }
+type Desk {
+  memory: Memory = Memory {},
+  text: Text = "",
+  now: Moment = hour(0),
+  news: List<Text> = [],
+}
 
 fn hour(number: Int) -> Moment { Moment.from_seconds(1_799_366_400) + 1h * number }
 
 fn Desk.save(edit self, text: Str) {
   @text = text
-  _ = @memory.see(text, Times { saved: @now, now: @now, local: Zone.new_utc() })
+  @note(@memory.see(text, Times { saved: @now, now: @now, local: Zone.new_utc() }))
+}
+
+fn Desk.note(edit self, events: [Event]) {
+  for event in events {
+    @news.push(wording.describe(event, Zone.new_utc()).replace("2027-01-08 ", ""))
+  }
 }
 
 fn Desk.at(edit self, number: Int) -> Text {
   @now = hour(number)
-  _ = @memory.drop_hidden(@now)
+  @note(@memory.drop_hidden(@now))
   if @memory.unwound(@now) is some(contents) { @save(contents.utf8_lossy()) }
   @text
 }
@@ -59,6 +71,7 @@ test "an override comes back with its true date, however often the file was save
 test "a line that an override added is removed" {
   var desk = after_saves(["t = 21\n", "boost = on # expires 02:00\nt = 21\n"])
   expect desk.at(2) == "t = 21\n"
+  expect desk.news[1..] == ["boost: expired: on until 02:00; back to (no line)"]
 }
 
 test "an override that was there from the start is left, since nothing is known under it" {
@@ -140,6 +153,46 @@ test "overrides follow a renamed section or setting" {
   var desk = after_saves(["[a]\nheat = 21\ncool = 26", "[a]\n{both}", "[b]\n{both}"])
   desk.save("[b]\n{both.replace("heat", "warm")}")
   expect desk.at(2) == "[b]\nwarm = 21\ncool = 26"
+  expect desk.news[2..] == [
+    "[b] heat: renamed from [a] heat: 24 until 02:00",
+    "[b] cool: renamed from [a] cool: 24 until 02:00",
+    "[b] warm: renamed from [b] heat: 24 until 02:00",
+    "[b] warm: expired: 24 until 02:00; back to 21",
+    "[b] cool: expired: 24 until 02:00; back to 26",
+  ]
+}
+
+test "a line that could be either of two renamed ones gets neither's value" {
+  (first, second, merged) = each(("[a]\nt", "[b]\nt", "[c]\nt"), ("heat", "cool", "both"))
+  override = "= 24 # expires 02:00"
+  var desk = after_saves([
+    "{first} = 21\n{second} = 26",
+    "{first} {override}\n{second} {override}",
+    "{merged} {override}",
+  ])
+  expect desk.at(2) == "{merged} {override}"
+}
+
+test "an override that replaces a repeated line has no known value under it" {
+  var desk = after_saves(["t = 21\nt = 22", "t = 24 # expires 02:00"])
+  expect desk.at(2) == "t = 24 # expires 02:00"
+}
+
+test "removing a line becomes a permanent edit after a minute" {
+  (gap, expected) = each((59s, "a = 1\nt = 21\n"), (60s, "a = 1\n"))
+  var desk = after_saves(["a = 1\nt = 21\n", "a = 1\n"])
+  desk.now += gap
+  desk.save("a = 1\nt = 24 # expires 02:00\n")
+  expect desk.at(2) == expected
+}
+
+test "removing a line is reported once, and so is putting it back" {
+  var desk = after_saves(["t = 21", "t = 24 # expires 02:00", "t = 26 # expires 05:00", ""])
+  _ = desk.at(3)
+  expect desk.news[2..] == ["t: line removed, which ends 26 until 05:00 and 24 until 02:00"]
+  desk.save("t = 26 # expires 05:00")
+  expect desk.news[3..] == ["t: line put back: 26 until 05:00"]
+  expect desk.at(5) == "t = 21"
 }
 
 test "a setting that's renamed and overridden in one save isn't removed" {

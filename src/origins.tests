@@ -87,7 +87,7 @@ test "a file is renamed and its override changed, perhaps with a look that finds
 test "a new file doesn't take the values of a different one that has gone" {
   looks: List<List<Sighting>> = [
     [file("a.conf", 1, 1, "{overridden}floor = 3\n")],
-    [file("c.conf", 3, 3, "t = 25 # expires now\nfloor = 4\n")],
+    [file("c.conf", 3, 3, "t = 25 # expires now\n{each("floor = 4", "wing = 3")}\n")],
   ]
   expect unwound_after(looks) == ["c.conf: left"]
 }
@@ -133,4 +133,34 @@ test "a file that went long ago is still itself, if no other has just gone" {
   b = file("b.conf", 2, 2)
   looks: List<List<Sighting>> = [[b], [b, file(path, 3, 3, text)]]
   expect unwound_after(looks, interval: 2m) == ["{path}: t = 21", "b.conf: t = 18"]
+}
+
+test "a save of the same size that reuses another file's inode isn't a rename" {
+  reused = file("b.conf", 1, none)
+  later = Sighting {
+    ..reused,
+    identity: Identity { ..reused.identity, modified: Moment.epoch() + 1ms },
+  }
+
+  expect unwound_after([[file("a.conf", 3, none), later]], keeps_births: false)
+    == ["a.conf: t = 21", "b.conf: t = 18"]
+}
+
+test "a file with an unknown value doesn't take the values of one whose name it's given" {
+  (b, new) = (file("b.conf", 2, 2), file("new.conf", 3, 3, "t = 26 # expires in 2h\n"))
+  looks: List<List<Sighting>> = [
+    [file("a.conf", 1, 1), b, new],
+    [file("c.conf", 1, 1), b, Sighting { ..new, path: "a.conf" }],
+  ]
+  expect unwound_after(looks) == ["a.conf: left", "b.conf: t = 18", "c.conf: t = 21"]
+}
+
+test "a reported rename only counts for a whole name, and for a file that isn't still there" {
+  expect before_moves("west2/a.conf", [Move { from: "east", to: "west" }]) is none
+
+  var book = Ledger {}
+  _ = book.see([file("a.conf", 1, 1), file("b.conf", 2, 2)], [], Moment.epoch(), Zone.new_utc())
+  saved = [file("a.conf", 1, 1), file("b.conf", 3, 3)]
+  found = find(book.files, saved, [Move { from: "a.conf", to: "b.conf" }], Moment.epoch())
+  expect found.get("b.conf") == "b.conf"
 }

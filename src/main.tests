@@ -1,4 +1,5 @@
 // These tests run the real main on a simulated machine, just after 09:00 UTC on 2027-03-01.
+import file_details
 import server/scenarios {
   CommandResult, count_writes_containing, main_host, read_file, run_command, wait, write_file,
 }
@@ -162,6 +163,94 @@ test "whatever fails during an expiry, it's made and logged once" with scenarios
     expect logged().count(line => line.contains("overridden")) == 2
     expect logged().count(line => line.ends_with("back to 24 until 2027-03-01 12:00")) == 1
     expect logged().count(line => line.ends_with("back to 21")) == 1
+  })
+}
+
+test "whatever fails as two files' edits are first seen, each is unwound and logged once"
+    with scenarios {
+  set_time_limit(120s)
+  with_site(() => {
+    write_file("site/b.conf", "t = 18\n")
+    run_once()
+    write_file("site/a.conf", "t = 24 # expires now\nfan = 1\n")
+    write_file("site/b.conf", "t = 25 # expires now\n")
+    scenarios.move_clock(2h)
+    _ = simulate(() => run_command("once site"))
+    run_once()
+    expect read_file("site/a.conf") == "t = 21\nfan = 1\n"
+      and read_file("site/b.conf") == "t = 18\n"
+    expect logged().count(line => line.ends_with("back to 21")) == 1
+    expect logged().count(line => line.ends_with("back to 18")) == 1
+  })
+}
+
+test "the log isn't public, and may be rotated" with scenarios {
+  with_site(() => {
+    run_once()
+    save_and_note("t = 24 # expires 10:00\n")
+    main_host().run_function(() => io.rename("site/shift.log", "site/shift.log.1"))
+    wait(2h)
+    run_once()
+    expect logged() == ["a.conf: t: expired: 24 until 2027-03-01 10:00; back to 21"]
+    expect main_host().run_function(() => file_details.metadata("site/shift.log", true)?.mode)
+      == 0o640
+
+    // It's no settings file, whatever the suffix.
+    expect run_command("once site --suffix .conf --suffix .log").exit_code == 0
+    write_file("site/shift.log", "t = 1 # expires now\n")
+    expect run_command("once site --suffix .conf --suffix .log").exit_code == 0
+    expect read_file("site/shift.log") == "t = 1 # expires now\n"
+  })
+}
+
+test "a file that's renamed over another ends that one's overrides, and the log says so"
+    with scenarios {
+  with_site(() => {
+    write_file("site/b.conf", "t = 18\n")
+    run_once()
+    save_and_note("t = 24 # expires 10:00\n")
+    main_host().run_function(() => io.rename("site/b.conf", "site/a.conf"))
+    wait(2h)
+    run_once()
+    expect read_file("site/a.conf") == "t = 18\n"
+    expect logged()[1..] == ["a.conf: replaced by b.conf, which ends the overrides that it had"]
+  })
+}
+
+test "a file that's dated in the future doesn't make an override last longer" with scenarios {
+  with_site(() => {
+    run_once()
+    scenarios.move_clock(100h)
+    main_host().run_function(() => io.save("site/a.conf", "t = 24 # expires in 1h\n"))
+    scenarios.move_clock(-100h)
+    run_once()
+    wait(2h)
+    run_once()
+    expect read_file("site/a.conf") == "t = 21\n"
+  })
+}
+
+test "someone else's file is only read once it has been still for a second" with scenarios {
+  with_site(() => {
+    run_once()
+    write_file("site/a.conf", "t = 24")
+    main_host().edit_disk(disk => { disk.user = 1000 })
+    expect run_command("once site").stderr.contains("a.conf: is still being written")
+    write_file("site/a.conf", "t = 24 # expires now\n")
+    wait(1s)
+    run_once()
+    expect read_file("site/a.conf") == "t = 21\n"
+  })
+}
+
+test "a symbolic link is reported, and isn't followed" with scenarios {
+  with_site(() => {
+    write_file("site/b.txt", "t = 18\n")
+    main_host().run_function(() => file_details.make_symlink("b.txt", "site/b.conf"))
+    expect run_command("once site").stderr.contains("ATTENTION b.conf: is a link")
+    write_file("site/b.txt", "t = 24 # expires now\n")
+    expect run_command("once site").exit_code == 1
+    expect read_file("site/b.txt") == "t = 24 # expires now\n"
   })
 }
 

@@ -3,7 +3,7 @@
 import io
 import sim
 import tasks
-import server/scenarios { main_host, move_clock, read_file, run_command, write_file }
+import server/scenarios { main_host, move_clock, read_file, run_command, wait, write_file }
 import ./main
 
 fn with_site(scene: fn()) {
@@ -95,6 +95,30 @@ test "a rename at any moment of an expiry costs no value, and no entry in the lo
       == "t = 9\nfan = 1\n"
     log = read_file("site/shift.log") else ""
     expect log.count("t: expired: 24") == 1 and log.count("fan: expired: 3") == 1
+  })
+}
+
+test "half a line isn't taken for a permanent edit, whenever the rest comes" with scenarios {
+  set_time_limit(120s)
+  with_site(() => {
+    run_once()
+    operation = each(1..=most_operations)
+    _ = tasks.all(
+      () => main_host().run_function(() => {
+        file = io.open_to_write("site/a.conf")
+        file.resize(0)
+        file.add("t = 24")
+        _ = tasks.sleep(10s)
+        file.add(" # expires now\n")
+      }),
+      () => {
+        wait(2s)
+        sim.pause_at_file_operation(operation, 1m, () => run_command("once site"), _ => wait(20s))
+      },
+    )
+
+    run_once()
+    expect read_file("site/a.conf") == "t = 9\n"
   })
 }
 

@@ -1,6 +1,7 @@
 import file_details
 import sim
 import server/scenarios { kill, main_host, read_file, run_command, write_file }
+import ./main
 
 // A program that changes "old" to "new", or with an argument only recovers.
 fn program() -> u8 {
@@ -136,5 +137,13 @@ test "a damaged note stops the recovery, and nothing is thrown away" with scenar
     write_file("site/{swap_note}", "nonsense")
     expect run_command(each("", "recover")).exit_code == 1
     expect read_file("site/a.conf") == "new" and read_file("site/{draft}") == "theirs"
+  })
+}
+
+test "lapse puts a swapped-out save back before it reads the files" with scenarios {
+  scenarios.run(main.main, autostart: false, () => {
+    crash_with_displaced_save("new")
+    expect run_command("once site").exit_code == 0
+    expect read_file("site/a.conf") == "theirs"
   })
 }

@@ -33,6 +33,17 @@ test "each override is unwound on time, and not before" with scenarios {
   })
 }
 
+test "what's remembered is saved again if it's removed" with scenarios {
+  with_watcher(process => {
+    save("t = 24 # expires 22:00\n")
+    main_host().run_function(() => io.remove_tree("site/.lapse"))
+    wait(31s)
+    process.signal(:kill)
+    move_clock(14h)
+    expect run_command("once site").exit_code == 0 and shows("t = 21\n")
+  })
+}
+
 test "a clock that's set forward is noticed" with scenarios {
   with_watcher(_ => {
     save("t = 24 # expires 22:00\n")

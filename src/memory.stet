@@ -91,6 +91,11 @@ spec fn fits(entry: Entry?, settings: [Setting]) -> Bool {
 // Whether a stack still has its permanent value, and each override that's in force. Only the top
 // one's end may move, and only if the line has the same value.
 spec fn keeps(was: Stack, stack: Stack, now: Moment) -> Bool {
+  if was.overrides.last() is some(shown) and now < shown.until {
+    top = stack.overrides.last() else return false
+    if top.value != shown.value and stack.overrides != was.overrides + [top] { return false }
+  }
+
   stack.base == was.base and every index in 0..was.overrides.size - 1 {
     if now < was.overrides[index].until {
       index < stack.overrides.size and stack.overrides[index].until == was.overrides[index].until
@@ -109,13 +114,14 @@ spec fn follows(entry: Entry, was: Entry?, earlier: [Setting], now: Moment) -> B
 // another if it's one of `earlier`, saved again or restored.
 spec fn is_timed(entry: Entry?, earlier: [Override], settings: [Setting], times: Times) -> Bool {
   [only] = settings else return true
-  if only.expiry is none { return true }
+  span = only.expiry else return true
   some(Entry { stack, state }) = entry else return false
   ends = expiry_of(only, times) else return state is :bad_expiry(_)
   top = stack.overrides.last() else return false
   state is :clear
     and (top.until == ends.until or any each in earlier {
-      each.until == top.until and (each.expiry == top.expiry or each.dated_text == only.text)
+      each.until == top.until
+        and (only.text.slice(span.start, span.end) == each.expiry or each.dated_text == only.text)
     })
 }
 

@@ -183,25 +183,9 @@ pub fn Memory.see(edit self, contents: [u8], times: Times) -> List<Event> {
 
   var events = List<Event>(), entries = Map<Key, Entry>(), continued = Set<Key>()
   for key, settings in after {
-    invariant every done, its in after {
-      if not _rest.has(done) { fits(entries.get(done), its) }
-    }
-
-    invariant if @contents is none and @entries.is_empty() {
-      every _, entry in entries { entry.stack.base is :unknown }
-    }
-
-    invariant every done, its in after {
-      if before.has(done) and not _rest.has(done) {
-        is_timed(entries.get(done), overrides_in(@entries.get(done)), its, times)
-      }
-    }
-
     invariant every done, _ in entries { after.has(done) and not _rest.has(done) }
-    invariant every done, entry in entries {
-      if before.get(done) is some(earlier) {
-        follows(entry, @entries.get(done), earlier, times.now)
-      }
+    invariant every done: Key {
+      _rest.has(done) or @leads_to(done, entries.get(done), before, after, times)
     }
 
     var stack = Stack.new(new_base)
@@ -227,20 +211,7 @@ pub fn Memory.see(edit self, contents: [u8], times: Times) -> List<Event> {
   }
 
   for key, entry in absent.entries {
-    invariant if @contents is none and @entries.is_empty() {
-      every _, kept in entries { kept.stack.base is :unknown }
-    }
-
-    invariant every done, its in after {
-      if before.has(done) {
-        is_timed(entries.get(done), overrides_in(@entries.get(done)), its, times)
-      }
-    }
-
-    invariant every done, its in after { fits(entries.get(done), its) }
-    invariant every done, kept in entries {
-      if before.get(done) is some(earlier) { follows(kept, @entries.get(done), earlier, times.now) }
-    }
+    invariant every done: Key { @leads_to(done, entries.get(done), before, after, times) }
 
     if after.has(key) or continued.has(key) { continue }
     stack = entry.stack
@@ -258,6 +229,27 @@ pub fn Memory.see(edit self, contents: [u8], times: Times) -> List<Event> {
 
   self = Memory { contents, entries, strays: parsed.strays }
   events
+}
+
+// All that `see` claims of one setting, for its loops.
+spec fn Memory.leads_to(
+  self,
+  key: Key,
+  entry: Entry?,
+  before: Save,
+  after: Save,
+  times: Times,
+) -> Bool {
+  was = @entries.get(key)
+  if after.get(key) is some(settings) {
+    if not fits(entry, settings) { return false }
+    if before.has(key) and not is_timed(entry, overrides_in(was), settings, times) { return false }
+  }
+
+  kept = entry else return true
+  if @contents is none and @entries.is_empty() and kept.stack.base is not :unknown { return false }
+  earlier = before.get(key) else return true
+  follows(kept, was, earlier, times.now)
 }
 
 // The lines that have each key, in one save.

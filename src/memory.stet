@@ -98,7 +98,9 @@ spec fn keeps(was: Stack, stack: Stack, now: Moment) -> Bool {
 
   stack.base == was.base and every index in 0..was.overrides.size - 1 {
     if now < was.overrides[index].until {
-      index < stack.overrides.size and stack.overrides[index].until == was.overrides[index].until
+      index < stack.overrides.size
+        and stack.overrides[index].until == was.overrides[index].until
+        and (index == stack.overrides.size - 1 or stack.overrides[index] == was.overrides[index])
     }
   }
 }

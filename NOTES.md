@@ -12,6 +12,12 @@
 - **Is `24 # expires 22:00` a new override if it's saved again after 22:00?** Yes, until the next
   22:00, since tomorrow's edit looks the same. So an old copy saved from an open editor restarts it,
   and the log says so. One whose expiry has a date is unwound again at once.
+- **Is a file the same one if it's renamed and edited permanently while the watcher is down?** If
+  its inode and its overrides don't show that, it's taken for a new file. The edit stands, but the
+  old file is reported as missing, and the end of its overrides isn't logged.
+- **What if the line is edited just after an expiry, before the watcher has seen its own write?**
+  That takes a few milliseconds, or lasts as long as a crash does. The edit is read as if it came
+  before the expiry. So shortening an override that has just been restored stacks a new one on it.
 
 ## Rules that must always hold
 1. When an override expires, the line gets the newest override still in force, or else the
@@ -31,7 +37,8 @@ Lines
   one line, in any encoding that extends ASCII.
 - A value comes back with the comment that it had. An override comes back with its expiry as a date.
 - Removing a line is a permanent edit, unless it's back within a minute, or comes back with the same
-  override while that's in force. A line that's moved to another existing file counts as added there.
+  override while that's in force. A line that's moved to another existing file counts as added
+  there.
 - An override follows its line to a new name or section if its text is unchanged. If a save adds an
   override and drops a line that wasn't due to go, or refills an emptied file, the value underneath
   is unknown.
@@ -56,6 +63,9 @@ Files
   such a save is lost.
 - A file that leaves the folder is remembered, and is unwound when it returns. An exact copy of a
   file is unwound too.
+- A file that's saved by a rename, under a name that was just in use, continues the file that had
+  that name. So if two files trade names and are then saved that way, all unseen, they trade values
+  too.
 - A new file is taken for one that has just gone if it has one of that file's overrides, differs
   from it only by overrides, or is exactly that file unwound. If that fits several files, the values
   underneath are unknown. A file that went over a minute ago gives way to one that has just gone,
@@ -63,8 +73,8 @@ Files
 
 The log and the watcher
 - The log has overrides, what became of them and, marked ATTENTION, each problem that lasts 2 s.
-  `once` logs problems without that wait. Permanent edits that end no override aren't logged. Entries
-  also go to standard error.
+  `once` logs problems without that wait. Permanent edits that end no override aren't logged.
+  Entries also go to standard error.
 - `shift.log` is created with mode 640, and may be rotated. `.lapse` is private, so open it to
   whoever should run `status`.
 - Only one `watch` or `once` runs on a folder at a time. `watch` stops if the folder is moved, and

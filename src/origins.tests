@@ -115,6 +115,28 @@ test "a draft is seen, and then renamed into place" {
   expect unwound_after(looks) == ["a.conf: t = 21", "b.conf: t = 18"]
 }
 
+test "a draft that's first seen empty doesn't make its lines look added" {
+  (a, b) = (file("a.conf", 1, 1), file("b.conf", 2, 2))
+  draft = file("new.conf", 3, 3, "t = 26 # expires in 2h\n")
+  looks: List<List<Sighting>> = [
+    [a, b, file("new.conf", 3, 3, "")],
+    [a, b, draft],
+    [Sighting { ..draft, path: "a.conf" }, b],
+  ]
+  expect unwound_after(looks) == ["a.conf: t = 21", "b.conf: t = 18"]
+}
+
+test "a file that's renamed over another keeps its values, though one is unknown" {
+  unknown = "fan = on # expires in 99h"
+  c = file("c.conf", 3, 3, "{overridden}{unknown}")
+  looks: List<List<Sighting>> = [
+    [file("a.conf", 1, 1), file("c.conf", 3, 3, "t = 5\n{unknown}")],
+    [file("a.conf", 1, 1), c],
+    [Sighting { ..c, path: "a.conf" }],
+  ]
+  expect unwound_after(looks) == ["a.conf: t = 5\n{unknown}"]
+}
+
 test "a file that went long ago doesn't undo a permanent edit to the one that has just gone" {
   // Both renames come with a save. The first is a permanent edit, so the file looks like a new one.
   (path, text) =

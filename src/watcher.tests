@@ -163,3 +163,28 @@ test "status works beside the watcher, and shows a warning until it's dealt with
     expect run_command("status site") == scenarios.CommandResult { stdout: "No overrides.\n" }
   })
 }
+
+test "a draft whose name was used before doesn't undo a permanent edit" with scenarios {
+  with_watcher(process => {
+    (draft, target): (Path, Path) = ("site/east/new.conf", "site/east/a.conf")
+    save("t = 21\nfan = 1\n")
+    if each(true, false) {
+      save("t = 24 # expires 22:00\nfan = 1\n", draft)
+      main_host().run_function(() => io.rename(draft, target))
+    } else {
+      save("t = 21\nfan = 1\n", draft)
+      main_host().run_function(() => io.remove(draft))
+    }
+
+    wait(5s)
+    save("t = 21\nfan = 2\n")
+    main_host().run_function(() => {
+      io.save(draft, "t = 21\nfan = 3 # expires now\n")
+      io.rename(draft, target)
+    })
+
+    wait(1s)
+    expect read_file("site/east/a.conf") == "t = 21\nfan = 2\n"
+    expect not process.stderr().contains("is missing")
+  })
+}

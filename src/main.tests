@@ -217,6 +217,22 @@ test "a file that's renamed over another ends that one's overrides, and the log 
   })
 }
 
+test "a file with an override can be replaced by another, time after time" with scenarios {
+  with_site(() => {
+    for value in [18, 19, 20] {
+      write_file("site/b.conf", "t = {value}\n")
+      run_once()
+      save_and_note("t = 24 # expires 10:00\n")
+      main_host().run_function(() => io.rename("site/b.conf", "site/a.conf"))
+      run_once()
+    }
+
+    expect logged().count(line => line.starts_with("a.conf: replaced by b.conf")) == 3
+    save_and_note("t = 24 # expires now\n")
+    expect read_file("site/a.conf") == "t = 20\n"
+  })
+}
+
 test "a file that's dated in the future doesn't make an override last longer" with scenarios {
   with_site(() => {
     run_once()

@@ -1,4 +1,6 @@
 // All that the watcher remembers between runs.
+must only panic explicitly
+
 import bytes { Bytes }
 import io
 import zone { Zone }

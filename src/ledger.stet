@@ -127,8 +127,9 @@ fn Ledger.follow_renames(
   for sighting in sightings {
     path = sighting.path
     origin = found.get(path) else continue
-    files[path] = Tracked { identity: sighting.identity, memory: @files[origin].memory }
-    if origin != path and files[path].memory.has_overrides() {
+    source = @files.get(origin) else panic("an origin is a file that's known")
+    files[path] = Tracked { identity: sighting.identity, memory: source.memory }
+    if origin != path and source.memory.has_overrides() {
       news.push("{path}: came from {origin}, with its overrides")
     }
   }
@@ -136,16 +137,18 @@ fn Ledger.follow_renames(
   continued = Set.of(found.values())
   for path, file in @files {
     if continued.has(path) { continue }
-    if not files.has(path) {
+    if found.get(path) is some(successor) {
+      if not file.memory.has_overrides() { continue }
+      news.push("{path}: replaced by {successor}, which ends the overrides that it had")
+
+      // It may only have been moved aside, as when two files trade names by way of a third. It
+      // takes the place of any that was replaced there before.
+      files["{path} (replaced)"] = Tracked { ..file, presence: :replaced }
+    } else if not files.has(path) {
       files[path] = Tracked {
         ..file,
         presence: if file.presence is :here { :missing(now) } else { file.presence },
       }
-    } else if file.memory.has_overrides() {
-      news.push("{path}: replaced by {found[path]}, which ends the overrides that it had")
-
-      // It may only have been moved aside, as when two files trade names by way of a third.
-      files["{path} (replaced)"] = Tracked { ..file, presence: :replaced }
     }
   }
 

@@ -5,7 +5,7 @@ import bytes { Bytes }
 import io
 import zone { Zone }
 import ./memory { Event, Memory, Times }
-import ./origins { Move }
+import ./origins { Move, Origins }
 import ./own_files { Damaged }
 import ./scan { Identity, Sighting }
 import ./wording
@@ -122,7 +122,7 @@ fn Ledger.follow_renames(
   moves: [Move],
   now: Moment,
 ) -> List<Text> {
-  found = origins.find(@files, sightings, moves, now)
+  Origins { by_path: found, drafts } = origins.find(@files, sightings, moves, now)
   var news = List<Text>(), files = Map<Text, Tracked>()
   for sighting in sightings {
     path = sighting.path
@@ -136,7 +136,7 @@ fn Ledger.follow_renames(
 
   continued = Set.of(found.values())
   for path, file in @files {
-    if continued.has(path) { continue }
+    if continued.has(path) or drafts.has(path) { continue }
     if found.get(path) is some(successor) {
       if not file.memory.has_overrides() { continue }
       news.push("{path}: replaced by {successor}, which ends the overrides that it had")

@@ -51,8 +51,29 @@ pub fn Memory.has_overrides(self) -> Bool {
   )
 }
 
-pub fn Memory.has_unknown_base(self) -> Bool {
-  @entries.any((_, entry) => entry.stack.base is :unknown)
+// Whether this file is better taken for a save of the one that it's been renamed over. It is if it
+// came with an override already in it, and knows nothing that the other doesn't.
+pub fn Memory.is_draft_of(self, replaced: Memory) -> Bool {
+  earlier = by_key(lines.parse(replaced.contents else []).settings)
+  var knows_less = false
+  for key, entry in @entries {
+    if entry.state is :removed(_) { continue }
+    own = entry.stack
+    other = if earlier.get(key) is some(settings) {
+      replaced.stack_of(key, settings)
+    } else {
+      Stack.new(:absent)
+    }
+
+    // Every line looks added in a draft that was first seen empty.
+    if own.base is :unknown or (own.base is :absent and earlier.has(key)) {
+      knows_less = true
+    } else if not other.has_all_under(own) {
+      return false
+    }
+  }
+
+  knows_less
 }
 
 // Whether `wake` is no later than the end of any override that's in force.

@@ -12,29 +12,37 @@ const rename_grace = 1m
 // A rename of a file or a folder that the system reported.
 pub data Move { from: Text, to: Text }
 
-// Maps each file's path to its path in `known`, and leaves out the files that are new. Two files
-// have the same origin if one is a copy of the other.
+pub data Origins {
+  // Maps each file's path to its path in `known`, and leaves out the files that are new. Two files
+  // have the same origin if one is a copy of the other.
+  by_path: Map<Text, Text>,
+  // The known files that have been renamed into place, and turned out to be saves of another.
+  drafts: Set<Text>,
+}
+
 pub fn find(
   known: Map<Text, Tracked>,
   sightings: [Sighting],
   moves: [Move],
   now: Moment,
-) -> Map<Text, Text> {
-  var origins = by_identity(known, sightings)
+) -> Origins {
+  var origins = by_identity(known, sightings), drafts = Set<Text>()
   present = Set.of(origins.values() + sightings.map(sighting => sighting.path))
   moved = Set.of(origins.values())
   gone = just_gone(known, present, now)
   for sighting in sightings {
     path = sighting.path
     if origins.get(path) is some(origin) {
-      // A draft that was seen before it was renamed into place knows less than the file it
-      // replaced.
-      if known.has(path) and not moved.has(path) and known[origin].memory.has_unknown_base() {
+      if known.get(path) is some(replaced)
+          and not moved.has(path)
+          and known[origin].memory.is_draft_of(replaced.memory) {
+        drafts.add(origin)
         origins[path] = path
       }
     } else if before_moves(path, moves) is some(origin)
-        and known.has(origin)
-        and not present.has(origin) {
+        and known.get(origin) is some(file)
+        and not present.has(origin)
+        and can_take_name(file, known.get(path), now) {
       origins[path] = origin
     } else if known.get(path) is some(file) and is_recent(file, now) {
       origins[path] = path
@@ -46,7 +54,7 @@ pub fn find(
     }
   }
 
-  origins
+  Origins { by_path: origins, drafts }
 }
 
 fn by_identity(known: Map<Text, Tracked>, sightings: [Sighting]) -> Map<Text, Text> {
@@ -75,6 +83,12 @@ fn before_moves(path: Str, moves: [Move]) -> Text? {
   }
 
   if earlier == path { none } else { earlier }
+}
+
+// A rename only says which name a file had. If the known file of that name was already missing, the
+// name may have been used again since, as a draft's is.
+fn can_take_name(file: Tracked, holder: read Tracked?, now: Moment) -> Bool {
+  file.presence is :here or (is_recent(file, now) and holder is none)
 }
 
 // Whether the file was there at the last look, or not long before. One that went earlier may have

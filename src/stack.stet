@@ -31,6 +31,12 @@ pub Stack is Bytes
 
 pub fn Stack.new(take base: Base) -> Stack { Stack { base } }
 
+// Whether this stack has everything that's under the top override of `other`.
+pub fn Stack.has_all_under(self, other: Stack) -> Bool {
+  hidden = other.overrides[..max(other.overrides.size - 1, 0)]
+  @base == other.base and hidden.all(each => @overrides.has(each))
+}
+
 // What has to be done to the setting's line.
 pub type Due =
   | nothing

@@ -188,3 +188,24 @@ test "a draft whose name was used before doesn't undo a permanent edit" with sce
     expect not process.stderr().contains("is missing")
   })
 }
+
+test "files that trade names or move up one, and are saved straight away, keep their values"
+    with scenarios {
+  with_watcher(_ => {
+    save("t = 18\n", "site/east/b.conf")
+    save("t = 24 # expires 22:00\n")
+    save("t = 25 # expires 22:00\n", "site/east/b.conf")
+    (aside, name) = each(("c.conf", "c.conf"), ("c.conf", "a.conf"), ("aside", "a.conf"))
+    main_host().run_function(() => {
+      io.rename("site/east/b.conf", "site/east/{aside}")
+      io.rename("site/east/a.conf", "site/east/b.conf")
+      if name != aside { io.rename("site/east/{aside}", "site/east/{name}") }
+      io.save("site/east/b.conf", "t = 24 # expires now\n", durable: false)
+      io.save("site/east/{name}", "t = 25 # expires now\n", durable: false)
+    })
+
+    wait(1s)
+    expect read_file("site/east/b.conf") == "t = 21\n"
+    expect read_file("site/east/{name}") == "t = 18\n"
+  })
+}

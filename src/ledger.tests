@@ -16,6 +16,8 @@ type Step =
   | change(Floor, setting: Which, is_permanent: Bool, Route)
   | rename(Floor, name: Name)  // Any file that has that name is replaced.
   | copy_and_remove(Floor)
+  // Renames to names that are free at the time, and then a save of every file, all in one look.
+  | shuffle(List<(Floor, Name)>)
 
 type Name = a | b | c | d
 
@@ -126,6 +128,14 @@ fn Site.take_step(edit self, step: Step) {
     :rename(floor, name) => @rename(floor % @files.size, "{name}.conf")
     :copy_and_remove(floor) =>
       @look([sighting("copy.conf", @new_number(), @files[floor % @files.size].text())])
+    :shuffle(renames) => {
+      for (floor, name) in renames {
+        path = "{name}.conf"
+        if @files.all(file => file.path != path) { @rename(floor % @files.size, path) }
+      }
+
+      for at in 0..@files.size { @change(at, 0, is_permanent: false, route: :new_file) }
+    }
   }
 }
 

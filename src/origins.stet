@@ -27,6 +27,17 @@ pub fn find(
   now: Moment,
 ) -> Origins {
   var origins = by_identity(known, sightings), drafts = Set<Text>()
+
+  // A file that was saved since the last look has a new identity, but its renames may be known.
+  identified = Set.of(origins.values())
+  renamed = after_moves(known, moves, now)
+  for sighting in sightings {
+    origin = renamed.get(sighting.path) else continue
+    if not origins.has(sighting.path) and not identified.has(origin) {
+      origins[sighting.path] = origin
+    }
+  }
+
   present = Set.of(origins.values() + sightings.map(sighting => sighting.path))
   moved = Set.of(origins.values())
   gone = just_gone(known, present, now)
@@ -39,11 +50,6 @@ pub fn find(
         drafts.add(origin)
         origins[path] = path
       }
-    } else if before_moves(path, moves) is some(origin)
-        and known.get(origin) is some(file)
-        and not present.has(origin)
-        and can_take_name(file, known.get(path), now) {
-      origins[path] = origin
     } else if known.get(path) is some(file) and is_recent(file, now) {
       origins[path] = path
     } else if by_contents(known, gone, sighting, now) is some(origin)
@@ -73,22 +79,29 @@ fn by_identity(known: Map<Text, Tracked>, sightings: [Sighting]) -> Map<Text, Te
   origins
 }
 
-// Returns the path that a file had before those renames, if they changed it.
-fn before_moves(path: Str, moves: [Move]) -> Text? {
-  var earlier = copy path
-  for move in reverse moves {
-    if earlier.strip_prefix(move.to) is some(rest) and (rest.is_empty() or rest.starts_with("/")) {
-      earlier = move.from + rest
+// Maps each new path that those renames lead to, to the path that its file has in `known`.
+fn after_moves(known: Map<Text, Tracked>, moves: [Move], now: Moment) -> Map<Text, Text> {
+  recent = known.keys().filter(path => is_recent(known[path], now))
+  var origins = Map.of(recent, path => (path, path))
+  for move in moves {
+    for (from, to) in origins.filter_map(
+      (path, _) => move.new_path(path).map(to => (copy path, to))
+    ) {
+      origin = origins.swap_remove(from) else panic("it has just been listed")
+
+      // If the file was already missing, its name may have been used again, as a draft's is.
+      if known[origin].presence is :here or not origins.has(to) { origins[to] = origin }
     }
   }
 
-  if earlier == path { none } else { earlier }
+  origins.retain((path, origin) => path != origin)
+  origins
 }
 
-// A rename only says which name a file had. If the known file of that name was already missing, the
-// name may have been used again since, as a draft's is.
-fn can_take_name(file: Tracked, holder: read Tracked?, now: Moment) -> Bool {
-  file.presence is :here or (is_recent(file, now) and holder is none)
+// Returns none if the rename isn't of that file, or of a folder above it.
+fn Move.new_path(self, path: Str) -> Text? {
+  rest = try path.strip_prefix(@from)
+  if rest.is_empty() or rest.starts_with("/") { @to + rest } else { none }
 }
 
 // Whether the file was there at the last look, or not long before. One that went earlier may have

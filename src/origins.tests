@@ -178,7 +178,7 @@ test "a file with an unknown value doesn't take the values of one whose name it'
 }
 
 test "a reported rename only counts for a whole name, and for a file that isn't still there" {
-  expect before_moves("west2/a.conf", [Move { from: "east", to: "west" }]) is none
+  expect Move { from: "east", to: "west" }.new_path("east2/a.conf") is none
 
   var book = Ledger {}
   _ = book.see([file("a.conf", 1, 1), file("b.conf", 2, 2)], [], Moment.epoch(), Zone.new_utc())

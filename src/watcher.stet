@@ -39,13 +39,8 @@ type Changes {
 // Runs until the task is canceled.
 pub fn run(folder: Path, edit keeper: Keeper) {
   // The watch begins before the first round, so that no save can come unseen between the two.
-  suffixes = copy keeper.suffixes
-  watch = file_watch.watch_tree_filtered(
-    folder,
-    [],
-    (path, is_folder) => is_ignored(path, is_folder, suffixes),
-  )
-  var changes = Changes { watch, suffixes }
+  watch = file_watch.watch_tree_filtered(folder, [], is_hidden_folder)
+  var changes = Changes { watch, suffixes: keeper.suffixes }
   var retry = first_retry, last_failure: Text? = none
 
   while not tasks.is_canceled() {
@@ -72,9 +67,9 @@ pub fn run(folder: Path, edit keeper: Keeper) {
   }
 }
 
-fn is_ignored(raw_path: [u8], is_folder: Bool, suffixes: [Text]) -> Bool {
-  path = system.decode_file_name(raw_path)
-  if is_folder { scan.is_hidden(path) } else { not scan.is_settings_file(path, suffixes) }
+// Files of every name are watched, since a settings file may be renamed by way of any.
+fn is_hidden_folder(path: [u8], is_folder: Bool) -> Bool {
+  is_folder and scan.is_hidden(system.decode_file_name(path))
 }
 
 // Waits until something has changed, the expiry has come or `longest` has passed. Returns false in
@@ -89,17 +84,23 @@ fn Changes.wait(edit self, expiry: Moment?, longest: Duration) -> Bool {
     if @receive(min(left, clock_check)) { break }
   }
 
-  settled = Clock.monotonic() + longest_settle
-  while Clock.monotonic() < settled and @receive(settle_pause) {}
+  @settle()
   true
 }
 
-// Returns whether anything was reported within `limit`.
+fn Changes.settle(edit self) {
+  latest = Clock.monotonic() + longest_settle
+  var settled = Clock.monotonic() + settle_pause
+  loop {
+    left = min(settled, latest) - Clock.monotonic()
+    if left <= 0s or tasks.is_canceled() { return }
+    if @receive(left) { settled = Clock.monotonic() + settle_pause }
+  }
+}
+
+// Waits up to `limit` for the next report, and returns whether it calls for a round.
 fn Changes.receive(edit self, limit: Duration) -> Bool {
-  suffixes = copy @suffixes
-  batch = tasks.limit_waits(limit, () => {
-    @watch.next_skipping((path, is_folder) => is_ignored(path, is_folder, suffixes))
-  }) catch e {
+  batch = tasks.limit_waits(limit, () => @watch.next_skipping(is_hidden_folder)) catch e {
     // As when the system is out of watches. Rounds find the changes until it works again.
     if not @is_failing {
       io.print_error("lapse: the watch failed, so polling: {e.unquoted()}")
@@ -111,8 +112,13 @@ fn Changes.receive(edit self, limit: Duration) -> Bool {
   }
 
   @is_failing = false
+  var has_news = false
   for change in (batch else return false) {
     path = system.decode_file_name(change.name)
+    if path.is_empty() or change.is_folder or scan.is_settings_file(path, @suffixes) {
+      has_news = true
+    }
+
     if change.kind is :watch_ended { fail FolderGone {} }
     if change.kind is :moved_away { @departures[change.move_id] = path }
     if change.kind is :moved_here and @departures.swap_remove(change.move_id) is some(from) {
@@ -120,7 +126,7 @@ fn Changes.receive(edit self, limit: Duration) -> Bool {
     }
   }
 
-  true
+  has_news
 }
 
 fn Changes.take_moves(edit self) -> List<Move> {

@@ -209,3 +209,21 @@ test "files that trade names or move up one, and are saved straight away, keep t
     expect read_file("site/east/{name}") == "t = 18\n"
   })
 }
+
+test "another file's writes neither cut a save in two nor hold it up" with scenarios {
+  with_watcher(process => {
+    main_host().run_function(() => {
+      for number in 0..40 {
+        if number == 0 { io.save("site/east/a.conf", "t = 24\n", durable: false) }
+        if number == 3 {
+          io.save("site/east/a.conf", "t = 24 # expires 22:00\n", durable: false)
+        }
+
+        io.save("site/east/readings.csv", "{number}", durable: false)
+        _ = tasks.sleep(5ms)
+      }
+    })
+
+    expect process.stderr().contains("overridden: 24 until 2027-03-01 22:00, over 21")
+  })
+}

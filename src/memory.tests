@@ -200,6 +200,23 @@ test "a setting that's renamed and overridden in one save isn't removed" {
   expect desk.at(2) == "temp = 24 # expires 02:00"
 }
 
+test "a line isn't removed because its = was mistyped for a while" {
+  var desk = after_saves(["a = 1\nt = 21\n", "a = 1\nt 24 # expires 02:00\n"])
+  desk.now += 5m
+  desk.save("a = 1\nt = 24 # expires 02:00\n")
+  expect desk.at(2) == "a = 1\nt = 24 # expires 02:00\n"
+}
+
+test "a line isn't removed because the sections were renumbered" {
+  renumbered = "[1]\nt = 20\n[2]\nt = 21\n[3]\nt = 24 # expires 02:00\n"
+  var desk = after_saves([
+    "[1]\nt = 21\n[2]\nt = 18\n",
+    "[1]\nt = 21\n[2]\nt = 24 # expires 02:00\n",
+    renumbered,
+  ])
+  expect desk.at(2) == renumbered
+}
+
 type Few = Int where 0 <= it <= 2
 type Hours = Int where 1 <= it <= 6
 type Step = set(Few) | override(Few, Hours) | wait(Hours)

@@ -217,6 +217,30 @@ test "a line isn't removed because the sections were renumbered" {
   expect desk.at(2) == renumbered
 }
 
+// What a save can do to the overridden line, or to the headings above it, short of removing it.
+table Form      | before: Str             | after: Str {
+  usual         | "[a]\nt = "             | "\n"
+  no_equals     | "[a]\nt "               | "\n"
+  colon         | "[a]\nt: "              | "\n"
+  other_name    | "[a]\nu = "             | "\n"
+  other_section | "[b]\nt = "             | "\n"
+  bad_heading   | "a]\nt = "              | "\n"
+  renumbered    | "[a]\nt = 5\n[b]\nt = " | "\n"
+  displaced     | "[a]\nu = "             | "\nt = 5\n"
+  repeated      | "[a]\nt = "             | "\nt = 5\n"
+}
+
+test "an expiry never removes a line that has been there all along" (saves: List<(Form, Bool)>) {
+  var desk = after_saves(["[a]\nt = 21\n", "[a]\nt = 24 # expires 2027-01-20 00:00\n"])
+  for (form, is_much_later) in saves {
+    if is_much_later { desk.now += 2m }
+    desk.save("{form.before}24 # expires 2027-01-20 00:00{form.after}")
+  }
+
+  line_count = desk.text.lines().size
+  expect desk.at(1000).lines().size == line_count
+}
+
 type Few = Int where 0 <= it <= 2
 type Hours = Int where 1 <= it <= 6
 type Step = set(Few) | override(Few, Hours) | wait(Hours)

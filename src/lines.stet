@@ -20,6 +20,8 @@ pub data Parsed {
   settings: List<Setting> = [],
   // The lines that have an expiry comment and no setting for it to apply to.
   strays: List<Text> = [],
+  // The lines that aren't settings, headings, comments or blank. Each may be a mistyped setting.
+  others: List<List<u8>> = [],
 }
 
 const byte_order_mark: [u8; 3] = [0xef, 0xbb, 0xbf]
@@ -72,7 +74,12 @@ pub fn parse(contents: [u8]) -> Parsed {
       parsed.settings.push(setting)
     } else {
       comment = find_comment(trimmed)
-      if trimmed.starts_with("[") { section = trimmed[..comment].trim() }
+      if trimmed.starts_with("[") {
+        section = trimmed[..comment].trim()
+      } else if not trimmed.is_empty() {
+        parsed.others.push(trimmed)
+      }
+
       if find_expiry(trimmed, comment) is not none { parsed.strays.push(trimmed.utf8_lossy()) }
     }
 

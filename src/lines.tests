@@ -41,7 +41,8 @@ test "a setting belongs to the section above it" {
 
 test "an expiry comment that isn't on a setting is noticed" {
   line = each("# expires 22:00", "[floor3] # expires 22:00", "temp: 24 # a=b, expires 22:00")
-  expect parse(line) == Parsed { strays: [line] }
+  others: List<List<u8>> = if line.starts_with("temp") { [line.bytes] } else { [] }
+  expect parse(line) == Parsed { strays: [line], others }
 }
 
 table Piece | bytes: Str {

@@ -188,8 +188,9 @@ pub fn Memory.see(edit self, contents: [u8], times: Times) -> List<Event> {
     every _, entry in @entries { entry.stack.base is :unknown }
   }
 
+  previous = lines.parse(@contents else [])
   parsed = lines.parse(contents)
-  before = by_key(lines.parse(@contents else []).settings)
+  before = by_key(previous.settings)
   after = by_key(parsed.settings)
   absent = Absentees.new(@absent_entries(before, after, times.saved))
 
@@ -198,11 +199,12 @@ pub fn Memory.see(edit self, contents: [u8], times: Times) -> List<Event> {
 
   // A new line that comes as another goes may be that one under a new name. That doesn't matter if
   // the other was due to go, since nothing was under it either.
-  is_line_lost = before.any((key, earlier) => {
-    not after.has(key) and @stack_of(key, earlier).due(times.now) is not :remove
-  })
+  is_line_lost = not Set.of(parsed.others).has_all(Set.of(previous.others))
+    or before.any((key, earlier) => {
+      not after.has(key) and @stack_of(key, earlier).due(times.now) is not :remove
+    })
 
-  new_base: Base = if @contents is none or is_line_lost { :unknown } else { :absent }
+  displaced = @displaced_overrides(before, after)
 
   var events = List<Event>(), entries = Map<Key, Entry>(), continued = Set<Key>()
   for key, settings in after {
@@ -211,7 +213,8 @@ pub fn Memory.see(edit self, contents: [u8], times: Times) -> List<Event> {
       _rest.has(done) or @leads_to(done, entries.get(done), before, after, times)
     }
 
-    var stack = Stack.new(new_base)
+    is_added = @contents is not none and not is_line_lost and not displaced.has(settings[0].text)
+    var stack = Stack.new(if is_added { :absent } else { :unknown })
     if before.get(key) is some(earlier) {
       stack = @stack_of(key, earlier)
     } else if absent.origin_of(settings[0], times.saved) is some(origin) {
@@ -319,6 +322,23 @@ fn Memory.absent_entries(self, before: Save, after: Save, saved: Moment) -> Map<
   }
 
   absent
+}
+
+// Returns the texts of the overrides whose names this save gives to other lines, as it does if the
+// sections are renumbered. A new line with one of those texts may be an old one that has moved.
+fn Memory.displaced_overrides(self, before: Save, after: Save) -> Set<List<u8>> {
+  var texts = Set<List<u8>>()
+  for key, entry in @entries {
+    if entry.stack.base is :absent { continue }
+    later = after.get(key) else continue
+    for line in (before.get(key) else continue) {
+      if line.expiry is not none and later.all(each => each.text != line.text) {
+        texts.add(line.text)
+      }
+    }
+  }
+
+  texts
 }
 
 pub fn Entry.is_overridden(self, now: Moment) -> Bool {

@@ -217,6 +217,13 @@ test "a line isn't removed because the sections were renumbered" {
   expect desk.at(2) == renumbered
 }
 
+test "a line is still added beside other lines that aren't settings, or with another's override" {
+  rest = "days = [\n  1,\n]\nt = 24 # expires 02:00\n"
+  var desk =
+    after_saves([rest.replace("24 # expires 02:00", "21"), rest, "{rest}u = 24 # expires 02:00\n"])
+  expect desk.at(2) == "days = [\n  1,\n]\nt = 21\n"
+}
+
 // What a save can do to the overridden line, or to the headings above it, short of removing it.
 table Form      | before: Str             | after: Str {
   usual         | "[a]\nt = "             | "\n"

@@ -248,6 +248,14 @@ test "an expiry never removes a line that has been there all along" (saves: List
   expect desk.at(1000).lines().size == line_count
 }
 
+test "a new line doesn't take over from another that was removed a while ago" {
+  var desk = after_saves(["a = 1\nfan = off\n", "a = 1\nfan = on # expires in 2h\n", "a = 1\n"])
+  _ = desk.at(1)
+  desk.save("a = 1\npump = on # expires in 2h\n")
+  expect desk.at(2) == "a = 1\npump = on # expires in 2h\n"
+  expect desk.at(3) == "a = 1\n"
+}
+
 type Few = Int where 0 <= it <= 2
 type Hours = Int where 1 <= it <= 6
 type Step = set(Few) | override(Few, Hours) | wait(Hours)

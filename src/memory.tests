@@ -256,6 +256,29 @@ test "a new line doesn't take over from another that was removed a while ago" {
   expect desk.at(3) == "a = 1\n"
 }
 
+type FanLine = gone | usual | overridden
+
+test "a line that's added for a while lasts just that long, whatever another line went through" (
+  history: List<(FanLine, Hours)>,
+) {
+  var desk = after_saves(["a = 1\n"])
+  for (line, tens_of_minutes) in history {
+    desk.save(match line {
+      :gone => "a = 1\n"
+      :usual => "a = 1\nfan = off\n"
+      :overridden => "a = 1\nfan = on # expires in 2h\n"
+    })
+
+    desk.now += 10m * tens_of_minutes
+  }
+
+  desk.save("{desk.text}pump = on # expires in 2h\n")
+  for (later, has_pump) in [(2h - 1ms, true), (2h, false)] {
+    text = (desk.memory.unwound(desk.now + later) else desk.text.bytes).utf8_lossy()
+    expect text.contains("pump") == has_pump and text.contains("pump = on") == has_pump
+  }
+}
+
 type Few = Int where 0 <= it <= 2
 type Hours = Int where 1 <= it <= 6
 type Step = set(Few) | override(Few, Hours) | wait(Hours)

@@ -192,7 +192,7 @@ pub fn Memory.see(edit self, contents: [u8], times: Times) -> List<Event> {
   parsed = lines.parse(contents)
   before = by_key(previous.settings)
   after = by_key(parsed.settings)
-  absent = Absentees.new(@absent_entries(before, after, times.saved))
+  absent = Absentees.new(@absent_entries(before, after, times.saved), times.saved)
 
   prove if @contents is none { before.is_empty() }
   prove if @contents is none and @entries.is_empty() { absent.entries.is_empty() }
@@ -310,7 +310,7 @@ fn Memory.absent_entries(self, before: Save, after: Save, saved: Moment) -> Map<
 
   var absent = Map<Key, Entry>()
   for key, entry in @entries {
-    if entry.state is :removed(at) and (saved - at < removal_grace or entry.is_overridden(saved)) {
+    if entry.is_just_removed(saved) or (entry.state is :removed(_) and entry.is_overridden(saved)) {
       absent[key] = entry
     }
   }
@@ -341,6 +341,10 @@ fn Memory.displaced_overrides(self, before: Save, after: Save) -> Set<List<u8>> 
   texts
 }
 
+fn Entry.is_just_removed(self, saved: Moment) -> Bool {
+  @state is :removed(at) and saved - at < removal_grace
+}
+
 pub fn Entry.is_overridden(self, now: Moment) -> Bool {
   @stack.overrides.last() is some(shown) and shown.is_in_force(now)
 }
@@ -353,14 +357,18 @@ data Absentees {
   by_section: Map<(List<u8>, List<u8>), List<Key>> = Map(),
 }
 
-fn Absentees.new(take entries: Map<Key, Entry>) -> Absentees {
+fn Absentees.new(take entries: Map<Key, Entry>, saved: Moment) -> Absentees {
   claim identical(result.entries, entries)
 
   var absent = Absentees { entries: Map() }
   for key, entry in entries {
     shown = entry.stack.overrides.last() else continue
     absent.by_name.get_or_insert((shown.text, key.name), []).push(key)
-    absent.by_section.get_or_insert((shown.text, key.section), []).push(key)
+
+    // Many settings have the same override, so a later line with another name is another setting.
+    if entry.is_just_removed(saved) {
+      absent.by_section.get_or_insert((shown.text, key.section), []).push(key)
+    }
   }
 
   absent.entries = entries
@@ -371,10 +379,9 @@ fn Absentees.new(take entries: Map<Key, Entry>) -> Absentees {
 // else the only one with the very same override, whose name or section may have been changed.
 fn Absentees.origin_of(self, setting: Setting, saved: Moment) -> Key? {
   key = setting.key
-  if @entries.get(key) is some(entry) and entry.state is :removed(at) {
-    if saved - at < removal_grace or entry.stack.overrides.last()?.text == setting.text {
-      return key
-    }
+  if @entries.get(key) is some(entry)
+      and (entry.is_just_removed(saved) or entry.stack.overrides.last()?.text == setting.text) {
+    return key
   }
 
   if @by_name.get((setting.text, key.name)) is some([only]) { return only }

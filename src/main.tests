@@ -334,3 +334,14 @@ test "status shows each stack, and says when one is overdue" with scenarios {
     expect read_file("site/a.conf") == "t = 26 # expires 10:00\n"
   })
 }
+
+test "a permanent edit stands, even if its comment says that it has no expiry" with scenarios {
+  with_site(() => {
+    run_once()
+    save_and_note("t = 24 # expires 22:00\n")
+    write_file("site/a.conf", "t = 22 # permanent, no expiry\n")
+    _ = run_command("once site")
+    save_and_note("t = 26 # expires now\n")
+    expect read_file("site/a.conf") == "t = 22 # permanent, no expiry\n"
+  })
+}

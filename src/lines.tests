@@ -29,6 +29,33 @@ test "only the whole word in a comment makes an override" {
   expect read("temp = 24 # the last one expired 22:00") == ("24", none)
 }
 
+test "a comment that denies an expiry leaves its line permanent" {
+  denial = each(
+    "no expiry",
+    "Never expires.",
+    "does not expire",
+    "doesn't expire!",
+    "without expiry",
+    "expires never",
+    "expiry: None",
+  )
+  line = "temp = 22 {each("#", "; ", "# permanent, ", "# (")}{denial}{each("", ", Ann", ")")}"
+  expect read(line) == ("22", none)
+}
+
+test "a comment that may still mean a time doesn't leave its line permanent" {
+  comment = each(
+    "expires",
+    "casino expiry",
+    "not sure, expires",
+    "do not expire before 22:00",
+    "expires never before 22:00",
+    "no fan expires 22:00",
+    "no expiry, expires 22:00",
+  )
+  expect read("temp = 24 # {comment}{each("", ", Ann")}").1 is not none
+}
+
 test "neither of two expiries is chosen" {
   expect read("temp = 24 # expires 22:00 # expires 23:00").1 == "22:00 # expires 23:00"
 }

@@ -30,6 +30,7 @@ const comment_marks = ascii_set("#;")
 const letters = ascii_set_where(c => c.is_letter())
 const after_expiry_word = ascii_set(" \t:")
 const note_marks = ascii_set("#;,()")
+const full_stops = ascii_set(".!")
 
 spec fn starts_line(contents: [u8], at: Int) -> Bool {
   at == 0 or contents.get(at - 1) == '\n' or (at == 3 and contents.starts_with(byte_order_mark))
@@ -166,13 +167,30 @@ fn find_expiry_word(text: [u8], from: Size) -> Size? {
 
 // The time runs from the expiry word to a note, or to the end of the line.
 fn find_expiry(text: [u8], comment: Size) -> Span? {
-  start = text.skip(try find_expiry_word(text, comment), after_expiry_word)
+  word_end = try find_expiry_word(text, comment)
+  start = text.skip(word_end, after_expiry_word)
 
   // Two expiries are returned as one that can't be read, so that neither is silently ignored.
   if find_expiry_word(text, start) is not none { return Span { start, end: text.size } }
   rest = text[start..]
   note = min(rest.find_in(note_marks) else rest.size, rest.find_bytes(" - ") else rest.size)
-  Span { start, end: start + rest[..note].trim_end().size }
+  written = rest[..note].trim_end()
+  if denies_expiry(text[comment..word_end], written) { return none }
+  Span { start, end: start + written.size }
+}
+
+// Whether a comment says "no expiry", "expires never" or the like, and nothing that could be a
+// time. `lead` is the comment as far as its expiry word, and `written` is what's in place of the
+// time.
+fn denies_expiry(lead: [u8], written: [u8]) -> Bool {
+  answer = written.trim_chars(full_stops)
+  if not answer.is_empty() {
+    return ["never", "none"].any(word => answer.equals_no_case_ascii(word))
+  }
+
+  [.., previous, _] = lead.words().list() else return false
+  word = previous.trim_chars(note_marks).lower_ascii()
+  ["no", "not", "never", "without"].any(denial => word == denial.bytes) or word.ends_with("n't")
 }
 
 // Replaces some bytes of a file, or of a line.

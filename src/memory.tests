@@ -256,6 +256,17 @@ test "a new line doesn't take over from another that was removed a while ago" {
   expect desk.at(3) == "a = 1\n"
 }
 
+test "an override isn't taken for permanent because its comment starts right after the value" {
+  var desk = after_saves(["t = 21", "t = 24; board meeting, expires 02:00"])
+  expect desk.at(2) == "t = 21"
+}
+
+test "two lists that only differ after a quoted # are two overrides" {
+  first = `rooms = ["Room # 4"] # expires 2027-01-08 09:00`
+  var desk = after_saves(["rooms = []", first, `rooms = ["Room # 5"] # expires 02:00`])
+  expect desk.at(2) == first
+}
+
 type FanLine = gone | usual | overridden
 
 test "a line that's added for a while lasts just that long, whatever another line went through" (

@@ -24,6 +24,25 @@ test "a comment mark in a value is part of the value" {
   expect read("x = {value} # expires in 2h") == (value, "in 2h")
 }
 
+test "any value and any comment are told apart, however they're spaced" {
+  value = each(
+    "24",
+    "",
+    "#ff0000",
+    "mon;tue",
+    "http://bms/#a;b?expires=1",
+    `"Hi; it expires 1:00"`,
+    `["Room # 4", 'a ; b', "\" #"]`,
+    `{ sign = "Hi; it expires 1:00" }`,
+    `[5", 6"]`,
+  )
+  expect read("x = {value}") == (value, none)
+
+  mark = each("#", ";", "# ", "; ", " #", " ;", " # ", " ; ")
+  note = each("", "board meeting, ", "Ann's \"party\",")
+  expect read("x = {value}{mark}{note}expires{each(" ", ":")}22:00") == (value, "22:00")
+}
+
 test "only the whole word in a comment makes an override" {
   expect read("mode = expires 22:00") == ("expires 22:00", none)
   expect read("temp = 24 # the last one expired 22:00") == ("24", none)

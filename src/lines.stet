@@ -30,6 +30,7 @@ const comment_marks = ascii_set("#;")
 const letters = ascii_set_where(c => c.is_letter())
 const after_expiry_word = ascii_set(" \t:")
 const note_marks = ascii_set("#;,()")
+const before_items = ascii_set(" \t[\{,=:")
 const full_stops = ascii_set(".!")
 
 spec fn starts_line(contents: [u8], at: Int) -> Bool {
@@ -118,17 +119,37 @@ fn parse_setting(line: [u8], section: [u8], line_span: Span) -> Setting? {
 }
 
 // Returns where the comment starts, or the size if there's none. A mark that's part of a value, as
-// in `#ff0000`, `mon;tue` or `"Room # 4"`, doesn't start one.
+// in `#ff0000`, `mon;tue` or `["Room # 4"]`, doesn't start one. But one that touches the value does
+// if the line's only expiry follows it, as in `24; board meeting, expires 22:00`.
 fn find_comment(text: [u8]) -> Size {
-  for at in quoted_size(text)..text.size {
-    if not comment_marks.has(text[at]) { continue }
-    rest = text[at + 1..]
-    follows_blank = at > 0 and blanks.has(text[at - 1])
-    stands_alone = text[at] == '#' and rest.first() is none | some(' ' | '\t')
-    if follows_blank or stands_alone or starts_with_expiry_word(rest) { return at }
+  is_list = text.first() is some('[' | '{')
+  var at = quoted_size(text), last_mark: Size? = none, before_expiry: Size? = none
+  while at < text.size {
+    if comment_marks.has(text[at]) {
+      if is_plainly_comment(text, at) { break }
+      last_mark = at
+    } else if before_expiry is none and introduces_time(text, at) {
+      before_expiry = last_mark
+    }
+
+    at += 1 + if is_list and before_items.has(text[at]) { quoted_size(text[at + 1..]) } else { 0 }
   }
 
-  text.size
+  if find_expiry_word(text, at) is none { before_expiry else at } else { at }
+}
+
+fn is_plainly_comment(text: [u8], mark: Size) -> Bool {
+  rest = text[mark + 1..]
+  follows_blank = mark > 0 and blanks.has(text[mark - 1])
+  stands_alone = text[mark] == '#' and rest.first() is none | some(' ' | '\t')
+  follows_blank or stands_alone or starts_with_expiry_word(rest)
+}
+
+// Whether an expiry word starts there, and isn't part of something like `?expires=1`.
+fn introduces_time(text: [u8], at: Size) -> Bool {
+  if at > 0 and letters.has(text[at - 1]) { return false }
+  end = text.skip(at, letters)
+  is_expiry_word(text[at..end]) and text.get(end) is some(next) and after_expiry_word.has(next)
 }
 
 // Returns the size of the quoted string that `text` starts with, or 0 if it doesn't.

@@ -43,6 +43,11 @@ test "any value and any comment are told apart, however they're spaced" {
   expect read("x = {value}{mark}{note}expires{each(" ", ":")}22:00") == (value, "22:00")
 }
 
+test "of two marks, the comment starts at the one that has the expiry" {
+  expect read("x = 24; meeting, expires 22:00 ; Ann") == ("24", "22:00")
+  expect read("x = Hi; it expires soon # expires 22:00") == ("Hi; it expires soon", "22:00")
+}
+
 test "only the whole word in a comment makes an override" {
   expect read("mode = expires 22:00") == ("expires 22:00", none)
   expect read("temp = 24 # the last one expired 22:00") == ("24", none)

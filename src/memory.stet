@@ -130,6 +130,7 @@ spec fn keeps(was: Stack, stack: Stack, now: Moment) -> Bool {
 spec fn follows(entry: Entry, was: Entry?, earlier: [Setting], now: Moment) -> Bool {
   if was is some(known) { return keeps(known.stack, entry.stack, now) }
   [only] = earlier else return entry.stack.base is :unknown
+  if only.expiry is not none { return entry.stack.base is :unknown }
   entry.stack.base is :line(under) and under.value == only.value and under.text == only.text
 }
 
@@ -294,7 +295,11 @@ fn by_key(settings: [Setting]) -> Save {
 // `earlier` are the setting's lines in the last save.
 fn Memory.stack_of(self, key: Key, earlier: [Setting]) -> Stack {
   if @entries.get(key) is some(entry) { return entry.stack }
-  Stack.new(if earlier is [only] { :line(permanent_of(only)) } else { :unknown })
+
+  // A line with an expiry only lacks an entry if an older lapse didn't read it as having one.
+  Stack.new(
+    if earlier is [only] and only.expiry is none { :line(permanent_of(only)) } else { :unknown }
+  )
 }
 
 // Returns the settings that this save removes, and those removed earlier that could still return.

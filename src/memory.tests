@@ -261,6 +261,13 @@ test "an override isn't taken for permanent because its comment starts right aft
   expect desk.at(2) == "t = 21"
 }
 
+test "an override that was once remembered as permanent isn't taken for what's under it" {
+  missed = "t = 24; board meeting, expires 01:00"
+  var desk = Desk { memory: Memory { contents: missed.bytes } }
+  desk.save("t = 26 # expires 02:00")
+  expect desk.at(2) == "t = 26 # expires 02:00"
+}
+
 test "two lists that only differ after a quoted # are two overrides" {
   first = `rooms = ["Room # 4"] # expires 2027-01-08 09:00`
   var desk = after_saves(["rooms = []", first, `rooms = ["Room # 5"] # expires 02:00`])

@@ -5,7 +5,8 @@ import ./lines { Key }
 type Floor = Int where 0 <= it <= 2
 type Which = Int where 0 <= it <= 1
 
-// How an edit gets into its file. A draft has a name that's watched, and is renamed into place.
+// How an edit gets into its file. A draft has a name that's watched, and is renamed into place. One
+// that's seen never has the removed copy's name, since it would be that copy come back (NOTES.md).
 type Route =
   | in_place
   | new_file

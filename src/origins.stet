@@ -84,9 +84,8 @@ fn after_moves(known: Map<Text, Tracked>, moves: [Move], now: Moment) -> Map<Tex
   recent = known.keys().filter(path => is_recent(known[path], now))
   var origins = Map.of(recent, path => (path, path))
   for move in moves {
-    for (from, to) in origins.filter_map(
-      (path, _) => move.new_path(path).map(to => (copy path, to))
-    ) {
+    moving = origins.filter_map((path, _) => move.new_path(path).map(to => (copy path, to)))
+    for (from, to) in moving {
       origin = origins.swap_remove(from) else panic("it has just been listed")
 
       // If the file was already missing, its name may have been used again, as a draft's is.

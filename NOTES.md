@@ -18,6 +18,21 @@
 - **What if the line is edited just after an expiry, before the watcher has seen its own write?**
   That takes a few milliseconds, or lasts as long as a crash does. The edit is read as if it came
   before the expiry. So shortening an override that has just been restored stacks a new one on it.
+- **Should files be told apart by their lines, when they take each other's names unseen?** A file
+  that's saved by a rename continues the one that had its name. So files that trade names or move up
+  one, and are then saved that way, get each other's values with no warning. That takes downtime, or
+  renames in the middle of a round.
+- **Is a draft with a watched name a settings file?** Yes. So if `new.conf` once had `t = 42`, even
+  if it was removed since, an override that's seen in it goes back to 42, whatever file it's then
+  renamed over. A draft with a hidden name or another suffix is safe.
+- **Did an override move to another floor, or were the sections renamed?** If `[a]` and `[b]` trade
+  names, each line keeps the values of its name, with no warning. And a line that's removed during
+  its override, and added to another section with the same text, is taken to have moved.
+- **Should the word only count at the start of a comment, or after a comma?** It counts anywhere. So
+  a new line with `# sessions expire in 1h` is removed an hour later. An edit with `# cache expiry`
+  is reported, but isn't taken for permanent, so a later override goes back to the value before it.
+- **Which other formats matter?** An override in a UTF-16 file, or after `//`, is never unwound, and
+  there's no warning. One in TOML's repeated `[[tables]]` is reported as repeated, and left alone.
 
 ## Rules that must always hold
 1. When an override expires, the line gets the newest override still in force, or else the
@@ -30,7 +45,10 @@
 
 ## Other rules
 Lines
-- The word `expires`, `expire` or `expiry` anywhere in a line's comment marks it as temporary.
+- The word `expires`, `expire` or `expiry` anywhere in a line's comment marks it as temporary,
+  unless it's denied and has no time, as in `no expiry`, `never expires` or `expires never`.
+- A `#` or `;` is part of the value if it's in a quoted value or a list's string, or if it touches
+  the value, as in `mon;tue`, and the line's expiry doesn't follow it.
 - A line whose expiry can't be read, or whose name is repeated in its section, is left alone and
   reported. Its overrides are kept until it's mended. A date with no time can't be read.
 - An expiry comment that isn't on a `name = value` line does nothing, and is reported. A setting is
@@ -39,9 +57,10 @@ Lines
 - Removing a line is a permanent edit, unless it's back within a minute, or comes back with the same
   override while that's in force. A line that's moved to another existing file counts as added
   there.
-- An override follows its line to a new name or section if its text is unchanged. If a save adds an
-  override and drops a line that wasn't due to go, or refills an emptied file, the value underneath
-  is unknown.
+- An override whose text is unchanged follows its line to a new section, or within a minute to a new
+  name. If another line takes its old name in that save, the value underneath is unknown.
+- It's unknown too if a save adds an override and refills an emptied file, or drops a line that
+  wasn't due to go, even a mistyped one.
 
 Times
 - `22:00` and `in 2h` count from the file's modification time when the override is first seen.
@@ -63,9 +82,9 @@ Files
   such a save is lost.
 - A file that leaves the folder is remembered, and is unwound when it returns. An exact copy of a
   file is unwound too.
-- A file that's saved by a rename, under a name that was just in use, continues the file that had
-  that name. So if two files trade names and are then saved that way, all unseen, they trade values
-  too.
+- A file that's renamed over another keeps its own values. But if it came with an override already
+  in it, and knows nothing that the other doesn't, it's taken for a save of the other. Only the
+  latest file to be replaced under a name is remembered, in case it comes back.
 - A new file is taken for one that has just gone if it has one of that file's overrides, differs
   from it only by overrides, or is exactly that file unwound. If that fits several files, the values
   underneath are unknown. A file that went over a minute ago gives way to one that has just gone,

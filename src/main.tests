@@ -166,6 +166,24 @@ test "whatever fails during an expiry, it's made and logged once" with scenarios
   })
 }
 
+test "an entry that a failing disk left unsynced in the log survives a power cut" with scenarios {
+  with_site(() => {
+    run_once()
+    save_and_note("t = 24 # expires 12:00\n")
+    save_and_note("t = 26 # expires 10:00\n")
+    scenarios.move_clock(2h)
+
+    // The log's sync fails, and so does cutting the entry off. The power goes after the next run.
+    result = simulate(
+      replay: "error(Disk.sync_yielding, 17, failed(other)), error(Disk.size, 3, failed(other)), late_power_loss(after_failed_sync, 1)",
+      () => run_command("once site"),
+    )
+    expect result.exit_code == 2 and result.stderr.contains("shift.log")
+    run_once()
+    expect logged().count(line => line.ends_with("back to 24 until 2027-03-01 12:00")) == 1
+  })
+}
+
 test "whatever fails as two files' edits are first seen, each is unwound and logged once"
     with scenarios {
   set_time_limit(120s)

@@ -227,3 +227,46 @@ test "another file's writes neither cut a save in two nor hold it up" with scena
     expect process.stderr().contains("overridden: 24 until 2027-03-01 22:00, over 21")
   })
 }
+
+fn rename(from: Path, to: Path) { main_host().run_function(() => io.rename(from, to)) }
+
+fn logged(text: Str) -> Int { (read_file("site/shift.log") else "").count(text) }
+
+test "a deleted draft doesn't undo a permanent edit, however slowly its name is used again"
+    with scenarios {
+  with_watcher(process => {
+    draft: Path = "site/east/new.conf"
+    save("t = 42\n", draft)
+    main_host().run_function(() => io.remove(draft))
+    save("t = 22\n")
+    wait(2m)
+    save("t = 24 # expires in 1h\n", draft)
+    wait(9s)
+
+    // The watcher keeps running, or is restarted before the rename or after it.
+    restart = each("never", "before", "after")
+    if restart != "never" { process.signal(:kill) }
+    var restarted = List<HostProcess>()
+    if restart == "before" { restarted.push(start_command("watch site")) }
+    wait(1s)
+    rename(draft, "site/east/a.conf")
+    if restart == "after" { restarted.push(start_command("watch site")) }
+
+    wait(1h - 13s)
+    expect shows("t = 24 # expires in 1h\n")
+    wait(3s)
+    expect read_file("site/east/a.conf") == "t = 22\n"
+    expect logged("expired") == 1 and logged("back to 22") == 1
+  })
+}
+
+test "a file that leaves, and returns with a new override, keeps its value" with scenarios {
+  with_watcher(_ => {
+    rename("site/east/a.conf", "a.conf")
+    wait(2m)
+    save("t = 24 # expires in 1h\n", "a.conf")
+    rename("a.conf", "site/east/a.conf")
+    wait(1h)
+    expect read_file("site/east/a.conf") == "t = 21\n"
+  })
+}

@@ -5,18 +5,18 @@ import ./lines { Key }
 type Floor = Int where 0 <= it <= 2
 type Which = Int where 0 <= it <= 1
 
-// How an edit gets into its file. A draft has a name that's watched, and is renamed into place. One
-// that's seen never has the removed copy's name, since it would be that copy come back (NOTES.md).
+// How an edit gets into its file. A draft has a name that's watched, and is renamed into place.
 type Route =
   | in_place
   | new_file
   | quick_draft(has_name_of_copy: Bool)
-  | seen_draft(starts_empty: Bool)
+  | seen_draft(has_name_of_copy: Bool, starts_empty: Bool)
 
 type Step =
   | change(Floor, setting: Which, is_permanent: Bool, Route)
   | rename(Floor, name: Name)  // Any file that has that name is replaced.
   | copy_and_remove(Floor)
+  | leave_and_return(Floor)
   // Renames to names that are free at the time, and then a save of every file, all in one look.
   | shuffle(List<(Floor, Name)>)
 
@@ -75,6 +75,10 @@ fn Site.look(edit self, others: [Sighting]) {
   _ = @book.see(sightings, replace(edit @moves, []), @now, Zone.new_utc())
 }
 
+fn draft_name(has_name_of_copy: Bool) -> Text {
+  if has_name_of_copy { "copy.conf" } else { "new.conf" }
+}
+
 fn Site.change(edit self, at: Size, setting: Which, is_permanent: Bool, route: Route) {
   var file = @files[at]
   value = @new_number()
@@ -87,14 +91,13 @@ fn Site.change(edit self, at: Size, setting: Which, is_permanent: Bool, route: R
   if route is not :in_place { file.birth = @new_number() }
   match route {
     :in_place | :new_file => {}
-    :quick_draft(has_name_of_copy) => @moves.push(Move {
-      from: if has_name_of_copy { "copy.conf" } else { "new.conf" },
-      to: file.path,
-    })
-    :seen_draft(starts_empty) => {
-      if starts_empty { @look([sighting("new.conf", file.birth, "")]) }
-      @look([sighting("new.conf", file.birth, file.text())])
-      @moves.push(Move { from: "new.conf", to: file.path })
+    :quick_draft(has_name_of_copy) =>
+      @moves.push(Move { from: draft_name(has_name_of_copy), to: file.path })
+    :seen_draft(has_name_of_copy, starts_empty) => {
+      draft = draft_name(has_name_of_copy)
+      if starts_empty { @look([sighting(draft, file.birth, "")]) }
+      @look([sighting(draft, file.birth, file.text())])
+      @moves.push(Move { from: draft, to: file.path })
     }
   }
 
@@ -129,6 +132,12 @@ fn Site.take_step(edit self, step: Step) {
     :rename(floor, name) => @rename(floor % @files.size, "{name}.conf")
     :copy_and_remove(floor) =>
       @look([sighting("copy.conf", @new_number(), @files[floor % @files.size].text())])
+    :leave_and_return(floor) => {
+      file = @files.remove(floor % @files.size)
+      @look([])
+      @now += 2m
+      @files.push(file)
+    }
     :shuffle(renames) => {
       for (floor, name) in renames {
         path = "{name}.conf"
@@ -174,4 +183,71 @@ test "each line has its own values underneath, however its file is saved or rena
     site.take_step(step)
     site.check()
   }
+}
+
+// These are few, so that a draft often has the same lines as another file.
+table Version | text: Str {
+  empty       | ""
+  usual       | "t = 21\nfan = 1\n"
+  changed     | "t = 42\nfan = 1\n"
+  overridden  | "t = 24 # expires in 1h\nfan = 1\n"
+  stacked     | "t = 26 # expires in 2h\nfan = 1\n"
+  other_line  | "t = 21\nfan = 3 # expires in 1h\n"
+  unclear     | "t = 24 # expires soon\n"
+}
+
+// What can happen to a draft between two looks. Only a save comes with new contents.
+type DraftStep = save(Version, is_in_place: Bool) | be_written | take_name(is_reused: Bool)
+
+// Returns what's remembered of a.conf, once a draft has been renamed over it. Two minutes before
+// that draft was begun, another was deleted, which had been saved as new.conf with `deleted`.
+fn after_draft(
+  target: [Version],
+  deleted: [Version],
+  starts_as_new_conf: Bool,
+  steps: [DraftStep],
+) -> Memory {
+  var site = Site { files: [] }, a = sighting("a.conf", 1, Version.usual.text)
+  for version in target {
+    site.look([a])
+    a = sighting("a.conf", 1, version.text)
+  }
+
+  // An exact copy under another name would be the deleted file come back (NOTES.md).
+  note = if starts_as_new_conf { "" } else { "# old\n" }
+  for version in deleted {
+    site.look([a, sighting("new.conf", 2, "{version.text}{note}")])
+  }
+
+  site.look([a])
+  site.now += 2m
+
+  var path = if starts_as_new_conf { "new.conf" } else { "other.conf" }, birth = 3, text = ""
+  for step in steps {
+    match step {
+      :save(version, is_in_place) => {
+        text = version.text
+        if not is_in_place { birth = site.new_number() }
+      }
+      :be_written => {}
+      :take_name(is_reused) => path = if is_reused { "new.conf" } else { "other.conf" }
+    }
+
+    draft = sighting(path, birth, text)
+    site.look([a, if step is :be_written { Sighting { ..draft, contents: none } } else { draft }])
+  }
+
+  site.moves.push(Move { from: path, to: "a.conf" })
+  site.look([sighting("a.conf", birth, text)])
+  site.book.files["a.conf"].memory
+}
+
+test "a deleted draft has no say in what's under the overrides that a later one brings" (
+  target: List<Version>,
+  deleted: List<Version>,
+  starts_as_new_conf: Bool,
+  steps: List<DraftStep>,
+) {
+  expect after_draft(target, deleted, starts_as_new_conf, steps)
+    == after_draft(target, [], starts_as_new_conf, steps)
 }

@@ -22,9 +22,6 @@
   that's saved by a rename continues the one that had its name. So files that trade names or move up
   one, and are then saved that way, get each other's values with no warning. That takes downtime, or
   renames in the middle of a round.
-- **Is a draft with a watched name a settings file?** Yes. So if `new.conf` once had `t = 42`, even
-  if it was removed since, an override that's seen in it goes back to 42, whatever file it's then
-  renamed over. A draft with a hidden name or another suffix is safe.
 - **Did an override move to another floor, or were the sections renamed?** If `[a]` and `[b]` trade
   names, each line keeps the values of its name, with no warning. And a line that's removed during
   its override, and added to another section with the same text, is taken to have moved.
@@ -85,6 +82,10 @@ Files
 - A file that's renamed over another keeps its own values. But if it came with an override already
   in it, and knows nothing that the other doesn't, it's taken for a save of the other. Only the
   latest file to be replaced under a name is remembered, in case it comes back.
+- A draft with a watched name is a settings file, and has its own values if it was never deleted.
+- A file that comes under a name that the watcher has missed for over a minute is taken for the old
+  one, come back. But if it's then renamed over another, it counts as a draft with a fresh name
+  would, unless its inode shows that it's the old file and it came back with no new override.
 - A new file is taken for one that has just gone if it has one of that file's overrides, differs
   from it only by overrides, or is exactly that file unwound. If that fits several files, the values
   underneath are unknown. A file that went over a minute ago gives way to one that has just gone,

@@ -12,7 +12,19 @@ import ./wording
 
 // A file that is gone stays in the ledger, since it may come back.
 pub type Presence = here | missing(since: Moment) | replaced
-pub data Tracked { identity: Identity, memory: Memory, presence: Presence = :here }
+
+pub data Tracked {
+  identity: Identity,
+  memory: Memory,
+  presence: Presence = :here,
+  // A file that comes under a name that's long gone may be the old one, or a new draft. `memory`
+  // takes it for the old one. This is what would be remembered had the name been new, for as long
+  // as that differs.
+  as_new: Memory? = none,
+}
+
+// What a file brings with it, if it's renamed over another.
+pub fn Tracked.as_draft(self) -> read Memory { @as_new else @memory }
 
 pub data Ledger {
   files: Map<Text, Tracked> = Map(),
@@ -100,19 +112,25 @@ pub fn Ledger.see(
       memory: Memory.new(),
     })
 
-    var events = List<Event>()
-    if not file.memory.holds(contents) {
-      events =
-        file.memory.see(contents, Times { saved: min(sighting.identity.modified, now), now, local })
-    }
-
-    events.append(file.memory.drop_hidden(now))
-    for event in events {
+    times = Times { saved: min(sighting.identity.modified, now), now, local }
+    for event in catch_up(edit file.memory, contents, times) {
       news.push("{sighting.path}: {wording.describe(event, local)}")
     }
+
+    if edit file.as_new is some(fresh) { _ = catch_up(edit fresh, contents, times) }
+    if file.as_new == file.memory { file.as_new = none }
   }
 
   news
+}
+
+fn catch_up(edit known: Memory, contents: [u8], times: Times) -> List<Event> {
+  claim known.contents == contents
+
+  var events = List<Event>()
+  if not known.holds(contents) { events = known.see(contents, times) }
+  events.append(known.drop_hidden(times.now))
+  events
 }
 
 // Puts what's remembered of each file under the path that it has now.
@@ -122,16 +140,29 @@ fn Ledger.follow_renames(
   moves: [Move],
   now: Moment,
 ) -> List<Text> {
-  Origins { by_path: found, drafts } = origins.find(@files, sightings, moves, now)
+  Origins { by_path: found, drafts, renamed_over, as_new } =
+    origins.find(@files, sightings, moves, now)
   var news = List<Text>(), files = Map<Text, Tracked>()
   for sighting in sightings {
     path = sighting.path
     origin = found.get(path) else continue
     source = @files.get(origin) else panic("an origin is a file that's known")
-    files[path] = Tracked { identity: sighting.identity, memory: source.memory }
-    if origin != path and source.memory.has_overrides() {
+    file = if renamed_over.has(path) {
+      Tracked { identity: sighting.identity, memory: source.as_draft() }
+    } else {
+      Tracked {
+        ..source,
+        identity: sighting.identity,
+        presence: :here,
+        as_new: as_new.get(path) else source.as_new,
+      }
+    }
+
+    if origin != path and file.memory.has_overrides() {
       news.push("{path}: came from {origin}, with its overrides")
     }
+
+    files[path] = file
   }
 
   continued = Set.of(found.values())

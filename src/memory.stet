@@ -45,6 +45,14 @@ pub fn Memory.shows(self, setting: Setting) -> Bool {
   @entries.get(setting.key) is some(entry) and entry.stack.overrides.last()?.text == setting.text
 }
 
+// Whether a save has an override that's more than the one on top with another end or comment.
+pub fn Memory.lacks_override_in(self, contents: [u8]) -> Bool {
+  lines.parse(contents).settings.any(setting => {
+    setting.expiry is not none
+      and @entries.get(setting.key)?.stack.overrides.last()?.value != setting.value
+  })
+}
+
 pub fn Memory.has_overrides(self) -> Bool {
   @entries.any(
     (_, entry) => entry.state is not :removed(_) and not entry.stack.overrides.is_empty()
@@ -52,10 +60,11 @@ pub fn Memory.has_overrides(self) -> Bool {
 }
 
 // Whether this file is better taken for a save of the one that it's been renamed over. It is if it
-// came with an override already in it, and knows nothing that the other doesn't.
+// has never been read, or came with an override already in it and knows nothing that the other
+// doesn't.
 pub fn Memory.is_draft_of(self, replaced: Memory) -> Bool {
   earlier = by_key(lines.parse(replaced.contents else []).settings)
-  var knows_less = false
+  var knows_less = @contents is none
   for key, entry in @entries {
     if entry.state is :removed(_) { continue }
     own = entry.stack

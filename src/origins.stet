@@ -4,6 +4,7 @@
 // do the opposite at every save, and the inode that one save frees is often taken by the next.
 import ./ledger { Tracked }
 import ./lines { Setting }
+import ./memory { Memory }
 import ./scan { Sighting }
 
 // A look in the middle of a rename can miss a file under both names, so it may turn up a bit later.
@@ -18,6 +19,10 @@ pub data Origins {
   by_path: Map<Text, Text>,
   // The known files that have been renamed into place, and turned out to be saves of another.
   drafts: Set<Text>,
+  // The paths of the other files that have been renamed over one.
+  renamed_over: Set<Text>,
+  // `Tracked.as_new`, for each file that has just been given a name that was long gone.
+  as_new: Map<Text, Memory>,
 }
 
 pub fn find(
@@ -27,6 +32,7 @@ pub fn find(
   now: Moment,
 ) -> Origins {
   var origins = by_identity(known, sightings), drafts = Set<Text>()
+  var renamed_over = Set<Text>(), as_new = Map<Text, Memory>()
 
   // A file that was saved since the last look has a new identity, but its renames may be known.
   identified = Set.of(origins.values())
@@ -44,11 +50,16 @@ pub fn find(
   for sighting in sightings {
     path = sighting.path
     if origins.get(path) is some(origin) {
-      if known.get(path) is some(replaced)
-          and not moved.has(path)
-          and known[origin].memory.is_draft_of(replaced.memory) {
-        drafts.add(origin)
-        origins[path] = path
+      if known.get(path) is some(replaced) and not moved.has(path) {
+        is_over = is_recent(replaced, now)
+        brought = if is_over { known[origin].as_draft() } else { known[origin].memory }
+        if brought.is_draft_of(replaced.memory) {
+          if not is_over { as_new[path] = known[origin].as_draft() }
+          drafts.add(origin)
+          origins[path] = path
+        } else if is_over {
+          renamed_over.add(path)
+        }
       }
     } else if known.get(path) is some(file) and is_recent(file, now) {
       origins[path] = path
@@ -58,9 +69,28 @@ pub fn find(
     } else if known.has(path) {
       origins[path] = path
     }
+
+    if origins.get(path) == path
+        and not as_new.has(path)
+        and may_be_new_draft(known[path], sighting, now) {
+      original = by_contents(known, gone, sighting, now)
+      as_new[path] = original.map(origin => known[origin].as_draft()) else Memory.new()
+    }
   }
 
-  Origins { by_path: origins, drafts }
+  Origins { by_path: origins, drafts, renamed_over, as_new }
+}
+
+// Whether a file has come under the name of `earlier` long after that went, and hasn't been read
+// since. It's only sure to be no draft if it's the very same file, with no new override.
+fn may_be_new_draft(earlier: Tracked, sighting: Sighting, now: Moment) -> Bool {
+  if is_recent(earlier, now) {
+    return earlier.as_new is some(fresh) and fresh.contents is none
+  }
+
+  if earlier.identity == sighting.identity { return false }
+  contents = sighting.contents else return true
+  not earlier.identity.is_same_file(sighting.identity) or earlier.memory.lacks_override_in(contents)
 }
 
 fn by_identity(known: Map<Text, Tracked>, sightings: [Sighting]) -> Map<Text, Text> {
@@ -143,6 +173,7 @@ fn by_contents(
   if overrides.is_empty() and not gone.any((_, file) => file.unwound == contents) { return none }
 
   var candidates = known.keys().filter(path => {
+    if path == sighting.path { return false }
     if gone.get(path) is some(file) and file.unwound == contents { return true }
     if overrides.is_empty() { return false }
     if known[path].memory.holds(contents) { return true }

@@ -157,6 +157,32 @@ test "a file that went long ago is still itself, if no other has just gone" {
   expect unwound_after(looks, interval: 2m) == ["{path}: t = 21", "b.conf: t = 18"]
 }
 
+test "a file that returns, and is renamed over another, keeps its values unless it has a new override" {
+  (text, expected) = each(
+    (overridden, "t = 21"),
+    ("t = 24 # expires in 90m\n", "t = 21"),
+    ("{overridden}fan = on\n", "t = 21\nfan = on"),
+    ("t = 25 # expires in 90m\n", "t = 18"),
+  )
+  (b, back) = (file("b.conf", 2, 2), file("a.conf", 1, 1, text))
+  looks: List<List<Sighting>> = [[b], [b, back], [Sighting { ..back, path: "b.conf" }]]
+  expect unwound_after(looks, interval: 2m) == ["b.conf: {expected}"]
+}
+
+test "a file that returns with a new override keeps its values through a rename to a free name" {
+  (b, back) = (file("b.conf", 2, 2), file("a.conf", 1, 1, "t = 25 # expires in 90m\n"))
+  name = each("b.conf", "c.conf")
+  looks: List<List<Sighting>> = [[b], [back], [Sighting { ..back, path: name }]]
+  expect unwound_after(looks, interval: 2m) == ["{name}: t = 21"]
+}
+
+test "a name that's used again within a minute is still its file's" {
+  (b, back) = (file("b.conf", 2, 2), file("a.conf", 3, 3, "t = 25 # expires in 90m\n"))
+  (interval, expected) = each((59s, "t = 21"), (61s, "t = 18"))
+  looks: List<List<Sighting>> = [[b], [b, back], [Sighting { ..back, path: "b.conf" }]]
+  expect unwound_after(looks, interval: interval) == ["b.conf: {expected}"]
+}
+
 test "a save of the same size that reuses another file's inode isn't a rename" {
   reused = file("b.conf", 1, none)
   later = Sighting {

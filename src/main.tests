@@ -363,3 +363,77 @@ test "a permanent edit stands, even if its comment says that it has no expiry" w
     expect read_file("site/a.conf") == "t = 22 # permanent, no expiry\n"
   })
 }
+
+// Checks that `once` and `status` both give just this warning.
+fn expect_warning(warning: Str) {
+  expect run_command("once site").exit_code == 1
+  result = run_command("status site")
+  expect result.exit_code == 1 and result.stdout.count("ATTENTION") == 1
+  expect result.stdout.contains("ATTENTION {warning}")
+  expect logged().count(line => line.starts_with("ATTENTION {warning}")) == 1
+}
+
+fn expect_no_warning() {
+  run_once()
+  expect run_command("status site").exit_code == 0
+}
+
+const unmarked =
+  "a.conf: t: the expiry isn't in a comment, so it won't be unwound. Put # or ; before it"
+
+test "an expiry with the wrong mark or none is reported, and can be mended" with scenarios {
+  with_site(() => {
+    run_once()
+    line = each(
+      "t = 24 // expires 22:00",
+      "t = 24 expires 22:00",
+      "t = 24 (expires 22:00)",
+      "t = 24//expires 22:00",
+      "t = 24 expires in 2h",
+      "t = 24 (Expires: 10pm)",
+      "t = 24 // board meeting, expires now",
+    )
+    write_file("site/a.conf", "{line}\n")
+    expect_warning(unmarked)
+    expect read_file("site/a.conf") == "{line}\n"
+
+    save_and_note("t = 24 # expires now\n")
+    expect read_file("site/a.conf") == "t = 21\n"
+    expect_no_warning()
+  })
+}
+
+test "an expiry with the wrong mark doesn't cost the override under it" with scenarios {
+  with_site(() => {
+    run_once()
+    save_and_note("t = 23 # expires in 1h\n")
+    wait(10m)
+    write_file("site/a.conf", "t = 24 // expires 22:00\n")
+    expect_warning(unmarked)
+    save_and_note("t = 24 # expires now\n")
+    expect (read_file("site/a.conf") else "").starts_with("t = 23 # expires 2027-03-01 10:00")
+    wait(49m)
+    run_once()
+    expect read_file("site/a.conf") != "t = 21\n"
+    wait(1m)
+    run_once()
+    expect read_file("site/a.conf") == "t = 21\n"
+  })
+}
+
+test "a value that only mentions an expiry is permanent" with scenarios {
+  with_site(() => {
+    if each(true, false) { run_once() }
+    lines = [
+      "url = http://bms/?expires=1",
+      `msg = "Pass expires 22:00"`,
+      "mode = expire",
+      "policy = lock on expiry",
+      `list = ["a expires 22:00"]`,
+      "banner = Pass expires 22:00 # no expiry",
+    ]
+    save_and_note(lines.join("\n"))
+    expect_no_warning()
+    expect logged().is_empty()
+  })
+}

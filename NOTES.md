@@ -28,7 +28,7 @@
 - **Should the word only count at the start of a comment, or after a comma?** It counts anywhere. So
   a new line with `# sessions expire in 1h` is removed an hour later. An edit with `# cache expiry`
   is reported, but isn't taken for permanent, so a later override goes back to the value before it.
-- **Which other formats matter?** An override in a UTF-16 file, or after `//`, is never unwound, and
+- **Which other formats matter?** An override in a UTF-16 file is never unwound, and
   there's no warning. One in TOML's repeated `[[tables]]` is reported as repeated, and left alone.
 
 ## Rules that must always hold
@@ -48,6 +48,10 @@ Lines
   the value, as in `mon;tue`, and the line's expiry doesn't follow it.
 - A line whose expiry can't be read, or whose name is repeated in its section, is left alone and
   reported. Its overrides are kept until it's mended. A date with no time can't be read.
+- So is a line like `t = 24 // expires 22:00`. Its comment, if any, has no expiry word, and its value
+  has one outside quotes, after a blank, `//` or `(`, and before blanks, a colon or both and then a
+  digit, `in` or `now`. The blank after `=` doesn't count, and a quote mark that follows a letter, a
+  digit or a backslash opens no quotes. Quoting the value or adding `# no expiry` makes it permanent.
 - An expiry comment that isn't on a `name = value` line does nothing, and is reported. A setting is
   one line, in any encoding that extends ASCII.
 - A value comes back with the comment that it had. An override comes back with its expiry as a date.

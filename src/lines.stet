@@ -10,8 +10,9 @@ pub data Span { start: Size, end: Size } where start <= end
 pub data Setting {
   key: Key,
   value: List<u8>,
-  text: List<u8>,  // the value and its comment
-  expiry: Span?,   // where the time is in `text`, if the comment says that it expires
+  text: List<u8>,    // the value and its comment
+  expiry: Span?,     // where the time is in `text`, if the line says that it expires
+  lacks_mark: Bool,  // whether it says so in its value, with no # or ; to make that a comment
   text_span: Span,
   line_span: Span,  // with its line ending
 }
@@ -32,6 +33,9 @@ const after_expiry_word = ascii_set(" \t:")
 const note_marks = ascii_set("#;,()")
 const before_items = ascii_set(" \t[\{,=:")
 const full_stops = ascii_set(".!")
+
+// The marks in `Ann's`, `12"` and `\"` open no quotes.
+const before_literal_quotes = ascii_set_where(c => c.is_letter() or c.is_digit() or c == '\\')
 
 spec fn starts_line(contents: [u8], at: Int) -> Bool {
   at == 0 or contents.get(at - 1) == '\n' or (at == 3 and contents.starts_with(byte_order_mark))
@@ -108,11 +112,18 @@ fn parse_setting(line: [u8], section: [u8], line_span: Span) -> Setting? {
   text_start = line.skip(equals + 1, blanks)
   text = line[text_start..]
   comment = find_comment(text)
+  unmarked = if find_expiry_word(text, comment) is none {
+    find_unmarked_expiry(text[..comment])
+  } else {
+    none
+  }
+
   Setting {
     key: Key { section, name },
     value: text[..comment].trim(),
     text,
-    expiry: find_expiry(text, comment),
+    expiry: unmarked else find_expiry(text, comment),
+    lacks_mark: unmarked is not none,
     text_span: Span { start: line_span.start + text_start, end: line_span.start + line.size },
     line_span,
   }
@@ -212,6 +223,35 @@ fn denies_expiry(lead: [u8], written: [u8]) -> Bool {
   [.., previous, _] = lead.words().list() else return false
   word = previous.trim_chars(note_marks).lower_ascii()
   ["no", "not", "never", "without"].any(denial => word == denial.bytes) or word.ends_with("n't")
+}
+
+// Finds the time in a value such as `24 // expires 22:00` or `24 (expires in 2h)`, outside quotes.
+fn find_unmarked_expiry(value: [u8]) -> Span? {
+  var at: Size = 0
+  while at < value.size {
+    (before, rest) = (value[..at], value[at..])
+    if (before.last() is some(' ' | '\t' | '(') or before.ends_with("//"))
+        and find_time_after_word(rest) is some(time) {
+      return Span { start: at + time, end: value.size }
+    }
+
+    is_literal = before.last() is some(previous) and before_literal_quotes.has(previous)
+    at += if is_literal { 1 } else { max(quoted_size(rest), 1) }
+  }
+
+  none
+}
+
+// Returns where the time is, if `text` starts with an expiry word and what looks like a time.
+fn find_time_after_word(text: [u8]) -> Size? {
+  word_end = text.skip(0, letters)
+  if not is_expiry_word(text[..word_end]) { return none }
+  colon = text.skip(word_end, blanks)
+  start = if text.get(colon) == ':' { text.skip(colon + 1, blanks) } else { colon }
+  word = text[start..text.skip(start, letters)]
+  is_time = text.get(start) is some('0'..='9')
+    or ["in", "now"].any(known => word.equals_no_case_ascii(known))
+  if start > word_end and is_time { start } else { none }
 }
 
 // Replaces some bytes of a file, or of a line.

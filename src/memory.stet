@@ -21,7 +21,7 @@ pub Memory is Bytes, Equal
 pub data Entry { stack: Stack, state: State = :clear }
 
 // A line is only changed while it's clear what it means. Otherwise its stack is kept as it was.
-pub type State = clear | repeated | bad_expiry(Text) | removed(at: Moment)
+pub type State = clear | repeated | bad_expiry(Text) | removed(at: Moment) | unmarked_expiry
 
 // When the file was saved and when it's being read, which differ after downtime.
 pub data Times { saved: Moment, now: Moment, local: read Zone }
@@ -111,6 +111,7 @@ spec fn fits(entry: Entry?, settings: [Setting]) -> Bool {
   if settings.all(setting => setting.expiry is none) { return entry is none }
   some(Entry { stack, state }) = entry else return false
   [only] = settings else return state is :repeated
+  if only.lacks_mark { return state is :unmarked_expiry }
   state is :bad_expiry(_)
     or (state is :clear
       and stack.overrides.last() is some(top)
@@ -149,6 +150,7 @@ spec fn is_timed(entry: Entry?, earlier: [Override], settings: [Setting], times:
   [only] = settings else return true
   span = only.expiry else return true
   some(Entry { stack, state }) = entry else return false
+  if only.lacks_mark { return state is :unmarked_expiry }
   ends = expiry_of(only, times) else return state is :bad_expiry(_)
   top = stack.overrides.last() else return false
   state is :clear
@@ -429,6 +431,7 @@ fn see_lines(edit stack: Stack, settings: [Setting], times: Times) -> (State, Ou
 
   setting = settings[settings.size - 1]
   span = setting.expiry else return (:clear, stack.see_permanent(permanent_of(setting), times.now))
+  if setting.lacks_mark { return (:unmarked_expiry, :unchanged) }
   written = setting.text[span.start..span.end]
   var ends = expiry_of(setting, times) else return (:bad_expiry(written.utf8_lossy()), :unchanged)
 

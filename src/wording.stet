@@ -28,6 +28,7 @@ pub fn problem(entry: Entry, now: Moment) -> Text? {
     :removed(_) => none
     :repeated => "is on more than one line, so it won't be unwound until only one is left"
     :bad_expiry(written) => "the expiry \"{written}\" can't be read, so it won't be unwound. Write 22:00, 2027-01-08 22:00 or in 2h, or never if it's permanent"
+    :unmarked_expiry => "the expiry isn't in a comment, so it won't be unwound. Put # or ; before it, or add # no expiry if it's permanent"
     :clear if entry.stack.due(now) is :stuck =>
       "has expired, but the value underneath was never seen. Set it by hand"
     :clear if entry.stack.base is :unknown =>

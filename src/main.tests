@@ -1,4 +1,5 @@
 // These tests run the real main on a simulated machine, just after 09:00 UTC on 2027-03-01.
+import codec
 import file_details
 import server/scenarios {
   CommandResult, count_writes_containing, main_host, read_file, run_command, wait, write_file,
@@ -435,5 +436,27 @@ test "a value that only mentions an expiry is permanent" with scenarios {
     save_and_note(lines.join("\n"))
     expect_no_warning()
     expect logged().is_empty()
+  })
+}
+
+test "a miswritten expiry that an older lapse took for permanent is reported" with scenarios {
+  // This is what that lapse saved, after it had seen t = 21 and fan = 1, and then these lines.
+  text = "t = 24 // expires 22:00\nfan = 2 # expires 2027-03-01 12:00\n"
+  state = [
+    "g4QAd37+5WBiRmEuY29uZoNHdd6dV8OD9VntgqvtYFg7dCA9IDI0IC8vIGV4cGlyZXMgMjI6MDAKZmFuID0gMiAj",
+    "IGV4cGlyZXMgMjAyNy0wMy0wMSAxMjowMApigt8wEfBDZmFuQIKuAcdKggSpBrPB/AGClJHY80ExQTGhBfErlJH6",
+    "m3vx2PNYHDIgIyBleHBpcmVzIDIwMjctMDMtMDEgMTI6MDBBMh4A8MLBo2gGUDIwMjctMDMtMDEgMTI6MDBYHDIg",
+    "IyBleHBpcmVzIDIwMjctMDMtMDEgMTI6MDDATE6EBQdWRXfe/PoaOUCYH/ROUgIgCPkYHosCX7qdZAYYO8DwRGA=",
+  ]
+
+  with_site(() => {
+    write_file("site/a.conf", text)
+    write_file("site/.lapse/state", codec.from_base64(state.join("")) else panic("it's base64"))
+    expect_warning(unmarked)
+    expect logged().size == 1 and read_file("site/a.conf") == text
+
+    wait(3h)
+    expect_warning(unmarked)
+    expect read_file("site/a.conf") == "t = 24 // expires 22:00\nfan = 1\n"
   })
 }

@@ -52,6 +52,8 @@ Lines
   has one outside quotes, after a blank, `//` or `(`, and before blanks, a colon or both and then a
   digit, `in` or `now`. The blank after `=` doesn't count, and a quote mark that follows a letter, a
   digit or a backslash opens no quotes. Quoting the value or adding `# no expiry` makes it permanent.
+- If an older lapse took such a line for permanent, it's reported too, but the value under it is
+  unknown.
 - An expiry comment that isn't on a `name = value` line does nothing, and is reported. A setting is
   one line, in any encoding that extends ASCII.
 - A value comes back with the comment that it had. An override comes back with its expiry as a date.

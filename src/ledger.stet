@@ -4,6 +4,7 @@ must only panic explicitly
 import bytes { Bytes }
 import io
 import zone { Zone }
+import ./lines
 import ./memory { Event, Memory, Times }
 import ./origins { Move, Origins }
 import ./own_files { Damaged }
@@ -128,7 +129,10 @@ fn catch_up(edit known: Memory, contents: [u8], times: Times) -> List<Event> {
   claim known.contents == contents
 
   var events = List<Event>()
-  if not known.holds(contents) { events = known.see(contents, times) }
+  if not known.holds(contents) or known.edition != lines.edition {
+    events = known.see(contents, times)
+  }
+
   events.append(known.drop_hidden(times.now))
   events
 }

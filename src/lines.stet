@@ -25,6 +25,9 @@ pub data Parsed {
   others: List<List<u8>> = [],
 }
 
+// Raise this when a line comes to be read differently, so that remembered files are parsed again.
+pub const edition = 1
+
 const byte_order_mark: [u8; 3] = [0xef, 0xbb, 0xbf]
 const blanks = ascii_set(" \t")
 const comment_marks = ascii_set("#;")

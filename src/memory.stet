@@ -14,6 +14,7 @@ pub type Memory {
   pub readonly contents: List<u8>? = none,
   pub readonly entries: Map<Key, Entry> = Map(),
   pub readonly strays: List<Text> = [],
+  pub readonly edition: Int = 0,  // the `lines.edition` that parsed `contents`
 }
 
 pub Memory is Bytes, Equal
@@ -265,7 +266,7 @@ pub fn Memory.see(edit self, contents: [u8], times: Times) -> List<Event> {
     entries[key] = entry
   }
 
-  self = Memory { contents, entries, strays: parsed.strays }
+  self = Memory { contents, entries, strays: parsed.strays, edition: lines.edition }
   events
 }
 

@@ -4,6 +4,7 @@ import file_details
 import server/scenarios {
   CommandResult, count_writes_containing, main_host, read_file, run_command, wait, write_file,
 }
+import ./encodings { utf16 }
 
 fn with_site(scene: fn()) {
   scenarios.run(main, autostart: false, files: [("site/a.conf", "t = 21\n")], scene)
@@ -458,5 +459,44 @@ test "a miswritten expiry that an older lapse took for permanent is reported" wi
     wait(3h)
     expect_warning(unmarked)
     expect read_file("site/a.conf") == "t = 24 // expires 22:00\nfan = 1\n"
+  })
+}
+
+const is_utf16 = "is UTF-16, so nothing in it will be unwound. Save it as UTF-8"
+
+test "a UTF-16 file is reported once it has an expiry, and is left alone" with scenarios {
+  with_site(() => {
+    is_big_endian = each(true, false)
+    write_file("site/a.ini", utf16("t = 21\r\n", is_big_endian))
+    expect_no_warning()
+    expect logged().is_empty()
+
+    overridden = utf16("t = 24 ; expires now\r\n", is_big_endian)
+    write_file("site/a.ini", overridden)
+    expect_warning("a.ini: {is_utf16}")
+    expect scenarios.read_file_bytes("site/a.ini") == overridden
+  })
+}
+
+test "a file that's saved as UTF-16 keeps its override, until it can be read again" with scenarios {
+  with_site(() => {
+    run_once()
+    text = "t = 24 # expires in 1h\n"
+    save_and_note(text)
+    encoded = utf16(each(text, "t = 22\n"), each(true, false))
+    write_file("site/a.conf", encoded)
+    expect_warning("a.conf: {is_utf16}")
+    wait(2h)
+    expect run_command("once site").exit_code == 1
+    expect scenarios.read_file_bytes("site/a.conf") == encoded
+
+    (last_save, expected, entry) = each(
+      (text, "t = 21\n", "a.conf: t: expired: 24 until"),
+      ("t = 22\n", "t = 22\n", "a.conf: t: set permanently to 22"),
+    )
+    save_and_note(last_save)
+    expect read_file("site/a.conf") == expected
+    expect_no_warning()
+    expect logged() is [_, _, last] and last.starts_with(entry)
   })
 }

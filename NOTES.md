@@ -28,8 +28,7 @@
 - **Should the word only count at the start of a comment, or after a comma?** It counts anywhere. So
   a new line with `# sessions expire in 1h` is removed an hour later. An edit with `# cache expiry`
   is reported, but isn't taken for permanent, so a later override goes back to the value before it.
-- **Which other formats matter?** An override in a UTF-16 file is never unwound, and
-  there's no warning. One in TOML's repeated `[[tables]]` is reported as repeated, and left alone.
+- **Which other formats matter?** An override in TOML's repeated `[[tables]]` is reported as repeated, and left alone.
 
 ## Rules that must always hold
 1. When an override expires, the line gets the newest override still in force, or else the
@@ -76,6 +75,10 @@ Files
   report, as on a network disk, are found within 30 s.
 - A file that's open for writing isn't read or changed until it's closed. Linux only tells that to
   root or the file's owner. For anyone else, a file is read once it has been still for a second.
+- A file that starts with UTF-16's byte order mark is never changed. It's reported if it has an
+  expiry word anywhere, or remembered overrides. What's remembered of it is kept until it can be read
+  again, and that save is taken as one after downtime. So an edit that's only saved as UTF-16 isn't
+  seen, even a permanent one.
 - Hidden files and folders are ignored, and symbolic links aren't followed.
 - A file is replaced whole and keeps its permissions, so its other hard links keep the old contents.
   It has to be on the same mount as the watched folder.

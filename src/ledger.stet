@@ -8,7 +8,7 @@ import ./lines
 import ./memory { Event, Memory, Times }
 import ./origins { Move, Origins }
 import ./own_files { Damaged }
-import ./scan { Identity, Sighting }
+import ./scan { Encoding, Identity, Sighting }
 import ./wording
 
 // A file that is gone stays in the ledger, since it may come back.
@@ -18,6 +18,7 @@ pub data Tracked {
   identity: Identity,
   memory: Memory,
   presence: Presence = :here,
+  encoding: Encoding = :other,  // While it's UTF-16, `memory` is of the last save that wasn't.
   // A file that comes under a name that's long gone may be the old one, or a new draft. `memory`
   // takes it for the old one. This is what would be remembered had the name been new, for as long
   // as that differs.
@@ -68,6 +69,14 @@ pub fn Ledger.problems(self, now: Moment) -> List<Text> {
     }
 
     if file.presence is not :here { continue }
+    if file.encoding is :utf16(has_expiry_word) {
+      if has_expiry_word or file.memory.has_overrides() {
+        found.push("{path}: is UTF-16, so nothing in it will be unwound. Save it as UTF-8")
+      }
+
+      continue
+    }
+
     for line in file.memory.strays {
       found.push("{path}: this expiry does nothing, since it isn't on a name = value line: {line}")
     }
@@ -107,12 +116,14 @@ pub fn Ledger.see(
       }
     }
 
-    contents = sighting.contents else continue
+    if sighting.contents is none and sighting.encoding is :other { continue }
     edit file = @files.get_or_insert(sighting.path, Tracked {
       identity: sighting.identity,
       memory: Memory.new(),
     })
 
+    file.encoding = sighting.encoding
+    contents = sighting.contents else continue
     times = Times { saved: min(sighting.identity.modified, now), now, local }
     for event in catch_up(edit file.memory, contents, times) {
       news.push("{sighting.path}: {wording.describe(event, local)}")

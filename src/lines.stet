@@ -200,6 +200,20 @@ fn find_expiry_word(text: [u8], from: Size) -> Size? {
   none
 }
 
+// Whether a file starts with UTF-16's byte order mark, in either order. Such a file isn't parsed.
+pub fn is_utf16(contents: [u8]) -> Bool { contents.be16(0) is some(0xfeff | 0xfffe) }
+
+pub fn utf16_has_expiry_word(contents: [u8]) -> Bool {
+  is_big_endian = contents.be16(0) == 0xfeff
+  var narrowed = List<u8>()
+  for pair in contents.chunks(2) {
+    unit = (if is_big_endian { pair.be16(0) } else { pair.le16(0) }) else break
+    narrowed.push(u8.of(unit) else '?')
+  }
+
+  find_expiry_word(narrowed, 0) is not none
+}
+
 // The time runs from the expiry word to a note, or to the end of the line.
 fn find_expiry(text: [u8], comment: Size) -> Span? {
   word_end = try find_expiry_word(text, comment)

@@ -49,7 +49,15 @@ pub fn find(
   gone = just_gone(known, present, now)
   for sighting in sightings {
     path = sighting.path
-    if origins.get(path) is some(origin) {
+
+    // A file that has been UTF-16 ever since it came may turn out to be an exact copy of another.
+    is_unread = known.get(path) is some(file) and file.memory.contents is none
+    if is_unread
+        and (origins.get(path) else path) == path
+        and by_contents(known, gone, sighting, now) is some(origin)
+        and known[origin].memory.contents == sighting.contents {
+      origins[path] = origin
+    } else if origins.get(path) is some(origin) {
       if known.get(path) is some(replaced) and not moved.has(path) {
         is_over = is_recent(replaced, now)
         brought = if is_over { known[origin].as_draft() } else { known[origin].memory }

@@ -183,6 +183,35 @@ test "a name that's used again within a minute is still its file's" {
   expect unwound_after(looks, interval: interval) == ["b.conf: {expected}"]
 }
 
+fn utf16_file(path: Str, birth: Int) -> Sighting {
+  Sighting { ..file(path, birth, birth), contents: none, encoding: :utf16(true) }
+}
+
+test "a file that's renamed and saved as UTF-16 between two looks is known once it can be read" {
+  b = file("b.conf", 2, 2)
+  looks: List<List<Sighting>> = [[b, utf16_file("c.conf", 3)], [b, file("c.conf", 3, 3)]]
+  expect unwound_after(looks) == ["b.conf: t = 18", "c.conf: t = 21"]
+}
+
+test "a UTF-16 draft is a save of the file that it's renamed over" {
+  (a, b) = (file("a.conf", 1, 1), file("b.conf", 2, 2))
+  looks: List<List<Sighting>> = [
+    [a, b, utf16_file("new.conf", 3)],
+    [utf16_file("a.conf", 3), b],
+    [file("a.conf", 4, 4), b],
+  ]
+  expect unwound_after(looks) == ["a.conf: t = 21", "b.conf: t = 18"]
+}
+
+test "a UTF-16 file doesn't take the values of one that it trades names with" {
+  looks: List<List<Sighting>> = [
+    [file("a.conf", 1, 1), utf16_file("c.conf", 3)],
+    [utf16_file("a.conf", 3), file("c.conf", 1, 1)],
+    [file("a.conf", 3, 3, "t = 26 # expires in 2h\n"), file("c.conf", 1, 1)],
+  ]
+  expect unwound_after(looks) == ["a.conf: left", "c.conf: t = 21"]
+}
+
 test "a save of the same size that reuses another file's inode isn't a rename" {
   reused = file("b.conf", 1, none)
   later = Sighting {

@@ -1,6 +1,7 @@
 // Finds the settings files below a folder, and reads the ones that nobody is still writing.
 import io
 import unix { FileInfo }
+import ./lines
 import ./own_files
 
 // `created` is in nanoseconds, and is none on a disk that doesn't keep it.
@@ -18,10 +19,13 @@ fn identity_of(stat: io.Stat, created: Int? = none) -> Identity {
   Identity { inode: stat.inode, created, size: stat.size, modified: stat.modified.moment() }
 }
 
+pub type Encoding = other | utf16(has_expiry_word: Bool)
+
 pub data Sighting {
   path: Text,
   identity: Identity,
-  contents: List<u8>?,  // none if the file can't be read, or is being written
+  contents: List<u8>?,  // none if the file can't be read, is being written or is UTF-16
+  encoding: Encoding = :other,
 }
 
 pub data Scan {
@@ -44,6 +48,15 @@ pub fn is_settings_file(path: Str, suffixes: [Text]) -> Bool {
 
 // `is_known` says whether a file was already seen with those contents.
 pub fn scan(root: io.Folder, suffixes: [Text], is_known: fn(Str, [u8]) -> Bool) -> Scan {
+  // Nothing that starts with UTF-16's byte order mark is passed on, to be parsed or unwound.
+  claim if succeeds {
+    every file in result.files {
+      if file.contents is some([first, second, ..]) {
+        (first, second) != (0xff, 0xfe) and (first, second) != (0xfe, 0xff)
+      }
+    }
+  }
+
   var found = Scan {}, waiting = root.list_names().reversed()
   while waiting.pop() is some(path) {
     if is_hidden(path) { continue }
@@ -79,6 +92,11 @@ fn read_into(edit sighting: Sighting, root: io.Folder, is_known: fn(Str, [u8]) -
   created = if FileInfo.id_of(file.handle) is :ok(id) { id.created } else { none }
   sighting.identity = identity_of(stat, created)
   contents = file.read_all()
+  if lines.is_utf16(contents) {
+    sighting.encoding = :utf16(lines.utf16_has_expiry_word(contents))
+    return
+  }
+
   if not is_known(sighting.path, contents) {
     age = Clock.now() - sighting.identity.modified
     is_open = root.is_open_for_writing(sighting.path) else (-still_time < age < still_time)

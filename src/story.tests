@@ -4,6 +4,7 @@ import io
 import sim
 import tasks
 import server/scenarios { main_host, move_clock, read_file, run_command, wait, write_file }
+import ./encodings { utf16 }
 import ./main
 
 fn with_site(scene: fn()) {
@@ -40,6 +41,27 @@ test "a permanent edit at any moment of an expiry stands" with scenarios {
     save("a.conf", "t = 25 # expires now\n")
     run_once()
     expect read_file("site/a.conf") == expected
+  })
+}
+
+test "a save as UTF-16 at any moment of an expiry keeps its bytes" with scenarios {
+  set_time_limit(120s)
+  with_site(() => {
+    run_once()
+    save("a.conf", "t = 24 # expires 10:00\n")
+    run_once()
+    move_clock(2h)
+
+    (operation, encoded) = (each(1..=most_operations), utf16("t = 24 # expires 10:00\n"))
+    (_, saved) = sim.pause_at_file_operation(
+      operation,
+      1m,
+      () => run_command("once site"),
+      _ => write_file("site/a.conf", encoded),
+    )
+    if saved is none { return }
+    expect run_command("once site").exit_code == 1
+    expect scenarios.read_file_bytes("site/a.conf") == encoded
   })
 }
 

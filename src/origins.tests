@@ -126,6 +126,15 @@ test "a draft that's first seen empty doesn't make its lines look added" {
   expect unwound_after(looks) == ["a.conf: t = 21", "b.conf: t = 18"]
 }
 
+test "a draft that's only seen empty doesn't make its lines look added" {
+  b = file("b.conf", 2, 2)
+  looks: List<List<Sighting>> = [
+    [file("a.conf", 1, 1), b, file("new.conf", 3, 3, "")],
+    [file("a.conf", 3, 3, "t = 26 # expires in 2h\n"), b],
+  ]
+  expect unwound_after(looks) == ["a.conf: t = 21", "b.conf: t = 18"]
+}
+
 test "a file that's renamed over another keeps its values, though one is unknown" {
   unknown = "fan = on # expires in 99h"
   c = file("c.conf", 3, 3, "{overridden}{unknown}")

@@ -10,7 +10,9 @@ type Route =
   | in_place
   | new_file
   | quick_draft(has_name_of_copy: Bool)
-  | seen_draft(has_name_of_copy: Bool, starts_empty: Bool)
+  | seen_draft(has_name_of_copy: Bool, Seen)
+
+type Seen = whole | empty_and_then_whole | only_empty
 
 type Step =
   | change(Floor, setting: Which, is_permanent: Bool, Route)
@@ -93,10 +95,10 @@ fn Site.change(edit self, at: Size, setting: Which, is_permanent: Bool, route: R
     :in_place | :new_file => {}
     :quick_draft(has_name_of_copy) =>
       @moves.push(Move { from: draft_name(has_name_of_copy), to: file.path })
-    :seen_draft(has_name_of_copy, starts_empty) => {
+    :seen_draft(has_name_of_copy, seen) => {
       draft = draft_name(has_name_of_copy)
-      if starts_empty { @look([sighting(draft, file.birth, "")]) }
-      @look([sighting(draft, file.birth, file.text())])
+      if seen is not :whole { @look([sighting(draft, file.birth, "")]) }
+      if seen is not :only_empty { @look([sighting(draft, file.birth, file.text())]) }
       @moves.push(Move { from: draft, to: file.path })
     }
   }

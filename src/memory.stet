@@ -60,12 +60,14 @@ pub fn Memory.has_overrides(self) -> Bool {
   )
 }
 
+// Whether nothing has been learned of the file, since it has been empty or hasn't been read.
+pub fn Memory.is_blank(self) -> Bool { (@contents else []).is_empty() and @entries.is_empty() }
+
 // Whether this file is better taken for a save of the one that it's been renamed over. It is if it
-// has never been read, or came with an override already in it and knows nothing that the other
-// doesn't.
+// came with an override already in it, and knows nothing that the other doesn't.
 pub fn Memory.is_draft_of(self, replaced: Memory) -> Bool {
   earlier = by_key(lines.parse(replaced.contents else []).settings)
-  var knows_less = @contents is none
+  var knows_less = false
   for key, entry in @entries {
     if entry.state is :removed(_) { continue }
     own = entry.stack

@@ -61,7 +61,7 @@ pub fn find(
       if known.get(path) is some(replaced) and not moved.has(path) {
         is_over = is_recent(replaced, now)
         brought = if is_over { known[origin].as_draft() } else { known[origin].memory }
-        if brought.is_draft_of(replaced.memory) {
+        if is_draft(brought, sighting, replaced.memory) {
           if not is_over { as_new[path] = known[origin].as_draft() }
           drafts.add(origin)
           origins[path] = path
@@ -87,6 +87,13 @@ pub fn find(
   }
 
   Origins { by_path: origins, drafts, renamed_over, as_new }
+}
+
+// Whether a file that has been given another's name is a save of that one. `brought` is what was
+// remembered of it before.
+fn is_draft(brought: Memory, sighting: Sighting, replaced: Memory) -> Bool {
+  is_unchanged = sighting.contents is some(contents) and brought.holds(contents)
+  (brought.is_blank() and not is_unchanged) or brought.is_draft_of(replaced)
 }
 
 // Whether a file has come under the name of `earlier` long after that went, and hasn't been read

@@ -1,34 +1,12 @@
 # Notes
 
 ## Open questions about the spec
-- **What do the settings files look like?** The spec doesn't say. They're taken to be `name = value`
-  lines, with optional `[sections]` and with `#` or `;` comments.
-- **Is the same value with a new expiry a second override?** It's taken as an extension of the one
-  on the line, or a shortening. Only another value stacks.
-- **What does a permanent edit do to the overrides before it?** It ends them all, since one that
-  came back would undo it.
-- **What if the value underneath was never seen,** as in a file that arrives with an override in it?
-  Nothing is guessed. The line stays, and the next shift is told.
-- **Is `24 # expires 22:00` a new override if it's saved again after 22:00?** Yes, until the next
-  22:00, since tomorrow's edit looks the same. So an old copy saved from an open editor restarts it,
-  and the log says so. One whose expiry has a date is unwound again at once.
-- **Is a file the same one if it's renamed and edited permanently while the watcher is down?** If
-  its inode and its overrides don't show that, it's taken for a new file. The edit stands, but the
-  old file is reported as missing, and the end of its overrides isn't logged.
-- **What if the line is edited just after an expiry, before the watcher has seen its own write?**
-  That takes a few milliseconds, or lasts as long as a crash does. The edit is read as if it came
-  before the expiry. So shortening an override that has just been restored stacks a new one on it.
-- **Should files be told apart by their lines, when they take each other's names unseen?** A file
-  that's saved by a rename continues the one that had its name. So files that trade names or move up
-  one, and are then saved that way, get each other's values with no warning. That takes downtime, or
-  renames in the middle of a round.
-- **Did an override move to another floor, or were the sections renamed?** If `[a]` and `[b]` trade
-  names, each line keeps the values of its name, with no warning. And a line that's removed during
-  its override, and added to another section with the same text, is taken to have moved.
-- **Should the word only count at the start of a comment, or after a comma?** It counts anywhere. So
-  a new line with `# sessions expire in 1h` is removed an hour later. An edit with `# cache expiry`
-  is reported, but isn't taken for permanent, so a later override goes back to the value before it.
-- **Which other formats matter?** An override in TOML's repeated `[[tables]]` is reported as repeated, and left alone.
+- **Should a draft under a deleted file's name be safe without a rename over another file?** Until
+  that rename it's taken for the deleted file, come back. So an override that ends first, or whose
+  draft is given a free name, goes back to the deleted file's value with no warning. If it repeats
+  an override of that file which has since ended, it ends at once.
+- **Should more expiries outside a comment be reported?** `t = 24 expires at 22:00` and
+  `t = 24 -expires 22:00` don't fit the rule below, so they're permanent, with no warning.
 
 ## Rules that must always hold
 1. When an override expires, the line gets the newest override still in force, or else the
@@ -41,16 +19,24 @@
 
 ## Other rules
 Lines
+- Settings are `name = value` lines, with optional `[sections]` and with `#` or `;` comments.
 - The word `expires`, `expire` or `expiry` anywhere in a line's comment marks it as temporary,
-  unless it's denied and has no time, as in `no expiry`, `never expires` or `expires never`.
+  unless it's denied and has no time, as in `no expiry`, `never expires` or `expires never`. So a
+  new line with `# sessions expire in 1h` is removed an hour later. An edit with `# cache expiry` is
+  reported, and a later override goes back to the value before it.
+- The same value with a new expiry extends or shortens the override. Only another value stacks.
+- If the value underneath was never seen, as in a file that arrives with an override in it, nothing
+  is guessed. The line stays, and is reported.
 - A `#` or `;` is part of the value if it's in a quoted value or a list's string, or if it touches
   the value, as in `mon;tue`, and the line's expiry doesn't follow it.
-- A line whose expiry can't be read, or whose name is repeated in its section, is left alone and
-  reported. Its overrides are kept until it's mended. A date with no time can't be read.
-- So is a line like `t = 24 // expires 22:00`. Its comment, if any, has no expiry word, and its value
-  has one outside quotes, after a blank, `//` or `(`, and before blanks, a colon or both and then a
-  digit, `in` or `now`. The blank after `=` doesn't count, and a quote mark that follows a letter, a
-  digit or a backslash opens no quotes. Quoting the value or adding `# no expiry` makes it permanent.
+- A line whose expiry can't be read, or whose name is repeated in its section or in TOML's repeated
+  `[[tables]]`, is left alone and reported. Its permanent value and overrides are kept until it's
+  mended. A date with no time can't be read.
+- The same goes for a line like `t = 24 // expires 22:00`. Its comment, if any, has no expiry word,
+  and its value has one outside quotes, after a blank, `//` or `(`, and before blanks, a colon or
+  both and then a digit, `in` or `now`. The blank after `=` doesn't count, and a quote mark that
+  follows a letter, a digit or a backslash opens no quotes. Quoting the value or adding
+  `# no expiry` makes it permanent.
 - If an older lapse took such a line for permanent, it's reported too, but the value under it is
   unknown.
 - An expiry comment that isn't on a `name = value` line does nothing, and is reported. A setting is
@@ -63,10 +49,17 @@ Lines
   name. If another line takes its old name in that save, the value underneath is unknown.
 - It's unknown too if a save adds an override and refills an emptied file, or drops a line that
   wasn't due to go, even a mistyped one.
+- Sections that trade names go by their names. A line that's removed during its override, and added
+  to another section with the same text, is taken to have moved.
 
 Times
 - `22:00` and `in 2h` count from the file's modification time when the override is first seen.
   Saving the same expiry again doesn't restart it.
+- `24 # expires 22:00` that's saved again after it was unwound is a new override, as an editor's old
+  copy is, and the log says so. One whose expiry has a date is unwound again at once.
+- An edit that comes after an expiry, but before the watcher has seen its own write, is read as if
+  it came before. That takes a few milliseconds, or lasts as long as a crash does. So shortening an
+  override that has just been restored stacks a new one on it.
 - When the clocks change, a time that comes twice is the first one after the save, and one that's
   skipped moves forward with the clocks. The time zone is read at startup.
 
@@ -76,9 +69,9 @@ Files
 - A file that's open for writing isn't read or changed until it's closed. Linux only tells that to
   root or the file's owner. For anyone else, a file is read once it has been still for a second.
 - A file that starts with UTF-16's byte order mark is never changed. It's reported if it has an
-  expiry word anywhere, or remembered overrides. What's remembered of it is kept until it can be read
-  again, and that save is taken as one after downtime. So an edit that's only saved as UTF-16 isn't
-  seen, even a permanent one.
+  expiry word anywhere, or remembered overrides. What's remembered of it is kept until it can be
+  read again, and that save is taken as one after downtime. So an edit that's only saved as UTF-16
+  isn't seen, even a permanent one.
 - Hidden files and folders are ignored, and symbolic links aren't followed.
 - A file is replaced whole and keeps its permissions, so its other hard links keep the old contents.
   It has to be on the same mount as the watched folder.
@@ -89,8 +82,15 @@ Files
 - A file that leaves the folder is remembered, and is unwound when it returns. An exact copy of a
   file is unwound too.
 - A file that's renamed over another keeps its own values. But if it came with an override already
-  in it, and knows nothing that the other doesn't, it's taken for a save of the other. Only the
-  latest file to be replaced under a name is remembered, in case it comes back.
+  in it and knows nothing that the other doesn't, or its lines were never seen, it's taken for a
+  save of the other. Only the latest file to be replaced under a name is remembered, in case it
+  comes back.
+- A file that's saved by a rename continues the one that had its name. So files that trade names or
+  move up one, and are then saved that way, go by their names if the renames weren't seen. That
+  takes downtime, or renames in the middle of a round.
+- A file that's renamed and edited permanently during downtime is taken for a new one, if its inode
+  and its overrides don't show otherwise. The edit stands, but the old file is reported as missing,
+  and the end of its overrides isn't logged.
 - A draft with a watched name is a settings file, and has its own values if it was never deleted.
 - A file that comes under a name that the watcher has missed for over a minute is taken for the old
   one, come back. But if it's then renamed over another, it counts as a draft with a fresh name

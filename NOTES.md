@@ -1,12 +1,12 @@
 # Notes
 
 ## Open questions about the spec
-- **Should a draft under a deleted file's name be safe without a rename over another file?** Until
-  that rename it's taken for the deleted file, come back. So an override that ends first, or whose
-  draft is given a free name, goes back to the deleted file's value with no warning. If it repeats
-  an override of that file which has since ended, it ends at once.
-- **Should more expiries outside a comment be reported?** `t = 24 expires at 22:00` and
-  `t = 24 -expires 22:00` don't fit the rule below, so they're permanent, with no warning.
+- **Should a booking start if its setting is only mended after START?** Adding the missing line then
+  is taken for a permanent edit, so it ends the booking, since a start must never undo a later edit.
+  It does start if the mend gives the setting no new text, as when a heading is put right.
+- **Should an editor's old copy start a booking again, if its START is a date or `now`?** It's taken
+  for a new booking whose START is past, so it starts at once, and the log has both. With a date,
+  an edit to the setting in that copy counts as the later one.
 
 ## Rules that must always hold
 1. When an override expires, the line gets the newest override still in force, or else the
@@ -16,6 +16,10 @@
 4. An override isn't ended early, and nothing else in the file changes.
 5. The value underneath isn't forgotten in a save, a rename, a crash or a power cut.
 6. Each expiry is in the shift log, once.
+7. A booked value is never written before its START, once its END has come, or after it's cancelled.
+8. A booking starts once at most, and is never lost in silence, even in a crash. The permanent value
+   and the overrides under it are kept.
+9. A start never undoes an edit that's saved at that very moment or later.
 
 ## Other rules
 Lines
@@ -34,7 +38,8 @@ Lines
   mended. A date with no time can't be read.
 - The same goes for a line like `t = 24 // expires 22:00`. Its comment, if any, has no expiry word,
   and its value has one outside quotes, after a blank, `//` or `(`, and before blanks, a colon or
-  both and then a digit, `in` or `now`. The blank after `=` doesn't count, and a quote mark that
+  both and then a digit, `in` or `now`. Any of `at`, `on`, `tomorrow` and a weekday may stand before
+  the digit. The blank after `=` doesn't count, `-expires` is permanent, and a quote mark that
   follows a letter, a digit or a backslash opens no quotes. Quoting the value or adding
   `# no expiry` makes it permanent.
 - If an older lapse took such a line for permanent, it's reported too, but the value under it is
@@ -55,6 +60,8 @@ Lines
 Times
 - `22:00` and `in 2h` count from the file's modification time when the override is first seen.
   Saving the same expiry again doesn't restart it.
+- `tomorrow 06:00` is on the calendar day after that save, even one just after midnight. `fri 22:00`
+  is the next one, which may be that same day. `at` may stand before the time of day.
 - `24 # expires 22:00` that's saved again after it was unwound is a new override, as an editor's old
   copy is, and the log says so. One whose expiry has a date is unwound again at once.
 - An edit that comes after an expiry, but before the watcher has seen its own write, is read as if
@@ -63,22 +70,45 @@ Times
 - When the clocks change, a time that comes twice is the first one after the save, and one that's
   skipped moves forward with the clocks. The time zone is read at startup.
 
+Bookings
+- A booking's times count from the save in which it's first seen, and a START that's past counts as
+  that save's time. An END like `22:00` or `mon 06:00` is the next one after the START that counts.
+  So a booking with dates that are both past is reported, since its END isn't after its START.
+- It's the same booking while its name and the words of its times stay the same, even in another
+  section. Otherwise the log has one cancelled and another made. Deleting it, commenting it out or
+  making it unreadable cancels it at once, and if it's put back, its times count afresh.
+- `book` has to come straight after the line's one comment mark. A comment after a setting books
+  nothing, and nor does a word like `book_id` or `book.title`.
+- A booking can't be read if its value or note would spoil the expiry, as another expiry word does.
+- A booking waits, and is reported, if its name is on several lines, even permanent ones, or is only
+  in another of TOML's repeated `[[tables]]`.
+- Bookings stack in order of START, and then of their lines. One that has the same value as the
+  override in force just under it joins that one, and the later end stands, with its comment.
+- Any new text after the `=`, even in the comment, is an edit to the setting. If it's in a save dated
+  at or after START, it's later than the booking, unless that's the save that makes the booking. An
+  override then stays on top, even with the same value. Removing the line makes the booking wait.
+- Once END has come, a booking is logged as missed, even if an edit would have ended it.
+- A booking in a file that's missing is reported, and is logged as missed at its END. Its line is
+  removed if the file comes back later. One in a file that's replaced by another is cancelled,
+  unless that file has it too.
+- `status` calls a booking overdue if it should have started 5 s ago.
+
 Files
 - Saves less than about 50 ms apart, or during a round, count as one. Edits that inotify doesn't
   report, as on a network disk, are found within 30 s.
 - A file that's open for writing isn't read or changed until it's closed. Linux only tells that to
   root or the file's owner. For anyone else, a file is read once it has been still for a second.
 - A file that starts with UTF-16's byte order mark is never changed. It's reported if it has an
-  expiry word anywhere, or remembered overrides. What's remembered of it is kept until it can be
-  read again, and that save is taken as one after downtime. So an edit that's only saved as UTF-16
-  isn't seen, even a permanent one.
+  expiry word anywhere, a booking, or remembered overrides or bookings. What's remembered of it is
+  kept until it can be read again, and that save is taken as one after downtime. So an edit that's
+  only saved as UTF-16 isn't seen, even a permanent one.
 - Hidden files and folders are ignored, and symbolic links aren't followed.
 - A file is replaced whole and keeps its permissions, so its other hard links keep the old contents.
   It has to be on the same mount as the watched folder.
-- A save that collides with an expiry is put back. If the file has been saved yet again, it's kept
-  as `.lapse/conflict-…` and reported. If that second save collides with the putting back, it's the
-  one that's kept there. A disk that can't swap two files, such as NFS, leaves a short gap in which
-  such a save is lost.
+- A save that collides with an expiry or a start is put back, so the watcher's version shows for an
+  instant. If the file has been saved yet again, it's kept as `.lapse/conflict-…` and reported. If
+  that second save collides with the putting back, it's the one that's kept there. A disk that can't
+  swap two files, such as NFS, leaves a short gap in which such a save is lost.
 - A file that leaves the folder is remembered, and is unwound when it returns. An exact copy of a
   file is unwound too.
 - A file that's renamed over another keeps its own values. But if it came with an override already
@@ -94,15 +124,16 @@ Files
 - A draft with a watched name is a settings file, and has its own values if it was never deleted.
 - A file that comes under a name that the watcher has missed for over a minute is taken for the old
   one, come back. But if it's then renamed over another, it counts as a draft with a fresh name
-  would, unless its inode shows that it's the old file and it came back with no new override.
-- A new file is taken for one that has just gone if it has one of that file's overrides, differs
-  from it only by overrides, or is exactly that file unwound. If that fits several files, the values
-  underneath are unknown. A file that went over a minute ago gives way to one that has just gone,
-  even if the name was its own.
+  would, unless its inode shows that it's the old file and it came back with no new override. Until
+  that rename, an override that ends goes back to the old file's value, with no warning.
+- A new file is taken for one that has just gone if it has one of that file's overrides or bookings,
+  differs from it only by overrides, or is exactly that file unwound. If that fits several files,
+  the values underneath are unknown. A file that went over a minute ago gives way to one that has
+  just gone, even if the name was its own.
 
 The log and the watcher
-- The log has overrides, what became of them and, marked ATTENTION, each problem that lasts 2 s.
-  `once` logs problems without that wait. Permanent edits that end no override aren't logged.
+- The log has overrides and bookings, what became of them and, marked ATTENTION, each problem that
+  lasts 2 s. `once` logs problems without that wait. Permanent edits that end neither aren't logged.
   Entries also go to standard error.
 - `shift.log` is created with mode 640, and may be rotated. `.lapse` is private, so open it to
   whoever should run `status`.

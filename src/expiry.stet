@@ -1,4 +1,4 @@
-// The times in expiry comments.
+// The times in expiry comments and bookings.
 import time
 import zone { LocalTime, Zone }
 
@@ -8,9 +8,27 @@ pub data Expiry {
   dated: Text,
 }
 
+const weekdays: List<Text> = [
+  "monday", "tuesday", "wednesday", "thursday", "friday", "saturday", "sunday",
+]
+
+// Reads a name such as "mon" or "Monday", as 1 to 7.
+pub fn weekday(word: [u8]) -> Int? {
+  index = try weekdays.find_where(name => {
+    word.equals_no_case_ascii(name) or word.equals_no_case_ascii(name.first_bytes(3))
+  })
+
+  index + 1
+}
+
 // Reads what follows the word "expires". A time with no date counts from when the file was saved.
-// All of the text has to be understood, so that "10:00 pm" isn't taken for ten in the morning.
 pub fn parse(written: Str, saved: Moment, local: Zone) -> Expiry? {
+  parse_after(written, saved, after: saved, local: local)
+}
+
+// The same, except that "22:00" or "mon 06:00" is the next one after `after`. All of the text has
+// to be understood, so that "10:00 pm" isn't taken for ten in the morning.
+pub fn parse_after(written: Str, saved: Moment, after: Moment, local: Zone) -> Expiry? {
   words = written.lower_ascii()
   if words == "now" { return dated(saved, local) }
   if words.strip_prefix("in ") is some(length) {
@@ -20,32 +38,50 @@ pub fn parse(written: Str, saved: Moment, local: Zone) -> Expiry? {
   }
 
   clock = words.trim_prefix("at ").trim_prefix("on ").trim()
-  padded = if clock.find(':') == 1 { "0{clock}" } else { copy clock }
-  if time.TimeOfDay.parse(padded) is some(time_of_day) {
-    return dated(try next_time(time_of_day, saved, local), local)
+  date = local.to_local(after).date
+  if parse_time_of_day(clock) is some(time_of_day) {
+    return dated(try next_time(LocalTime { date, time: time_of_day }, 1, after, local), local)
+  }
+
+  if clock.cut(' ') is (day, some(rest))
+      and parse_time_of_day(rest.trim().trim_prefix("at ")) is some(time_of_day) {
+    if day == "tomorrow" {
+      wall = LocalTime { date: try local.to_local(saved).date.plus_days(1), time: time_of_day }
+      return dated(choose(local.to_moment(wall), after), local)
+    }
+
+    if weekday(day) is some(number) {
+      days_ahead = (number - date.weekday()).floor_mod(7)
+      wall = LocalTime { date: try date.plus_days(days_ahead), time: time_of_day }
+      return dated(try next_time(wall, 7, after, local), local)
+    }
   }
 
   // A date alone doesn't say whether the override lasts through that day.
   if not clock.contains(":") { return none }
   parsed = try zone.parse_iso8601(clock.upper_ascii())
-  until = parsed.moment() else choose(parsed.moment_in(local), saved)
+  until = parsed.moment() else choose(parsed.moment_in(local), after)
   Expiry { until, dated: written }
 }
 
 pub fn dated(until: Moment, local: Zone) -> Expiry { Expiry { until, dated: show(until, local) } }
 
-fn next_time(time_of_day: time.TimeOfDay, saved: Moment, local: Zone) -> Moment? {
-  date = local.to_local(saved).date
-  today = choose(local.to_moment(LocalTime { date, time: time_of_day }), saved)
-  if today > saved { return today }
-  choose(local.to_moment(LocalTime { date: try date.plus_days(1), time: time_of_day }), saved)
+fn parse_time_of_day(clock: Str) -> time.TimeOfDay? {
+  time.TimeOfDay.parse(if clock.find(':') == 1 { "0{clock}" } else { copy clock })
+}
+
+// Returns `wall` if that's after `after`, or else the same time of day `days` later.
+fn next_time(wall: LocalTime, days: Int, after: Moment, local: Zone) -> Moment? {
+  first = choose(local.to_moment(wall), after)
+  if first > after { return first }
+  choose(local.to_moment(LocalTime { ..wall, date: try wall.date.plus_days(days) }), after)
 }
 
 // Settles a local time that comes twice or not at all, on a night when the clocks change.
-fn choose(found: zone.LocalResult, saved: Moment) -> Moment {
+fn choose(found: zone.LocalResult, after: Moment) -> Moment {
   match found {
     :unique(moment) => moment
-    :ambiguous(first, second) => if first > saved { first } else { second }
+    :ambiguous(first, second) => if first > after { first } else { second }
     :skipped(_, later) => later
   }
 }

@@ -1,4 +1,5 @@
 // Finds the settings in a file, and changes some of their lines while keeping every other byte.
+import ./expiry
 
 // `section` has its brackets, and is empty above the first section.
 pub data Key { section: List<u8>, name: List<u8> }
@@ -26,7 +27,7 @@ pub data Parsed {
 }
 
 // Raise this when a line comes to be read differently, so that remembered files are parsed again.
-pub const edition = 1
+pub const edition = 2
 
 const byte_order_mark: [u8; 3] = [0xef, 0xbb, 0xbf]
 const blanks = ascii_set(" \t")
@@ -266,9 +267,21 @@ fn find_time_after_word(text: [u8]) -> Size? {
   colon = text.skip(word_end, blanks)
   start = if text.get(colon) == ':' { text.skip(colon + 1, blanks) } else { colon }
   word = text[start..text.skip(start, letters)]
-  is_time = text.get(start) is some('0'..='9')
+  is_time = text.get(skip_day_words(text, start)) is some('0'..='9')
     or ["in", "now"].any(known => word.equals_no_case_ascii(known))
   if start > word_end and is_time { start } else { none }
+}
+
+// Returns the position after words like the "on mon at" of "on mon at 06:00".
+fn skip_day_words(text: [u8], from: Size) -> Size {
+  var at = from
+  loop {
+    end = text.skip(at, letters)
+    word = text[at..end]
+    is_known = ["at", "on", "tomorrow"].any(known => word.equals_no_case_ascii(known))
+    if not is_known and expiry.weekday(word) is none { return at }
+    at = text.skip(end, blanks)
+  }
 }
 
 // Replaces some bytes of a file, or of a line.

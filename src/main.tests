@@ -392,6 +392,8 @@ test "an expiry with the wrong mark or none is reported, and can be mended" with
       "t = 24 (expires 22:00)",
       "t = 24//expires 22:00",
       "t = 24 expires in 2h",
+      "t = 24 expires at 22:00",
+      "t = 24 // expires mon 06:00",
       "t = 24 (Expires: 10pm)",
       "t = 24 // board meeting, expires now",
     )

@@ -296,6 +296,11 @@ test "an expiry outside a comment is reported, however it's spelled" {
   expect is_reported("24{lead}{word}{gap}{each("22:00", "1", "in 2h", "In 2h", "now", "NOW)")}")
 }
 
+test "an expiry outside a comment is reported with a day before its digit" {
+  day = each("at", "On", "tomorrow", "mon", "SUNDAY", "tomorrow at", "on fri  at")
+  expect is_reported("24{each(" ", " // ", " (")}expires{each(" ", ": ")}{day} 06:00")
+}
+
 test "an expiry outside a comment is reported beside any value, unless a comment denies it" {
   value = each("24", `"a"`, "'a'", `12"`, "[1, 2]", `["a", 'b']`, "21°", "")
   note = each("", "Ann's party, ", `"the board" `, "it expires soon, ")
@@ -326,6 +331,11 @@ test "a value is permanent if its expiry word is quoted, or doesn't lead to a ti
       "24 expires: # 1",
       "24 expires inside",
       "24 expires nowhere",
+      "24 -expires 22:00",
+      "24 -expires at 22:00",
+      "24 expires on monday",
+      "24 expires at level 3",
+      "24 expires month 3",
     )
   )
 }

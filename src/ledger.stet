@@ -5,7 +5,7 @@ import bytes { Bytes }
 import io
 import zone { Zone }
 import ./lines
-import ./memory { Event, Memory, Times }
+import ./memory { Memory, News, Times }
 import ./origins { Move, Origins }
 import ./own_files { Damaged }
 import ./scan { Encoding, Identity, Sighting }
@@ -84,6 +84,8 @@ pub fn Ledger.problems(self, now: Moment) -> List<Text> {
     for key, entry in file.memory.entries {
       if wording.problem(entry, now) is some(why) { found.push("{path}: {key.label()}: {why}") }
     }
+
+    for why in wording.booking_problems(file.memory.diary) { found.push("{path}: {why}") }
   }
 
   found
@@ -125,8 +127,8 @@ pub fn Ledger.see(
     file.encoding = sighting.encoding
     contents = sighting.contents else continue
     times = Times { saved: min(sighting.identity.modified, now), now, local }
-    for event in catch_up(edit file.memory, contents, times) {
-      news.push("{sighting.path}: {wording.describe(event, local)}")
+    for message in wording.tell(catch_up(edit file.memory, contents, times), local) {
+      news.push("{sighting.path}: {message}")
     }
 
     if edit file.as_new is some(fresh) { _ = catch_up(edit fresh, contents, times) }
@@ -136,16 +138,16 @@ pub fn Ledger.see(
   news
 }
 
-fn catch_up(edit known: Memory, contents: [u8], times: Times) -> List<Event> {
+fn catch_up(edit known: Memory, contents: [u8], times: Times) -> News {
   claim known.contents == contents
 
-  var events = List<Event>()
+  var news = News {}
   if not known.holds(contents) or known.edition != lines.edition {
-    events = known.see(contents, times)
+    news = known.see(contents, times)
   }
 
-  events.append(known.drop_hidden(times.now))
-  events
+  news.events.append(known.drop_hidden(times.now))
+  news
 }
 
 // Puts what's remembered of each file under the path that it has now.

@@ -34,10 +34,17 @@ pub data BookingLine { text: List<u8>, request: Request?, line_span: Span }
 pub data Parsed {
   settings: List<Setting> = [],
   bookings: List<BookingLine> = [],
+  // Where each heading like `[[zone]]` starts. In TOML, each is another table of the same name.
+  tables: List<Size> = [],
   // The lines that have an expiry comment and no setting for it to apply to.
   strays: List<Text> = [],
   // The lines that aren't settings, headings, comments or blank. Each may be a mistyped setting.
   others: List<List<u8>> = [],
+}
+
+// Counts the `[[tables]]` that start above a line.
+pub fn Parsed.table_at(self, line: Span) -> Size {
+  @tables.partition_point(start => start < line.start)
 }
 
 // Raise this when a line comes to be read differently, so that remembered files are parsed again.
@@ -104,6 +111,7 @@ pub fn parse(contents: [u8]) -> Parsed {
       comment = find_comment(trimmed)
       if trimmed.starts_with("[") {
         section = trimmed[..comment].trim()
+        if section.starts_with("[[") { parsed.tables.push(start) }
       } else if not trimmed.is_empty() {
         parsed.others.push(trimmed)
       }

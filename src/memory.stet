@@ -1,6 +1,7 @@
 // What's remembered of one file. Each save is compared with the one before, to tell what was meant.
 import bytes { Bytes }
 import zone { Zone }
+import ./bookings { Diary, Notice, Version }
 import ./expiry { Expiry }
 import ./lines { Key, Setting, Splice }
 import ./stack { Base, Outcome, Override, Permanent, Stack }
@@ -15,6 +16,7 @@ pub type Memory {
   pub readonly entries: Map<Key, Entry> = Map(),
   pub readonly strays: List<Text> = [],
   pub readonly edition: Int = 0,  // the `lines.edition` that parsed `contents`
+  pub readonly diary: Diary = Diary {},
 }
 
 pub Memory is Bytes, Equal
@@ -36,6 +38,8 @@ pub type EventKind =
   | removed
   | returned
   | renamed(from: Key)
+
+pub data News { events: List<Event> = [], notices: List<Notice> = [] }
 
 pub fn Memory.new() -> Memory { Memory {} }
 
@@ -168,7 +172,7 @@ spec fn overrides_in(entry: Entry?) -> [Override] {
 }
 
 // Records the file's latest contents.
-pub fn Memory.see(edit self, contents: [u8], times: Times) -> List<Event> {
+pub fn Memory.see(edit self, contents: [u8], times: Times) -> News {
   claim @contents == contents
 
   // What's remembered of each setting in the file agrees with its lines.
@@ -268,8 +272,10 @@ pub fn Memory.see(edit self, contents: [u8], times: Times) -> List<Event> {
     entries[key] = entry
   }
 
-  self = Memory { contents, entries, strays: parsed.strays, edition: lines.edition }
-  events
+  var diary = @diary
+  notices = diary.see(Version { parsed, settings: after, entries }, times)
+  self = Memory { contents, entries, strays: parsed.strays, edition: lines.edition, diary }
+  News { events, notices }
 }
 
 // All that `see` claims of one setting, for its loops.
@@ -294,7 +300,7 @@ spec fn Memory.leads_to(
 }
 
 // The lines that have each key, in one save.
-type Save = Map<Key, List<Setting>>
+pub type Save = Map<Key, List<Setting>>
 
 fn by_key(settings: [Setting]) -> Save {
   claim if settings.is_empty() { result.is_empty() }

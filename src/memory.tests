@@ -13,7 +13,7 @@ fn hour(number: Int) -> Moment { Moment.from_seconds(1_799_366_400) + 1h * numbe
 
 fn Desk.save(edit self, text: Str) {
   @text = text
-  @note(@memory.see(text, Times { saved: @now, now: @now, local: Zone.new_utc() }))
+  @note(@memory.see(text, Times { saved: @now, now: @now, local: Zone.new_utc() }).events)
 }
 
 fn Desk.note(edit self, events: [Event]) {
@@ -109,8 +109,8 @@ test "an old copy that's saved from an editor is unwound to the latest permanent
 test "a write that wasn't seen until much later still counts as an expiry" {
   var desk = after_saves(["t = 21", "t = 24 # expires 09:00", "t = 26 # expires 02:00"])
   written = desk.memory.unwound(hour(2)) else panic("it's due")
-  events = desk.memory.see(written, Times { saved: hour(2), now: hour(12), local: Zone.new_utc() })
-  expect events is [Event { kind: :seen(:expired([_])), .. }]
+  news = desk.memory.see(written, Times { saved: hour(2), now: hour(12), local: Zone.new_utc() })
+  expect news.events is [Event { kind: :seen(:expired([_])), .. }]
   expect desk.at(12) == "t = 21"
 }
 

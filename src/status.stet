@@ -28,6 +28,13 @@ pub fn report(book: Ledger, is_watched: Bool, now: Moment, local: Zone) -> Repor
   }
 
   if lines.is_empty() { lines.push("No overrides.") }
+  for path in book.files.keys().sorted() {
+    if book.files[path].presence is not :here { continue }
+    for booking in book.files[path].memory.diary.waiting().sorted_by(each => each.start) {
+      lines.push("{path}: {booking.request.key.label()}: booked: {wording.booking(booking, local)}")
+    }
+  }
+
   if not book.unlogged.is_empty() { lines.push("Not in the shift log yet:") }
   for entry in book.unlogged { lines.push("  {entry}") }
   for warning in warnings { lines.push("ATTENTION {warning}") }

@@ -1,8 +1,51 @@
 // How events and problems are put into words for the next shift.
 import zone { Zone }
+import ./bookings { Booking, Diary, Notice }
 import ./expiry
-import ./memory { Entry, Event }
+import ./memory { Entry, Event, News }
 import ./stack { Base, Override, Stack }
+
+pub fn tell(news: News, local: Zone) -> List<Text> {
+  news.events.map(event => describe(event, local))
+    + news.notices.map(notice => announce(notice, local))
+}
+
+fn announce(notice: Notice, local: Zone) -> Text {
+  what = match notice.kind {
+    :made => "booked"
+    :changed => "booking changed"
+    :cancelled => "booking cancelled"
+  }
+
+  "{notice.booking.request.key.label()}: {what}: {booking(notice.booking, local)}"
+}
+
+pub fn booking(it: Booking, local: Zone) -> Text {
+  (start, end) = (expiry.show(it.start, local), expiry.show(it.override.until, local))
+  note = if it.request.note.is_empty() { "" } else { ", {it.request.note.utf8_lossy()}" }
+  "{value(it.request.value)} from {start} until {end}{note}"
+}
+
+pub fn booking_problems(diary: Diary) -> List<Text> {
+  var found = diary.unreadable.map(line => {
+    "this booking can't be read. Write book START to END: name = value, with no expiry word: {line}"
+  })
+
+  for each in diary.bookings {
+    why = match each.obstacle {
+      _ if not each.is_valid() => "does nothing, since its END isn't after its START"
+      some(:no_line) => "has to wait, since that name isn't in its section"
+      some(:repeated) => "has to wait, since that name is on more than one line"
+      some(:line_reported) => "has to wait, since that line needs attention"
+      none => continue
+    }
+
+    request = each.request
+    found.push("{request.key.label()}: the booking for {request.start} to {request.end} {why}")
+  }
+
+  found
+}
 
 pub fn describe(event: Event, local: Zone) -> Text {
   shown = layer(event.after, event.after.overrides.size, local)

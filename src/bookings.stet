@@ -2,7 +2,7 @@
 import ./expiry
 import ./lines { BookingLine, Key, Parsed, Request, Span }
 import ./memory { Entry, Save, Times }
-import ./stack { Override }
+import ./stack { Override, Placing }
 
 pub data Booking {
   request: Request,
@@ -18,6 +18,15 @@ pub type Obstacle = no_line | repeated | line_reported
 // One whose END isn't after its START is only remembered so that a later save can't move its times.
 pub fn Booking.is_valid(self) -> Bool { @start < @override.until }
 
+pub type Fate = starts | missed
+
+// Returns what becomes of the booking if its file is written now, or none if it has to wait.
+pub fn Booking.fate(self, now: Moment) -> Fate? {
+  if not @is_valid() or now < @start { return none }
+  if not @override.is_in_force(now) { return :missed }
+  if @obstacle is none { :starts } else { none }
+}
+
 pub data Diary {
   bookings: List<Booking> = [],  // in the order of their lines
   unreadable: List<Text> = [],
@@ -25,12 +34,23 @@ pub data Diary {
 
 // Something that happened to a booking.
 pub data Notice { booking: Booking, kind: NoticeKind }
-pub type NoticeKind = made | changed | cancelled
+pub type NoticeKind = made | changed | cancelled | started(Placing) | missed
 
 // A file as one save left it.
 pub data Version { parsed: read Parsed, settings: read Save, entries: read Map<Key, Entry> }
 
 pub fn Diary.waiting(self) -> List<Booking> { @bookings.filter(booking => booking.is_valid()) }
+
+pub fn Diary.is_due(self, now: Moment) -> Bool {
+  @bookings.any(booking => booking.fate(now) is not none)
+}
+
+// Removes and returns the bookings whose lines have to go, in the order in which they stack.
+pub fn Diary.take_due(edit self, now: Moment) -> List<Booking> {
+  due = @bookings.filter(booking => booking.fate(now) is not none)
+  @bookings.retain(booking => booking.fate(now) is none)
+  due.sorted_by(booking => booking.start)
+}
 
 // Records the booking lines of the file's latest save.
 pub fn Diary.see(edit self, after: Version, times: Times) -> List<Notice> {

@@ -1,7 +1,7 @@
 // What's remembered of one file. Each save is compared with the one before, to tell what was meant.
 import bytes { Bytes }
 import zone { Zone }
-import ./bookings { Diary, Notice, Version }
+import ./bookings { Diary, Notice, NoticeKind, Version }
 import ./expiry { Expiry }
 import ./lines { Key, Setting, Splice }
 import ./stack { Base, Outcome, Override, Permanent, Stack }
@@ -551,4 +551,60 @@ pub fn Memory.unwound(self, now: Moment) -> List<u8>? {
 
   changed = lines.apply(contents, splices)
   if changed == contents { none } else { changed }
+}
+
+// Returns what the file should hold now, if an expiry or a booking makes that differ from what it
+// does hold.
+pub fn Memory.rewritten(self, now: Moment) -> List<u8>? {
+  if not @diary.is_due(now) { return @unwound(now) }
+  var settled = copy self
+  _ = settled.settle_bookings(now)
+  settled.unwound(now) else settled.contents
+}
+
+// Records that the watcher has replaced the file with `rewritten(now)`. This is the only way for a
+// booking to start, since the lines can't show it: one that's gone may have been cancelled. It does
+// nothing if that write has been recorded already.
+pub fn Memory.see_write(
+  edit self,
+  expected: [u8],
+  replacement: [u8],
+  now: Moment,
+  local: Zone,
+) -> News {
+  if not @holds(expected) or @rewritten(now) != replacement { return News {} }
+  settled = @settle_bookings(now)
+  news = @see(replacement, Times { saved: now, now, local })
+  News { ..news, notices: settled + news.notices }
+}
+
+// Removes the lines of the bookings that are due, and puts each one that starts on its setting.
+// What has expired is still there, so `contents` is only a step towards what's written.
+fn Memory.settle_bookings(edit self, now: Moment) -> List<Notice> {
+  contents = @contents else panic("a file with bookings has been read")
+  save = by_key(lines.parse(contents).settings)
+  var notices = List<Notice>(), splices = List<Splice>(), started = Set<Key>()
+  for booking in @diary.take_due(now) {
+    splices.push(Splice { span: booking.line_span, bytes: [] })
+    key = booking.request.key
+    kind: NoticeKind = match booking.fate(now) else panic("it's due") {
+      :starts => {
+        if not @entries.has(key) { @entries[key] = Entry { stack: @stack_of(key, save[key]) } }
+        started.add(key)
+        :started(@entries[key].stack.add_booked(booking.override, 0, now))
+      }
+      :missed => :missed
+    }
+
+    notices.push(Notice { booking, kind })
+  }
+
+  for key in started {
+    [setting] = save[key] else panic("a booking only starts on a single line")
+    shown = @entries[key].stack.overrides.last() else panic("one has just been added")
+    splices.push(Splice { span: setting.text_span, bytes: shown.text })
+  }
+
+  @contents = lines.apply(contents, splices.sorted_by(splice => splice.span.start))
+  notices
 }

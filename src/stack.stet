@@ -199,6 +199,25 @@ pub fn Stack.see_override(edit self, seen: Override, now: Moment) -> Outcome {
   :started
 }
 
+// Where a booking's override went.
+pub type Placing = on_top | joined | under_later_edit
+
+// Adds the override of a booking that starts. The newest `later` overrides stay on top of it.
+pub fn Stack.add_booked(edit self, booked: Override, later: Size, now: Moment) -> Placing {
+  require later <= @overrides.size
+
+  place = @overrides.size - later
+  if place > 0
+      and @overrides[place - 1].value == booked.value
+      and @overrides[place - 1].is_in_force(now) {
+    if @overrides[place - 1].until <= booked.until { @overrides[place - 1] = booked }
+    return if later == 0 { :joined } else { :under_later_edit }
+  }
+
+  @overrides.insert(place, booked)
+  if later == 0 { :on_top } else { :under_later_edit }
+}
+
 // Returns when the line's override ends, if it has this value and its expiry was written this way.
 pub fn Stack.end_if_shown(self, value: [u8], expiry: [u8]) -> Moment? {
   shown = try @overrides.last()

@@ -15,6 +15,10 @@ fn announce(notice: Notice, local: Zone) -> Text {
     :made => "booked"
     :changed => "booking changed"
     :cancelled => "booking cancelled"
+    :started(:on_top) => "booking started"
+    :started(:joined) => "booking started, and joined an override of the same value"
+    :started(:under_later_edit) => "booking started, under a later override"
+    :missed => "booking missed"
   }
 
   "{notice.booking.request.key.label()}: {what}: {booking(notice.booking, local)}"

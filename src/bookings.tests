@@ -1,0 +1,114 @@
+import zone { Zone }
+import ./memory { Memory, News }
+import ./wording
+
+// One file, with a watcher that looks at each save. Times are hours since 2027-01-08 00:00 UTC.
+type Desk {
+  memory: Memory = Memory.new(),
+  text: Text = "",
+  now: Moment = hour(9),
+  news: List<Text> = [],
+}
+
+fn hour(number: Int) -> Moment { Moment.from_seconds(1_799_366_400) + 1h * number }
+
+fn Desk.save(edit self, text: Str) {
+  @text = text
+  @note(@memory.see(text, Times { saved: @now, now: @now, local: Zone.new_utc() }))
+}
+
+fn Desk.note(edit self, news: News) {
+  @news.append(wording.tell(news, Zone.new_utc()).map(each => each.replace("2027-01-08 ", "")))
+}
+
+// Makes one write, if one is due, and returns the file without its dates.
+fn Desk.at(edit self, number: Int) -> Text {
+  @now = hour(number)
+  if @memory.rewritten(@now) is some(contents) {
+    @note(@memory.see_write(@text, contents, @now, Zone.new_utc()))
+    @text = contents.utf8_lossy()
+  }
+
+  @note(News { events: @memory.drop_hidden(@now) })
+  expect @memory.rewritten(@now) is none
+  @text.replace("2027-01-08 ", "")
+}
+
+fn after_saves(texts: [Str]) -> Desk {
+  var desk = Desk {}
+  for text in texts { desk.save(text) }
+  desk
+}
+
+const booking = "# book 18:00 to 22:00: t = 24 # Ann\n"
+
+test "a start removes the booking's line and sets the value, and keeps every other byte" {
+  (top, bottom) = ("\u{feff}", "[b]\r\nt = 5")
+  var desk = after_saves(["{top}; book 18:00 to 22:00: t = 24\r\n  t=21  # usual\r\n{bottom}"])
+  expect desk.memory.rewritten(hour(18) - 1ms) is none
+  expect desk.at(18) == "{top}  t=24 ; expires 22:00\r\n{bottom}"
+  expect desk.at(22) == "{top}  t=21  # usual\r\n{bottom}"
+}
+
+test "a start and an expiry that are due together share one write" {
+  var desk = after_saves([
+    "t = 21\nfan = 1\n",
+    "t = {each(23, 24)} # expires 18:00\nfan = 2 # expires 18:00\n{booking}",
+  ])
+  expect desk.at(18) == "t = 24 # expires 22:00, Ann\nfan = 1\n"
+  expect desk.news.count(each => each.contains("expired")) == 2
+  expect desk.at(22) == "t = 21\nfan = 1\n"
+}
+
+test "of two ends for the same value, the later one stands" {
+  (end, line) = each((19, "22:00, Ann"), (22, "22:00, Ann"), (23, "23:00"))
+  var desk = after_saves(["t = 21\n", "t = 24 # expires {end}:00\n{booking}"])
+  expect desk.at(18) == "t = 24 # expires {line}\n" and desk.at(21) == "t = 24 # expires {line}\n"
+  expect desk.at(max(end, 22)) == "t = 21\n"
+  expect desk.news.count(each => each.contains("expired")) == 1
+}
+
+test "bookings stack in order of START, and then of their lines" {
+  (first, second) = ("# book 17:00 to 23:00: t = 23\n", "# book 18:00 to 20:00: t = 26\n")
+  var desk = after_saves(["t = 21\n{booking}{second}{first}"])
+  expect desk.at(18) == "t = 26 # expires 20:00\n"
+  expect desk.at(20) == "t = 24 # expires 22:00, Ann\n"
+  expect desk.at(22) == "t = 23 # expires 23:00\n"
+  expect desk.at(23) == "t = 21\n"
+}
+
+test "a booking is missed from the moment of its END" {
+  var desk = after_saves(["t = 21\n{booking}"])
+  expect desk.memory.rewritten(hour(22) - 1ms) == "t = 24 # expires 2027-01-08 22:00, Ann\n".bytes
+  expect desk.at(each(22, 100_000)) == "t = 21\n"
+  expect desk.news[1..] == ["t: booking missed: 24 from 18:00 until 22:00, Ann"]
+}
+
+test "a booking waits for its line to be mended, or until it's missed" {
+  line = each("", "t = 21\nt = 22\n", "t = 23 # expires soon\n", "t = 23 # expires 23:00\n")
+  var desk = after_saves([line + booking])
+  if each(true, false) {
+    expect desk.at(21) == line + booking and desk.at(22) == line
+  } else {
+    desk.save("t = 20\n{booking}")
+    expect desk.at(18) == "t = 24 # expires 22:00, Ann\n" and desk.at(22) == "t = 20\n"
+  }
+}
+
+test "a START that's past counts as the save's time" {
+  var desk = after_saves(["t = 21\n", "t = 20\n# book 2027-01-07 18:00 to 22:00: t = 24\n"])
+  expect desk.at(9) == "t = 24 # expires 22:00\n" and desk.at(22) == "t = 20\n"
+  expect desk.news[0] == "t: booked: 24 from 09:00 until 22:00"
+}
+
+test "a write is only recorded once" {
+  saved = "t = 21\n# book 2027-01-08 18:00 to 22:00: t = 24\n"
+  var desk = after_saves([saved])
+  _ = desk.at(18)
+  written = copy desk.text
+  desk.now += 1m
+  if each(true, false) { desk.save(saved) }
+  before = copy desk.memory
+  news = desk.memory.see_write(saved, written, hour(18), Zone.new_utc())
+  expect news.notices.is_empty() and desk.memory == before
+}

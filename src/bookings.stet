@@ -10,7 +10,14 @@ pub data Booking {
   override: Override,  // what it becomes at its start
   line_span: Span,
   obstacle: Obstacle? = none,
+  standing: Standing = :unedited,
 }
+
+// What has been done to the setting since START, while the booking's line was still there.
+pub type Standing =
+  | unedited
+  | edited(earlier: List<Override>)  // These are the overrides that it had before.
+  | ended                            // by a permanent edit
 
 // What keeps a booking from starting.
 pub type Obstacle = no_line | repeated | line_reported
@@ -18,13 +25,25 @@ pub type Obstacle = no_line | repeated | line_reported
 // One whose END isn't after its START is only remembered so that a later save can't move its times.
 pub fn Booking.is_valid(self) -> Bool { @start < @override.until }
 
-pub type Fate = starts | missed
+pub type Fate = starts | missed | ended
 
 // Returns what becomes of the booking if its file is written now, or none if it has to wait.
 pub fn Booking.fate(self, now: Moment) -> Fate? {
   if not @is_valid() or now < @start { return none }
   if not @override.is_in_force(now) { return :missed }
+  if @standing is :ended { return :ended }
   if @obstacle is none { :starts } else { none }
+}
+
+// Counts the setting's newest overrides that were saved or changed since START.
+pub fn Booking.count_later(self, overrides: [Override]) -> Size {
+  :edited(earlier) = @standing else return 0
+  var kept: Size = 0
+  for each in earlier {
+    if overrides.get(kept) == each { kept += 1 }
+  }
+
+  overrides.size - kept
 }
 
 pub data Diary {
@@ -34,7 +53,7 @@ pub data Diary {
 
 // Something that happened to a booking.
 pub data Notice { booking: Booking, kind: NoticeKind }
-pub type NoticeKind = made | changed | cancelled | started(Placing) | missed
+pub type NoticeKind = made | changed | cancelled | started(Placing) | missed | ended
 
 // A file as one save left it.
 pub data Version { parsed: read Parsed, settings: read Save, entries: read Map<Key, Entry> }
@@ -45,15 +64,15 @@ pub fn Diary.is_due(self, now: Moment) -> Bool {
   @bookings.any(booking => booking.fate(now) is not none)
 }
 
-// Removes and returns the bookings whose lines have to go, in the order in which they stack.
+// Removes and returns the bookings whose lines have to go.
 pub fn Diary.take_due(edit self, now: Moment) -> List<Booking> {
   due = @bookings.filter(booking => booking.fate(now) is not none)
   @bookings.retain(booking => booking.fate(now) is none)
-  due.sorted_by(booking => booking.start)
+  due
 }
 
 // Records the booking lines of the file's latest save.
-pub fn Diary.see(edit self, after: Version, times: Times) -> List<Notice> {
+pub fn Diary.see(edit self, before: Version, after: Version, times: Times) -> List<Notice> {
   origins = pair(@bookings, after.parsed.bookings)
   continued = Set.of(origins.values())
   var notices = List<Notice>(), bookings = List<Booking>(), unreadable = List<Text>()
@@ -69,6 +88,10 @@ pub fn Diary.see(edit self, after: Version, times: Times) -> List<Notice> {
     }
 
     booking.obstacle = after.obstacle_to(booking)
+    if earlier is some(known) and known.start <= times.saved {
+      booking.standing = standing_after_save(booking, known.request.key, before, after)
+    }
+
     if earlier?.request != booking.request {
       notices.push(Notice { booking, kind: if earlier is none { :made } else { :changed } })
     }
@@ -97,6 +120,24 @@ fn booking_on(line: BookingLine, earlier: Booking?, times: Times) -> Booking? {
     override: override_for(request, end.until, times),
     line_span: line.line_span,
   }
+}
+
+// Takes account of a save that's dated at or after START. `old_key` is the booking's key before it.
+fn standing_after_save(
+  booking: Booking,
+  old_key: Key,
+  before: Version,
+  after: Version,
+) -> Standing {
+  if booking.standing is :ended or booking.obstacle is some(:no_line) { return booking.standing }
+  key = booking.request.key
+  earlier_key = if before.settings.has(key) { key } else { old_key }
+  earlier = before.settings.get(earlier_key) else []
+  was: read Entry? = before.entries.get(earlier_key)
+  has_new_text = after.settings[key].any(line => earlier.all(each => each.text != line.text))
+  if not after.entries.has(key) and (has_new_text or was is not none) { return :ended }
+  if has_new_text and booking.standing is :unedited { return :edited(was?.stack.overrides else []) }
+  booking.standing
 }
 
 fn override_for(request: Request, until: Moment, times: Times) -> Override {

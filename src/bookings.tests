@@ -112,3 +112,78 @@ test "a write is only recorded once" {
   news = desk.memory.see_write(saved, written, hour(18), Zone.new_utc())
   expect news.notices.is_empty() and desk.memory == before
 }
+
+// Saves each line at its hour, with no write in between, as when the file can't be changed.
+fn after_edits(edits: [(Int, Str)], rest: Str = booking) -> Desk {
+  var desk = after_saves(["t = 21\n{rest}"])
+  for (number, line) in edits {
+    desk.now = hour(number)
+    desk.save("{line}\n{rest}")
+  }
+
+  desk
+}
+
+test "a permanent edit from START on ends the booking, whatever follows it" {
+  var desk = after_edits([(each(18, 19), "t = 20"), (19, each("t = 20", "t = 26 # expires 20:00"))])
+  expect not desk.at(19).contains("24") and desk.at(20) == "t = 20\n"
+  expect desk.news.count(each => each.contains("booking ended by a later permanent edit")) == 1
+}
+
+test "a save after START that leaves the setting alone doesn't stop the booking" {
+  var desk = after_edits([(17, "t = 20"), (19, "fan = 1\nt = 20")])
+  expect desk.at(19) == "fan = 1\nt = 24 # expires 22:00, Ann\n"
+}
+
+test "a late booking goes between the overrides from before its START and those from after" {
+  var desk = after_edits([
+    (10, "t = 23 # expires 23:00"),
+    (18, "t = 26 # expires 21:00"),
+    (19, "t = 27 # expires 20:00"),
+  ])
+  expect desk.at(19) == "t = 27 # expires 20:00\n"
+  expect [20, 21, 22, 23].map(number => desk.at(number).first_bytes(6) + "")
+    == ["t = 26", "t = 24", "t = 23", "t = 21"]
+}
+
+test "an override that's extended or saved anew after START stays on top" {
+  line = each("t = 25 # expires 23:30", "t = 23 # expires 2027-01-08 23:00")
+  var desk = after_edits([
+    (10, "t = 23 # expires 2027-01-08 23:00"),
+    (11, "t = 25 # expires 23:00"),
+    (19, line),
+  ])
+  expect desk.at(19) == "{line}\n".replace("2027-01-08 ", "")
+}
+
+test "a later override that has already expired gives way to the booking, in one write" {
+  var desk = after_edits([(18, "t = 26 # expires 19:00")])
+  expect desk.at(20) == "t = 24 # expires 22:00, Ann\n" and desk.at(22) == "t = 21\n"
+}
+
+test "an edit between two STARTs goes between their bookings" {
+  var desk =
+    after_edits([(18, "t = 26 # expires 21:00")], "# book 19:00 to 20:00: t = 27\n{booking}")
+  expect [19, 20, 21, 22].map(number => desk.at(number).first_bytes(6) + "")
+    == ["t = 27", "t = 26", "t = 24", "t = 21"]
+}
+
+test "an edit after START stands even if it first has to be mended" {
+  (unclear, mended, then) = each(
+    ("t = 26 # expires soon", "t = 26 # expires 20:00", "t = 24 # expires 22:00, Ann\n"),
+    ("t = 21\nt = 26 # expires 20:00", "t = 26 # expires 20:00", "t = 24 # expires 22:00, Ann\n"),
+    ("t = 23 # expires 23:00\nt = 20", "t = 20", "t = 20\n"),
+    ("", "t = 20", "t = 20\n"),
+  )
+  var desk = after_edits([(19, unclear)])
+  expect desk.at(19) == "{unclear}\n{booking}"
+  desk.save("{mended}\n{booking}")
+  expect desk.at(19) == "{mended}\n" and desk.at(20) == then
+}
+
+test "a booking that's moved to its setting after START starts late" {
+  var desk = after_saves(["{booking}[a]\nt = 21\n"])
+  _ = desk.at(19)
+  desk.save("[a]\nt = 21\n{booking}")
+  expect desk.at(19) == "[a]\nt = 24 # expires 22:00, Ann\n"
+}

@@ -273,7 +273,11 @@ pub fn Memory.see(edit self, contents: [u8], times: Times) -> News {
   }
 
   var diary = @diary
-  notices = diary.see(Version { parsed, settings: after, entries }, times)
+  notices = diary.see(
+    Version { parsed: previous, settings: before, entries: @entries },
+    Version { parsed, settings: after, entries },
+    times,
+  )
   self = Memory { contents, entries, strays: parsed.strays, edition: lines.edition, diary }
   News { events, notices }
 }
@@ -584,16 +588,22 @@ fn Memory.settle_bookings(edit self, now: Moment) -> List<Notice> {
   contents = @contents else panic("a file with bookings has been read")
   save = by_key(lines.parse(contents).settings)
   var notices = List<Notice>(), splices = List<Splice>(), started = Set<Key>()
-  for booking in @diary.take_due(now) {
+  due = @diary.take_due(now).map(booking => {
+    (booking, booking.count_later(@entries.get(booking.request.key)?.stack.overrides else []))
+  })
+
+  // The stack is built from the bottom, so that each one's later overrides are still the newest.
+  for (booking, later) in due.sorted_by(((booking, later)) => (-later, booking.start)) {
     splices.push(Splice { span: booking.line_span, bytes: [] })
     key = booking.request.key
     kind: NoticeKind = match booking.fate(now) else panic("it's due") {
       :starts => {
         if not @entries.has(key) { @entries[key] = Entry { stack: @stack_of(key, save[key]) } }
         started.add(key)
-        :started(@entries[key].stack.add_booked(booking.override, 0, now))
+        :started(@entries[key].stack.add_booked(booking.override, later, now))
       }
       :missed => :missed
+      :ended => :ended
     }
 
     notices.push(Notice { booking, kind })

@@ -19,6 +19,7 @@ fn announce(notice: Notice, local: Zone) -> Text {
     :started(:joined) => "booking started, and joined an override of the same value"
     :started(:under_later_edit) => "booking started, under a later override"
     :missed => "booking missed"
+    :ended => "booking ended by a later permanent edit"
   }
 
   "{notice.booking.request.key.label()}: {what}: {booking(notice.booking, local)}"

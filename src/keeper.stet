@@ -54,7 +54,7 @@ pub fn Keeper.next_expiry(self, after: Moment) -> Moment? { @ledger.next_expiry(
 // in the shift log once it has lasted for `patience`.
 pub fn Keeper.round(edit self, moves: [Move], patience: Duration) -> Bool {
   // A file is only changed once the ledger is on the disk, with all that the file has told it.
-  claim before swap.replace_if_unchanged(_, _, _, _) {
+  claim before swap.replace_if_unchanged(_, _, _, _, _) {
     Ledger.see returned _ and after Ledger.see(_, _, _, _, _) returned _ { Keeper.save returned _ }
   }
 
@@ -89,7 +89,7 @@ fn Keeper.unwind(edit self, found: Scan) -> Map<Text, Text> {
   proved require @is_saved()
 
   // A file is only changed from the bytes that are remembered of it, to those that are due now.
-  claim before swap.replace_if_unchanged(_, path, expected, replacement) {
+  claim before swap.replace_if_unchanged(_, path, expected, replacement, _) {
     (old @ledger).files.get(path) is some(file)
       and file.memory.contents == expected
       and last Clock.now returned now

@@ -7,36 +7,51 @@ import bytes { Bytes }
 import io
 import ./own_files { Damaged, draft, swap_note }
 
-data Note { path: Text, expected: List<u8>, replacement: List<u8> }
-Note is Bytes { is_saved = true }
+// A note that has `prepared` is kept as a receipt if its change is made. It then shows that the
+// change was the watcher's own, even after a crash and a further save.
+pub data Note { path: Text, expected: List<u8>, replacement: List<u8>, prepared: Moment? = none }
+pub Note is Bytes { is_saved = true }
 
 // Changes the file if it holds `expected` and nobody is writing to it. Read it again to learn
-// whether it did.
-pub fn replace_if_unchanged(root: io.Folder, path: Str, expected: [u8], replacement: [u8]) {
+// whether it did, or give `prepared` and look for a receipt.
+pub fn replace_if_unchanged(
+  root: io.Folder,
+  path: Str,
+  expected: [u8],
+  replacement: [u8],
+  prepared: Moment? = none,
+) {
   claim never uses files except [own_files.prepare, recover, swap_in]
 
   // It makes the change that was asked for, once any earlier one has been finished,
-  claim before swap_in(_, target, from, to) {
-    target == path and from == expected and to == replacement and recover returned _
+  claim before swap_in(_, target, from, to, time) {
+    target == path
+      and from == expected
+      and to == replacement
+      and time == prepared
+      and recover returned _
   }
 
   // and then examines what came out.
   claim if succeeds {
-    swap_in returned _ and after swap_in(_, _, _, _) returned _ { recover returned _ }
+    swap_in returned _ and after swap_in(_, _, _, _, _) returned _ { recover returned _ }
   }
 
   own_files.prepare(root)
   recover(root)
-  swap_in(root, path, expected, replacement)
+  swap_in(root, path, expected, replacement, prepared)
   recover(root)
 }
 
-fn swap_in(root: io.Folder, path: Str, expected: [u8], replacement: [u8]) {
+fn swap_in(root: io.Folder, path: Str, expected: [u8], replacement: [u8], prepared: Moment?) {
   // A file isn't touched until the new contents and a note of this very change are on the disk,
   claim before exchange(_, _) {
     io.Folder.stage(path: path, data: replacement, at: draft) returned _
       and any save_note(_, note) returned _ {
-        note.path == path and note.expected == expected and note.replacement == replacement
+        note.path == path
+          and note.expected == expected
+          and note.replacement == replacement
+          and note.prepared == prepared
       }
   }
 
@@ -46,7 +61,7 @@ fn swap_in(root: io.Folder, path: Str, expected: [u8], replacement: [u8]) {
   }
 
   root.stage(path, replacement, at: draft)
-  save_note(root, Note { path, expected, replacement })
+  save_note(root, Note { path, expected, replacement, prepared })
   if holds(root, path, expected) { exchange(root, path) }
 }
 
@@ -58,9 +73,11 @@ fn save_note(root: io.Folder, note: Note) {
   root.save(swap_note, bytes.encode(note))
 }
 
-fn read_note(root: io.Folder) -> Note? {
-  saved = try own_files.read(root, swap_note)
-  bytes.try_decode<Note>(saved) else fail Damaged { path: root.name_of(swap_note) }
+fn read_note(root: io.Folder) -> Note? { load(root, swap_note) }
+
+fn load(root: io.Folder, path: Str) -> Note? {
+  saved = try own_files.read(root, path)
+  bytes.try_decode<Note>(saved) else fail Damaged { path: root.name_of(path) }
 }
 
 fn exchange(root: io.Folder, path: Str) {
@@ -98,7 +115,12 @@ pub fn recover(root: io.Folder) {
     }
 
     // The file has been saved yet again. That save stands, and this one is kept for a person.
-    if has_displaced_save(root, note) { root.rename_new(draft, conflict_name(root, note.path)) }
+    if has_displaced_save(root, note) {
+      root.rename_new(draft, free_name(root, "conflict", note.path))
+    } else if note.prepared is not none and was_made(root, note) {
+      keep_receipt(root, note.path)
+    }
+
     root.remove(swap_note)
   }
 
@@ -117,6 +139,20 @@ fn has_displaced_save(root: io.Folder, note: Note) -> Bool {
     and not holds(root, draft, note.replacement)
 }
 
+// The old bytes are in the draft after a swap. After a plain rename there's no draft, unless a
+// power cut has left the file with both names.
+fn was_made(root: io.Folder, note: Note) -> Bool {
+  left = root.stat(draft) else return not holds(root, note.path, note.expected)
+  holds(root, draft, note.expected)
+    or (root.stat(note.path) is some(file) and file.is_same_file(left))
+}
+
+fn keep_receipt(root: io.Folder, path: Str) {
+  // If a crash came before the swap was synced, a power cut mustn't undo it and leave the receipt.
+  root.sync(if path.cut_last('/') is (folder, some(_)) { folder } else { "" })
+  root.rename_new(swap_note, free_name(root, "receipt", path))
+}
+
 fn holds(root: io.Folder, path: Str, expected: [u8]) -> Bool {
   // It's true just when the file was read, and had those very bytes.
   claim if succeeds {
@@ -133,16 +169,27 @@ fn holds(root: io.Folder, path: Str, expected: [u8]) -> Bool {
   contents == expected
 }
 
-fn conflict_name(root: io.Folder, path: Str) -> Text {
+fn free_name(root: io.Folder, kind: Str, path: Str) -> Text {
   // The name is only a hint for the reader, and all of a long one wouldn't fit.
   hint = path.replace("/", "-").last_bytes(200)
   var number = 1
-  while root.exists("{own_files.folder}/conflict-{number}-{hint}") { number += 1 }
-  "{own_files.folder}/conflict-{number}-{hint}"
+  while root.exists("{own_files.folder}/{kind}-{number}-{hint}") { number += 1 }
+  "{own_files.folder}/{kind}-{number}-{hint}"
+}
+
+fn paths_of(root: io.Folder, kind: Str) -> List<Text> {
+  names = root.list_names(own_files.folder) catch io.Error { reason: :missing, .. } { return [] }
+  names.filter(name => name.starts_with("{kind}-")).map(name => "{own_files.folder}/{name}")
 }
 
 // Returns the paths of the saves that couldn't be put back.
-pub fn conflicts(root: io.Folder) -> List<Text> {
-  names = root.list_names(own_files.folder).filter(name => name.starts_with("conflict-"))
-  names.map(name => "{own_files.folder}/{name}")
+pub fn conflicts(root: io.Folder) -> List<Text> { paths_of(root, "conflict") }
+
+pub fn receipts(root: io.Folder) -> List<Note> {
+  paths_of(root, "receipt").filter_map(path => load(root, path))
+}
+
+// A power cut may bring them back, so it mustn't matter if one is read twice.
+pub fn drop_receipts(root: io.Folder) {
+  for path in paths_of(root, "receipt") { root.remove(path, durable: false) }
 }

@@ -3,14 +3,17 @@ import sim
 import server/scenarios { kill, main_host, read_file, run_command, write_file }
 import ./main
 
-// A program that changes "old" to "new", or with an argument only recovers.
+// A program that changes "old" to "new", perhaps with a receipt, or only recovers and counts those.
 fn program() -> u8 {
   {
     root = io.Folder.open_to_edit("site")
     if Env.args().is_empty() {
       replace_if_unchanged(root, "a.conf", "old", "new")
+    } else if Env.args()[0] == "receipt" {
+      replace_if_unchanged(root, "a.conf", "old", "new", Moment.epoch())
     } else {
       recover(root)
+      Console.print("{receipts(root).size}")
     }
   } catch _ {
     return 1
@@ -78,6 +81,41 @@ test "whatever fails, the file is whole" with scenarios {
     expect read_file("site/a.conf") is some("old" | "new")
     expect run_command("").exit_code == 0
     expect read_file("site/a.conf") == "new" and read_file("site/.lapse/conflict-1-a.conf") is none
+  })
+}
+
+// Like lapse, this recovers and reads in one run, since a power cut can turn a receipt back into a
+// note.
+fn count_receipts() -> Int? { run_command("recover").stdout.trim().to_int() }
+
+test "whatever fails, there's a receipt just if the change was made, even after another save"
+    with scenarios {
+  set_time_limit(120s)
+  with_file(() => {
+    can_swap = each(true, false)
+    main_host().edit_disk(disk => { disk.supports_swaps = can_swap })
+    _ = simulate(() => run_command("receipt"))
+    is_made = read_file("site/a.conf") == "new"
+    if each(true, false) { write_file("site/a.conf", "theirs") }
+    expect count_receipts() == if is_made { 1 } else { 0 }
+  })
+}
+
+test "a change that collides with a save leaves no receipt, even if the two are the same"
+    with scenarios {
+  with_file(() => {
+    (theirs, operation) = (each("theirs", "new"), each(1..=most_operations))
+    (_, found) = sim.pause_at_file_operation(
+      operation,
+      1m,
+      () => run_command("receipt"),
+      _ => {
+        found = read_file("site/a.conf")
+        write_file("site/a.conf", theirs)
+        found
+      },
+    )
+    expect count_receipts() == if found == "old" { 0 } else { 1 }
   })
 }
 

@@ -1,5 +1,6 @@
 // Bookings, through the real main. Each story begins on Friday 2027-01-08 at 09:00 UTC.
 import io
+import tasks
 import time
 import server/scenarios {
   HostProcess, main_host, move_clock, read_file, run_command, start_command, wait, write_file,
@@ -132,5 +133,207 @@ test "other comments about books are never reported or changed" with scenarios {
     save(saved)
     at("22:00")
     expect run_command("status site").exit_code == 0 and text() == saved and entries().is_empty()
+  })
+}
+
+const started = "[floor3]\ntemp = 24 # expires 2027-01-08 22:00, board meeting\n"
+
+fn rename(from: Str, to: Str) {
+  main_host().run_function(() => io.rename("site/{from}", "site/{to}"))
+  wait(1s)
+}
+
+fn value() -> Text { copy text().cut_text("temp = ").1?.words().first() else "" }
+
+// Checks the value a minute before each of those hours on the 8th, and then on the hour.
+fn expect_values(changes: [(Int, Int)]) {
+  for (hour, expected) in changes {
+    before = value()
+    at("{(hour - 1).zero_pad(2)}:59")
+    expect value() == before
+    at("{hour.zero_pad(2)}:00")
+    expect value() == "{expected}"
+  }
+}
+
+test "a booking starts and ends on time, through a save, a rename and a restart" with scenarios {
+  with_watcher(watcher => {
+    save(usual + booking)
+    at("12:00")
+    save(usual + booking)
+    at("13:00")
+    rename("hvac.conf", "east.conf")
+    at("14:00")
+    watcher.signal(:kill)
+    _restarted = start_command("watch site")
+    at("17:59")
+    expect scenarios.consistently(57s, () => text("east.conf") == usual + booking)
+    expect scenarios.becomes_true(1.5s, () => text("east.conf") == started)
+    at("22:00")
+    expect text("east.conf") == usual
+    expect entries().filter(each => not each.contains("came from")) == [
+      "booked: 24 {dates}",
+      "booking started: 24 {dates}",
+      "expired: 24 until 2027-01-08 22:00; back to 21",
+    ]
+    expect main_host().run_function(() => io.list_names("site/.lapse")) == ["state"]
+  })
+}
+
+test "a permanent edit goes under a booking before its START, and ends it afterwards"
+    with scenarios {
+  with_watcher(_ => {
+    save(usual + booking)
+    if each(true, false) {
+      at("12:00")
+      save(usual.replace("21", "20") + booking)
+      expect_values([(18, 24), (22, 20)])
+    } else {
+      expect_values([(18, 24)])
+      at("19:00")
+      save(usual.replace("21", "20"))
+      expect_values([(22, 20), (23, 20)])
+    }
+  })
+}
+
+test "bookings stack on an override and on each other" with scenarios {
+  with_watcher(_ => {
+    others = "# book 19:00 to 20:00: temp = 26\n# book 23:00 to 06:00: temp = 16\n"
+    save("[floor3]\ntemp = 23 # expires 23:00\n{booking}{others}")
+    expect_values([(17, 23), (18, 24), (19, 26), (20, 24), (22, 23)])
+    writes = scenarios.count_writes_containing("temp = 21")
+    expect_values([(23, 16)])
+    expect scenarios.count_writes_containing("temp = 21") == writes
+    at("09T05:59")
+    expect value() == "16"
+    at("09T06:00")
+    expect text() == usual
+  })
+}
+
+test "the later end stands for the same value, and the later line for the same START"
+    with scenarios {
+  with_watcher(_ => {
+    (line, below, changes): (Str, Str, List<(Int, Int)>) = each(
+      ("24 # expires 23:00", "", [(18, 24), (22, 24), (23, 21)]),
+      ("24 # expires 19:00", "", [(18, 24), (19, 24), (22, 21)]),
+      ("21", "# book 18:00 to 20:00: temp = 26\n", [(18, 26), (20, 24), (22, 21)]),
+    )
+    save("[floor3]\ntemp = {line}\n{booking}{below}")
+    expect_values(changes)
+  })
+}
+
+test "after downtime, a booking starts late or is missed" with scenarios {
+  with_watcher(watcher => {
+    save(usual + booking)
+    at("17:00")
+    watcher.signal(:term)
+    (clock, expected, fate) = each(("19:00", started, "started"), ("22:00", usual, "missed"))
+    at(clock)
+    status = run_command("status site")
+    expect status.exit_code == 1 and status.stdout.contains("a booking is overdue")
+
+    writes = scenarios.count_writes_containing("temp = 24 # expires")
+    for _ in 0..2 { expect once() == 0 and text() == expected }
+    expect entries() == ["booked: 24 {dates}", "booking {fate}: 24 {dates}"]
+    expect run_command("status site").exit_code == 0
+    if fate == "missed" {
+      expect scenarios.count_writes_containing("temp = 24 # expires") == writes
+    }
+  })
+}
+
+test "an edit during downtime is later than the booking if it's dated after START" with scenarios {
+  with_watcher(watcher => {
+    save(usual + booking)
+    at("17:00")
+    watcher.signal(:term)
+    (clock, line, first, changes): (Str, Str, Str, List<(Int, Int)>) = each(
+      ("17:30", "20", "24", [(22, 20)]),
+      ("18:30", "20", "20", [(22, 20)]),
+      ("18:30", "26 # expires 20:00", "26", [(20, 24), (22, 21)]),
+    )
+    at(clock)
+    save("[floor3]\ntemp = {line}\n{booking}")
+    at("19:00")
+    _restarted = start_command("watch site")
+    wait(1s)
+    expect value() == first and not text().contains("book")
+    expect_values(changes)
+    expect logged("booking ended by a later permanent edit") == if first == "20" { 1 } else { 0 }
+  })
+}
+
+test "a booking or an expiry may name a day" with scenarios {
+  with_watcher(_ => {
+    (lines, start, end) = each(
+      ("21\n; book sat 08:00 to 14:00: temp = 24", "09T08:00", "09T14:00"),
+      ("21\n# BOOK Friday 08:00 to mon 06:00: temp = 16", "15T08:00", "18T06:00"),
+      ("21\n# book sat 08:00 to tomorrow 09:00: temp = 24", "09T08:00", "09T09:00"),
+      ("24 # expires tomorrow 06:00", "", "09T06:00"),
+      ("24 # expires fri 22:00", "", "08T22:00"),
+    )
+    save("[floor3]\ntemp = {lines}\n")
+    for clock in [start, end].filter(each => not each.is_empty()) {
+      before = text()
+      at(clock)
+      expect text() != before
+      if clock == start {
+        expect text().ends_with("expires 2027-01-{end.replace("T", " ")}\n")
+      }
+
+      if clock == "09T08:00" and lines.contains(";") { expect text().contains("temp = 24 ; exp") }
+    }
+
+    expect text() == usual
+  })
+}
+
+test "a length counts from the first save, even if the value is changed" with scenarios {
+  with_watcher(_ => {
+    save("{usual}# book in 1h to in 3h: temp = 24\n")
+    at("09:30")
+    changed = each(24, 25)
+    save("{usual}# book in 1h to in 3h: temp = {changed}\n")
+    at("09:59")
+    expect value() == "21"
+    at("10:00")
+    wait(3s)
+    expect value() == "{changed}"
+    at("11:59")
+    expect value() == "{changed}"
+    at("12:00")
+    wait(3s)
+    expect text() == usual
+  })
+}
+
+test "a booking for a name that isn't there adds no line, and is missed at its END" with scenarios {
+  with_watcher(_ => {
+    saved = "{usual}# book 18:00 to 22:00: tmp = 24\n"
+    save(saved)
+    for clock in ["18:00", "21:59"] {
+      at(clock)
+      expect text() == saved
+    }
+
+    at("22:00")
+    expect text() == usual and logged("missed") == 1 and logged("ATTENTION") == 1
+    expect run_command("status site").exit_code == 0
+  })
+}
+
+test "a start waits for a file that's open for writing, and says so" with scenarios {
+  with_watcher(_ => {
+    save("{usual}# book in 5s to 22:00: temp = 24 # board meeting\n")
+    main_host().run_function(() => {
+      _file = io.open_to_write("site/hvac.conf")
+      _ = tasks.sleep(10s)
+    })
+
+    expect scenarios.becomes_true(10s, () => text() == started)
+    expect logged("a booking is due, but the file can't be changed: it's in use") == 1
   })
 }

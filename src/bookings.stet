@@ -64,6 +64,21 @@ pub fn Diary.is_due(self, now: Moment) -> Bool {
   @bookings.any(booking => booking.fate(now) is not none)
 }
 
+pub spec fn Diary.is_in_time(self, wake: Moment?, now: Moment) -> Bool {
+  every each in @bookings {
+    (each.start <= now or (wake is some(moment) and moment <= each.start))
+      and (each.override.until <= now or (wake is some(moment) and moment <= each.override.until))
+  }
+}
+
+pub fn Diary.next_time(self, after: Moment) -> Moment? {
+  claim @is_in_time(result, after)
+  claim if result is some(moment) { after < moment }
+
+  moments = @bookings.map(each => each.start) + @bookings.map(each => each.override.until)
+  moments.filter(moment => after < moment).min()
+}
+
 // Removes and returns the bookings whose lines have to go.
 pub fn Diary.take_due(edit self, now: Moment) -> List<Booking> {
   due = @bookings.filter(booking => booking.fate(now) is not none)

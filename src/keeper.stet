@@ -1,5 +1,5 @@
-// Looks after one folder. Each round reads its files, saves what was learned, and unwinds what has
-// expired. A round after a month of downtime is the same as any other.
+// Looks after one folder. Each round reads its files, saves what was learned, unwinds what has
+// expired and starts what's booked. A round after a month of downtime is the same as any other.
 import bytes
 import io
 import zone { Zone }
@@ -70,9 +70,11 @@ pub fn Keeper.round(edit self, moves: [Move], patience: Duration) -> Bool {
 
   var problems = found.troubles + @ledger.problems(Clock.now())
   for sighting in found.files {
-    if @unwound(sighting, began) is none { continue }
+    if @rewritten(sighting, began) is none { continue }
+    is_expiry = @ledger.files[sighting.path].memory.unwound(began) is not none
+    what = if is_expiry { "an override has expired" } else { "a booking is due" }
     why = failures.get(sighting.path) else "it's in use"
-    problems.push("{sighting.path}: an override has expired, but the file can't be changed: {why}")
+    problems.push("{sighting.path}: {what}, but the file can't be changed: {why}")
   }
 
   for path in swap.conflicts(@root) {
@@ -81,19 +83,21 @@ pub fn Keeper.round(edit self, moves: [Move], patience: Duration) -> Bool {
 
   @warn(problems, patience)
   @write_log()
+  swap.drop_receipts(@root)
   not problems.is_empty()
 }
 
-// Rewrites the files in which an override has expired, and returns why any of them failed.
+// Rewrites the files in which an override or a booking is due, and returns why any of them failed.
 fn Keeper.unwind(edit self, found: Scan) -> Map<Text, Text> {
   proved require @is_saved()
 
   // A file is only changed from the bytes that are remembered of it, to those that are due now.
-  claim before swap.replace_if_unchanged(_, path, expected, replacement, _) {
+  claim before swap.replace_if_unchanged(_, path, expected, replacement, prepared) {
     (old @ledger).files.get(path) is some(file)
       and file.memory.contents == expected
       and last Clock.now returned now
-      and file.memory.unwound(now) == replacement
+      and file.memory.rewritten(now) == replacement
+      and (file.memory.diary.bookings.is_empty() or prepared == now)
   }
 
   claim identical(@ledger, old @ledger)
@@ -101,10 +105,17 @@ fn Keeper.unwind(edit self, found: Scan) -> Map<Text, Text> {
 
   var failures = Map<Text, Text>()
   for sighting in found.files {
-    unwound = @unwound(sighting, Clock.now()) else continue
-    contents = @ledger.files[sighting.path].memory.contents else panic("it has just been unwound")
+    now = Clock.now()
+    rewritten = @rewritten(sighting, now) else continue
+    memory = @ledger.files[sighting.path].memory
+    contents = memory.contents else panic("it has just been rewritten")
+
+    // Where there are bookings, even an expiry needs a receipt, or it could pass for a later edit.
+    prepared = if memory.diary.bookings.is_empty() { none } else { now }
     @may_be_mid_swap = true
-    swap.replace_if_unchanged(@root, sighting.path, contents, unwound) catch io.Error(e) {
+    swap.replace_if_unchanged(
+      @root, sighting.path, contents, rewritten, prepared,
+    ) catch io.Error(e) {
       failures[sighting.path] = "{e.reason}"
     }
   }
@@ -112,10 +123,10 @@ fn Keeper.unwind(edit self, found: Scan) -> Map<Text, Text> {
   failures
 }
 
-fn Keeper.unwound(self, sighting: Sighting, now: Moment) -> List<u8>? {
+fn Keeper.rewritten(self, sighting: Sighting, now: Moment) -> List<u8>? {
   if sighting.contents is none { return none }
   file = @ledger.files.get(sighting.path) else panic("a file that was read is in the ledger")
-  file.memory.unwound(now)
+  file.memory.rewritten(now)
 }
 
 fn Keeper.warn(edit self, problems: [Text], patience: Duration) {
@@ -137,7 +148,11 @@ fn Keeper.look(edit self, moves: [Move]) -> Scan {
   claim before swap.recover(_) { scan.scan never called }
 
   // Otherwise it's skipped, so that edits are still followed while the watcher's own files fail.
-  if @may_be_mid_swap { swap.recover(@root) }
+  if @may_be_mid_swap {
+    swap.recover(@root)
+    for message in @ledger.see_writes(swap.receipts(@root), @local) { @record(message) }
+  }
+
   @may_be_mid_swap = false
 
   found = scan.scan(@root, @suffixes, (path, contents) => @ledger.has_seen(path, contents))

@@ -9,6 +9,7 @@ import ./memory { Memory, News, Times }
 import ./origins { Move, Origins }
 import ./own_files { Damaged }
 import ./scan { Encoding, Identity, Sighting }
+import ./swap { Note }
 import ./wording
 
 // A file that is gone stays in the ledger, since it may come back.
@@ -50,7 +51,7 @@ pub fn Ledger.has_seen(self, path: Str, contents: [u8]) -> Bool {
 }
 
 pub fn Ledger.next_expiry(self, after: Moment) -> Moment? {
-  // A watcher that sleeps until then misses no expiry, and doesn't spin.
+  // A watcher that sleeps until then misses no expiry, START or END, and doesn't spin.
   claim every _, file in @files { file.memory.is_in_time(result, after) }
   claim if result is some(moment) { after < moment }
 
@@ -89,6 +90,22 @@ pub fn Ledger.problems(self, now: Moment) -> List<Text> {
   }
 
   found
+}
+
+// Records the watcher's own writes, from their receipts, and returns the news.
+pub fn Ledger.see_writes(edit self, receipts: [Note], local: Zone) -> List<Text> {
+  var news = List<Text>()
+  for Note { path, expected, replacement, prepared } in receipts {
+    now = prepared else panic("only a note with a time is kept as a receipt")
+    edit file = @files.get(path) else continue
+    for message in wording.tell(file.memory.see_write(expected, replacement, now, local), local) {
+      news.push("{path}: {message}")
+    }
+
+    if edit file.as_new is some(fresh) { _ = fresh.see_write(expected, replacement, now, local) }
+  }
+
+  news
 }
 
 // Brings the ledger up to date with all the settings files that there are now, and returns the

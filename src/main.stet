@@ -24,6 +24,7 @@ claim never uses files except [
   keeper.save_state,
   swap.replace_if_unchanged,
   swap.recover,
+  swap.drop_receipts,
   shift_log.append,
 ]
 
@@ -35,10 +36,10 @@ claim never uses shift_log.append except [Keeper.write_log]
 data Lapse { command: Command }
 
 type Command =
-  | watch(folder: cli.File, Files)  // follow edits, and unwind each override on time
+  | watch(folder: cli.File, Files)  // follow edits, and start bookings and unwind overrides on time
 
-  | once(folder: cli.File, Files)  // note new edits, unwind what has expired, and exit
-  | status(folder: cli.File)       // list the overrides, and what needs attention
+  | once(folder: cli.File, Files)  // note new edits, do what is due, and exit
+  | status(folder: cli.File)       // list the overrides and bookings, and what needs attention
 
 data Files {
   // how the names of settings files end (default: .conf, .cfg, .ini, .toml and .properties)

@@ -92,9 +92,10 @@ pub fn Memory.is_draft_of(self, replaced: Memory) -> Bool {
   knows_less
 }
 
-// Whether `wake` is no later than the end of any override that's in force.
+// Whether `wake` is no later than the end of any override that's in force, or than any START or END
+// that's still to come.
 pub spec fn Memory.is_in_time(self, wake: Moment?, now: Moment) -> Bool {
-  every _, entry in @entries {
+  @diary.is_in_time(wake, now) and every _, entry in @entries {
     every each in entry.stack.overrides {
       each.until <= now or (wake is some(moment) and moment <= each.until)
     }
@@ -105,11 +106,12 @@ pub fn Memory.next_expiry(self, after: Moment) -> Moment? {
   claim @is_in_time(result, after)
   claim if result is some(moment) { after < moment }
 
-  @entries
-    .filter_map((_, entry) => {
-      entry.stack.overrides.filter(each => each.is_in_force(after)).map(each => each.until).min()
-    })
-    .min()
+  var moments = @entries.filter_map((_, entry) => {
+    entry.stack.overrides.filter(each => each.is_in_force(after)).map(each => each.until).min()
+  })
+
+  if @diary.next_time(after) is some(moment) { moments.push(moment) }
+  moments.min()
 }
 
 // Whether the entry, or the lack of one, is right for the lines that have its key.

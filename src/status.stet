@@ -1,4 +1,5 @@
-// What `lapse status` prints: each override, what's under it, and what needs a person.
+// What `lapse status` prints: each override, what's under it, each booking, and what needs a
+// person.
 import zone { Zone }
 import ./ledger { Ledger }
 import ./shift_log
@@ -6,7 +7,8 @@ import ./wording
 
 pub data Report { text: Text, needs_attention: Bool }
 
-// A running watcher has this long to unwind an override before it's called overdue.
+// A running watcher has this long to unwind an override or start a booking before it's called
+// overdue.
 const leeway = 5s
 
 pub fn report(book: Ledger, is_watched: Bool, now: Moment, local: Zone) -> Report {
@@ -31,7 +33,11 @@ pub fn report(book: Ledger, is_watched: Bool, now: Moment, local: Zone) -> Repor
   for path in book.files.keys().sorted() {
     if book.files[path].presence is not :here { continue }
     for booking in book.files[path].memory.diary.waiting().sorted_by(each => each.start) {
-      lines.push("{path}: {booking.request.key.label()}: booked: {wording.booking(booking, local)}")
+      (label, what) = (booking.request.key.label(), wording.booking(booking, local))
+      lines.push("{path}: {label}: booked: {what}")
+      if booking.fate(now - leeway) is not none {
+        warnings.push("{path}: {label}: a booking is overdue: {what}")
+      }
     }
   }
 

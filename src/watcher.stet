@@ -1,4 +1,4 @@
-// The event loop. It runs a round whenever a settings file changes or an override expires.
+// The event loop. It runs a round whenever a settings file changes or something is due.
 import file_watch { TreeWatch }
 import io
 import system

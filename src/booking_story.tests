@@ -337,3 +337,78 @@ test "a start waits for a file that's open for writing, and says so" with scenar
     expect logged("a booking is due, but the file can't be changed: it's in use") == 1
   })
 }
+
+const soon = "# book in 1h to in 3h: temp = 24\n"
+
+fn remove(name: Str) {
+  main_host().run_function(() => io.remove("site/{name}"))
+  wait(1s)
+}
+
+test "a booking keeps its times in a file that's renamed and saved during downtime" with scenarios {
+  with_site(() => {
+    save(usual + soon)
+    expect once() == 0
+    at("09:30")
+    rename("hvac.conf", "east.conf")
+    save(each(usual + soon, "{usual}fan = on\n{soon.replace("24", "25")}"), "east.conf")
+    expect once() == 0
+    at("10:01")
+    expect once() == 0 and text("east.conf").contains("# expires 2027-01-08 12:00")
+    expect logged("booked") == 1 and logged("started") == 1
+  })
+}
+
+test "a copy's booking is logged and started too, and a draft's only once" with scenarios {
+  with_watcher(_ => {
+    save(usual + soon)
+    at("09:30")
+    save(usual + soon, "copy.conf")
+    expect logged("copy.conf: [floor3] temp: booked: 24 from 2027-01-08 10:00") == 1
+    is_draft = each(true, false)
+    if is_draft { rename("copy.conf", "hvac.conf") }
+    at("10:01")
+    expect value() == "24" and logged("cancelled") == 0
+    expect logged("started") == if is_draft { 1 } else { 2 }
+  })
+}
+
+test "a file that's renamed over another cancels that one's bookings" with scenarios {
+  with_watcher(_ => {
+    save(usual + booking)
+    save("temp = 18\n", "b.conf")
+    rename("b.conf", "hvac.conf")
+    expect_values([(18, 18), (22, 18)])
+    expect entries()[1..] == ["booking cancelled: 24 {dates}; the file was replaced by b.conf"]
+  })
+}
+
+test "a booking in a missing file is reported, and starts if the file comes back" with scenarios {
+  with_watcher(_ => {
+    save(usual + booking)
+    rename("hvac.conf", "hvac.off")
+    at("19:00")
+    wait(3s)
+    expect run_command("status site").exit_code == 1
+    expect logged("ATTENTION hvac.conf: is missing, so its bookings won't start") == 1
+    rename("hvac.off", "hvac.conf")
+    expect text() == started and run_command("status site").exit_code == 0
+  })
+}
+
+test "a booking whose file is missing at its END is logged as missed, once" with scenarios {
+  with_site(() => {
+    save(usual + booking)
+    expect once() == 0
+    remove("hvac.conf")
+    at("22:00")
+    for _ in 0..2 { expect once() == 0 }
+    expect entries()[1..] == ["booking missed: 24 {dates}; the file is missing"]
+
+    rest = each(booking, "")
+    save(usual + rest)
+    expect once() == 0 and text() == usual
+    expect logged("missed") == 1 and logged("cancelled") == 0
+    expect logged("removed the line") == if rest.is_empty() { 0 } else { 1 }
+  })
+}

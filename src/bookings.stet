@@ -18,6 +18,7 @@ pub type Standing =
   | unedited
   | edited(earlier: List<Override>)  // These are the overrides that it had before.
   | ended                            // by a permanent edit
+  | written_off                      // It was logged as missed while its file was missing.
 
 // What keeps a booking from starting.
 pub type Obstacle = no_line | repeated | line_reported
@@ -25,11 +26,15 @@ pub type Obstacle = no_line | repeated | line_reported
 // One whose END isn't after its START is only remembered so that a later save can't move its times.
 pub fn Booking.is_valid(self) -> Bool { @start < @override.until }
 
-pub type Fate = starts | missed | ended
+// Whether it has yet to be logged what became of it.
+pub fn Booking.is_waiting(self) -> Bool { @is_valid() and @standing is not :written_off }
+
+pub type Fate = starts | missed | ended | cleared
 
 // Returns what becomes of the booking if its file is written now, or none if it has to wait.
 pub fn Booking.fate(self, now: Moment) -> Fate? {
   if not @is_valid() or now < @start { return none }
+  if @standing is :written_off { return :cleared }
   if not @override.is_in_force(now) { return :missed }
   if @standing is :ended { return :ended }
   if @obstacle is none { :starts } else { none }
@@ -53,12 +58,38 @@ pub data Diary {
 
 // Something that happened to a booking.
 pub data Notice { booking: Booking, kind: NoticeKind }
-pub type NoticeKind = made | changed | cancelled | started(Placing) | missed | ended
+pub type NoticeKind = made | changed | cancelled | started(Placing) | missed | ended | cleared
 
 // A file as one save left it.
 pub data Version { parsed: read Parsed, settings: read Save, entries: read Map<Key, Entry> }
 
-pub fn Diary.waiting(self) -> List<Booking> { @bookings.filter(booking => booking.is_valid()) }
+pub fn Diary.waiting(self) -> List<Booking> { @bookings.filter(booking => booking.is_waiting()) }
+
+// Returns the waiting bookings that `other` doesn't have, for the same setting and times.
+pub fn Diary.not_in(self, other: Diary) -> List<Booking> {
+  slots = Set.of(other.bookings.map(each => each.slot()))
+  @waiting().filter(each => not slots.has(each.slot()))
+}
+
+fn Booking.slot(self) -> (Key, Moment, Moment) { (@request.key, @start, @override.until) }
+
+// Whether any of those lines would continue one of these bookings.
+pub fn Diary.is_continued_by(self, later: [BookingLine]) -> Bool {
+  pair(@bookings, later)
+    .any((at, origin) => later[at].request?.key == @bookings[origin].request.key)
+}
+
+// Gives up on the bookings whose END has come, in a file that can't be changed.
+pub fn Diary.write_off(edit self, now: Moment) -> List<Notice> {
+  var notices = List<Notice>()
+  for edit booking in @bookings {
+    if booking.fate(now) is not some(:missed) { continue }
+    notices.push(Notice { booking, kind: :missed })
+    booking.standing = :written_off
+  }
+
+  notices
+}
 
 pub fn Diary.is_due(self, now: Moment) -> Bool {
   @bookings.any(booking => booking.fate(now) is not none)
@@ -116,7 +147,7 @@ pub fn Diary.see(edit self, before: Version, after: Version, times: Times) -> Li
 
   @bookings = bookings
   @unreadable = unreadable
-  notices.filter(notice => notice.booking.is_valid())
+  notices.filter(notice => notice.booking.is_waiting())
 }
 
 // Returns none if the line can't be read. `earlier` is the booking that it continues.
@@ -144,7 +175,10 @@ fn standing_after_save(
   before: Version,
   after: Version,
 ) -> Standing {
-  if booking.standing is :ended or booking.obstacle is some(:no_line) { return booking.standing }
+  if booking.standing is :ended | :written_off or booking.obstacle is some(:no_line) {
+    return booking.standing
+  }
+
   key = booking.request.key
   earlier_key = if before.settings.has(key) { key } else { old_key }
   earlier = before.settings.get(earlier_key) else []

@@ -4,6 +4,7 @@ must only panic explicitly
 import bytes { Bytes }
 import io
 import zone { Zone }
+import ./bookings { Notice }
 import ./lines
 import ./memory { Memory, News, Times }
 import ./origins { Move, Origins }
@@ -69,6 +70,11 @@ pub fn Ledger.problems(self, now: Moment) -> List<Text> {
       found.push("{path}: is missing, so its overrides won't be unwound unless it comes back")
     }
 
+    has_bookings = not file.memory.diary.waiting().is_empty()
+    if file.presence is :missing(_) and has_bookings {
+      found.push("{path}: is missing, so its bookings won't start unless it comes back")
+    }
+
     if file.presence is not :here { continue }
     if file.encoding is :utf16(has_expiry_word) {
       if has_expiry_word or file.memory.has_overrides() {
@@ -125,7 +131,7 @@ pub fn Ledger.see(
     }
   }
 
-  var news = @follow_renames(sightings, moves, now)
+  var news = @follow_renames(sightings, moves, now, local)
   for done, sighting in sightings {
     invariant every at in 0..done {
       if sightings[at].contents is not none
@@ -173,6 +179,7 @@ fn Ledger.follow_renames(
   sightings: [Sighting],
   moves: [Move],
   now: Moment,
+  local: Zone,
 ) -> List<Text> {
   Origins { by_path: found, drafts, renamed_over, as_new } =
     origins.find(@files, sightings, moves, now)
@@ -196,6 +203,13 @@ fn Ledger.follow_renames(
       news.push("{path}: came from {origin}, with its overrides")
     }
 
+    // The bookings of a copy are new ones, and so are those that were cancelled by a replacement.
+    if (origin != path and found.get(origin) == origin) or source.presence is :replaced {
+      for booking in file.memory.diary.waiting() {
+        news.push("{path}: {wording.announce(Notice { booking, kind: :made }, local)}")
+      }
+    }
+
     files[path] = file
   }
 
@@ -203,17 +217,31 @@ fn Ledger.follow_renames(
   for path, file in @files {
     if continued.has(path) or drafts.has(path) { continue }
     if found.get(path) is some(successor) {
-      if not file.memory.has_overrides() { continue }
-      news.push("{path}: replaced by {successor}, which ends the overrides that it had")
+      lost = file.memory.diary.not_in(files[path].memory.diary)
+      if file.memory.has_overrides() {
+        news.push("{path}: replaced by {successor}, which ends the overrides that it had")
+      } else if lost.is_empty() {
+        continue
+      }
+
+      for booking in lost {
+        notice = wording.announce(Notice { booking, kind: :cancelled }, local)
+        news.push("{path}: {notice}; the file was replaced by {successor}")
+      }
 
       // It may only have been moved aside, as when two files trade names by way of a third. It
       // takes the place of any that was replaced there before.
       files["{path} (replaced)"] = Tracked { ..file, presence: :replaced }
     } else if not files.has(path) {
-      files[path] = Tracked {
-        ..file,
-        presence: if file.presence is :here { :missing(now) } else { file.presence },
+      var gone = file
+      if gone.presence is :here { gone.presence = :missing(now) }
+      if gone.presence is :missing(_) {
+        for notice in gone.memory.write_off_bookings(now) {
+          news.push("{path}: {wording.announce(notice, local)}; the file is missing")
+        }
       }
+
+      files[path] = gone
     }
   }
 

@@ -584,6 +584,8 @@ pub fn Memory.see_write(
   News { ..news, notices: settled + news.notices }
 }
 
+pub fn Memory.write_off_bookings(edit self, now: Moment) -> List<Notice> { @diary.write_off(now) }
+
 // Removes the lines of the bookings that are due, and puts each one that starts on its setting.
 // What has expired is still there, so `contents` is only a step towards what's written.
 fn Memory.settle_bookings(edit self, now: Moment) -> List<Notice> {
@@ -606,6 +608,7 @@ fn Memory.settle_bookings(edit self, now: Moment) -> List<Notice> {
       }
       :missed => :missed
       :ended => :ended
+      :cleared => :cleared
     }
 
     notices.push(Notice { booking, kind })

@@ -3,7 +3,7 @@
 // Neither names nor inodes are enough. A rename keeps the inode and changes the name, most editors
 // do the opposite at every save, and the inode that one save frees is often taken by the next.
 import ./ledger { Tracked }
-import ./lines { Setting }
+import ./lines { Parsed, Setting }
 import ./memory { Memory }
 import ./scan { Sighting }
 
@@ -183,9 +183,13 @@ fn by_contents(
   now: Moment,
 ) -> Text? {
   contents = try sighting.contents
-  settings = lines.parse(contents).settings
+  Parsed { settings, bookings, .. } = lines.parse(contents)
   overrides = settings.filter(setting => setting.expiry is not none)
-  if overrides.is_empty() and not gone.any((_, file) => file.unwound == contents) { return none }
+  if overrides.is_empty()
+      and bookings.is_empty()
+      and not gone.any((_, file) => file.unwound == contents) {
+    return none
+  }
 
   var candidates = known.keys().filter(path => {
     if path == sighting.path { return false }
@@ -196,6 +200,15 @@ fn by_contents(
     differs_only_by_overrides(earlier.settings, settings)
       or overrides.any(line => known[path].memory.shows(line))
   })
+
+  // Bookings only decide if overrides don't, since a tie would cost the values underneath.
+  if candidates.is_empty() and not bookings.is_empty() {
+    candidates = known.keys().filter(path => {
+      memory = known[path].memory
+      path != sighting.path
+        and (memory.holds(contents) or (gone.has(path) and memory.diary.is_continued_by(bookings)))
+    })
+  }
 
   if candidates.any(path => gone.has(path)) {
     candidates.retain(path => is_recent(known[path], now))

@@ -10,7 +10,7 @@ pub fn tell(news: News, local: Zone) -> List<Text> {
     + news.notices.map(notice => announce(notice, local))
 }
 
-fn announce(notice: Notice, local: Zone) -> Text {
+pub fn announce(notice: Notice, local: Zone) -> Text {
   what = match notice.kind {
     :made => "booked"
     :changed => "booking changed"
@@ -20,6 +20,7 @@ fn announce(notice: Notice, local: Zone) -> Text {
     :started(:under_later_edit) => "booking started, under a later override"
     :missed => "booking missed"
     :ended => "booking ended by a later permanent edit"
+    :cleared => "removed the line of a booking that was already over"
   }
 
   "{notice.booking.request.key.label()}: {what}: {booking(notice.booking, local)}"

@@ -5,6 +5,7 @@ import time
 import server/scenarios {
   HostProcess, main_host, move_clock, read_file, run_command, start_command, wait, write_file,
 }
+import ./encodings { utf16 }
 import ./main
 
 const usual = "[floor3]\ntemp = 21\n"
@@ -410,5 +411,31 @@ test "a booking whose file is missing at its END is logged as missed, once" with
     expect once() == 0 and text() == usual
     expect logged("missed") == 1 and logged("cancelled") == 0
     expect logged("removed the line") == if rest.is_empty() { 0 } else { 1 }
+  })
+}
+
+test "a booking in a UTF-16 file is reported, and starts once that's saved as UTF-8"
+    with scenarios {
+  with_site(() => {
+    (is_remembered, contents) = each(
+      (false, usual + booking),
+      (false, booking),
+      (false, "; book 6pm: temp = 24\r\n"),
+      (true, usual + booking),
+      (true, usual),
+    )
+    if is_remembered { save(usual + booking) }
+    expect once() == 0
+    encoded = utf16(contents, each(true, false))
+    write_file("site/hvac.conf", encoded)
+    for clock in ["09:30", "19:00"] {
+      at(clock)
+      expect once() == 1 and run_command("status site").exit_code == 1
+    }
+
+    expect logged("ATTENTION hvac.conf: is UTF-16") == 1
+    expect scenarios.read_file_bytes("site/hvac.conf") == encoded
+    save(usual + booking)
+    expect once() == 0 and text() == if is_remembered { started } else { usual + booking }
   })
 }

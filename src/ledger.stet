@@ -76,6 +76,11 @@ pub fn Ledger.problems(self, now: Moment) -> List<Text> {
     }
 
     if file.presence is not :here { continue }
+    if file.encoding is :utf16_with_booking or (file.encoding is :utf16(_) and has_bookings) {
+      found.push("{path}: is UTF-16, so nothing in it will be started or unwound. Save it as UTF-8")
+      continue
+    }
+
     if file.encoding is :utf16(has_expiry_word) {
       if has_expiry_word or file.memory.has_overrides() {
         found.push("{path}: is UTF-16, so nothing in it will be unwound. Save it as UTF-8")

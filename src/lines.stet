@@ -280,14 +280,21 @@ fn find_expiry_word(text: [u8], from: Size) -> Size? {
 pub fn is_utf16(contents: [u8]) -> Bool { contents.be16(0) is some(0xfeff | 0xfffe) }
 
 pub fn utf16_has_expiry_word(contents: [u8]) -> Bool {
+  find_expiry_word(narrow(contents), 0) is not none
+}
+
+pub fn utf16_has_booking(contents: [u8]) -> Bool { not parse(narrow(contents)).bookings.is_empty() }
+
+// Gives each UTF-16 unit after the byte order mark one byte, which is enough to find ASCII words.
+fn narrow(contents: [u8]) -> List<u8> {
   is_big_endian = contents.be16(0) == 0xfeff
   var narrowed = List<u8>()
-  for pair in contents.chunks(2) {
+  for pair in contents[2..].chunks(2) {
     unit = (if is_big_endian { pair.be16(0) } else { pair.le16(0) }) else break
     narrowed.push(u8.of(unit) else '?')
   }
 
-  find_expiry_word(narrowed, 0) is not none
+  narrowed
 }
 
 // The time runs from the expiry word to a note, or to the end of the line.

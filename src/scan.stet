@@ -19,7 +19,7 @@ fn identity_of(stat: io.Stat, created: Int? = none) -> Identity {
   Identity { inode: stat.inode, created, size: stat.size, modified: stat.modified.moment() }
 }
 
-pub type Encoding = other | utf16(has_expiry_word: Bool)
+pub type Encoding = other | utf16(has_expiry_word: Bool) | utf16_with_booking
 
 pub data Sighting {
   path: Text,
@@ -93,7 +93,12 @@ fn read_into(edit sighting: Sighting, root: io.Folder, is_known: fn(Str, [u8]) -
   sighting.identity = identity_of(stat, created)
   contents = file.read_all()
   if lines.is_utf16(contents) {
-    sighting.encoding = :utf16(lines.utf16_has_expiry_word(contents))
+    sighting.encoding = if lines.utf16_has_booking(contents) {
+      :utf16_with_booking
+    } else {
+      :utf16(lines.utf16_has_expiry_word(contents))
+    }
+
     return
   }
 

@@ -5,8 +5,8 @@
   is taken for a permanent edit, so it ends the booking, since a start must never undo a later edit.
   It does start if the mend gives the setting no new text, as when a heading is put right.
 - **Should an editor's old copy start a booking again, if its START is a date or `now`?** It's taken
-  for a new booking whose START is past, so it starts at once, and the log has both. With a date,
-  an edit to the setting in that copy counts as the later one.
+  for a new booking whose START is past, so it starts at once, and the log has both. But if its START
+  is a date and that copy edits the setting, the edit stands, and the booking's line just goes.
 
 ## Rules that must always hold
 1. When an override expires, the line gets the newest override still in force, or else the

@@ -17,8 +17,8 @@ pub data Booking {
 pub type Standing =
   | unedited
   | edited(earlier: List<Override>)  // These are the overrides that it had before.
-  | ended                            // by a permanent edit
-  | written_off                      // It was logged as missed while its file was missing.
+  | ended  // by a permanent edit
+  | closed  // What became of it has been logged, so its line only has to go.
 
 // What keeps a booking from starting.
 pub type Obstacle = no_line | repeated | line_reported
@@ -27,14 +27,14 @@ pub type Obstacle = no_line | repeated | line_reported
 pub fn Booking.is_valid(self) -> Bool { @start < @override.until }
 
 // Whether it has yet to be logged what became of it.
-pub fn Booking.is_waiting(self) -> Bool { @is_valid() and @standing is not :written_off }
+pub fn Booking.is_waiting(self) -> Bool { @is_valid() and @standing is not :closed }
 
 pub type Fate = starts | missed | ended | cleared
 
 // Returns what becomes of the booking if its file is written now, or none if it has to wait.
 pub fn Booking.fate(self, now: Moment) -> Fate? {
   if not @is_valid() or now < @start { return none }
-  if @standing is :written_off { return :cleared }
+  if @standing is :closed { return :cleared }
   if not @override.is_in_force(now) { return :missed }
   if @standing is :ended { return :ended }
   if @obstacle is none { :starts } else { none }
@@ -54,7 +54,13 @@ pub fn Booking.count_later(self, overrides: [Override]) -> Size {
 pub data Diary {
   bookings: List<Booking> = [],  // in the order of their lines
   unreadable: List<Text> = [],
+  // The bookings whose lines have gone since their START, until their END.
+  past: Map<Request, Past> = Map(),
 }
+
+// An editor's old copy can bring such a line back. If the setting's text is no longer `unedited` in
+// that copy, starting it again would undo an edit that's later than START.
+pub data Past { start: Moment, end: Moment, unedited: List<u8>? }
 
 // Something that happened to a booking.
 pub data Notice { booking: Booking, kind: NoticeKind }
@@ -85,7 +91,7 @@ pub fn Diary.write_off(edit self, now: Moment) -> List<Notice> {
   for edit booking in @bookings {
     if booking.fate(now) is not some(:missed) { continue }
     notices.push(Notice { booking, kind: :missed })
-    booking.standing = :written_off
+    booking.standing = :closed
   }
 
   notices
@@ -111,9 +117,19 @@ pub fn Diary.next_time(self, after: Moment) -> Moment? {
 }
 
 // Removes and returns the bookings whose lines have to go.
-pub fn Diary.take_due(edit self, now: Moment) -> List<Booking> {
+pub fn Diary.take_due(edit self, settings: Save, now: Moment) -> List<Booking> {
   due = @bookings.filter(booking => booking.fate(now) is not none)
   @bookings.retain(booking => booking.fate(now) is none)
+  for each in due.filter(booking => booking.override.is_in_force(now)) {
+    unedited = if each.standing is :unedited {
+      settings.get(each.request.key)?.first()?.text
+    } else {
+      none
+    }
+
+    @past[each.request] = Past { start: each.start, end: each.override.until, unedited }
+  }
+
   due
 }
 
@@ -136,6 +152,8 @@ pub fn Diary.see(edit self, before: Version, after: Version, times: Times) -> Li
     booking.obstacle = after.obstacle_to(booking)
     if earlier is some(known) and known.start <= times.saved {
       booking.standing = standing_after_save(booking, known.request.key, before, after)
+    } else if earlier is none and @is_edited_old_copy(booking.request, after, times) {
+      booking.standing = :closed
     }
 
     if earlier?.request != booking.request {
@@ -147,7 +165,16 @@ pub fn Diary.see(edit self, before: Version, after: Version, times: Times) -> Li
 
   @bookings = bookings
   @unreadable = unreadable
+  @past.retain((_, past) => times.saved < past.end)
   notices.filter(notice => notice.booking.is_waiting())
+}
+
+// Whether a booking has come back with the START that it had, in a save that edits its setting.
+fn Diary.is_edited_old_copy(self, request: Request, after: Version, times: Times) -> Bool {
+  past = @past.get(request) else return false
+  expiry.parse(request.start, times.saved, times.local) is some(start)
+    and start.until <= past.start
+    and (after.settings.get(request.key) else []).any(line => line.text != past.unedited)
 }
 
 // Returns none if the line can't be read. `earlier` is the booking that it continues.
@@ -175,7 +202,7 @@ fn standing_after_save(
   before: Version,
   after: Version,
 ) -> Standing {
-  if booking.standing is :ended | :written_off or booking.obstacle is some(:no_line) {
+  if booking.standing is :ended | :closed or booking.obstacle is some(:no_line) {
     return booking.standing
   }
 

@@ -187,3 +187,29 @@ test "a booking that's moved to its setting after START starts late" {
   desk.save("[a]\nt = 21\n{booking}")
   expect desk.at(19) == "[a]\nt = 24 # expires 22:00, Ann\n"
 }
+
+test "an editor's old copy makes a new booking, and 18:00 then means tomorrow" {
+  var desk = after_saves(["t = 21\n{booking}"])
+  _ = desk.at(18)
+  desk.now += 5m
+  desk.save("t = 21\n{booking}")
+  expect desk.news.last() == "t: booked: 24 from 2027-01-09 18:00 until 2027-01-09 22:00, Ann"
+  expect desk.at(19) == "t = 21\n{booking}" and desk.at(42).starts_with("t = 24")
+}
+
+test "an old copy with a dated START starts at once, but not over an edit that it has" {
+  dated = "# book 2027-01-08 18:00 to 22:00: t = 24\n"
+  (line, values) = each(("21", "24 24 21"), ("20", "20 20 20"), ("26 # expires 21:00", "26 24 21"))
+  var desk = after_saves(["t = 21\n{dated}"])
+  _ = desk.at(18)
+  desk.now = hour(19)
+  for _ in 0..each(1, 2) {
+    desk.save("t = {line}\n{dated}")
+    _ = desk.at(19)
+  }
+
+  expect [20, 21, 22].map(number => desk.at(number)[4..6] + "").join(" ") == values
+  if line != "21" {
+    expect desk.news.count(each => each.contains("booking started")) == 1
+  }
+}

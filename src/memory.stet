@@ -592,7 +592,7 @@ fn Memory.settle_bookings(edit self, now: Moment) -> List<Notice> {
   contents = @contents else panic("a file with bookings has been read")
   save = by_key(lines.parse(contents).settings)
   var notices = List<Notice>(), splices = List<Splice>(), started = Set<Key>()
-  due = @diary.take_due(now).map(booking => {
+  due = @diary.take_due(save, now).map(booking => {
     (booking, booking.count_later(@entries.get(booking.request.key)?.stack.overrides else []))
   })
 

@@ -20,7 +20,7 @@ pub fn announce(notice: Notice, local: Zone) -> Text {
     :started(:under_later_edit) => "booking started, under a later override"
     :missed => "booking missed"
     :ended => "booking ended by a later permanent edit"
-    :cleared => "removed the line of a booking that was already over"
+    :cleared => "removed the line of a booking that's already been dealt with"
   }
 
   "{notice.booking.request.key.label()}: {what}: {booking(notice.booking, local)}"

@@ -79,10 +79,9 @@ pub fn Diary.not_in(self, other: Diary) -> List<Booking> {
 
 fn Booking.slot(self) -> (Key, Moment, Moment) { (@request.key, @start, @override.until) }
 
-// Whether any of those lines would continue one of these bookings.
-pub fn Diary.is_continued_by(self, later: [BookingLine]) -> Bool {
-  pair(@bookings, later)
-    .any((at, origin) => later[at].request?.key == @bookings[origin].request.key)
+// The settings and times that those lines ask for, by which a file can be recognized.
+pub fn outlines(written: [BookingLine]) -> Set<Request> {
+  Set.of(written.filter_map(line => line.request.map(each => Likeness.same_setting.of(each))))
 }
 
 // Gives up on the bookings whose END has come, in a file that can't be changed.

@@ -2,8 +2,9 @@
 //
 // Neither names nor inodes are enough. A rename keeps the inode and changes the name, most editors
 // do the opposite at every save, and the inode that one save frees is often taken by the next.
+import ./bookings
 import ./ledger { Tracked }
-import ./lines { Parsed, Setting }
+import ./lines { Request, Setting }
 import ./memory { Memory }
 import ./scan { Sighting }
 
@@ -160,14 +161,18 @@ fn is_recent(file: Tracked, now: Moment) -> Bool {
 
 // A file that has only just gone. The watcher may have replaced it with `unwound`, and not seen
 // that before it was renamed.
-data Gone { settings: List<Setting>, unwound: List<u8>? }
+data Gone { settings: List<Setting>, booked: Set<Request>, unwound: List<u8>? }
 
 fn just_gone(known: Map<Text, Tracked>, present: Set<Text>, now: Moment) -> Map<Text, Gone> {
   var gone = Map<Text, Gone>()
   for path, file in known {
     if is_recent(file, now) and not present.has(path) {
-      settings = lines.parse(file.memory.contents else []).settings
-      gone[path] = Gone { settings, unwound: file.memory.unwound(now) }
+      parsed = lines.parse(file.memory.contents else [])
+      gone[path] = Gone {
+        settings: parsed.settings,
+        booked: bookings.outlines(parsed.bookings),
+        unwound: file.memory.unwound(now),
+      }
     }
   }
 
@@ -183,10 +188,12 @@ fn by_contents(
   now: Moment,
 ) -> Text? {
   contents = try sighting.contents
-  Parsed { settings, bookings, .. } = lines.parse(contents)
+  parsed = lines.parse(contents)
+  settings = parsed.settings
+  booked = bookings.outlines(parsed.bookings)
   overrides = settings.filter(setting => setting.expiry is not none)
   if overrides.is_empty()
-      and bookings.is_empty()
+      and booked.is_empty()
       and not gone.any((_, file) => file.unwound == contents) {
     return none
   }
@@ -202,11 +209,11 @@ fn by_contents(
   })
 
   // Bookings only decide if overrides don't, since a tie would cost the values underneath.
-  if candidates.is_empty() and not bookings.is_empty() {
+  if candidates.is_empty() and not booked.is_empty() {
     candidates = known.keys().filter(path => {
-      memory = known[path].memory
       path != sighting.path
-        and (memory.holds(contents) or (gone.has(path) and memory.diary.is_continued_by(bookings)))
+        and (known[path].memory.holds(contents)
+          or (gone.get(path) is some(file) and file.booked.has_any(booked)))
     })
   }
 

@@ -54,6 +54,15 @@ echo ' # expires in 1s' >&3
 exec 3>&-
 wait_for holds b.conf 't = 18'
 
+# A booking starts and ends by itself, and another is cancelled.
+printf '%s\n' 't = 18' '; book in 1s to in 6s: t = 23 # Ann' '# book in 1h to in 2h: t = 9' > site/b.conf
+wait_for grep -q '^t = 23 ; expires .*, Ann$' site/b.conf
+wait_for logged 'booking started: 23'
+"$PROGRAM" status site | grep -q '^b.conf: t: booked: 9 from'
+sed -i '/book/d' site/b.conf
+wait_for holds b.conf 't = 18'
+logged 'booking cancelled: 9'
+
 # While the watcher is dead, two files trade names and both overrides end.
 echo 't = 30 # expires in 1h' > site/b.conf
 echo 't = 31 # expires in 1h' > site/c.conf

@@ -33,6 +33,16 @@ pub type Fate = starts | missed | ended | cleared
 
 // Returns what becomes of the booking if its file is written now, or none if it has to wait.
 pub fn Booking.fate(self, now: Moment) -> Fate? {
+  // It only starts between its START and its END, and not after a later permanent edit.
+  claim (result is some(:starts))
+    == (@start <= now < @override.until
+      and @obstacle is none
+      and @standing is :unedited | :edited(_))
+
+  // Its line isn't touched before its START, and isn't left after its END.
+  claim if now < @start { result is none }
+  claim if @start < @override.until <= now { result is not none }
+
   if not @is_valid() or now < @start { return none }
   if @standing is :closed { return :cleared }
   if not @override.is_in_force(now) { return :missed }
@@ -117,6 +127,9 @@ pub fn Diary.next_time(self, after: Moment) -> Moment? {
 
 // Removes and returns the bookings whose lines have to go.
 pub fn Diary.take_due(edit self, settings: Save, now: Moment) -> List<Booking> {
+  claim result == (old @bookings).filter(booking => booking.fate(now) is not none)
+  claim @bookings == (old @bookings).filter(booking => booking.fate(now) is none)
+
   due = @bookings.filter(booking => booking.fate(now) is not none)
   @bookings.retain(booking => booking.fate(now) is none)
   for each in due.filter(booking => booking.override.is_in_force(now)) {
@@ -134,6 +147,9 @@ pub fn Diary.take_due(edit self, settings: Save, now: Moment) -> List<Booking> {
 
 // Records the booking lines of the file's latest save.
 pub fn Diary.see(edit self, before: Version, after: Version, times: Times) -> List<Notice> {
+  // A booking whose line has been deleted isn't kept, so it can't start.
+  claim every booking in @bookings { after.parsed.bookings.any(line => is_on(booking, line)) }
+
   origins = pair(@bookings, after.parsed.bookings)
   continued = Set.of(origins.values())
   var notices = List<Notice>(), bookings = List<Booking>(), unreadable = List<Text>()
@@ -168,6 +184,12 @@ pub fn Diary.see(edit self, before: Version, after: Version, times: Times) -> Li
   notices.filter(notice => notice.booking.is_waiting())
 }
 
+spec fn is_on(booking: Booking, line: BookingLine) -> Bool {
+  line.request == booking.request
+    and line.line_span == booking.line_span
+    and booking.override.value == booking.request.value
+}
+
 // Whether a booking has come back with the START that it had, in a save that edits its setting.
 fn Diary.is_edited_old_copy(self, request: Request, after: Version, times: Times) -> Bool {
   past = @past.get(request) else return false
@@ -178,6 +200,17 @@ fn Diary.is_edited_old_copy(self, request: Request, after: Version, times: Times
 
 // Returns none if the line can't be read. `earlier` is the booking that it continues.
 fn booking_on(line: BookingLine, earlier: Booking?, times: Times) -> Booking? {
+  claim if result is some(booking) { is_on(booking, line) }
+
+  // A booking that's saved again keeps its times, and a new one doesn't start before its save.
+  claim if result is some(booking) {
+    if earlier is some(known) {
+      booking.start == known.start and booking.override.until == known.override.until
+    } else {
+      times.saved <= booking.start
+    }
+  }
+
   request = try line.request
   if earlier is some(known) {
     override = override_for(request, known.override.until, times)

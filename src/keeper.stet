@@ -58,6 +58,12 @@ pub fn Keeper.round(edit self, moves: [Move], patience: Duration) -> Bool {
     Ledger.see returned _ and after Ledger.see(_, _, _, _, _) returned _ { Keeper.save returned _ }
   }
 
+  // A receipt isn't dropped until the ledger is on the disk, with what has been learned from it.
+  claim before swap.drop_receipts(_) {
+    after swap.replace_if_unchanged(_, _, _, _, _) returned _ { Ledger.see_writes returned _ }
+      and after Ledger.see_writes(_, _, _) returned _ { Keeper.save returned _ }
+  }
+
   // A round that ends well leaves nothing unsaved, and nothing unlogged.
   claim if succeeds { @is_saved() and @ledger.unlogged.is_empty() }
 
@@ -146,6 +152,11 @@ fn Keeper.look(edit self, moves: [Move]) -> Scan {
   // No file is read while a save may be swapped out of it.
   claim before Ledger.see(_, _, _, _, _) { not old @may_be_mid_swap or swap.recover returned _ }
   claim before swap.recover(_) { scan.scan never called }
+
+  // Nor before the watcher's own writes are recorded, or a start would look like a cancellation.
+  claim before Ledger.see(_, _, _, _, _) {
+    not old @may_be_mid_swap or Ledger.see_writes returned _
+  }
 
   // Otherwise it's skipped, so that edits are still followed while the watcher's own files fail.
   if @may_be_mid_swap {

@@ -222,7 +222,8 @@ fn Ledger.follow_renames(
   for path, file in @files {
     if continued.has(path) or drafts.has(path) { continue }
     if found.get(path) is some(successor) {
-      lost = file.memory.diary.not_in(files[path].memory.diary)
+      current = files.get(path) else panic("each file with an origin has been added")
+      lost = file.memory.diary.not_in(current.memory.diary)
       if file.memory.has_overrides() {
         news.push("{path}: replaced by {successor}, which ends the overrides that it had")
       } else if lost.is_empty() {

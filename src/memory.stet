@@ -562,6 +562,9 @@ pub fn Memory.unwound(self, now: Moment) -> List<u8>? {
 // Returns what the file should hold now, if an expiry or a booking makes that differ from what it
 // does hold.
 pub fn Memory.rewritten(self, now: Moment) -> List<u8>? {
+  // Until its START, a booking changes nothing.
+  claim if @diary.bookings.all(booking => now < booking.start) { result == @unwound(now) }
+
   if not @diary.is_due(now) { return @unwound(now) }
   var settled = copy self
   _ = settled.settle_bookings(now)
@@ -586,9 +589,29 @@ pub fn Memory.see_write(
 
 pub fn Memory.write_off_bookings(edit self, now: Moment) -> List<Notice> { @diary.write_off(now) }
 
+spec fn Memory.accounts_for(self, key: Key, override: Override, now: Moment) -> Bool {
+  overrides_in(@entries.get(key)).has(override) or any booking in @diary.bookings {
+    booking.request.key == key
+      and booking.override == override
+      and booking.start <= now < override.until
+  }
+}
+
 // Removes the lines of the bookings that are due, and puts each one that starts on its setting.
 // What has expired is still there, so `contents` is only a step towards what's written.
 fn Memory.settle_bookings(edit self, now: Moment) -> List<Notice> {
+  // No setting gets an override but from a booking of its own whose time it is,
+  claim every key, entry in @entries {
+    every each in entry.stack.overrides { (old self).accounts_for(key, each, now) }
+  }
+
+  // and none loses the permanent value that's under its overrides.
+  claim every key, was in old @entries { @entries.get(key)?.stack.base == was.stack.base }
+
+  // Each booking is either still remembered, or is reported.
+  claim @diary.bookings == (old @diary).bookings.filter(booking => booking.fate(now) is none)
+  claim result.size == (old @diary).bookings.count(booking => booking.fate(now) is not none)
+
   contents = @contents else panic("a file with bookings has been read")
   save = by_key(lines.parse(contents).settings)
   var notices = List<Notice>(), splices = List<Splice>(), started = Set<Key>()

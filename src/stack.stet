@@ -206,6 +206,25 @@ pub type Placing = on_top | joined | under_later_edit
 pub fn Stack.add_booked(edit self, booked: Override, later: Size, now: Moment) -> Placing {
   require later <= @overrides.size
 
+  // The permanent value is kept, and the later overrides are still on top, just as they were.
+  claim @base == old @base
+  claim later < @overrides.size
+    and @overrides[@overrides.size - later..] == (old @overrides)[(old @overrides).size - later..]
+
+  // The booked value is just under those, until its END or beyond.
+  claim @overrides[@overrides.size - later - 1].value == booked.value
+    and booked.until <= @overrides[@overrides.size - later - 1].until
+
+  // Each earlier override keeps its place and its value, and doesn't end any sooner.
+  claim every index in 0..(old @overrides).size - later {
+    index < @overrides.size - later
+      and @overrides[index].value == (old @overrides)[index].value
+      and (old @overrides)[index].until <= @overrides[index].until
+  }
+
+  // Nothing else is added.
+  claim every each in @overrides { each == booked or (old @overrides).has(each) }
+
   place = @overrides.size - later
   if place > 0
       and @overrides[place - 1].value == booked.value

@@ -150,7 +150,7 @@ fn was_made(root: io.Folder, note: Note) -> Bool {
 fn keep_receipt(root: io.Folder, path: Str) {
   // If a crash came before the swap was synced, a power cut mustn't undo it and leave the receipt.
   root.sync(if path.cut_last('/') is (folder, some(_)) { folder } else { "" })
-  root.rename_new(swap_note, free_name(root, "receipt", path))
+  root.rename(swap_note, free_name(root, "receipt", path))
 }
 
 fn holds(root: io.Folder, path: Str, expected: [u8]) -> Bool {

@@ -101,6 +101,19 @@ test "whatever fails, there's a receipt just if the change was made, even after 
   })
 }
 
+test "a receipt is kept on a disk that can do little" with scenarios {
+  with_file(() => {
+    main_host().edit_disk(disk => {
+      disk.can_sync_folders = false
+      disk.supports_swaps = false
+      disk.supports_new_renames = false
+      disk.supports_links = false
+    })
+
+    expect run_command("receipt").exit_code == 0 and count_receipts() == 1
+  })
+}
+
 test "a change that collides with a save leaves no receipt, even if the two are the same"
     with scenarios {
   with_file(() => {

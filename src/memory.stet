@@ -594,6 +594,13 @@ spec fn Memory.accounts_for(self, key: Key, override: Override, now: Moment) -> 
     booking.request.key == key
       and booking.override == override
       and booking.start <= now < override.until
+      and booking.standing is :unedited | :edited(_)
+  }
+}
+
+spec fn outlasts(stack: Stack, was: Stack) -> Bool {
+  stack.base == was.base and every each in was.overrides {
+    any kept in stack.overrides { kept.value == each.value and each.until <= kept.until }
   }
 }
 
@@ -605,8 +612,18 @@ fn Memory.settle_bookings(edit self, now: Moment) -> List<Notice> {
     every each in entry.stack.overrides { (old self).accounts_for(key, each, now) }
   }
 
-  // and none loses the permanent value that's under its overrides.
-  claim every key, was in old @entries { @entries.get(key)?.stack.base == was.stack.base }
+  // and none loses its permanent value, or has an override end sooner.
+  claim every key, was in old @entries {
+    @entries.get(key) is some(entry) and outlasts(entry.stack, was.stack)
+  }
+
+  claim if lines.parse(old @contents else []) returns parsed
+      and by_key(parsed.settings) returns save {
+    every key, entry in @entries {
+      (old @entries).has(key)
+        or (save.get(key) is some(earlier) and follows(entry, none, earlier, now))
+    }
+  }
 
   // Each booking is either still remembered, or is reported.
   claim @diary.bookings == (old @diary).bookings.filter(booking => booking.fate(now) is none)

@@ -3,10 +3,10 @@
 ## Open questions about the spec
 - **Should a booking start if its setting is only mended after START?** Adding the missing line then
   is taken for a permanent edit, so it ends the booking, since a start must never undo a later edit.
-  It does start if the mend gives the setting no new text, as when a heading is put right.
+  It does start if the mend leaves the setting alone, as when the booking is moved to its section.
 - **Should an editor's old copy start a booking again, if its START is a date or `now`?** It's taken
-  for a new booking whose START is past, so it starts at once, and the log has both. But if its START
-  is a date and that copy edits the setting, the edit stands, and the booking's line just goes.
+  for a new booking whose START is past, so it starts at once, and the log has both. But if START is
+  a date and that copy edits the setting, the edit stands, and the booking's line just goes.
 
 ## Rules that must always hold
 1. When an override expires, the line gets the newest override still in force, or else the
@@ -64,9 +64,9 @@ Times
   is the next one, which may be that same day. `at` may stand before the time of day.
 - `24 # expires 22:00` that's saved again after it was unwound is a new override, as an editor's old
   copy is, and the log says so. One whose expiry has a date is unwound again at once.
-- An edit that comes after an expiry, but before the watcher has seen its own write, is read as if
-  it came before. That takes a few milliseconds, or lasts as long as a crash does. So shortening an
-  override that has just been restored stacks a new one on it.
+- In a file with no bookings, an edit that comes after an expiry, but before the watcher has seen
+  its own write, is read as if it came before. That takes a few milliseconds, or lasts as long as a
+  crash does. So shortening an override that has just been restored stacks a new one on it.
 - When the clocks change, a time that comes twice is the first one after the save, and one that's
   skipped moves forward with the clocks. The time zone is read at startup.
 
@@ -84,13 +84,14 @@ Bookings
   in another of TOML's repeated `[[tables]]`.
 - Bookings stack in order of START, and then of their lines. One that has the same value as the
   override in force just under it joins that one, and the later end stands, with its comment.
-- Any new text after the `=`, even in the comment, is an edit to the setting. If it's in a save dated
-  at or after START, it's later than the booking, unless that's the save that makes the booking. An
-  override then stays on top, even with the same value. Removing the line makes the booking wait.
+- Any new text after the `=`, even in the comment, is an edit to the setting. If it's in a save
+  dated at or after START, it's later than the booking, unless that's the save that makes the
+  booking. An override then stays on top, even with the same value. Removing the line makes the
+  booking wait.
 - Once END has come, a booking is logged as missed, even if an edit would have ended it.
 - A booking in a file that's missing is reported, and is logged as missed at its END. Its line is
   removed if the file comes back later. One in a file that's replaced by another is cancelled,
-  unless that file has it too.
+  unless that file has it too. An exact copy of a file has its bookings, with the same times.
 - `status` calls a booking overdue if it should have started 5 s ago.
 
 Files

@@ -29,7 +29,8 @@ pub type State = clear | repeated | bad_expiry(Text) | removed(at: Moment) | unm
 // When the file was saved and when it's being read, which differ after downtime.
 pub data Times { saved: Moment, now: Moment, local: read Zone }
 
-// Something that happened to a setting. `after` is its stack as that left it.
+// Something that happened to a setting. `after` is its stack as that left it. For a hidden expiry
+// it has no overrides, since bookings can stack thousands, and each event would copy them all.
 pub data Event { key: Key, kind: EventKind, after: Stack }
 
 pub type EventKind =
@@ -487,7 +488,7 @@ pub fn Memory.drop_hidden(edit self, now: Moment) -> List<Event> {
   for key, edit entry in @entries {
     if entry.state is :removed(_) { continue }
     for ended in entry.stack.drop_hidden(now) {
-      events.push(Event { key, kind: :expired_hidden(ended), after: entry.stack })
+      events.push(Event { key, kind: :expired_hidden(ended), after: Stack.new(entry.stack.base) })
     }
   }
 

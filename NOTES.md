@@ -1,12 +1,12 @@
 # Notes
 
 ## Open questions about the spec
-- **Should a booking start if its setting is only mended after START?** Adding the missing line then
-  is taken for a permanent edit, so it ends the booking, since a start must never undo a later edit.
-  It does start if the mend leaves the setting alone, as when the booking is moved to its section.
-- **Should an editor's old copy start a booking again, if its START is a date or `now`?** It's taken
-  for a new booking whose START is past, so it starts at once, and the log has both. But if START is
-  a date and that copy edits the setting, the edit stands, and the booking's line just goes.
+- **May a note follow `then VALUE` without a comma?** `then 20 # Ann` and `then 20 (Ann)` are
+  reported as expiries that can't be read, though such a note may follow a plain WHEN. A wrong guess
+  would change the permanent value.
+- **Is `then` alone an edit to the override, if it's saved after a START that's still waiting?** It
+  isn't taken for one, so the booking starts on top, where any other change to the comment would put
+  it underneath. That keeps `then` from hiding a booking.
 
 ## Rules that must always hold
 1. When an override expires, the line gets the newest override still in force, or else the
@@ -20,6 +20,8 @@
 8. A booking starts once at most, and is never lost in silence, even in a crash. The permanent value
    and the overrides under it are kept.
 9. A start never undoes an edit that's saved at that very moment or later.
+10. `then` never ends an override or a booking, or moves its times.
+11. A setting that has never had a `then` behaves as it would if there were no such word.
 
 ## Other rules
 Lines
@@ -57,6 +59,16 @@ Lines
 - Sections that trade names go by their names. A line that's removed during its override, and added
   to another section with the same text, is taken to have moved.
 
+`then VALUE`
+- It takes effect in the first save in which its line can be read, even if WHEN is past. So it does
+  nothing while the name is repeated, or the expiry can't be read or isn't in a comment.
+- Only a comma or the end of the line may follow VALUE. A word can't have `'` in it either, and `\"`
+  doesn't end a string. VALUE may have an expiry word, unless its own line would then be reported.
+- In `# (expires 22:00 then 20)`, the bracket could be the value's, so the expiry can't be read.
+- An override comes back with its `then`, unless a later one has changed the permanent value. In
+  that case it comes back without it.
+- An editor's old copy that has a `then` makes that edit again.
+
 Times
 - `22:00` and `in 2h` count from the file's modification time when the override is first seen.
   Saving the same expiry again doesn't restart it.
@@ -86,8 +98,13 @@ Bookings
   override in force just under it joins that one, and the later end stands, with its comment.
 - Any new text after the `=`, even in the comment, is an edit to the setting. If it's in a save
   dated at or after START, it's later than the booking, unless that's the save that makes the
-  booking. An override then stays on top, even with the same value. Removing the line makes the
-  booking wait.
+  booking. An override then stays on top, even with the same value, unless only its `then` changed.
+  Removing the line makes the booking wait.
+- Adding a booking's missing setting after START is a permanent edit, so it ends the booking. It
+  does start if the mend leaves the setting alone, as when the booking is moved to its section.
+- In an editor's old copy, a booking whose START is a date or `now` is a new one whose START is
+  past. So it starts at once, and the log has both. But if START is a date and that copy edits the
+  setting, the edit stands, and the booking's line just goes.
 - Once END has come, a booking is logged as missed, even if an edit would have ended it.
 - A booking in a file that's missing is reported, and is logged as missed at its END. Its line is
   removed if the file comes back later. One in a file that's replaced by another is cancelled,
@@ -114,8 +131,8 @@ Files
   file is unwound too.
 - A file that's renamed over another keeps its own values. But if it came with an override already
   in it and knows nothing that the other doesn't, or its lines were never seen, it's taken for a
-  save of the other. Only the latest file to be replaced under a name is remembered, in case it
-  comes back.
+  save of the other. A value from `then` only counts as known there once that `then` has left the
+  line. Only the latest file to be replaced under a name is remembered, in case it comes back.
 - A file that's saved by a rename continues the one that had its name. So files that trade names or
   move up one, and are then saved that way, go by their names if the renames weren't seen. That
   takes downtime, or renames in the middle of a round.
@@ -134,8 +151,8 @@ Files
 
 The log and the watcher
 - The log has overrides and bookings, what became of them and, marked ATTENTION, each problem that
-  lasts 2 s. `once` logs problems without that wait. Permanent edits that end neither aren't logged.
-  Entries also go to standard error.
+  lasts 2 s. `once` logs problems without that wait. Permanent edits that end neither aren't logged,
+  unless they're made by `then` and change the value. Entries also go to standard error.
 - `shift.log` is created with mode 640, and may be rotated. `.lapse` is private, so open it to
   whoever should run `status`.
 - Only one `watch` or `once` runs on a folder at a time. `watch` stops if the folder is moved, and

@@ -14,6 +14,7 @@ pub data Setting {
   text: List<u8>,    // the value and its comment
   expiry: Span?,     // where the time is in `text`, if the line says that it expires
   lacks_mark: Bool,  // whether it says so in its value, with no # or ; to make that a comment
+  then: Span?,       // where VALUE is in `text`, if `then VALUE` follows the time
   text_span: Span,
   line_span: Span,  // with its line ending
 }
@@ -58,6 +59,7 @@ const after_expiry_word = ascii_set(" \t:")
 const note_marks = ascii_set("#;,()")
 const before_items = ascii_set(" \t[\{,=:")
 const after_book = ascii_set(" \t:=,")
+const after_word = ascii_set_where(c => c.is_space() or c is ',' | '"' | '\'' | '#' | ';')
 const full_stops = ascii_set(".!")
 
 // The marks in `Ann's`, `12"` and `\"` open no quotes.
@@ -148,12 +150,15 @@ fn parse_setting(line: [u8], section: [u8], line_span: Span) -> Setting? {
     none
   }
 
+  marked = find_expiry(text, comment)
+  then = if marked is some(span) { find_then(text, comment, span.start) } else { none }
   Setting {
     key: Key { section, name },
     value: text[..comment].trim(),
     text,
-    expiry: unmarked else find_expiry(text, comment),
+    expiry: unmarked else then?.time else marked,
     lacks_mark: unmarked is not none,
+    then: then?.value,
     text_span: Span { start: line_span.start + text_start, end: line_span.start + line.size },
     line_span,
   }
@@ -305,10 +310,61 @@ fn find_expiry(text: [u8], comment: Size) -> Span? {
   // Two expiries are returned as one that can't be read, so that neither is silently ignored.
   if find_expiry_word(text, start) is not none { return Span { start, end: text.size } }
   rest = text[start..]
-  note = min(rest.find_in(note_marks) else rest.size, rest.find_bytes(" - ") else rest.size)
-  written = rest[..note].trim_end()
+  written = rest[..find_note(rest)].trim_end()
   if denies_expiry(text[comment..word_end], written) { return none }
   Span { start, end: start + written.size }
+}
+
+// Returns where the note after a time starts, or the size if there's none.
+fn find_note(text: [u8]) -> Size {
+  min(text.find_in(note_marks) else text.size, text.find_bytes(" - ") else text.size)
+}
+
+data ThenSpans { time: Span, value: Span }
+
+// Reads the `WHEN then VALUE` at `start`. If that's malformed, `then` is left as part of the time,
+// which can't be read.
+fn find_then(text: [u8], comment: Size, start: Size) -> ThenSpans? {
+  word = start + try find_then_word(text[start..])
+  value_start = text.skip(word + "then".size, blanks)
+  rest = text[value_start..]
+  size = if rest.starts_with("\"") {
+    quoted_size(rest)
+  } else {
+    rest.find_in(after_word) else rest.size
+  }
+
+  (value, note) = (rest[..size], rest[size..].trim_start())
+  if value.is_empty() or note.first() is not (none | some(',')) { return none }
+
+  // A second expiry mustn't be ignored, and the value has to be permanent on its own line.
+  if find_expiry_word(note, 0) is not none or find_unmarked_expiry(value) is not none {
+    return none
+  }
+
+  // The last bracket of `(expires 22:00 then 20)` may not be the value's.
+  lead = text[comment..start]
+  if value.ends_with(")") and lead.find_last('(') is some(open) and not lead[open..].has(')') {
+    return none
+  }
+
+  ThenSpans {
+    time: Span { start, end: start + text[start..word].trim_end().size },
+    value: Span { start: value_start, end: value_start + size },
+  }
+}
+
+// Finds the word `then` between blanks, before any note.
+fn find_then_word(text: [u8]) -> Size? {
+  for at in 1..find_note(text) {
+    if blanks.has(text[at - 1])
+        and text[at..].first_items(4).equals_no_case_ascii("then")
+        and text.get(at + 4) is some(' ' | '\t') {
+      return at
+    }
+  }
+
+  none
 }
 
 // Whether a comment says "no expiry", "expires never" or the like, and nothing that could be a

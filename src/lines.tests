@@ -84,6 +84,88 @@ test "neither of two expiries is chosen" {
   expect read("temp = 24 # expires 22:00 # expires 23:00").1 == "22:00 # expires 23:00"
 }
 
+// Returns the time and the VALUE of an override that has a `then`.
+fn read_then(text: Str) -> (Text, Text)? {
+  [setting] = parse("x = {text}").settings else panic("it isn't one setting")
+  (time, value) = (try setting.expiry, try setting.then)
+  (
+    setting.text[time.start..time.end].utf8_lossy(),
+    setting.text[value.start..value.end].utf8_lossy(),
+  )
+}
+
+test "the ways to write then" {
+  time = each("22:00", "in 1h 30m", "mon at 06:00", "2027-01-08 22:00")
+  lead = each("24 # ", "24;", "24; board meeting, ", "24 # (Ann) ")
+  then = each(" then ", "\tTHEN\t", "  Then  ")
+  note = each("", " \r\n", ", board meeting", " ,then 19 # Ann")
+  expect read_then("{lead}expires {time}{then}20{note}") == (time, "20")
+}
+
+test "the value after then is any word, or a string with its quotes" {
+  value = each(
+    "-5",
+    "-",
+    "21°",
+    "f(x)",
+    "(a)",
+    "then",
+    "expire",
+    "http://bms/?expires=1",
+    `""`,
+    `"auto, quiet"`,
+    `"Room # 4; (east) - Ann's"`,
+    `"a \" b"`,
+    `"Pass expires 22:00"`,
+  )
+  expect read_then("24 # expires 22:00 then {value}{each("", `, "a" test`)}") == ("22:00", value)
+}
+
+test "anything else after then is left in the time" {
+  rest = each(
+    "",
+    " ",
+    "20",
+    ", 20",
+    " , 20",
+    " call security",
+    " 20 then 19",
+    " 20 # Ann",
+    " 20 (Ann)",
+    " 20 - Ann",
+    " mon;tue",
+    " #ff0000",
+    " 'auto'",
+    " it's",
+    ` 12"`,
+    ` "auto`,
+    ` "auto, quiet`,
+    ` "a"b`,
+    ` "a" "b"`,
+    `"a"`,
+    " 20, expires 23:00",
+    " a//expires:1",
+  )
+  text = "24 # expires 22:00 then{rest}"
+  expect read_then(text) is none and (read("x = {text}").1 else "").starts_with("22:00 then")
+  expect read("x = 24 # (expires 22:00 then 20)") == ("24", "22:00 then 20")
+}
+
+test "then is only a word, unless it's straight after a time in a comment" {
+  text = each(
+    "24 # expires 22:00, then 20",
+    "24 # expires 22:00, and then 20",
+    "24 # expires 22:00 (Ann) then 20",
+    "24 # expires 22:00 - then 20",
+    "24 # expires 22:00then 20",
+    "24 # expires then 20",
+    "24 # then 20, expires 22:00",
+    "24 # then 20",
+    "24 // expires 22:00 then 20",
+  )
+  expect read_then(text) is none
+}
+
 test "a setting belongs to the section above it" {
   parsed = parse("\u{feff}a = 1\n[floor 3] # east\n# b = 2 # expires 1:00\nb = 3\n")
   expect parsed.settings.map(setting => setting.key.label()) == ["a", "[floor 3] b"]

@@ -1,55 +1,17 @@
 // Bookings, through the real main. Each story begins on Friday 2027-01-08 at 09:00 UTC.
 import io
 import tasks
-import time
 import server/scenarios {
   HostProcess, main_host, move_clock, read_file, run_command, start_command, wait, write_file,
 }
 import ./encodings { utf16 }
-import ./main
+import ./site {
+  at, entries, expect_values, logged, once, rename, save, text, usual, value, with_site,
+  with_watcher,
+}
 
-const usual = "[floor3]\ntemp = 21\n"
 const booking = "# book 18:00 to 22:00: temp = 24 # board meeting\n"
 const dates = "from 2027-01-08 18:00 until 2027-01-08 22:00, board meeting"
-
-// Sets the clock to a time like "18:00" on the 8th, or "09T06:00", and gives a watcher time to act.
-fn at(clock: Str) {
-  day = if clock.contains("T") { "" } else { "08T" }
-  moment = time.parse("2027-01-{day}{clock}:00Z") else panic("it's a time")
-  move_clock(moment - main_host().run_function(() => Clock.now()))
-  wait(2s)
-}
-
-fn save(text: Str, name: Str = "hvac.conf") {
-  main_host().run_function(() => io.save("site/{name}", text))
-  wait(1s)
-}
-
-fn with_site(scene: fn()) {
-  scenarios.run(main.main, autostart: false, () => {
-    at("09:00")
-    write_file("site/hvac.conf", usual)
-    expect once() == 0
-    scene()
-  })
-}
-
-fn with_watcher(scene: fn(HostProcess)) {
-  with_site(() => {
-    watcher = start_command("watch site")
-    wait(1s)
-    scene(watcher)
-  })
-}
-
-fn once() -> Int { run_command("once site").exit_code }
-fn text(name: Str = "hvac.conf") -> Text { read_file("site/{name}") else "" }
-fn logged(words: Str) -> Int { text("shift.log").count(words) }
-
-// The shift log's entries, without their times and the setting's name.
-fn entries() -> List<Text> {
-  text("shift.log").lines().map(line => copy line.cut_text("temp: ").1 else line)
-}
 
 test "a booking is listed, and is logged when it's made, changed and cancelled" with scenarios {
   with_watcher(_ => {
@@ -138,24 +100,6 @@ test "other comments about books are never reported or changed" with scenarios {
 }
 
 const started = "[floor3]\ntemp = 24 # expires 2027-01-08 22:00, board meeting\n"
-
-fn rename(from: Str, to: Str) {
-  main_host().run_function(() => io.rename("site/{from}", "site/{to}"))
-  wait(1s)
-}
-
-fn value() -> Text { copy text().cut_text("temp = ").1?.words().first() else "" }
-
-// Checks the value a minute before each of those hours on the 8th, and then on the hour.
-fn expect_values(changes: [(Int, Int)]) {
-  for (hour, expected) in changes {
-    before = value()
-    at("{(hour - 1).zero_pad(2)}:59")
-    expect value() == before
-    at("{hour.zero_pad(2)}:00")
-    expect value() == "{expected}"
-  }
-}
 
 test "a booking starts and ends on time, through a save, a rename and a restart" with scenarios {
   with_watcher(watcher => {

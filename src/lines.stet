@@ -19,6 +19,8 @@ pub data Setting {
   line_span: Span,  // with its line ending
 }
 
+pub fn Setting.then_value(self) -> [u8]? { @then.map(span => @text[span.start..span.end]) }
+
 // What a line like `# book 18:00 to 22:00: temp = 24 # board meeting` asks for.
 pub data Request {
   key: Key,
@@ -49,7 +51,7 @@ pub fn Parsed.table_at(self, line: Span) -> Size {
 }
 
 // Raise this when a line comes to be read differently, so that remembered files are parsed again.
-pub const edition = 2
+pub const edition = 3
 
 const byte_order_mark: [u8; 3] = [0xef, 0xbb, 0xbf]
 const blanks = ascii_set(" \t")

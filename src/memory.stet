@@ -30,12 +30,14 @@ pub type State = clear | repeated | bad_expiry(Text) | removed(at: Moment) | unm
 pub data Times { saved: Moment, now: Moment, local: read Zone }
 
 // Something that happened to a setting. `after` is its stack as that left it. For a hidden expiry
-// it has no overrides, since bookings can stack thousands, and each event would copy them all.
+// or a `then` it has no overrides, since bookings can stack thousands, and each event would copy
+// them all.
 pub data Event { key: Key, kind: EventKind, after: Stack }
 
 pub type EventKind =
   | seen(Outcome)
   | expired_hidden(Override)
+  | permanent_changed(was: Base)
   | removed
   | returned
   | renamed(from: Key)
@@ -249,6 +251,12 @@ pub fn Memory.see(edit self, contents: [u8], times: Times) -> News {
     }
 
     (state, outcome) = see_lines(edit stack, settings, times)
+    if state is :clear
+        and settings[0].then_value() is some(value)
+        and stack.see_then(value) is some(was) {
+      events.push(Event { key, kind: :permanent_changed(was), after: Stack.new(stack.base) })
+    }
+
     if outcome is not :unchanged {
       events.push(Event { key, kind: :seen(outcome), after: stack })
     }

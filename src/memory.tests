@@ -68,6 +68,38 @@ test "an override comes back with its true date, however often the file was save
   expect desk.at(5) == "t = 21\nfan = on"
 }
 
+test "the permanent value's comment stays through each then, and the line is then permanent" {
+  (was, comment) = each(
+    ("21", ""),
+    ("21", "  "),
+    ("21", "\t; usual"),
+    ("21", "# usual"),
+    ("21", ";expires never"),
+    ("\u{c}21", " # usual"),
+    (`"a # b"`, " # Ann's"),
+    ("Pass expires 22:00", " # no expiry"),
+    ("", "# usual"),
+  )
+  value = each("20", "[", "expires", `"a, b # expires 1:00"`)
+  var desk = after_saves([
+    "t = {was}{comment}\r\n",
+    "t = 24 # expires 02:00 then 19\r\n",
+    "t = 24 # expires 02:00 then {value}\r\n",
+  ])
+  expect desk.at(2) == "t = {value}{if was.is_empty() { " " } else { "" }}{comment}\r\n"
+  expect desk.news.last() == "t: expired: 24 until 02:00; back to {value}"
+  expect desk.memory.entries.is_empty()
+}
+
+test "a then that an older lapse couldn't read takes effect when the file is read again" {
+  text = "t = 24 # expires 02:00 then 20"
+  older = after_saves(["t = 21", "t = 24 # expires 02:00 then"]).memory
+  var desk = Desk { memory: Memory { ..older, contents: text.bytes, edition: 2 } }
+  expect desk.memory.edition != lines.edition
+  desk.save(text)
+  expect desk.at(2) == "t = 20"
+}
+
 test "a line that an override added is removed" {
   var desk = after_saves(["t = 21\n", "boost = on # expires 02:00\nt = 21\n"])
   expect desk.at(2) == "t = 21\n"

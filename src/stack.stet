@@ -7,6 +7,13 @@ import bytes { Bytes }
 
 pub data Permanent { value: List<u8>, text: List<u8> }
 
+// Returns the line with another value, and the same comment.
+fn Permanent.with_value(self, value: [u8]) -> Permanent {
+  comment = @text.trim_start()[@value.size..]
+  gap = if @value.is_empty() and not comment.is_empty() { " " } else { "" }
+  Permanent { value, text: concat([value, gap, comment]) }
+}
+
 pub data Override {
   value: List<u8>,
   text: List<u8>,
@@ -131,6 +138,18 @@ pub fn Stack.see_permanent(edit self, permanent: Permanent, now: Moment) -> Outc
   } else {
     :made_permanent(ended)
   }
+}
+
+// Records a `then VALUE`. Returns what was under the overrides, if that was anything else.
+pub fn Stack.see_then(edit self, value: [u8]) -> Base? {
+  was = copy @base
+  @base = match was {
+    :line(permanent) if permanent.value == value => return none
+    :line(permanent) => :line(permanent.with_value(value))
+    :absent | :unknown => :line(Permanent { value, text: value })
+  }
+
+  was
 }
 
 // Records a line that has an expiry comment.

@@ -63,6 +63,7 @@ pub fn describe(event: Event, local: Zone) -> Text {
     :seen(:made_permanent(ended)) => "set permanently to {shown}, which ends {list(ended, local)}"
     :seen(:unchanged) => panic("a line that's unchanged makes no event")
     :expired_hidden(ended) => "expired under a newer override: {override(ended, local)}"
+    :permanent_changed(was) => "permanent value changed from {base(was)} to {shown}"
     :removed => "line removed, which ends {list(event.after.overrides, local)}"
     :returned => "line put back: {shown}"
     :renamed(from) => "renamed from {from.label()}: {shown}"

@@ -3,8 +3,8 @@ import bytes { Bytes }
 import zone { Zone }
 import ./bookings { Diary, Notice, NoticeKind, Version }
 import ./expiry { Expiry }
-import ./lines { Key, Setting, Splice }
-import ./stack { Base, Outcome, Override, Permanent, Stack }
+import ./lines { Key, Setting, Span, Splice }
+import ./stack { Base, Outcome, Override, Permanent, Stack, Then }
 
 // A line that's gone for less than this is taken to have been cut and pasted, or caught in the
 // middle of a save. After that, its removal is a permanent edit.
@@ -439,6 +439,10 @@ fn expiry_of(setting: Setting, times: Times) -> Expiry? {
   expiry.parse(setting.text[span.start..span.end].utf8_lossy(), times.saved, times.local)
 }
 
+fn with_date(setting: Setting, span: Span, ends: Expiry) -> List<u8> {
+  lines.apply(setting.text, [Splice { span, bytes: ends.dated.bytes }])
+}
+
 // `settings` are all the lines that have one key.
 fn see_lines(edit stack: Stack, settings: [Setting], times: Times) -> (State, Outcome) {
   claim if settings.all(setting => setting.expiry is none) {
@@ -469,7 +473,11 @@ fn see_lines(edit stack: Stack, settings: [Setting], times: Times) -> (State, Ou
     text: setting.text,
     expiry: written,
     until: ends.until,
-    dated_text: lines.apply(setting.text, [Splice { span, bytes: ends.dated.bytes }]),
+    dated_text: with_date(setting, span, ends),
+    then: setting.then.map(value => Then {
+      value: setting.text[value.start..value.end],
+      bare_text: with_date(setting, Span { start: span.start, end: value.end }, ends),
+    }),
   }
 
   (:clear, stack.see_override(seen, times.now))
@@ -511,7 +519,7 @@ spec fn change_to(setting: Setting, entries: Map<Key, Entry>, now: Moment) -> Sp
   shown = try overrides.last()
   if entry.state is not :clear or now < shown.until { return none }
   if overrides.find_last_where(each => now < each.until) is some(newest) {
-    return Splice { span: setting.text_span, bytes: overrides[newest].dated_text }
+    return Splice { span: setting.text_span, bytes: overrides[newest].text_over(entry.stack.base) }
   }
 
   match entry.stack.base {

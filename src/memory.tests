@@ -91,6 +91,27 @@ test "the permanent value's comment stays through each then, and the line is the
   expect desk.memory.entries.is_empty()
 }
 
+test "an override comes back with its then, unless a later one has changed the value" {
+  (later, restored, last) = each(
+    ("", " then 20", 20),
+    (" then 20", " then 20", 20),
+    (" then 19", "", 19),
+    (" then 21", "", 21),
+  )
+  var desk = after_saves([
+    "t = 21",
+    "t = 23 # expires in 9h then 20, Ann",
+    "t = 26 # expires 02:00{later}",
+    each("t = 26 # expires 02:00{later}", "t = 26 # expires 02:00"),
+  ])
+  back = "t = 23 # expires 2027-01-08 09:00{restored}, Ann"
+  expect desk.at(2) == back
+  expect desk.news.last() == "t: expired: 26 until 02:00; back to 23 until 09:00"
+  desk.save("{back}\nfan = on")
+  expect desk.at(9) == "t = {last}\nfan = on"
+  expect desk.news.count(line => line.contains("permanent")) == if last == 20 { 1 } else { 2 }
+}
+
 test "a then that an older lapse couldn't read takes effect when the file is read again" {
   text = "t = 24 # expires 02:00 then 20"
   older = after_saves(["t = 21", "t = 24 # expires 02:00 then"]).memory

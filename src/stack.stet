@@ -21,9 +21,24 @@ pub data Override {
   until: Moment,
   // The text to restore it with. Its expiry has a date, since "in 2h" would mislead by then.
   dated_text: List<u8>,
+  then: Then? = none,
 }
 
+// The VALUE of an override's `then VALUE`, and its dated text without those words.
+pub data Then { value: List<u8>, bare_text: List<u8> }
+
 pub fn Override.is_in_force(self, now: Moment) -> Bool { now < @until }
+
+// Returns the text that the override comes back with. A `then` that has been overtaken is left out,
+// since it would be read as a new edit, and undo the later one.
+pub fn Override.text_over(self, base: Base) -> [u8] {
+  then = @then else return @dated_text
+  if base is :line(permanent) and permanent.value == then.value {
+    @dated_text
+  } else {
+    then.bare_text
+  }
+}
 
 // What's under all the overrides.
 pub type Base =
@@ -65,7 +80,7 @@ pub fn Stack.due(self, now: Moment) -> Due {
   // An expiry restores the newest override still in force,
   claim every index in 0..@overrides.size - 1 {
     if is_newest_in_force(@overrides, index, now) {
-      result is :write(text) and text == @overrides[index].dated_text
+      result is :write(text) and text == @overrides[index].text_over(@base)
     }
   }
 
@@ -81,7 +96,7 @@ pub fn Stack.due(self, now: Moment) -> Due {
   // However late it's asked, it never writes an expired value or a made-up one.
   claim if result is :write(text) {
     (@base is :line(permanent) and text == permanent.text)
-      or @overrides.any(each => each.dated_text == text and now < each.until)
+      or @overrides.any(each => each.text_over(@base) == text and now < each.until)
   }
 
   // It never removes a line that has a permanent value.
@@ -90,7 +105,7 @@ pub fn Stack.due(self, now: Moment) -> Due {
   shown = @overrides.last() else return :nothing
   if shown.is_in_force(now) { return :nothing }
   if @overrides.find_last_where(each => each.is_in_force(now)) is some(index) {
-    return :write(@overrides[index].dated_text)
+    return :write(@overrides[index].text_over(@base))
   }
 
   match @base {
@@ -265,7 +280,7 @@ pub fn Stack.end_if_shown(self, value: [u8], expiry: [u8]) -> Moment? {
 // Finds the hidden override that an expiry has put back on the line, if that's what `seen` is. It
 // may have expired too by now.
 fn Stack.find_restored(self, seen: Override, now: Moment) -> Size? {
-  index = try @overrides.find_last_where(each => each.dated_text == seen.text)
+  index = try @overrides.find_last_where(each => each.text_over(@base) == seen.text)
   if index + 1 < @overrides.size and @have_expired_from(index + 1, now) { index } else { none }
 }
 

@@ -50,12 +50,13 @@ pub fn Booking.fate(self, now: Moment) -> Fate? {
   if @obstacle is none { :starts } else { none }
 }
 
-// Counts the setting's newest overrides that were saved or changed since START.
+// Counts the setting's newest overrides that were saved or changed since START. A `then` only
+// changes the permanent value, so it doesn't count.
 pub fn Booking.count_later(self, overrides: [Override]) -> Size {
   :edited(earlier) = @standing else return 0
   var kept: Size = 0
   for each in earlier {
-    if overrides.get(kept) == each { kept += 1 }
+    if overrides.get(kept) is some(current) and current.is_like(each) { kept += 1 }
   }
 
   overrides.size - kept

@@ -40,6 +40,14 @@ pub fn Override.text_over(self, base: Base) -> [u8] {
   }
 }
 
+// Whether two overrides are the same, apart from any `then`.
+pub fn Override.is_like(self, other: Override) -> Bool {
+  if @then is none and other.then is none { return self == other }
+  @until == other.until
+    and @expiry == other.expiry
+    and (@then?.bare_text else @dated_text) == (other.then?.bare_text else other.dated_text)
+}
+
 // What's under all the overrides.
 pub type Base =
   | line(Permanent)

@@ -136,3 +136,49 @@ test "a booking's times can't have then" with scenarios {
     expect once() == 1 and logged("this booking can't be read") == 1
   })
 }
+
+const booking = "# book 18:00 to 22:00: temp = 25"
+
+test "a booking carries on through a then, before its START or while it runs" with scenarios {
+  with_watcher(_ => {
+    is_before = each(true, false)
+    save_temp("23 # expires 23:00{if is_before { " then 20" } else { "" }}\n{booking}")
+    expect_values([(18, 25)])
+    if not is_before { save(text().replace("22:00", "22:00 then 20")) }
+    expect_values([(22, 23), (23, 20)])
+    expect logged(change) == 1 and logged("booking started") == 1 and logged("rescheduled") == 0
+  })
+}
+
+test "a then that's saved after START, during downtime, neither ends nor hides the booking"
+    with scenarios {
+  with_site(() => {
+    save_temp("23 # expires in 14h{each("", " then 19")}\n{booking}")
+    expect once() == 0
+    at("18:30")
+    (line, first, changes): (Str, Str, List<(Int, Int)>) = each(
+      ("23 # expires in 14h then 20", "25", [(22, 23)]),
+      ("26 # expires 20:00 then 20", "26", [(20, 25), (22, 23)]),
+      ("23 # expires in 14h then 20, Ann", "23", [(22, 23)]),
+    )
+    save_temp("{line}\n{booking}")
+    at("19:00")
+    _watcher = start_command("watch site")
+    wait(1s)
+    expect value() == first and logged("booking started") == 1
+    expect_values(changes)
+    at("23:01")
+    expect text() == "[floor3]\ntemp = 20\n"
+  })
+}
+
+test "a booking that waits for its line starts once a then has mended that" with scenarios {
+  with_watcher(_ => {
+    save("t = 23 # expires 23:00\n# book 18:00 to 22:00: t = 25\n", "new.conf")
+    at("18:30")
+    save("t = 23 # expires 23:00 then 20\n# book 18:00 to 22:00: t = 25\n", "new.conf")
+    expect text("new.conf") == "t = 25 # expires 2027-01-08 22:00\n"
+    at("23:00")
+    expect text("new.conf") == "t = 20\n"
+  })
+}

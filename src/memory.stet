@@ -84,8 +84,11 @@ pub fn Memory.is_draft_of(self, replaced: Memory) -> Bool {
       Stack.new(:absent)
     }
 
+    // A `then` that's still on its line is no reason to say no, since the save would repeat it.
+    if own.has_own_then(other) { return false }
+
     // Every line looks added in a draft that was first seen empty.
-    if own.base is :unknown or (own.base is :absent and earlier.has(key)) {
+    if own.first_base() is :unknown or (own.first_base() is :absent and earlier.has(key)) {
       knows_less = true
     } else if not other.has_all_under(own) {
       return false

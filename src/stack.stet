@@ -33,11 +33,7 @@ pub fn Override.is_in_force(self, now: Moment) -> Bool { now < @until }
 // since it would be read as a new edit, and undo the later one.
 pub fn Override.text_over(self, base: Base) -> [u8] {
   then = @then else return @dated_text
-  if base is :line(permanent) and permanent.value == then.value {
-    @dated_text
-  } else {
-    then.bare_text
-  }
+  if base.value() == then.value { @dated_text } else { then.bare_text }
 }
 
 // Whether two overrides are the same, apart from any `then`.
@@ -54,17 +50,39 @@ pub type Base =
   | absent   // The first override added the line.
   | unknown  // The line was already overridden when it was first seen.
 
+pub fn Base.value(self) -> [u8]? {
+  if self is :line(permanent) { permanent.value } else { none }
+}
+
 // The overrides are oldest first, and the last is the one that the file shows. That one stays even
 // after it has expired, until the file is seen to have changed.
-pub type Stack { pub readonly base: Base, pub readonly overrides: List<Override> = [] }
+pub type Stack {
+  pub readonly base: Base,
+  pub readonly overrides: List<Override> = [],
+  pub readonly before_then: Base? = none,  // what `base` was, if a `then` has changed it
+}
+
 pub Stack is Bytes
 
 pub fn Stack.new(take base: Base) -> Stack { Stack { base } }
 
-// Whether this stack has everything that's under the top override of `other`.
+// What would be under the overrides, had none of them had a `then`.
+pub fn Stack.first_base(self) -> read Base { @before_then else @base }
+
+// Whether the permanent value came from a `then` that's no longer on the line, and isn't that of
+// `other` too.
+pub fn Stack.has_own_then(self, other: Stack) -> Bool {
+  @before_then is not none
+    and @overrides.last()?.then is none
+    and @base.value() != other.base.value()
+}
+
+// Whether this stack has everything that's under the top override of `other`, apart from what a
+// `then` has changed.
 pub fn Stack.has_all_under(self, other: Stack) -> Bool {
   hidden = other.overrides[..max(other.overrides.size - 1, 0)]
-  @base == other.base and hidden.all(each => @overrides.has(each))
+  (@base == other.base or @first_base() == other.first_base())
+    and hidden.all(each => @overrides.has(each))
 }
 
 // What has to be done to the setting's line.
@@ -154,6 +172,7 @@ pub fn Stack.see_permanent(edit self, permanent: Permanent, now: Moment) -> Outc
   is_expiry = @base == :line(permanent) and @have_expired_from(0, now)
   ended = replace(edit @overrides, [])
   @base = :line(permanent)
+  @before_then = none
   if ended.is_empty() {
     :unchanged
   } else if is_expiry {
@@ -165,9 +184,10 @@ pub fn Stack.see_permanent(edit self, permanent: Permanent, now: Moment) -> Outc
 
 // Records a `then VALUE`. Returns what was under the overrides, if that was anything else.
 pub fn Stack.see_then(edit self, value: [u8]) -> Base? {
+  if @base.value() == value { return none }
   was = copy @base
+  if @before_then is none { @before_then = was }
   @base = match was {
-    :line(permanent) if permanent.value == value => return none
     :line(permanent) => :line(permanent.with_value(value))
     :absent | :unknown => :line(Permanent { value, text: value })
   }

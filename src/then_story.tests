@@ -182,3 +182,51 @@ test "a booking that waits for its line starts once a then has mended that" with
     expect text("new.conf") == "t = 20\n"
   })
 }
+
+test "a then in a draft keeps the overrides, values and comments of the file that it's renamed over"
+    with scenarios {
+  with_watcher(_ => {
+    save("temp = 21 # usual\nfan = 1\n")
+    save("temp = 23 # expires 23:00{each("", " then 19")}\nfan = 1\n")
+    if each(true, false) { save("", "new.conf") }
+    save("temp = 26 # expires 20:00 then 20\nfan = {each("1", "3 # expires 20:00")}\n", "new.conf")
+    rename("new.conf", "hvac.conf")
+    expect_values([(20, 23), (23, 20)])
+    expect text() == "temp = 20 # usual\nfan = 1\n"
+    expect text("shift.log")
+        .lines()
+        .count(line => line.contains("hvac.conf: temp: permanent") and line.ends_with("to 20"))
+      == 1
+  })
+}
+
+test "a then that's added to a draft, or deleted from it, costs no other line its value"
+    with scenarios {
+  with_watcher(_ => {
+    (in_file, in_draft, last) = each(
+      ("21", "21", "24 # expires 22:00 then 20"),
+      ("24 # expires 22:00 then 20", "24 # expires 22:00 then 20", "24 # expires 22:00"),
+    )
+    save("temp = 21\nfan = 1\n")
+    save("temp = {in_file}\nfan = 1\n")
+    for line in [in_draft, last] { save("temp = {line}\nfan = 3 # expires 22:00\n", "new.conf") }
+    rename("new.conf", "hvac.conf")
+    at("22:00")
+    expect text() == "temp = 20\nfan = 1\n"
+  })
+}
+
+test "a file keeps what only it knows, when it's renamed over another after a then" with scenarios {
+  with_watcher(_ => {
+    save("temp = 21 # usual\n")
+    save("temp = 23 # expires 23:00\n")
+    (first, second, last) = each(
+      ("18 # east", "26 # expires 20:00 then 20", "20 # east"),
+      ("26 # expires 20:00 then 20", "26 # expires 20:00", "20"),
+    )
+    for line in [first, second] { save("temp = {line}\n", "east.conf") }
+    rename("east.conf", "hvac.conf")
+    at("20:00")
+    expect text() == "temp = {last}\n"
+  })
+}

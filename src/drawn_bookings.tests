@@ -11,7 +11,7 @@ type Few = Int where 0 <= it <= 2
 type Hours = Int where 0 <= it <= 3
 type Length = Int where 1 <= it <= 4
 
-type LineChange = keep | set | override(Length)
+type LineChange = keep | set | override(Length, has_then: Bool) | add_then
 type BookingChange = keep | book(value: Few, Hours, Length) | cancel(Few)
 type Step = save(LineChange, BookingChange) | pass(Hours) | rename | run
 type Steps = List<Step> where it.size <= 20
@@ -47,6 +47,14 @@ fn Model.start_due(edit self) {
   @to_come.retain(each => @now < each.start)
 }
 
+// It changes the permanent value, and nothing else.
+fn Model.add_then(edit self, value: Int) {
+  (expiry, note) = @line.trim_end().cut(',')
+  @line = "{expiry.cut_text(" then ").0} then {value}{note.map(rest => ",{rest}") else ""}\n"
+  edit usual = @history.last_where(each => each.until is none) else panic("the first is permanent")
+  usual.value = value
+}
+
 // No two edits by hand have the same value, so none is an extension.
 fn Model.save(edit self, number: Int, line: LineChange, booking: BookingChange) {
   value = 100 + number
@@ -56,10 +64,12 @@ fn Model.save(edit self, number: Int, line: LineChange, booking: BookingChange) 
       @line = "t = {value}\n"
       @history.push(Edit { number, value, until: none })
     }
-    :override(hours) => {
+    :override(hours, has_then) => {
       @line = "t = {value} # expires in {hours}h\n"
       @history.push(Edit { number, value, until: @now + hours })
+      if has_then { @add_then(200 + number) }
     }
+    :add_then => if @line.contains("expires") { @add_then(200 + number) }
   }
 
   match booking {

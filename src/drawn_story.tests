@@ -16,7 +16,7 @@ type Hours = Int where 0 <= it <= 4
 
 type Step =
   | set(file: Which, setting: Which, value: Few)
-  | override(file: Which, setting: Which, value: Few, Hours, has_date: Bool)
+  | override(file: Which, setting: Which, value: Few, Hours, has_date: Bool, then: Few?)
   | pass(Hours)
   | rename(file: Which, moves_folder: Bool)
   | crash_or_start(cuts_power: Bool)
@@ -24,7 +24,7 @@ type Step =
 type Steps = List<Step> where it.size <= 24
 
 // An edit as the spec describes it. A permanent one has no end.
-data Edit { value: Int, until: Int?, text: Text, restored_text: Text }
+data Edit { value: Int, until: Int?, text: Text, restored_text: Text, then: Int? = none }
 
 fn moment(hour: Int) -> Moment { Moment.from_seconds(1_803_891_600) + 1h * hour }
 fn date(hour: Int) -> Text { Zone.new_utc().format("%Y-%m-%d %H:%M", moment(hour)) }
@@ -33,20 +33,23 @@ fn permanent(value: Int) -> Edit {
   Edit { value, until: none, text: "{value} ; usual", restored_text: "{value} ; usual" }
 }
 
-fn override(value: Int, until: Int, has_date: Bool) -> Edit {
+fn then_words(then: Int?) -> Text { then.map(value => " then {value}") else "" }
+
+fn override(value: Int, until: Int, has_date: Bool, then: Int?) -> Edit {
   written = if has_date { time.format(moment(until)) } else { "{(9 + until) % 24}:00" }
   Edit {
     value,
     until,
-    text: "{value} # expires {written}",
-    restored_text: "{value} # expires {if has_date { written } else { date(until) }}",
+    text: "{value} # expires {written}{then_words(then)}",
+    restored_text: "{value} # expires {if has_date { written } else { date(until) }}{then_words(then)}",
+    then,
   }
 }
 
 fn Edit.is_over(self, now: Int) -> Bool { @until is some(end) and end <= now }
 
 // `known` has the edits that the watcher has seen and that haven't ended, oldest first. `ends` says
-// what became of the others.
+// what became of the others, and of the permanent values that a `then` has changed.
 data Setting { label: Text, line: Edit, known: List<Edit> = [], ends: List<Text> = [] }
 
 fn Setting.is_edited(self) -> Bool { @known.last()?.text != @line.text }
@@ -68,11 +71,11 @@ fn Setting.see(edit self, saved: Int, now: Int) {
 
   // A time of day is the next one after the file's latest save.
   while @line.text != @line.restored_text and @line.until is some(end) and end <= saved {
-    @line = override(@line.value, end + 24, has_date: false)
+    @line = override(@line.value, end + 24, has_date: false, then: @line.then)
   }
 
   // Typing what an expiry would have written counts as that expiry.
-  if @known.find_last_where(each => each.restored_text == @line.text) is some(index)
+  if @known.find_last_where(each => @restored(each).text == @line.text) is some(index)
       and @known[index + 1..].all(each => each.is_over(now)) {
     @end_from(index + 1, "expired")
     _ = @known.pop()
@@ -85,13 +88,31 @@ fn Setting.see(edit self, saved: Int, now: Int) {
   }
 
   @known.push(@line)
+  if @line.then is some(value) and @usual() != value {
+    @ends.push("{@label} changed from {@usual().map(was => "{was}") else "(unknown)"} to {value}")
+    if @usual() is none {
+      @known.insert(0, Edit { value, until: none, text: "", restored_text: "" })
+    }
+
+    text = "{value}{if @known[0].text.contains(";") { " ; usual" } else { "" }}"
+    @known[0] = Edit { value, until: none, text, restored_text: text }
+  }
+}
+
+fn Setting.usual(self) -> Int? { @known.first_where(each => each.until is none)?.value }
+
+// An edit as an expiry brings it back.
+fn Setting.restored(self, it: Edit) -> Edit {
+  if it.then == @usual() { return Edit { ..it, text: it.restored_text } }
+  text = it.restored_text.cut_text(" then ").0
+  Edit { ..it, text, restored_text: text, then: none }
 }
 
 fn Setting.unwind(edit self, now: Int) {
   // If nothing is known under it, the line stays.
   if @line.is_over(now) and @known.find_last_where(each => not each.is_over(now)) is some(newest) {
     @end_from(newest + 1, "expired")
-    @known[newest].text = @known[newest].restored_text
+    @known[newest] = @restored(@known[newest])
     @line = @known[newest]
   }
 
@@ -184,11 +205,12 @@ fn File.look(edit self, now: Int) {
   @is_renamed = false
 }
 
-// Each override whose end is in the shift log, in the form of `Setting.ends`.
+// Each end of an override or of a permanent value in the shift log, in the form of `Setting.ends`.
 fn logged_ends() -> List<Text> {
   var ends = List<Text>()
   for entry in (read_file("site/shift.log") else "").lines() {
     [_, label, what, ..] = entry.split_text(": ").list() else continue
+    if what.strip_prefix("permanent value ") is some(change) { ends.push("{label} {change}") }
     (how, list) = if what.starts_with("expired") {
       ("expired", entry.cut_text("{what}: ").1)
     } else {
@@ -212,8 +234,8 @@ fn check_story(steps: [Step]) {
   for number, step in [Step.pass(0)] + steps + [:pass(0)] {
     match step {
       :set(file, setting, value) => files[file].save(setting, permanent(value), now)
-      :override(file, setting, value, hours, has_date) =>
-        files[file].save(setting, override(value, now + hours, has_date), now)
+      :override(file, setting, value, hours, has_date, then) =>
+        files[file].save(setting, override(value, now + hours, has_date, then), now)
       :pass(hours) => {
         now += hours
         move_clock(1h * hours)

@@ -14,8 +14,10 @@ type Route =
 
 type Seen = whole | empty_and_then_whole | only_empty
 
+type Kind = permanent | override | override_with_then
+
 type Step =
-  | change(Floor, setting: Which, is_permanent: Bool, Route)
+  | change(Floor, setting: Which, Kind, Route)
   | rename(Floor, name: Name)  // Any file that has that name is replaced.
   | copy_and_remove(Floor)
   | leave_and_return(Floor)
@@ -24,11 +26,18 @@ type Step =
 
 type Name = a | b | c | d
 
-// `permanent` is none if the file came with the line already overridden.
-data Line { name: Text, permanent: Int?, overrides: List<Int> = [] }
+// `permanent` is none if the file came with the line already overridden, until it's given a `then`.
+data Line {
+  name: Text,
+  permanent: Int?,
+  overrides: List<Int> = [],
+  came_overridden: Bool = false,
+  has_then: Bool = false,
+}
 
 fn Line.text(self) -> Text {
-  if @overrides.last() is some(top) { return "{@name} = {top} # expires 2999-01-01 00:00\n" }
+  then = if @has_then and @permanent is some(value) { " then {value}" } else { "" }
+  if @overrides.last() is some(top) { return "{@name} = {top} # expires 2999-01-01 00:00{then}\n" }
   "{@name} = {@permanent else panic("a line has some value")}\n"
 }
 
@@ -52,7 +61,7 @@ data Site {
 fn Site.new() -> Site {
   files = [0, 1, 2].map(floor => {
     fan = if floor == 0 {
-      Line { name: "fan", permanent: none, overrides: [10] }
+      Line { name: "fan", permanent: none, overrides: [10], came_overridden: true }
     } else {
       Line { name: "fan", permanent: 10 + floor }
     }
@@ -81,13 +90,15 @@ fn draft_name(has_name_of_copy: Bool) -> Text {
   if has_name_of_copy { "copy.conf" } else { "new.conf" }
 }
 
-fn Site.change(edit self, at: Size, setting: Which, is_permanent: Bool, route: Route) {
+fn Site.change(edit self, at: Size, setting: Which, kind: Kind, route: Route) {
   var file = @files[at]
   value = @new_number()
-  if is_permanent {
+  if kind is :permanent {
     file.lines[setting] = Line { name: file.lines[setting].name, permanent: value }
   } else {
     file.lines[setting].overrides.push(value)
+    file.lines[setting].has_then = kind is :override_with_then
+    if kind is :override_with_then { file.lines[setting].permanent = @new_number() }
   }
 
   if route is not :in_place { file.birth = @new_number() }
@@ -114,11 +125,17 @@ fn Site.rename(edit self, at: Size, path: Str) {
   if @files.find_where(other => other.path == path) is some(other) {
     replaced = @files.remove(other)
 
-    // If nothing is known under any of its overrides, it can't be told from a draft.
-    if file.lines.all(line => line.permanent is none or line.overrides.is_empty()) {
+    // If nothing is known under any of its overrides but what they say, it can't be told from a
+    // draft.
+    if file.lines.all(
+      line => line.permanent is none
+        or line.overrides.is_empty()
+        or (line.came_overridden and line.has_then)
+    ) {
       for index, edit line in file.lines {
-        if line.permanent is not none { continue }
-        line.permanent = replaced.lines[index].permanent
+        if not line.came_overridden { continue }
+        if not line.has_then { line.permanent = replaced.lines[index].permanent }
+        line.came_overridden = replaced.lines[index].came_overridden
         line.overrides = replaced.lines[index].overrides + line.overrides.last_items(1)
       }
     }
@@ -129,8 +146,7 @@ fn Site.rename(edit self, at: Size, path: Str) {
 
 fn Site.take_step(edit self, step: Step) {
   match step {
-    :change(floor, setting, is_permanent, route) =>
-      @change(floor % @files.size, setting, is_permanent, route)
+    :change(floor, setting, kind, route) => @change(floor % @files.size, setting, kind, route)
     :rename(floor, name) => @rename(floor % @files.size, "{name}.conf")
     :copy_and_remove(floor) =>
       @look([sighting("copy.conf", @new_number(), @files[floor % @files.size].text())])
@@ -146,7 +162,7 @@ fn Site.take_step(edit self, step: Step) {
         if @files.all(file => file.path != path) { @rename(floor % @files.size, path) }
       }
 
-      for at in 0..@files.size { @change(at, 0, is_permanent: false, route: :new_file) }
+      for at in 0..@files.size { @change(at, 0, kind: :override, route: :new_file) }
     }
   }
 }
@@ -165,7 +181,7 @@ fn Site.check(edit self) {
 
       expect entry.stack.base is not :absent
       expect line == Line {
-        name: line.name,
+        ..line,
         permanent: if entry.stack.base is :line(under) { number(under.value) } else { none },
         overrides: entry.stack.overrides.map(each => number(each.value)),
       }

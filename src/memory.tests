@@ -418,10 +418,10 @@ test "a line that's added for a while lasts just that long, whatever another lin
 
 type Few = Int where 0 <= it <= 2
 type Hours = Int where 1 <= it <= 6
-type Step = set(Few) | override(Few, Hours) | wait(Hours)
+type Step = set(Few) | override(Few, Hours, then: Few?) | wait(Hours)
 
 // An edit as the spec describes it. A permanent one has no end.
-data Edit { value: Int, until: Int? }
+data Edit { value: Int, until: Int?, then: Int? = none }
 
 test "the line always has the newest edit that's still in force" (steps: List<Step>) {
   var desk = after_saves(["t = 9"]), now = 0
@@ -432,23 +432,35 @@ test "the line always has the newest edit that's still in force" (steps: List<St
         history.push(Edit { value, until: none })
         desk.save("t = {value}")
       }
-      :override(value, hours) => {
+      :override(value, hours, then) => {
         shown = newest_in_force(history, now)
         if history[shown].value == value and history[shown].until is not none {
           history[shown].until = now + hours
+          history[shown].then = then
         } else {
-          history.push(Edit { value, until: now + hours })
+          history.push(Edit { value, until: now + hours, then })
         }
 
-        desk.save("t = {value} # expires {time.format(hour(now + hours))}")
+        if then is some(usual) { history[newest_permanent(history)].value = usual }
+        desk.save(line_of(Edit { value, until: now + hours, then }))
       }
       :wait(hours) => now += hours
     }
 
-    expected = history[newest_in_force(history, now)]
-    comment = if expected.until is some(end) { " # expires {time.format(hour(end))}" } else { "" }
-    expect desk.at(now) == "t = {expected.value}{comment}"
+    usual = history[newest_permanent(history)].value
+    newest = newest_in_force(history, now)
+    if history[newest].then != usual { history[newest].then = none }
+    expect desk.at(now) == line_of(history[newest])
   }
+}
+
+fn line_of(it: Edit) -> Text {
+  end = it.until else return "t = {it.value}"
+  "t = {it.value} # expires {time.format(hour(end))}{it.then.map(usual => " then {usual}") else ""}"
+}
+
+fn newest_permanent(history: [Edit]) -> Int {
+  history.find_last_where(each => each.until is none) else panic("the first is permanent")
 }
 
 fn newest_in_force(history: [Edit], now: Int) -> Int {

@@ -168,6 +168,26 @@ test "whatever fails during an expiry, it's made and logged once" with scenarios
   })
 }
 
+test "whatever fails as a then is first seen, it's kept and logged once" with scenarios {
+  set_time_limit(120s)
+  with_site(() => {
+    run_once()
+    save_and_note("t = 23 # expires 12:00 then 19\n")
+    write_file("site/a.conf", "t = 26 # expires 10:00 then 20\n")
+    scenarios.move_clock(2h)
+    _ = simulate(() => run_command("once site"))
+    run_once()
+    expect read_file("site/a.conf") == "t = 23 # expires 2027-03-01 12:00\n"
+    scenarios.move_clock(2h)
+    run_once()
+    expect read_file("site/a.conf") == "t = 20\n"
+    expect logged().filter(line => line.contains("permanent")) == [
+      "a.conf: t: permanent value changed from 21 to 19",
+      "a.conf: t: permanent value changed from 19 to 20",
+    ]
+  })
+}
+
 test "an entry that a failing disk left unsynced in the log survives a power cut" with scenarios {
   with_site(() => {
     run_once()
@@ -461,6 +481,34 @@ test "a miswritten expiry that an older lapse took for permanent is reported" wi
     wait(3h)
     expect_warning(unmarked)
     expect read_file("site/a.conf") == "t = 24 // expires 22:00\nfan = 1\n"
+  })
+}
+
+test "a then that an older lapse reported takes effect, with no new save" with scenarios {
+  // This is what that lapse saved, after it had seen t = 21 # usual, an override of 23, and this.
+  text = "t = 24 # expires 2027-03-01 12:00 then 20\n"
+  state = [
+    "g4QAd37+5WFYmmEuY29uZjogdDogdGhlIGV4cGlyeSAiMjAyNy0wMy0wMSAxMjowMCB0aGVuIDIwIiBjYW4ndCBi",
+    "ZSByZWFkLCBzbyBpdCB3b24ndCBiZSB1bndvdW5kLiBXcml0ZSAyMjowMCwgMjAyNy0wMS0wOCAyMjowMCBvciBp",
+    "biAyaCwgb3IgbmV2ZXIgaWYgaXQncyBwZXJtYW5lbnRiRmEuY29uZoULb0d1EYLenVfDwIhFhRkF9Vntgtucq+0C",
+    "YFgqdCA9IDI0ICMgZXhwaXJlcyAyMDI3LTAzLTAxIDEyOjAwIHRoZW4gMjAKgyw3s2hn/GBgYGKC3zAR8EF0QIKu",
+    "AcdKggSpBrPB/AGClJHY80IyMUoyMSAjIHVzdWFsoQXxK5SR+pt78djzWB0yMyAjIGV4cGlyZXMgMjk5OS0wMS0w",
+    "MSAwMDowMEIyMx4AIDcwPl1zUDI5OTktMDEtMDEgMDA6MDBYHTIzICMgZXhwaXJlcyAyOTk5LTAxLTAxIDAwOjAw",
+    "wVTcWBgyMDI3LTAzLTAxIDEyOjAwIHRoZW4gMjDghAUHVkV33vz6GiJAmB/k3Kmu7w/5GB44hkm6n2QGGCrA8ERg",
+  ]
+
+  with_site(() => {
+    write_file("site/a.conf", text)
+    write_file("site/.lapse/state", codec.from_base64(state.join("")) else panic("it's base64"))
+    expect_no_warning()
+    expect read_file("site/a.conf") == text
+    expect logged().first() == "a.conf: t: permanent value changed from 21 to 20"
+
+    wait(3h)
+    run_once()
+    expect read_file("site/a.conf") == "t = 23 # expires 2999-01-01 00:00\n"
+    save_and_note("t = 23 # expires now\n")
+    expect read_file("site/a.conf") == "t = 20 # usual\n"
   })
 }
 

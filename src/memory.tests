@@ -112,15 +112,6 @@ test "an override comes back with its then, unless a later one has changed the v
   expect desk.news.count(line => line.contains("permanent")) == if last == 20 { 1 } else { 2 }
 }
 
-test "a then that an older lapse couldn't read takes effect when the file is read again" {
-  text = "t = 24 # expires 02:00 then 20"
-  older = after_saves(["t = 21", "t = 24 # expires 02:00 then"]).memory
-  var desk = Desk { memory: Memory { ..older, contents: text.bytes, edition: 2 } }
-  expect desk.memory.edition != lines.edition
-  desk.save(text)
-  expect desk.at(2) == "t = 20"
-}
-
 test "a line that an override added is removed" {
   var desk = after_saves(["t = 21\n", "boost = on # expires 02:00\nt = 21\n"])
   expect desk.at(2) == "t = 21\n"

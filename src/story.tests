@@ -44,6 +44,27 @@ test "a permanent edit at any moment of an expiry stands" with scenarios {
   })
 }
 
+test "a then at any moment of an expiry stands" with scenarios {
+  set_time_limit(120s)
+  with_site(() => {
+    run_once()
+    save("a.conf", "t = 24 # expires 2027-03-01 10:00 then 19\n")
+    run_once()
+    move_clock(2h)
+
+    (_, edited) = sim.pause_at_file_operation(
+      each(1..=most_operations),
+      1m,
+      () => run_command("once site"),
+      _ => write_file("site/a.conf", "t = 24 # expires 2027-03-01 10:00 then 20\n"),
+    )
+    if edited is none { return }
+    run_once()
+    expect read_file("site/a.conf") == "t = 20\n"
+    expect (read_file("site/shift.log") else "").count("changed from 19 to 20") == 1
+  })
+}
+
 test "a save as UTF-16 at any moment of an expiry keeps its bytes" with scenarios {
   set_time_limit(120s)
   with_site(() => {

@@ -134,15 +134,31 @@ spec fn fits(entry: Entry?, settings: [Setting]) -> Bool {
       and top.text == only.text)
 }
 
-// Whether a stack still has its permanent value, and each override that's in force. Only the top
-// one's end may move, and only if the line has the same value.
+// The VALUE of a setting's `then`, if it's on one line and that can be read.
+spec fn then_in(settings: [Setting], times: Times) -> [u8]? {
+  [only] = settings else return none
+  if only.lacks_mark or expiry_of(only, times) is none { return none }
+  span = try only.then
+  only.text.slice(span.start, span.end)
+}
+
+spec fn then_for(key: Key, save: Save, times: Times) -> [u8]? { then_in(try save.get(key), times) }
+
+// Whether the permanent value is the one that a `then` gives, or with no `then`, is as it was.
+spec fn is_based(base: Base, was: Base, then: [u8]?) -> Bool {
+  value = then else return base == was
+  base is :line(permanent) and permanent.value == value
+}
+
+// Whether a stack still has each override that's in force. Only the top one's end may move, and
+// only if the line has the same value.
 spec fn keeps(was: Stack, stack: Stack, now: Moment) -> Bool {
   if was.overrides.last() is some(shown) and now < shown.until {
     top = stack.overrides.last() else return false
     if top.value != shown.value and stack.overrides != was.overrides + [top] { return false }
   }
 
-  stack.base == was.base and every index in 0..was.overrides.size - 1 {
+  every index in 0..was.overrides.size - 1 {
     if now < was.overrides[index].until {
       index < stack.overrides.size
         and stack.overrides[index].until == was.overrides[index].until
@@ -152,8 +168,13 @@ spec fn keeps(was: Stack, stack: Stack, now: Moment) -> Bool {
 }
 
 // Whether the entry has what was known of its setting, from an entry or else from its lines.
-spec fn follows(entry: Entry, was: Entry?, earlier: [Setting], now: Moment) -> Bool {
-  if was is some(known) { return keeps(known.stack, entry.stack, now) }
+spec fn follows(entry: Entry, was: Entry?, earlier: [Setting], then: [u8]?, now: Moment) -> Bool {
+  if was is some(known) {
+    return is_based(entry.stack.base, known.stack.base, then)
+      and keeps(known.stack, entry.stack, now)
+  }
+
+  if then is not none { return is_based(entry.stack.base, :unknown, then) }
   [only] = earlier else return entry.stack.base is :unknown
   if only.expiry is not none { return entry.stack.base is :unknown }
   entry.stack.base is :line(under) and under.value == only.value and under.text == only.text
@@ -171,7 +192,9 @@ spec fn is_timed(entry: Entry?, earlier: [Override], settings: [Setting], times:
   state is :clear
     and (top.until == ends.until or any each in earlier {
       each.until == top.until
-        and (only.text.slice(span.start, span.end) == each.expiry or each.dated_text == only.text)
+        and (only.text.slice(span.start, span.end) == each.expiry
+          or each.dated_text == only.text
+          or each.then?.bare_text == only.text)
     })
 }
 
@@ -189,11 +212,22 @@ pub fn Memory.see(edit self, contents: [u8], times: Times) -> News {
   }
 
   // What was under a line is still there, unless a permanent edit has taken its place.
-  claim if lines.parse(old @contents else []) returns parsed
+  claim if lines.parse(old @contents else []) returns was
+      and by_key(was.settings) returns before
+      and lines.parse(contents) returns parsed
       and by_key(parsed.settings) returns save {
     every key, entry in @entries {
-      if save.get(key) is some(earlier) {
-        follows(entry, (old @entries).get(key), earlier, times.now)
+      if before.get(key) is some(earlier) {
+        follows(entry, (old @entries).get(key), earlier, then_for(key, save, times), times.now)
+      }
+    }
+  }
+
+  // A `then` that can be read gives the permanent value, on a new line too.
+  claim if lines.parse(contents) returns parsed and by_key(parsed.settings) returns save {
+    every key, settings in save {
+      if then_in(settings, times) is some(value) {
+        @entries.get(key)?.stack.base is some(:line(permanent)) and permanent.value == value
       }
     }
   }
@@ -211,8 +245,13 @@ pub fn Memory.see(edit self, contents: [u8], times: Times) -> News {
   }
 
   // Nothing is guessed about a file that's seen for the first time.
-  claim if old @contents is none and (old @entries).is_empty() {
-    every _, entry in @entries { entry.stack.base is :unknown }
+  claim if old @contents is none
+      and (old @entries).is_empty()
+      and lines.parse(contents) returns parsed
+      and by_key(parsed.settings) returns save {
+    every key, entry in @entries {
+      is_based(entry.stack.base, :unknown, then_for(key, save, times))
+    }
   }
 
   previous = lines.parse(@contents else [])
@@ -312,9 +351,11 @@ spec fn Memory.leads_to(
   }
 
   kept = entry else return true
-  if @contents is none and @entries.is_empty() and kept.stack.base is not :unknown { return false }
+  then = then_for(key, after, times)
+  is_new = @contents is none and @entries.is_empty()
+  if (is_new or then is not none) and not is_based(kept.stack.base, :unknown, then) { return false }
   earlier = before.get(key) else return true
-  follows(kept, was, earlier, times.now)
+  follows(kept, was, earlier, then, times.now)
 }
 
 // The lines that have each key, in one save.
@@ -345,7 +386,7 @@ fn Memory.absent_entries(self, before: Save, after: Save, saved: Moment) -> Map<
   claim every key, entry in result {
     entry.state is :removed(_)
       and if before.get(key) is some(earlier) {
-        every now: Moment { follows(entry, @entries.get(key), earlier, now) }
+        every now: Moment { follows(entry, @entries.get(key), earlier, none, now) }
       } else {
         @entries.get(key) == entry
       }
@@ -451,7 +492,9 @@ fn see_lines(edit stack: Stack, settings: [Setting], times: Times) -> (State, Ou
   claim if settings.all(setting => setting.expiry is none) {
     result.0 is :clear and stack.overrides.is_empty()
   } else {
-    fits(Entry { stack, state: result.0 }, settings) and keeps(old stack, stack, times.now)
+    fits(Entry { stack, state: result.0 }, settings)
+      and stack.base == (old stack).base
+      and keeps(old stack, stack, times.now)
   }
 
   claim is_timed(Entry { stack, state: result.0 }, (old stack).overrides, settings, times)
@@ -641,7 +684,7 @@ fn Memory.settle_bookings(edit self, now: Moment) -> List<Notice> {
       and by_key(parsed.settings) returns save {
     every key, entry in @entries {
       (old @entries).has(key)
-        or (save.get(key) is some(earlier) and follows(entry, none, earlier, now))
+        or (save.get(key) is some(earlier) and follows(entry, none, earlier, none, now))
     }
   }
 

@@ -32,6 +32,13 @@ pub fn Override.is_in_force(self, now: Moment) -> Bool { now < @until }
 // Returns the text that the override comes back with. A `then` that has been overtaken is left out,
 // since it would be read as a new edit, and undo the later one.
 pub fn Override.text_over(self, base: Base) -> [u8] {
+  claim if @then is some(then)
+      and not (base is :line(permanent) and permanent.value == then.value) {
+    result == then.bare_text
+  } else {
+    result == @dated_text
+  }
+
   then = @then else return @dated_text
   if base.value() == then.value { @dated_text } else { then.bare_text }
 }
@@ -184,6 +191,17 @@ pub fn Stack.see_permanent(edit self, permanent: Permanent, now: Moment) -> Outc
 
 // Records a `then VALUE`. Returns what was under the overrides, if that was anything else.
 pub fn Stack.see_then(edit self, value: [u8]) -> Base? {
+  // VALUE is the permanent value, and no override is ended or moved.
+  claim @base is :line(permanent) and permanent.value == value
+  claim @overrides == old @overrides
+
+  // The change is reported just when there is one.
+  claim if old @base is :line(permanent) and permanent.value == value {
+    result is none and @base == old @base
+  } else {
+    result == old @base
+  }
+
   if @base.value() == value { return none }
   was = copy @base
   if @before_then is none { @before_then = was }

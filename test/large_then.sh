@@ -1,6 +1,6 @@
 #!/bin/sh
-# Changes the permanent value under 150,000 stacks of two overrides: in a campus of 500 files, and in
-# one file with 50,000. It runs in an empty folder.
+# Changes the permanent value under 150,000 stacks of two overrides: in a campus of 500 files, and
+# in one file with 50,000. It runs in an empty folder.
 set -eu
 
 # write FILE COUNT TEXT

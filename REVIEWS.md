@@ -94,3 +94,93 @@ and README.md now names both gaps.
 - Writing the old permanent value at an expiry, in place of `then`'s VALUE. The tests catch it.
 - Giving `26 # expires in 2h` the end of the `24 # expires in 2h` under it. `stet test` passes too.
   The scripts weren't run.
+
+## 2027-01-09, second review, of ceea275
+The code is as it was, so the bugs above still stand. This review looked elsewhere, on the built
+program: files that are renamed over others, folders that are renamed or killed mid-round, old copies
+that are saved after END, and the gaps in NOTES.md that weren't tried above.
+
+These held up: vim's three ways to save, `git checkout`, `git clean`, `nohup`, a full standard error,
+log rotation, folders that are moved in or reached by `.` or a link, and dates in 9999. So did 5,000
+files that start at once (6 s), 10,000 renames and a 200 MB `.cfg`. Random saves, bookings, copies and
+renames gave no panic in 340,000 runs of `once`, though the values there weren't checked.
+Not tried: another user, a network disk, a real power cut, a clock that's set back.
+
+As above, the watcher is running, and the times stand for ones that were seconds apart.
+
+### Bugs, worst first
+**6. A file with an added line takes another file's value when it's renamed, and keeps it for good.**
+`hvac.conf` has `temp = 21` and `boost = max`. `summer.conf` has only `temp = 19`, and has been seen
+like that. Add `boost = low # expires 23:00` to it, and then save that as
+`boost = high # expires 20:00`. Run `mv summer.conf hvac.conf`.
+- Right: `low` at 20:00, and the line goes at 23:00 (rules 1 and 5). NOTES.md says that a file that's
+  renamed over another keeps its own values. This one came with no override, and its lines were seen.
+- Seen: it's **`boost = max` from 20:00**, permanently. The log never ends `low`, and `status` exits
+  with 0. One override is enough to get `max`.
+- It also happens if the file with that name had been deleted over a minute before the rename.
+- It also spoils a trade of names by way of a spare one. `a.conf` has `temp = 24` over 21 and
+  `boost = off`, and `b.conf` has an added `boost = on`. After the trade, the added line ends as
+  `boost = off`, and **24 is never unwound**, reported as "never seen". It works if `a.conf` has no
+  `boost`.
+
+**7. Renumbering sections gives one floor another's value.** `[floor3]` has `temp = 21`, and
+`[floor4]` has `temp = 24 # expires in 2h` over 19. In one save, change only the headings, to
+`[floor2]` and `[floor3]`.
+- Right: 19 at the time that it had, or else a report. NOTES.md says that an override whose text is
+  unchanged follows its line to a new section. README.md advises one rename at a time, but its limit
+  is for sections that trade names, and these don't.
+- Seen: `in 2h` **restarts**, the line then goes to **21**, and `status` exits with 0.
+- If both floors have `temp = 24 # expires 22:00`, they **swap values**: the first gets 19 and the
+  second 21. NOTES.md says that the value is unknown if another line takes the old name.
+
+**8. An old copy that's saved after END runs the booking again for a day, over a permanent edit.**
+The file has `temp = 21` and `# book 2027-01-08 18:00 to 22:00: temp = 24`. Open it at 17:59. The
+booking runs and ends. At 22:05, change 21 to 20 in that editor, and save.
+- Right: `temp = 20`, and the booking's line goes. NOTES.md says so for an old copy with a dated START
+  that edits the setting, and rules 7 and 8 rule out a second start after END. That's what happens if
+  it's saved at 21:55.
+- Seen: **`temp = 24 # expires 2027-01-09 22:00`**, and `status` exits with 0.
+
+**9. Renaming a folder while its files are being changed loses their permanent values.** There are
+300 files like `east/f7/hvac.conf`, each with its own `temp` and the same booking of `temp = 24`. Run
+`mv east west` a quarter of a second after START. Nobody saves anything.
+- Right: each goes back to its own value at END (rule 5). That's what happens if the files are named
+  like `east/f7.conf`. NOTES.md lets a tie between files lose the values, but rule 5 covers renames.
+- Seen: **147 of them stay 24** after END, reported as "never seen".
+- The rename needn't be quick after a crash. With `kill -9` at that moment, then the rename and a
+  restart, 145 stayed 24. With an expiry of stacked overrides in place of the start, 175 were stuck.
+
+**10. A draft's hidden override is lost when it's renamed into place.** `hvac.conf` has `temp = 21`.
+Create `new.conf` with `temp = 23 # expires 23:00`, and save it again as `temp = 26 # expires 20:00`.
+`status` shows 26 over 23. Rename it over `hvac.conf`.
+- Right: 23 from 20:00 until 23:00 (rules 1 and 4). NOTES.md only takes a draft for a save of the
+  other file if it "knows nothing that the other doesn't", and this one knows of 23.
+- Seen: **21 from 20:00**. The log never ends 23.
+
+### For the owner to decide
+Each was seen, and README.md or NOTES.md allows it. Only the first gets an ATTENTION.
+- **Mending an expiry that was put on the line above makes the override permanent.** Save
+  `# expires 22:00` above `temp = 24`. It's reported, but 21 is already forgotten. Move the comment onto
+  the line, and the report goes, and at 22:00 it's "back to 24".
+- **A booking with a past date and an END like `22:00` starts at once.** With the wrong year,
+  `# book 2026-01-15 18:00 to 22:00: temp = 24` runs from the save until the next 22:00. An unedited old
+  copy that's saved just after END runs for a day.
+- **A booking's note after a comma goes into the value.** `…: temp = 24, board meeting` writes
+  `temp = 24, board meeting # expires …`, though a comma is how an expiry's note starts.
+- **A stand-in file's value outlasts it.** With 24 over 21, rename `hvac.conf` to `hvac.conf.off`, put
+  a test file with `temp = 10` in its place, and rename the original back. It ends as 10.
+- **A prepared file that's copied in with `cp -p` counts from its old date,** so yesterday's file with
+  `# expires in 2h` is unwound at once.
+- **An override that's commented out for over a minute, and put back with another time, has its line
+  deleted** when it ends.
+- **A permanent edit is undone if it's made while the name is repeated.** Add `allow = B # expires 22:00`
+  under `allow = A`, change A to C, and then delete that line. At 22:00 it's `allow = A`.
+- **A booking is ended by an edit from before START,** if that was in downtime and another line was
+  saved after START. The log calls it a later edit.
+- **Values that differ only after ` #` don't stack.** `#ff0000, #0000ff` on top of `#ff0000, #00ff00`
+  is taken for a new end, so the first override never comes back.
+- **A line in a TOML `"""` string is deleted** if it's new and reads like `fan = 3 # expires in 1h`.
+- **Near misses do nothing, in silence:** `# until 22:00`, `# expries 22:00` and `# expiration 22:00`
+  are permanent edits. `# booked …`, a file named `HVAC.INI` and a linked subfolder are ignored.
+- **If `shift.log` is a link, nothing is ever added to it.** `status` lists the waiting entries, but
+  exits with 0.

@@ -64,3 +64,9 @@ pub fn expect_values(changes: [(Int, Int)]) {
     expect value() == "{expected}"
   }
 }
+
+// Returns the exit code of `status`, once a watcher has had time to report any problem.
+pub fn status() -> Int {
+  wait(3s)
+  run_command("status site").exit_code
+}

@@ -172,6 +172,31 @@ test "a setting belongs to the section above it" {
   expect parsed.strays.is_empty()
 }
 
+table NamePart | bytes: Str {
+  word         | "AHU"
+  blank        | " "
+  hash         | "#"
+  semicolon    | ";"
+  equals       | "="
+  expiry       | "expires 22:00"
+  brackets     | "[a #1]"
+  apostrophe   | "Ann's"
+  inches       | `12" duct`
+  quoted       | `."Room ] #1"`
+  single_quote | ".'Room [ ;1'"
+}
+
+test "a section is named by all that's in its brackets, and by no comment after them" (
+  parts: List<NamePart>,
+) {
+  name = parts.map(each => each.bytes).join("")
+  heading = each("[{name}]", "[[{name}]]")
+  comment = each("", " # east", "\t; east [old]", "#east", ";]", ` # Bo's 8" duct`)
+  parsed = parse("{each("", "  ")}{heading}{comment}\r\nt = 21\r\n")
+  expect parsed.settings.map(setting => setting.key.label()) == ["{heading} t"]
+  expect parsed.strays.is_empty()
+}
+
 test "an expiry comment that isn't on a setting is noticed" {
   line = each("# expires 22:00", "[floor3] # expires 22:00", "temp: 24 # a=b, expires 22:00")
   others: List<List<u8>> = if line.starts_with("temp") { [line.bytes] } else { [] }

@@ -26,6 +26,7 @@
 ## Other rules
 Lines
 - Settings are `name = value` lines, with optional `[sections]` and with `#` or `;` comments.
+- A `#` or `;` inside a heading's brackets is part of its name. Any after them starts a comment.
 - The word `expires`, `expire` or `expiry` anywhere in a line's comment marks it as temporary,
   unless it's denied and has no time, as in `no expiry`, `never expires` or `expires never`. So a
   new line with `# sessions expire in 1h` is removed an hour later. An edit with `# cache expiry` is

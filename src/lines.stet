@@ -51,7 +51,7 @@ pub fn Parsed.table_at(self, line: Span) -> Size {
 }
 
 // Raise this when a line comes to be read differently, so that remembered files are parsed again.
-pub const edition = 3
+pub const edition = 4
 
 const byte_order_mark: [u8; 3] = [0xef, 0xbb, 0xbf]
 const blanks = ascii_set(" \t")
@@ -112,8 +112,9 @@ pub fn parse(contents: [u8]) -> Parsed {
     } else if parse_setting(line, section, line_span) is some(setting) {
       parsed.settings.push(setting)
     } else {
-      comment = find_comment(trimmed)
-      if trimmed.starts_with("[") {
+      is_heading = trimmed.starts_with("[")
+      comment = if is_heading { find_heading_comment(trimmed) } else { find_comment(trimmed) }
+      if is_heading {
         section = trimmed[..comment].trim()
         if section.starts_with("[[") { parsed.tables.push(start) }
       } else if not trimmed.is_empty() {
@@ -233,6 +234,29 @@ fn find_comment(text: [u8]) -> Size {
   }
 
   if find_expiry_word(text, at) is none { before_expiry else at } else { at }
+}
+
+// A mark inside a heading's brackets is part of its name, so long as they're closed.
+fn find_heading_comment(heading: [u8]) -> Size {
+  var at: Size = 0, depth = 0
+  while at < heading.size {
+    match heading[at] {
+      '[' => depth += 1
+      ']' => depth -= 1
+      '#' | ';' if depth <= 0 => return at
+      else => {}
+    }
+
+    at = skip_byte_or_string(heading, at)
+  }
+
+  if depth <= 0 { heading.size } else { find_comment(heading) }
+}
+
+// Returns the position after the quoted string that starts at `at`, or else after that byte.
+fn skip_byte_or_string(text: [u8], at: Size) -> Size {
+  is_literal = text[..at].last() is some(previous) and before_literal_quotes.has(previous)
+  at + if is_literal { 1 } else { max(quoted_size(text[at..]), 1) }
 }
 
 fn is_plainly_comment(text: [u8], mark: Size) -> Bool {
@@ -393,8 +417,7 @@ fn find_unmarked_expiry(value: [u8]) -> Span? {
       return Span { start: at + time, end: value.size }
     }
 
-    is_literal = before.last() is some(previous) and before_literal_quotes.has(previous)
-    at += if is_literal { 1 } else { max(quoted_size(rest), 1) }
+    at = skip_byte_or_string(value, at)
   }
 
   none

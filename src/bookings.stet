@@ -107,6 +107,13 @@ pub fn Diary.write_off(edit self, now: Moment) -> List<Notice> {
   notices
 }
 
+// Brings an older lapse's diary up to date. `keys` maps its settings' keys to today's.
+pub fn Diary.carry_over(edit self, keys: Map<Key, Key>) {
+  @past = Map.of_pairs(@past.map((request, past) => {
+    (Request { ..request, key: keys.get(request.key) else request.key }, past)
+  }))
+}
+
 pub fn Diary.is_due(self, now: Moment) -> Bool {
   @bookings.any(booking => booking.fate(now) is not none)
 }

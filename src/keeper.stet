@@ -158,7 +158,10 @@ fn Keeper.look(edit self, moves: [Move]) -> Scan {
     not old @may_be_mid_swap or Ledger.see_writes returned _
   }
 
-  // Otherwise it's skipped, so that edits are still followed while the watcher's own files fail.
+  for message in @ledger.reread(Clock.now(), @local) { @record(message) }
+
+  // Recovery is otherwise skipped, so that edits are still followed while the watcher's own files
+  // fail.
   if @may_be_mid_swap {
     swap.recover(@root)
     for message in @ledger.see_writes(swap.receipts(@root), @local) { @record(message) }

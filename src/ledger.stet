@@ -5,7 +5,6 @@ import bytes { Bytes }
 import io
 import zone { Zone }
 import ./bookings { Notice }
-import ./lines
 import ./memory { Memory, News, Times }
 import ./origins { Move, Origins }
 import ./own_files { Damaged }
@@ -103,6 +102,19 @@ pub fn Ledger.problems(self, now: Moment) -> List<Text> {
   found
 }
 
+// Brings what an older lapse remembered up to date, and returns the news.
+pub fn Ledger.reread(edit self, now: Moment, local: Zone) -> List<Text> {
+  var news = List<Text>()
+  for path, edit file in @files {
+    times = Times { saved: min(file.identity.modified, now), now, local }
+    for message in wording.tell(file.memory.reread(times), local) { news.push("{path}: {message}") }
+
+    if edit file.as_new is some(fresh) { _ = fresh.reread(times) }
+  }
+
+  news
+}
+
 // Records the watcher's own writes, from their receipts, and returns the news.
 pub fn Ledger.see_writes(edit self, receipts: [Note], local: Zone) -> List<Text> {
   var news = List<Text>()
@@ -169,11 +181,7 @@ pub fn Ledger.see(
 fn catch_up(edit known: Memory, contents: [u8], times: Times) -> News {
   claim known.contents == contents
 
-  var news = News {}
-  if not known.holds(contents) or known.edition != lines.edition {
-    news = known.see(contents, times)
-  }
-
+  var news = if known.holds(contents) { News {} } else { known.see(contents, times) }
   news.events.append(known.drop_hidden(times.now))
   news
 }

@@ -219,7 +219,7 @@ fn Request.reads_back(self) -> Bool {
 // Returns where the comment starts, or the size if there's none. A mark that's part of a value, as
 // in `#ff0000`, `mon;tue` or `["Room # 4"]`, doesn't start one. But one that touches the value does
 // if the line's only expiry follows it, as in `24; board meeting, expires 22:00`.
-fn find_comment(text: [u8]) -> Size {
+pub fn find_comment(text: [u8]) -> Size {
   is_list = text.first() is some('[' | '{')
   var at = quoted_size(text), last_mark: Size? = none, before_expiry: Size? = none
   while at < text.size {

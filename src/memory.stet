@@ -4,6 +4,7 @@ import zone { Zone }
 import ./bookings { Diary, Notice, NoticeKind, Version }
 import ./expiry { Expiry }
 import ./lines { Key, Setting, Span, Splice }
+import ./older
 import ./stack { Base, Outcome, Override, Permanent, Stack, Then }
 
 // A line that's gone for less than this is taken to have been cut and pasted, or caught in the
@@ -333,6 +334,22 @@ pub fn Memory.see(edit self, contents: [u8], times: Times) -> News {
   )
   self = Memory { contents, entries, strays: parsed.strays, edition: lines.edition, diary }
   News { events, notices }
+}
+
+// Reads the remembered contents again, if an older lapse was the last to read them.
+pub fn Memory.reread(edit self, times: Times) -> News {
+  if @edition == lines.edition { return News {} }
+  contents = copy @contents else return News {}
+  if @edition < 4 {
+    keys = older.new_keys(contents, lines.parse(contents).settings, @entries)
+    @entries = older.carry_over(@entries, keys)
+    @diary.carry_over(keys)
+  }
+
+  // A booking's line is as it was, even if its section has another name now.
+  var news = @see(contents, times)
+  news.notices.retain(notice => notice.kind is not :changed)
+  news
 }
 
 // All that `see` claims of one setting, for its loops.

@@ -1,0 +1,58 @@
+// Ledgers that an older lapse saved, through the real main. The machine starts just after 09:00 UTC
+// on 2027-03-01.
+import codec
+import server/scenarios { move_clock, read_file, run_command, write_file }
+import ./main
+
+// `state` is in base64.
+fn with_ledger(state: [Str], contents: Str, scene: fn()) {
+  scenarios.run(main.main, autostart: false, files: [("site/a.conf", contents)], () => {
+    write_file("site/.lapse/state", codec.from_base64(state.join("")) else panic("it's base64"))
+    scene()
+  })
+}
+
+fn once() -> Int { run_command("once site").exit_code }
+fn text() -> Text { read_file("site/a.conf") else "" }
+fn logged(words: Str) -> Int { (read_file("site/shift.log") else "").count(words) }
+
+const override = "24 # expires 2027-03-01 12:00"
+
+fn units(first: Str, second: Str, booking: Str) -> Text {
+  "[AHU #1]\ntemp = {first}\nboost = off\n{booking}[Fan #1]\ntemp = {second}\nboost = off\n"
+    + "[Fan #2]\ntemp = 17\n{booking}"
+}
+
+test "overrides and bookings stay in sections whose names were cut at a mark" with scenarios {
+  // It had seen 21 and 18, then the overrides, and then [Fan #2] and the bookings.
+  state = [
+    "g4QAd37+5WFYWmEuY29uZjogW0ZhbiB0ZW1wOiBpcyBvbiBtb3JlIHRoYW4gb25lIGxpbmUsIHNvIGl0IHdvbid0",
+    "IGJlIHVud291bmQgdW50aWwgb25seSBvbmUgaXMgbGVmdGJGYS5jb25mhQtvR3URgt6dV8PAiEWFGQX1We2C25yr",
+    "7QNgWOFbQUhVICMxXQp0ZW1wID0gMjQgIyBleHBpcmVzIDIwMjctMDMtMDEgMTI6MDAKYm9vc3QgPSBvZmYKIyBi",
+    "b29rIDIwMjctMDMtMDEgMTA6MDAgdG8gMTE6MDA6IGJvb3N0ID0gb24KW0ZhbiAjMV0KdGVtcCA9IDI0ICMgZXhw",
+    "aXJlcyAyMDI3LTAzLTAxIDEyOjAwCmJvb3N0ID0gb2ZmCltGYW4gIzJdCnRlbXAgPSAxNwojIGJvb2sgMjAyNy0w",
+    "My0wMSAxMDowMCB0byAxMTowMDogYm9vc3QgPSBvbgqDLDezaGf8ogZPNRg3zDv0YYSYjLzAIv+GJB/aI/RhlJGn",
+    "nXmgRTExOjAwGCNQMjAyNy0wMy0wMSAxMDowMEJvbkCC3zAR8EVib29zdERbQUhVgiQf9GEYZxg6HgComxSiaAaG",
+    "VAzxK5SR+pt78djz4Fgdb24gIyBleHBpcmVzIDIwMjctMDMtMDEgMTE6MDBCb24eAEwv66JoBlAyMDI3LTAzLTAx",
+    "IDExOjAwWB1vbiAjIGV4cGlyZXMgMjAyNy0wMy0wMSAxMTowMODAIv+GJB/aI/RhlJGnnXmgRTExOjAwGCNQMjAy",
+    "Ny0wMy0wMSAxMDowMEJvbkCC3zAR8EVib29zdERbRmFugiQf9GEY4Ri0HgComxSiaAaGVAzxK5SR+pt78djz4Fgd",
+    "b24gIyBleHBpcmVzIDIwMjctMDMtMDEgMTE6MDBCb24eAEwv66JoBlAyMDI3LTAzLTAxIDExOjAwWB1vbiAjIGV4",
+    "cGlyZXMgMjAyNy0wMy0wMSAxMTowMOBgYGSC3zAR8ER0ZW1wRFtBSFWCrgHHSoNtdgSpBrPgwfwBgpSR2PNCMjFC",
+    "MjGhBlQM8SuUkfqbe/HY8+BYHTI0ICMgZXhwaXJlcyAyMDI3LTAzLTAxIDEyOjAwQjI0HgDwwsGjaAZQMjAyNy0w",
+    "My0wMSAxMjowMFgdMjQgIyBleHBpcmVzIDIwMjctMDMtMDEgMTI6MDDATE6C3zAR8ER0ZW1wRFtGYW6CrgHHSoNt",
+    "dgSpBrPgwfwBgpSR2PNCMThCMTihBlQM8SuUkfqbe/HY8+BYHTI0ICMgZXhwaXJlcyAyMDI3LTAzLTAxIDEyOjAw",
+    "QjI0HgDwwsGjaAZQMjAyNy0wMy0wMSAxMjowMFgdMjQgIyBleHBpcmVzIDIwMjctMDMtMDEgMTI6MDDAECDghAUH",
+    "VkV33vz6GlpAmB9R8NIbqxn5GB67qhc4omQGGOHA8ERg",
+  ]
+
+  saved = units(override, override, "# book 2027-03-01 10:00 to 11:00: boost = on\n")
+  with_ledger(state, each(saved, "# saved since\n{saved}"), () => {
+    top = if text() == saved { "" } else { "# saved since\n" }
+    expect once() == 1 and logged("\n") == 1
+    expect logged("ATTENTION a.conf: [Fan #2] boost: the booking") == 1
+    move_clock(1h)
+    expect once() == 1 and logged("[AHU #1] boost: booking started") == 1 and logged("started") == 1
+    move_clock(2h)
+    expect once() == 0 and text() == top + units("21", "18", "")
+  })
+}

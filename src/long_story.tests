@@ -1,0 +1,93 @@
+// Values on several lines, through the real main. Each story begins on Friday 2027-01-08 at 09:00
+// UTC.
+import server/scenarios { start_command, wait }
+import ./site { at, logged, save, status, text, with_watcher }
+
+const zones = "zones = [ # served\n  \"east\",\n  \"west ]\", # annex\n]\n"
+const rest = "temp = 21\n"
+
+test "a list comes back whole, through two overrides and a restart" with scenarios {
+  with_watcher(watcher => {
+    ending = each("\n", "\r\n")
+    usual = (zones + rest).replace("\n", ending)
+    save(usual, "z.toml")
+    save("zones = [\"east\"] # expires 22:00\n{rest}".replace("\n", ending), "z.toml")
+    expect status() == 0
+    at("10:00")
+    save("zones = [] # expires 12:00\n{rest}".replace("\n", ending), "z.toml")
+    at("11:00")
+    watcher.signal(:term)
+    wait(1s)
+    _restarted = start_command("watch site")
+    expect status() == 0
+    at("12:00")
+    expect text("z.toml").starts_with("zones = [\"east\"] # expires 2027-01-08 22:00{ending}temp")
+    expect status() == 0
+    at("22:00")
+    expect text("z.toml") == usual and status() == 0
+    expect logged("expired") == 2 and logged("\n") == 4
+    expect logged("; back to [ # served \"east\", \"west ]\", # annex ]\n") == 1
+  })
+}
+
+test "a value with backslashes or three quote marks comes back whole" with scenarios {
+  with_watcher(_ => {
+    (usual, override) = each(
+      ("zones = east, \\\n  west\n", "zones = east"),
+      ("help = \"\"\"\n[Alarms] go to security\n\"\"\"\n", `help = "Call Ann"`),
+    )
+    save(usual + rest, "z.toml")
+    save("{override} # expires 22:00\n{rest}", "z.toml")
+    expect status() == 0
+    at("22:00")
+    expect text("z.toml") == usual + rest and status() == 0 and logged("expired") == 1
+  })
+}
+
+test "a booking waits while its value is on several lines, and is then missed" with scenarios {
+  with_watcher(_ => {
+    saved = "{zones}{rest}# book 18:00 to 22:00: zones = [\"east\"]\n"
+    save(saved, "z.toml")
+    expect status() == 1
+    at("18:00")
+    expect text("z.toml") == saved
+    at("22:00")
+    expect text("z.toml") == zones + rest and logged("booking missed") == 1 and status() == 0
+  })
+}
+
+test "an expiry on any line of a list is reported, and the list under it is kept" with scenarios {
+  with_watcher(_ => {
+    save(zones + rest, "z.toml")
+    longer = zones.replace("\n]", "\n  \"north\",\n]")
+    (line, expiring) = each(
+      ("[ # served", "[ # expires 22:00"),
+      ("\n]", "\n] # expires 22:00"),
+      ("north\",", "north\", # expires 22:00"),
+    )
+    saved = longer.replace(line, expiring) + rest
+    save(saved, "z.toml")
+    expect status() == 1
+    at("22:00")
+    expect text("z.toml") == saved
+    at("22:30")
+    save("zones = [\"north\"] # expires 23:00\n{rest}", "z.toml")
+    expect status() == 0
+    at("23:00")
+    expect text("z.toml") == zones + rest
+  })
+}
+
+test "a backslash or a bracket that nothing continues is a value on one line" with scenarios {
+  with_watcher(_ => {
+    save("dir = C:\\logs\\\nprompt = [\n[floor3] # east [old]\ntemp = 21\n", "a.conf")
+    save(
+      "dir = D:\\ # expires 22:00\nprompt = [\n[floor3] # west\ntemp = 24 # expires 22:00\n",
+      "a.conf",
+    )
+    expect status() == 0
+    at("22:00")
+    expect text("a.conf") == "dir = C:\\logs\\\nprompt = [\n[floor3] # west\ntemp = 21\n"
+    expect logged("ATTENTION") == 0
+  })
+}

@@ -91,3 +91,31 @@ test "a backslash or a bracket that nothing continues is a value on one line" wi
     expect logged("ATTENTION") == 0
   })
 }
+
+fn floors(first_row: Str, second_row: Str, second_temp: Str) -> Text {
+  "[floor3]\nhours = [\n  {first_row},\n]\ntemp = 21\n"
+    + "[floor4]\nhours = [\n  {second_row},\n]\ntemp = {second_temp}\n"
+}
+
+test "a floor goes back to its own value, whatever the rows of a list above it" with scenarios {
+  with_watcher(_ => {
+    (second, first_later) = each(("[7, 19]", "[5, 17]"), ("[6, 18]", "[6, 18]"))
+    save(floors("[6, 18]", second, "19"), "z.toml")
+    save(floors("[6, 18]", second, "24 # expires 22:00"), "z.toml")
+    at("10:00")
+    save(floors(first_later, "[6, 18]", "24 # expires 22:00"), "z.toml")
+    at("22:00")
+    expect text("z.toml") == floors(first_later, "[6, 18]", "19") and status() == 0
+    expect logged("z.toml: [floor4] temp: expired: 24 until 2027-01-08 22:00; back to 19") == 1
+  })
+}
+
+test "a booking finds its setting below a list of rows" with scenarios {
+  with_watcher(_ => {
+    usual = floors("[6, 18]", "[7, 19]", "19")
+    save(usual.replace("[floor3]\n", "[floor3]\n# book 18:00 to 22:00: temp = 24\n"), "z.toml")
+    expect status() == 0
+    at("18:00")
+    expect text("z.toml") == usual.replace("21", "24 # expires 2027-01-08 22:00")
+  })
+}

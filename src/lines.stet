@@ -11,13 +11,18 @@ pub data Span { start: Size, end: Size } where start <= end
 pub data Setting {
   key: Key,
   value: List<u8>,
-  text: List<u8>,    // the value and its comment
-  expiry: Span?,     // where the time is in `text`, if the line says that it expires
-  lacks_mark: Bool,  // whether it says so in its value, with no # or ; to make that a comment
-  then: Span?,       // where VALUE is in `text`, if `then VALUE` follows the time
+  text: List<u8>,         // the value and its comment
+  expiry: Span?,          // where the time is in `text`, if its comment says that it expires
+  misplaced: Misplaced?,  // where it says so instead, if that's somewhere that doesn't count
+  then: Span?,            // where VALUE is in `text`, if `then VALUE` follows the time
   text_span: Span,
   line_span: Span,  // with its line ending
 }
+
+pub type Misplaced =
+  | unmarked  // in its value, with no # or ; to make that a comment
+
+pub fn Setting.is_permanent(self) -> Bool { @expiry is none and @misplaced is none }
 
 pub fn Setting.then_value(self) -> [u8]? { @then.map(span => @text[span.start..span.end]) }
 
@@ -147,20 +152,15 @@ fn parse_setting(line: [u8], section: [u8], line_span: Span) -> Setting? {
   text_start = line.skip(equals + 1, blanks)
   text = line[text_start..]
   comment = find_comment(text)
-  unmarked = if find_expiry_word(text, comment) is none {
-    find_unmarked_expiry(text[..comment])
-  } else {
-    none
-  }
-
+  is_unmarked = find_expiry_word(text, comment) is none and has_unmarked_expiry(text[..comment])
   marked = find_expiry(text, comment)
   then = if marked is some(span) { find_then(text, comment, span.start) } else { none }
   Setting {
     key: Key { section, name },
     value: text[..comment].trim(),
     text,
-    expiry: unmarked else then?.time else marked,
-    lacks_mark: unmarked is not none,
+    expiry: then?.time else marked,
+    misplaced: if is_unmarked { :unmarked } else { none },
     then: then?.value,
     text_span: Span { start: line_span.start + text_start, end: line_span.start + line.size },
     line_span,
@@ -186,7 +186,7 @@ fn parse_request(text: [u8], section: [u8], mark: u8) -> Request? {
   comment = setting.text[find_comment(setting.text)..]
   note = if comment.is_empty() { comment } else { comment[1..].trim() }
   request = Request { key: setting.key, start, end, value: setting.value, note, mark }
-  if setting.expiry is none and request.reads_back() { request } else { none }
+  if setting.is_permanent() and request.reads_back() { request } else { none }
 }
 
 // That's the first colon that isn't between two digits.
@@ -364,9 +364,7 @@ fn find_then(text: [u8], comment: Size, start: Size) -> ThenSpans? {
   if value.is_empty() or note.first() is not (none | some(',')) { return none }
 
   // A second expiry mustn't be ignored, and the value has to be permanent on its own line.
-  if find_expiry_word(note, 0) is not none or find_unmarked_expiry(value) is not none {
-    return none
-  }
+  if find_expiry_word(note, 0) is not none or has_unmarked_expiry(value) { return none }
 
   // The last bracket of `(expires 22:00 then 20)` may not be the value's.
   lead = text[comment..start]
@@ -407,32 +405,32 @@ fn denies_expiry(lead: [u8], written: [u8]) -> Bool {
   ["no", "not", "never", "without"].any(denial => word == denial.bytes) or word.ends_with("n't")
 }
 
-// Finds the time in a value such as `24 // expires 22:00` or `24 (expires in 2h)`, outside quotes.
-fn find_unmarked_expiry(value: [u8]) -> Span? {
+// Whether a value is like `24 // expires 22:00` or `24 (expires in 2h)`, outside quotes.
+fn has_unmarked_expiry(value: [u8]) -> Bool {
   var at: Size = 0
   while at < value.size {
     (before, rest) = (value[..at], value[at..])
     if (before.last() is some(' ' | '\t' | '(') or before.ends_with("//"))
-        and find_time_after_word(rest) is some(time) {
-      return Span { start: at + time, end: value.size }
+        and starts_with_expiry(rest) {
+      return true
     }
 
     at = skip_byte_or_string(value, at)
   }
 
-  none
+  false
 }
 
-// Returns where the time is, if `text` starts with an expiry word and what looks like a time.
-fn find_time_after_word(text: [u8]) -> Size? {
+// Whether `text` starts with an expiry word and what looks like a time.
+fn starts_with_expiry(text: [u8]) -> Bool {
   word_end = text.skip(0, letters)
-  if not is_expiry_word(text[..word_end]) { return none }
+  if not is_expiry_word(text[..word_end]) { return false }
   colon = text.skip(word_end, blanks)
   start = if text.get(colon) == ':' { text.skip(colon + 1, blanks) } else { colon }
   word = text[start..text.skip(start, letters)]
   is_time = text.get(skip_day_words(text, start)) is some('0'..='9')
     or ["in", "now"].any(known => word.equals_no_case_ascii(known))
-  if start > word_end and is_time { start } else { none }
+  start > word_end and is_time
 }
 
 // Returns the position after words like the "on mon at" of "on mon at 06:00".

@@ -3,7 +3,7 @@ import bytes { Bytes }
 import zone { Zone }
 import ./bookings { Diary, Notice, NoticeKind, Version }
 import ./expiry { Expiry }
-import ./lines { Key, Setting, Span, Splice }
+import ./lines { Key, Misplaced, Setting, Span, Splice }
 import ./older
 import ./stack { Base, Outcome, Override, Permanent, Stack, Then }
 
@@ -26,6 +26,8 @@ pub data Entry { stack: Stack, state: State = :clear }
 
 // A line is only changed while it's clear what it means. Otherwise its stack is kept as it was.
 pub type State = clear | repeated | bad_expiry(Text) | removed(at: Moment) | unmarked_expiry
+
+table state_for(place: Misplaced) -> State { :unmarked => :unmarked_expiry }
 
 // When the file was saved and when it's being read, which differ after downtime.
 pub data Times { saved: Moment, now: Moment, local: read Zone }
@@ -57,7 +59,7 @@ pub fn Memory.shows(self, setting: Setting) -> Bool {
 // Whether a save has an override that's more than the one on top with another end or comment.
 pub fn Memory.lacks_override_in(self, contents: [u8]) -> Bool {
   lines.parse(contents).settings.any(setting => {
-    setting.expiry is not none
+    not setting.is_permanent()
       and @entries.get(setting.key)?.stack.overrides.last()?.value != setting.value
   })
 }
@@ -124,10 +126,10 @@ pub fn Memory.next_expiry(self, after: Moment) -> Moment? {
 // Whether the entry, or the lack of one, is right for the lines that have its key.
 spec fn fits(entry: Entry?, settings: [Setting]) -> Bool {
   // A permanent edit leaves nothing that an expiry could act on.
-  if settings.all(setting => setting.expiry is none) { return entry is none }
+  if settings.all(setting => setting.is_permanent()) { return entry is none }
   some(Entry { stack, state }) = entry else return false
   [only] = settings else return state is :repeated
-  if only.lacks_mark { return state is :unmarked_expiry }
+  if only.misplaced is some(place) { return state == state_for(place) }
   state is :bad_expiry(_)
     or (state is :clear
       and stack.overrides.last() is some(top)
@@ -138,7 +140,7 @@ spec fn fits(entry: Entry?, settings: [Setting]) -> Bool {
 // The VALUE of a setting's `then`, if it's on one line and that can be read.
 spec fn then_in(settings: [Setting], times: Times) -> [u8]? {
   [only] = settings else return none
-  if only.lacks_mark or expiry_of(only, times) is none { return none }
+  if only.misplaced is not none or expiry_of(only, times) is none { return none }
   span = try only.then
   only.text.slice(span.start, span.end)
 }
@@ -177,7 +179,7 @@ spec fn follows(entry: Entry, was: Entry?, earlier: [Setting], then: [u8]?, now:
 
   if then is not none { return is_based(entry.stack.base, :unknown, then) }
   [only] = earlier else return entry.stack.base is :unknown
-  if only.expiry is not none { return entry.stack.base is :unknown }
+  if not only.is_permanent() { return entry.stack.base is :unknown }
   entry.stack.base is :line(under) and under.value == only.value and under.text == only.text
 }
 
@@ -185,9 +187,10 @@ spec fn follows(entry: Entry, was: Entry?, earlier: [Setting], then: [u8]?, now:
 // another if it's one of `earlier`, saved again or restored.
 spec fn is_timed(entry: Entry?, earlier: [Override], settings: [Setting], times: Times) -> Bool {
   [only] = settings else return true
-  span = only.expiry else return true
+  if only.is_permanent() { return true }
   some(Entry { stack, state }) = entry else return false
-  if only.lacks_mark { return state is :unmarked_expiry }
+  if only.misplaced is some(place) { return state == state_for(place) }
+  span = only.expiry else return false
   ends = expiry_of(only, times) else return state is :bad_expiry(_)
   top = stack.overrides.last() else return false
   state is :clear
@@ -394,7 +397,7 @@ fn Memory.stack_of(self, key: Key, earlier: [Setting]) -> Stack {
 
   // A line with an expiry only lacks an entry if an older lapse didn't read it as having one.
   Stack.new(
-    if earlier is [only] and only.expiry is none { :line(permanent_of(only)) } else { :unknown }
+    if earlier is [only] and only.is_permanent() { :line(permanent_of(only)) } else { :unknown }
   )
 }
 
@@ -433,7 +436,7 @@ fn Memory.displaced_overrides(self, before: Save, after: Save) -> Set<List<u8>> 
     if entry.stack.base is :absent { continue }
     later = after.get(key) else continue
     for line in (before.get(key) else continue) {
-      if line.expiry is not none and later.all(each => each.text != line.text) {
+      if not line.is_permanent() and later.all(each => each.text != line.text) {
         texts.add(line.text)
       }
     }
@@ -506,7 +509,7 @@ fn with_date(setting: Setting, span: Span, ends: Expiry) -> List<u8> {
 
 // `settings` are all the lines that have one key.
 fn see_lines(edit stack: Stack, settings: [Setting], times: Times) -> (State, Outcome) {
-  claim if settings.all(setting => setting.expiry is none) {
+  claim if settings.all(setting => setting.is_permanent()) {
     result.0 is :clear and stack.overrides.is_empty()
   } else {
     fits(Entry { stack, state: result.0 }, settings)
@@ -516,13 +519,13 @@ fn see_lines(edit stack: Stack, settings: [Setting], times: Times) -> (State, Ou
 
   claim is_timed(Entry { stack, state: result.0 }, (old stack).overrides, settings, times)
 
-  if settings.size > 1 and settings.any(setting => setting.expiry is not none) {
+  if settings.size > 1 and settings.any(setting => not setting.is_permanent()) {
     return (:repeated, :unchanged)
   }
 
   setting = settings[settings.size - 1]
+  if setting.misplaced is some(place) { return (state_for(place), :unchanged) }
   span = setting.expiry else return (:clear, stack.see_permanent(permanent_of(setting), times.now))
-  if setting.lacks_mark { return (:unmarked_expiry, :unchanged) }
   written = setting.text[span.start..span.end]
   var ends = expiry_of(setting, times) else return (:bad_expiry(written.utf8_lossy()), :unchanged)
 

@@ -191,7 +191,7 @@ fn by_contents(
   parsed = lines.parse(contents)
   settings = parsed.settings
   booked = bookings.outlines(parsed.bookings)
-  overrides = settings.filter(setting => setting.expiry is not none)
+  overrides = settings.filter(setting => not setting.is_permanent())
   if overrides.is_empty()
       and booked.is_empty()
       and not gone.any((_, file) => file.unwound == contents) {
@@ -233,7 +233,7 @@ fn differs_only_by_overrides(earlier: [Setting], later: [Setting]) -> Bool {
   if earlier.size != later.size { return false }
   for index, setting in later {
     if setting.key != earlier[index].key { return false }
-    if setting.expiry is none and setting.value != earlier[index].value { return false }
+    if setting.is_permanent() and setting.value != earlier[index].value { return false }
   }
 
   true

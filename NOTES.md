@@ -22,6 +22,8 @@
 9. A start never undoes an edit that's saved at that very moment or later.
 10. `then` never ends an override or a booking, or moves its times.
 11. A setting that has never had a `then` behaves as it would if there were no such word.
+12. A value comes back whole or not at all, and the watcher never changes just part of one.
+13. Editing one setting's value never changes what another goes back to.
 
 ## Other rules
 Lines
@@ -47,8 +49,8 @@ Lines
   `# no expiry` makes it permanent.
 - If an older lapse took such a line for permanent, it's reported too, but the value under it is
   unknown.
-- An expiry comment that isn't on a `name = value` line does nothing, and is reported. A setting is
-  one line, in any encoding that extends ASCII.
+- An expiry comment that isn't on a `name = value` line does nothing, and is reported.
+- A file may be in any encoding that extends ASCII.
 - A value comes back with the comment that it had. An override comes back with its expiry as a date.
 - Removing a line is a permanent edit, unless it's back within a minute, or comes back with the same
   override while that's in force. A line that's moved to another existing file counts as added
@@ -59,6 +61,19 @@ Lines
   wasn't due to go, even a mistyped one.
 - Sections that trade names go by their names. A line that's removed during its override, and added
   to another section with the same text, is taken to have moved.
+
+Values on several lines
+- The list or the string has to start the value, or be inside `{ }` that do. Brackets in quotes and
+  comments don't count. One that's never closed is a value on one line.
+- A backslash counts if it ends the value, even before a comment, and not if it ends a comment. A tab
+  indents as far as a space does, and a blank line continues nothing.
+- An expiry comment is reported even inside a string with three quote marks, and so is one like
+  `// expires 22:00` outside quotes. Adding `# no expiry` after the value makes both permanent.
+- A booking among a value's lines can't be read. Inside a string, it's only text.
+- An override has to replace all of the value's lines. Any that it leaves are still there when the
+  whole value comes back.
+- `then` keeps the comment after the value's last line. The others go with the old value.
+- The log and `status` show the value's lines joined by blanks.
 
 `then VALUE`
 - It takes effect in the first save in which its line can be read, even if WHEN is past. So it does

@@ -21,7 +21,7 @@ pub type Standing =
   | closed  // What became of it has been logged, so its line only has to go.
 
 // What keeps a booking from starting.
-pub type Obstacle = no_line | repeated | line_reported
+pub type Obstacle = no_line | repeated | line_reported | long_value
 
 // One whose END isn't after its START is only remembered so that a later save can't move its times.
 pub fn Booking.is_valid(self) -> Bool { @start < @override.until }
@@ -301,6 +301,7 @@ fn Version.obstacle_to(self, booking: Booking) -> Obstacle? {
   settings = @settings.get(booking.request.key) else return :no_line
   [only] = settings else return :repeated
   if @parsed.table_at(only.line_span) != @parsed.table_at(booking.line_span) { return :no_line }
+  if only.is_long() { return :long_value }
   entry = @entries.get(booking.request.key) else return none
   if entry.state is not :clear or entry.stack.base is :unknown { :line_reported } else { none }
 }

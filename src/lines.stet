@@ -1,4 +1,6 @@
 // Finds the settings in a file, and changes some of their lines while keeping every other byte.
+part long_values
+
 import ./expiry
 
 // `section` has its brackets, and is empty above the first section.
@@ -20,9 +22,13 @@ pub data Setting {
 }
 
 pub type Misplaced =
-  | unmarked  // in its value, with no # or ; to make that a comment
+  | unmarked       // in its value, with no # or ; to make that a comment
+  | in_long_value  // on any line of a value that has several
 
 pub fn Setting.is_permanent(self) -> Bool { @expiry is none and @misplaced is none }
+
+// Whether its value is on several lines. `text` and the spans then cover them all.
+pub fn Setting.is_long(self) -> Bool { @text.has('\n') }
 
 pub fn Setting.then_value(self) -> [u8]? { @then.map(span => @text[span.start..span.end]) }
 
@@ -105,16 +111,24 @@ pub fn parse(contents: [u8]) -> Parsed {
       is_one_line(setting, contents) and setting.line_span.end <= start
     }
 
-    newline = start + contents[start..].find_or_end('\n')
-    line_span = Span { start, end: min(newline + 1, contents.size) }
-    line = contents[start..newline].strip_suffix("\r") else contents[start..newline]
+    found = line_at(contents, start)
+    line = found.of(contents)
+    var line_span = Span { start, end: found.next }
     trimmed = line.trim()
     if trimmed.first() is some('#' | ';') {
       if starts_with_expiry_word(trimmed[1..]) { parsed.strays.push(trimmed.utf8_lossy()) }
       if parse_booking(trimmed, section, line_span) is some(booking) {
         parsed.bookings.push(booking)
       }
-    } else if parse_setting(line, section, line_span) is some(setting) {
+    } else if parse_setting(line, section, line_span) is some(first) {
+      var setting = first
+      rows = rows_of(setting, contents)
+      if not rows.is_empty() {
+        setting = with_rows(setting, rows, contents)
+        parsed.bookings.append(bookings_among(rows, contents))
+      }
+
+      line_span = setting.line_span
       parsed.settings.push(setting)
     } else {
       is_heading = trimmed.starts_with("[")

@@ -203,6 +203,51 @@ test "an expiry comment that isn't on a setting is noticed" {
   expect parse(line) == Parsed { strays: [line], others }
 }
 
+// Returns the names of the settings, with a * after each that's on several lines.
+fn outline(contents: Str) -> Text {
+  parse(contents).settings
+    .map(each => "{each.key.label()}{if each.is_long() { "*" } else { "" }}")
+    .join(" ")
+}
+
+test "a backslash only continues onto a line that's indented further than the name" {
+  expect outline(each("a = 1 \\\n b = 2\nc = 3", " a = 1\\ # x\n  b = \\\n\t\tb = 2\n c = 3"))
+    == "a* c"
+  expect outline("a = 1 \\\n b = \\\nc = 3") == "a* c"
+  expect outline(each(" a = 1 \\\n b = 2", "a = 1 \\\n  \n  b = 2", "a = 1 # \\\n b = 2")) == "a b"
+  expect outline("a = 1 \\{each("", "\n")}") == "a"
+}
+
+test "no other way of continuing a value is understood" {
+  expect outline(each("a = \{\n b = 2\n}", "a = \"x\n b = 2\"", "a = 1,\n b = 2", "a = x[\n b = ]"))
+    == "a b"
+}
+
+test "an expiry is noticed on any line of a value, unless it's quoted or denied" {
+  (text, is_noticed) = each(
+    ("[\n  # expires 22:00\n]", true),
+    ("[\n  1,#meeting, expires 22:00\n]", true),
+    ("[\n  1, // expires 22:00\n]", true),
+    ("[ # no expiry\n] # expires soon", true),
+    ("1, \\ # expires 22:00\n  2", true),
+    ("1, \\\n  2; expires 22:00", true),
+    ("'''\nfan = 3 # expires in 1h\n'''", true),
+    ("'''\na''' // expires 22:00", true),
+    ("'''\nfan = 3 # expires in 1h\n''' # no expiry", false),
+    ("[\n  1, // expires 22:00\n] # no expiry", false),
+    ("[\n  # sessions expire in 1h\n]", false),
+  )
+  [setting] = parse("x = {text}\n").settings else panic("it isn't one setting")
+  expect setting.text == text.bytes and setting.expiry is none
+  expect (setting.misplaced is some(:in_long_value)) == is_noticed
+}
+
+test "a booking can't be read inside a list, and is only text inside a string" {
+  booking = "# book now to 22:00: x = 1"
+  expect parse("x = [\n  {booking}\n]").bookings is [BookingLine { request: none, .. }]
+  expect parse("x = '''\n{booking}\n'''").bookings.is_empty()
+}
+
 table Piece | bytes: Str {
   name      | "a"
   equals    | "="
@@ -227,9 +272,10 @@ test "changing one setting leaves every other line as it was" (pieces: List<Piec
 
     after = changed.split('\n').list()
     own_line = contents[..setting.line_span.start].split('\n').count() - 1
-    expect after.size == before.size
-    for number, line in after { expect number == own_line or line == before[number] }
-    expect after[own_line].ends_with("\r") == before[own_line].ends_with("\r")
+    last_line = own_line + setting.text.count(byte => byte == '\n')
+    expect after[..own_line] == before[..own_line]
+    expect after[own_line + 1..] == before[last_line + 1..]
+    expect after[own_line].ends_with("\r") == before[last_line].ends_with("\r")
   }
 }
 

@@ -25,9 +25,18 @@ pub Memory is Bytes, Equal
 pub data Entry { stack: Stack, state: State = :clear }
 
 // A line is only changed while it's clear what it means. Otherwise its stack is kept as it was.
-pub type State = clear | repeated | bad_expiry(Text) | removed(at: Moment) | unmarked_expiry
+pub type State =
+  | clear
+  | repeated
+  | bad_expiry(Text)
+  | removed(at: Moment)
+  | unmarked_expiry
+  | expiry_in_long_value
 
-table state_for(place: Misplaced) -> State { :unmarked => :unmarked_expiry }
+table state_for(place: Misplaced) -> State {
+  :unmarked      => :unmarked_expiry
+  :in_long_value => :expiry_in_long_value
+}
 
 // When the file was saved and when it's being read, which differ after downtime.
 pub data Times { saved: Moment, now: Moment, local: read Zone }

@@ -91,6 +91,12 @@ test "the permanent value's comment stays through each then, and the line is the
   expect desk.memory.entries.is_empty()
 }
 
+test "then replaces all of a value on several lines, and keeps the comment after it" {
+  (usual, comment) = each(("[ # a\n  1,\n] # b", " # b"), ("1, \\\n  2", ""), ("1 \\\n  # a", ""))
+  var desk = after_saves(["t = {usual}\nu = 1", "t = 24 # expires 02:00 then 20\nu = 1"])
+  expect desk.at(2) == "t = 20{comment}\nu = 1"
+}
+
 test "an override comes back with its then, unless a later one has changed the value" {
   (later, restored, last) = each(
     ("", " then 20", 20),

@@ -34,7 +34,7 @@ pub fn booking(it: Booking, local: Zone) -> Text {
 
 pub fn booking_problems(diary: Diary) -> List<Text> {
   var found = diary.unreadable.map(line => {
-    "this booking can't be read. Write book START to END: name = value, with no expiry word: {line}"
+    "this booking can't be read. Write book START to END: name = value, with no expiry word, outside any value: {line}"
   })
 
   for each in diary.bookings {
@@ -43,6 +43,7 @@ pub fn booking_problems(diary: Diary) -> List<Text> {
       some(:no_line) => "has to wait, since that name isn't in its section"
       some(:repeated) => "has to wait, since that name is on more than one line"
       some(:line_reported) => "has to wait, since that line needs attention"
+      some(:long_value) => "has to wait, since that value is on several lines"
       none => continue
     }
 
@@ -79,6 +80,8 @@ pub fn problem(entry: Entry, now: Moment) -> Text? {
     :repeated => "is on more than one line, so it won't be unwound until only one is left"
     :bad_expiry(written) => "the expiry \"{written}\" can't be read, so it won't be unwound. Write 22:00, 2027-01-08 22:00 or in 2h, or never if it's permanent"
     :unmarked_expiry => "the expiry isn't in a comment, so it won't be unwound. Put # or ; before it, or add # no expiry if it's permanent"
+    :expiry_in_long_value =>
+      "the value is on several lines, so it won't be unwound. Put it and its expiry on one line"
     :clear if entry.stack.due(now) is :stuck =>
       "has expired, but the value underneath was never seen. Set it by hand"
     :clear if entry.stack.base is :unknown =>
@@ -116,5 +119,6 @@ fn base(it: Base) -> Text {
 }
 
 fn value(bytes: [u8]) -> Text {
-  if bytes.is_empty() { "(empty)" } else { bytes.utf8_lossy() }
+  if bytes.is_empty() { return "(empty)" }
+  bytes.split('\n').map(line => line.trim().utf8_lossy()).join(" ")
 }

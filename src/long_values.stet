@@ -1,0 +1,176 @@
+// Finds the end of a value that's on several lines: a list, a string with three quote marks, or
+// lines that end in a backslash.
+part of lines
+
+// `text` is without the line ending, and `next` is where the next line starts.
+data Line { text: Span, next: Size }
+
+fn line_at(contents: [u8], start: Size) -> Line {
+  newline = start + contents[start..].find_or_end('\n')
+  text = contents[start..newline].strip_suffix("\r") else contents[start..newline]
+  Line { text: Span { start, end: start + text.size }, next: min(newline + 1, contents.size) }
+}
+
+fn Line.of(self, contents: [u8]) -> [u8] { contents[@text.start..@text.end] }
+
+// One line of a value. Any string with three quote marks is before `bare`, and its comment starts
+// at `comment`. Both count from the start of its text.
+data Row { line: Line, bare: Size = 0, comment: Size }
+
+fn Row.value(self, contents: [u8]) -> [u8] { @line.of(contents)[..@comment].trim() }
+
+fn plain_row(line: Line, contents: [u8]) -> Row {
+  text = line.of(contents)
+  indent = text.skip(0, blanks)
+  Row { line, comment: indent + find_comment(text[indent..]) }
+}
+
+table Quotes | marks: Str {
+  double     | `"""`
+  single     | "'''"
+}
+
+fn quotes_at(text: [u8]) -> Quotes? {
+  Quotes.all.first_where(quotes => text.starts_with(quotes.marks))
+}
+
+// What's open at some point in a value.
+data Nesting { lists: Int = 0, string: Quotes? = none }
+
+fn Nesting.is_closed(self) -> Bool { @lists <= 0 and @string is none }
+
+// Follows the brackets and the strings through one line.
+fn Nesting.read(edit self, line: Line, contents: [u8]) -> Row {
+  text = line.of(contents)
+  var at: Size = 0, bare: Size = 0
+  while at < text.size {
+    byte = text[at]
+    if @string is some(quotes) {
+      if text[at..].starts_with(quotes.marks) {
+        @string = none
+        at += text[at..].find_where(each => each != byte) else text.size - at
+      } else {
+        at = min(at + if byte == '\\' and quotes is :double { 2 } else { 1 }, text.size)
+      }
+
+      bare = at
+    } else if starts_comment_in_list(text, at) {
+      break
+    } else if byte is '"' | '\'' and (at == 0 or before_items.has(text[at - 1])) {
+      @string = quotes_at(text[at..])
+      at += if @string is none { max(quoted_size(text[at..]), 1) } else { 3 }
+    } else {
+      if byte == '[' { @lists += 1 }
+      if byte == ']' { @lists -= 1 }
+      at += 1
+    }
+  }
+
+  Row { line, bare, comment: at }
+}
+
+const before_list_comment = ascii_set(",\"']")
+
+fn starts_comment_in_list(text: [u8], at: Size) -> Bool {
+  comment_marks.has(text[at])
+    and (at == 0
+      or is_plainly_comment(text, at)
+      or (text[at] == '#' and before_list_comment.has(text[at - 1])))
+}
+
+// Returns the lines of the value that starts on a setting's line, or nothing if that's the only
+// one.
+fn rows_of(setting: Setting, contents: [u8]) -> List<Row> {
+  first = Line { text: setting.text_span, next: setting.line_span.end }
+  var rows = rows_until_closed(first, contents)
+  if rows.is_empty() {
+    if not setting.value.ends_with("\\") { return [] }
+    rows.push(plain_row(first, contents))
+  }
+
+  indent = contents[setting.line_span.start..].skip(0, blanks)
+  while rows[rows.size - 1].value(contents).ends_with("\\") {
+    line = line_at(contents, rows[rows.size - 1].line.next)
+    if line.of(contents).trim().is_empty() or line.of(contents).skip(0, blanks) <= indent { break }
+    rows.push(plain_row(line, contents))
+  }
+
+  if rows.size > 1 { rows } else { [] }
+}
+
+// Returns nothing unless `first` opens a list or a string that a later line closes.
+fn rows_until_closed(first: Line, contents: [u8]) -> List<Row> {
+  text = first.of(contents)
+  if text.first() is not some('[' | '{') and quotes_at(text) is none { return [] }
+  var nesting = Nesting {}, row = nesting.read(first, contents)
+  if nesting.is_closed() { return [] }
+
+  var rows: List<Row> = [row]
+  while row.line.next < contents.size {
+    row = nesting.read(line_at(contents, row.line.next), contents)
+    rows.push(row)
+    if nesting.is_closed() { return rows }
+  }
+
+  []
+}
+
+// Returns the setting with the whole of its value. The comments before its last line are part of
+// that.
+fn with_rows(take first: Setting, rows: [Row], contents: [u8]) -> Setting {
+  last = rows[rows.size - 1]
+  line = line_at(contents, last.line.text.start)
+  text_span = Span { start: first.text_span.start, end: line.text.end }
+  value_end = if last.value(contents).is_empty() {
+    line.text.end
+  } else {
+    line.text.start + last.comment
+  }
+
+  Setting {
+    key: take first.key,
+    value: contents[text_span.start..value_end].trim(),
+    text: contents[text_span.start..text_span.end],
+    expiry: none,
+    misplaced: if has_expiry(rows, contents) { :in_long_value } else { none },
+    then: none,
+    text_span,
+    line_span: Span { start: first.line_span.start, end: line.next },
+  }
+}
+
+// As on one line, an expiry in the value itself counts too, unless a comment denies it.
+fn has_expiry(rows: [Row], contents: [u8]) -> Bool {
+  var is_in_value = false, is_denied = false
+  for row in rows {
+    text = row.line.of(contents)
+    if has_expiry_comment(text, row.comment) { return true }
+    if find_expiry_word(text, row.comment) is not none and find_expiry(text, row.comment) is none {
+      is_denied = true
+    }
+
+    quoted = text[..row.bare]
+    if has_expiry_comment(quoted, find_comment(quoted))
+        or has_unmarked_expiry(text[row.bare..row.comment]) {
+      is_in_value = true
+    }
+  }
+
+  is_in_value and not is_denied
+}
+
+// On a line of its own, a comment has to start with the expiry word.
+fn has_expiry_comment(text: [u8], comment: Size) -> Bool {
+  find_expiry(text, comment) is not none
+    and (not text[..comment].trim().is_empty() or starts_with_expiry_word(text[comment + 1..]))
+}
+
+// A booking among a value's lines can't be read, since removing it would change part of the value.
+fn bookings_among(rows: [Row], contents: [u8]) -> List<BookingLine> {
+  rows[1..].filter_map(row => {
+    trimmed = row.line.of(contents).trim()
+    if row.bare > 0 or trimmed.first() is not some('#' | ';') { return none }
+    line_span = Span { start: row.line.text.start, end: row.line.next }
+    BookingLine { ..try parse_booking(trimmed, [], line_span), request: none }
+  })
+}

@@ -298,6 +298,49 @@ test "an expiry never removes a line that has been there all along" (saves: List
   expect desk.at(1000).lines().size == line_count
 }
 
+// A setting above `t` in two sections, and a slip that leaves the first one's value open.
+table Slip     | usual: Str         | open: Str       | second: Str {
+  list         | "[\n  [6, 18],\n]" | "[\n  [6, 18]," | "[\n  [6, 18],"
+  string       | "'''\na\n'''"      | "'''\na"        | "'''\nb\n'''"
+  before_short | "'''\na\n'''"      | "'''\na"        | "'''b'''"
+  backslash    | "C:"               | "C:\\"          | "D:"
+}
+
+test "a value that's left open for a while doesn't change what another goes back to" {
+  slip = each(Slip.all)
+  second = if slip is :list { slip.usual } else { slip.second }
+  usual = "[a]\nx = {slip.usual}\n t = 21\n[b]\nx = {second}\n t = 19\n"
+  opened = "[a]\nx = {slip.open}\n t = 21\n[b]\nx = {slip.second}\n t = 19\n"
+  value = each("21", "19")
+  override = "24 # expires 02:00"
+  var desk = after_saves([usual, usual.replace(value, override), opened.replace(value, override)])
+
+  // The line may have to wait for the mend, but only if it has become part of the other value.
+  is_swallowed = slip is :backslash and value == "21"
+  expect desk.at(2) == if is_swallowed { opened.replace(value, override) } else { opened }
+  desk.save("# later\n{desk.text}")
+  _ = desk.at(3)
+  desk.save(if is_swallowed { usual.replace(value, override) } else { usual })
+  expect desk.at(3) == usual
+}
+
+test "a line that comes out of another's value isn't taken for an added one" {
+  var desk = after_saves(["a = [\nt = 21\nb = ]\n", "a = [\nt = 24 # expires 02:00\nb = )\n"])
+  expect desk.at(2) == "a = [\nt = 24 # expires 02:00\nb = )\n"
+}
+
+test "a line is added for a while, whatever that save does to another's value" {
+  (was, value) = each(("[\n  1,\n]", "[\n  2,\n]"), ("'''\nt = 1\n'''", "'''\nt = 2\n'''"))
+  var desk = after_saves(["a = {was}\n", "a = {value}\nt = 24 # expires 02:00\n"])
+  expect desk.at(2) == "a = {value}\n"
+}
+
+test "removing a booking's line doesn't let an expiry change part of a value" {
+  booking = "# book 01:00 to 02:00: u = 1\n"
+  var desk = after_saves(["a = 1\n t = 21\n", "a = C:\\ # expires 02:00\n{booking} t = 21\n"])
+  expect desk.memory.rewritten(hour(2))?.utf8_lossy() == "a = C:\\ # expires 02:00\n t = 21\n"
+}
+
 test "a new line doesn't take over from another that was removed a while ago" {
   var desk = after_saves(["a = 1\nfan = off\n", "a = 1\nfan = on # expires in 2h\n", "a = 1\n"])
   _ = desk.at(1)

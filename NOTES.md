@@ -64,7 +64,11 @@ Lines
 
 Values on several lines
 - The list or the string has to start the value, or be inside `{ }` that do. Brackets in quotes and
-  comments don't count. One that's never closed is a value on one line.
+  comments don't count. One that's never closed is a value on one line, and a row like `[6, 18],`
+  is no heading even then. Three quote marks after an `=` open that line's own string, and close no
+  other, if the next three don't follow an `=` too.
+- A setting that ends up among another value's lines counts as removed. An override that comes out
+  again unchanged carries on, however late, and no line that comes out counts as added.
 - A backslash counts if it ends the value, even before a comment, and not if it ends a comment. A tab
   indents as far as a space does, and a blank line continues nothing.
 - An expiry comment is reported even inside a string with three quote marks, and so is one like

@@ -54,6 +54,8 @@ pub data Parsed {
   strays: List<Text> = [],
   // The lines that aren't settings, headings, comments or blank. Each may be a mistyped setting.
   others: List<List<u8>> = [],
+  // The inner lines of values that look like settings. Each may be one that a slip has taken in.
+  lookalikes: List<Setting> = [],
 }
 
 // Counts the `[[tables]]` that start above a line.
@@ -125,15 +127,18 @@ pub fn parse(contents: [u8]) -> Parsed {
       rows = rows_of(setting, contents)
       if not rows.is_empty() {
         setting = with_rows(setting, rows, contents)
+        parsed.lookalikes.append(lookalikes_among(rows, contents))
         parsed.bookings.append(bookings_among(rows, contents))
       }
 
       line_span = setting.line_span
       parsed.settings.push(setting)
     } else {
-      is_heading = trimmed.starts_with("[")
-      comment = if is_heading { find_heading_comment(trimmed) } else { find_comment(trimmed) }
-      if is_heading {
+      has_bracket = trimmed.starts_with("[")
+      comment = if has_bracket { find_heading_comment(trimmed) } else { find_comment(trimmed) }
+
+      // A row of a list that's never closed is no heading.
+      if has_bracket and not trimmed[..comment].trim().ends_with(",") {
         section = trimmed[..comment].trim()
         if section.starts_with("[[") { parsed.tables.push(start) }
       } else if not trimmed.is_empty() {

@@ -103,7 +103,7 @@ fn rows_until_closed(first: Line, contents: [u8]) -> List<Row> {
   text = first.of(contents)
   if text.first() is not some('[' | '{') and quotes_at(text) is none { return [] }
   var nesting = Nesting {}, row = nesting.read(first, contents)
-  if nesting.is_closed() { return [] }
+  if nesting.is_closed() or is_left_open(contents[first.text.start..]) { return [] }
 
   var rows: List<Row> = [row]
   while row.line.next < contents.size {
@@ -113,6 +113,15 @@ fn rows_until_closed(first: Line, contents: [u8]) -> List<Row> {
   }
 
   []
+}
+
+// Whether `text` starts with a string that lacks its closing marks, since the next ones open
+// another setting's string. They do if they follow an = and the ones after them don't.
+fn is_left_open(text: [u8]) -> Bool {
+  quotes = quotes_at(text) else return false
+  (own, some(rest)) = text[3..].cut_bytes(quotes.marks) else return true
+  (other, some(_)) = rest.cut_bytes(quotes.marks) else return false
+  own.trim_chars(blanks).ends_with("=") and not other.trim_chars(blanks).ends_with("=")
 }
 
 // Returns the setting with the whole of its value. The comments before its last line are part of
@@ -163,6 +172,10 @@ fn has_expiry(rows: [Row], contents: [u8]) -> Bool {
 fn has_expiry_comment(text: [u8], comment: Size) -> Bool {
   find_expiry(text, comment) is not none
     and (not text[..comment].trim().is_empty() or starts_with_expiry_word(text[comment + 1..]))
+}
+
+fn lookalikes_among(rows: [Row], contents: [u8]) -> List<Setting> {
+  rows[1..].filter_map(row => parse_setting(row.line.of(contents), [], row.line.text))
 }
 
 // A booking among a value's lines can't be read, since removing it would change part of the value.

@@ -271,7 +271,8 @@ pub fn Memory.see(edit self, contents: [u8], times: Times) -> News {
   parsed = lines.parse(contents)
   before = by_key(previous.settings)
   after = by_key(parsed.settings)
-  absent = Absentees.new(@absent_entries(before, after, times.saved), times.saved)
+  absent =
+    Absentees.new(@absent_entries(before, after, previous.lookalikes, times.saved), times.saved)
 
   prove if @contents is none { before.is_empty() }
   prove if @contents is none and @entries.is_empty() { absent.entries.is_empty() }
@@ -285,6 +286,9 @@ pub fn Memory.see(edit self, contents: [u8], times: Times) -> News {
 
   displaced = @displaced_overrides(before, after)
 
+  // Nor is a line new if it has come out of another's value.
+  freed = names_of(previous.lookalikes).difference(names_of(parsed.lookalikes))
+
   var events = List<Event>(), entries = Map<Key, Entry>(), continued = Set<Key>()
   for key, settings in after {
     invariant every done, _ in entries { after.has(done) and not _rest.has(done) }
@@ -292,7 +296,10 @@ pub fn Memory.see(edit self, contents: [u8], times: Times) -> News {
       _rest.has(done) or @leads_to(done, entries.get(done), before, after, times)
     }
 
-    is_added = @contents is not none and not is_line_lost and not displaced.has(settings[0].text)
+    is_added = @contents is not none
+      and not is_line_lost
+      and not displaced.has(settings[0].text)
+      and not freed.has(key.name)
     var stack = Stack.new(if is_added { :absent } else { :unknown })
     if before.get(key) is some(earlier) {
       stack = @stack_of(key, earlier)
@@ -400,6 +407,8 @@ fn by_key(settings: [Setting]) -> Save {
   settings.group_by(setting => setting.key)
 }
 
+fn names_of(settings: [Setting]) -> Set<List<u8>> { Set.of(settings.map(each => each.key.name)) }
+
 // `earlier` are the setting's lines in the last save.
 fn Memory.stack_of(self, key: Key, earlier: [Setting]) -> Stack {
   if @entries.get(key) is some(entry) { return entry.stack }
@@ -411,7 +420,14 @@ fn Memory.stack_of(self, key: Key, earlier: [Setting]) -> Stack {
 }
 
 // Returns the settings that this save removes, and those removed earlier that could still return.
-fn Memory.absent_entries(self, before: Save, after: Save, saved: Moment) -> Map<Key, Entry> {
+// An override can for as long as it's among `lookalikes`, inside another's value.
+fn Memory.absent_entries(
+  self,
+  before: Save,
+  after: Save,
+  lookalikes: [Setting],
+  saved: Moment,
+) -> Map<Key, Entry> {
   claim every key, entry in result {
     entry.state is :removed(_)
       and if before.get(key) is some(earlier) {
@@ -422,8 +438,12 @@ fn Memory.absent_entries(self, before: Save, after: Save, saved: Moment) -> Map<
   }
 
   var absent = Map<Key, Entry>()
+  taken_in = Set.of(lookalikes.map(each => (each.key.name, each.text)))
   for key, entry in @entries {
-    if entry.is_just_removed(saved) or (entry.state is :removed(_) and entry.is_overridden(saved)) {
+    if entry.state is not :removed(_) { continue }
+    is_taken_in =
+      entry.stack.overrides.last() is some(shown) and taken_in.has((key.name, shown.text))
+    if entry.is_just_removed(saved) or entry.is_overridden(saved) or is_taken_in {
       absent[key] = entry
     }
   }
@@ -592,7 +612,7 @@ spec fn change_to(setting: Setting, entries: Map<Key, Entry>, now: Moment) -> Sp
   entry = try entries.get(setting.key)
   overrides = entry.stack.overrides
   shown = try overrides.last()
-  if entry.state is not :clear or now < shown.until { return none }
+  if entry.state is not :clear or setting.is_long() or now < shown.until { return none }
   if overrides.find_last_where(each => now < each.until) is some(newest) {
     return Splice { span: setting.text_span, bytes: overrides[newest].text_over(entry.stack.base) }
   }
@@ -639,7 +659,9 @@ pub fn Memory.unwound(self, now: Moment) -> List<u8>? {
     invariant splices == changes_to(settings[..at], @entries, now)
 
     entry = @entries.get(setting.key) else continue
-    if entry.state is not :clear { continue }
+
+    // Removing a booking's line may have joined the next one to this value.
+    if entry.state is not :clear or setting.is_long() { continue }
     match entry.stack.due(now) {
       :write(text) => splices.push(Splice { span: setting.text_span, bytes: text })
       :remove => splices.push(Splice { span: setting.line_span, bytes: [] })

@@ -105,7 +105,7 @@ pub fn parse(contents: [u8]) -> Parsed {
     result.settings[index - 1].line_span.end <= result.settings[index].line_span.start
   }
 
-  var parsed = Parsed {}, section = List<u8>()
+  var parsed = Parsed {}, section = List<u8>(), reaches = List<Reach>()
   var start: Size = if contents.starts_with(byte_order_mark) { 3 } else { 0 }
   while start < contents.size {
     invariant start >= contents.size or starts_line(contents, start)
@@ -124,7 +124,7 @@ pub fn parse(contents: [u8]) -> Parsed {
       }
     } else if parse_setting(line, section, line_span) is some(first) {
       var setting = first
-      rows = rows_of(setting, contents)
+      rows = rows_of(setting, contents, edit reaches)
       if not rows.is_empty() {
         setting = with_rows(setting, rows, contents)
         parsed.lookalikes.append(lookalikes_among(rows, contents))

@@ -248,6 +248,24 @@ test "a booking can't be read inside a list, and is only text inside a string" {
   expect parse("x = '''\n{booking}\n'''").bookings.is_empty()
 }
 
+table Bracketed | line: Str {
+  opens         | "a = ["
+  opens_two     | "a = [["
+  opens_string  | "a = [ '''"
+  open          | "[ 1,"
+  close         | "]"
+  double        | `"""`
+  single        | "'''"
+  commented     | "# '''"
+}
+
+test "where a value ends doesn't depend on the unclosed ones above it" (rows: List<Bracketed>) {
+  contents = rows.map(row => "{row.line}\n").join("").into_bytes()
+  for setting in parse(contents).settings {
+    expect parse(contents[setting.line_span.start..]).settings[0].text == setting.text
+  }
+}
+
 table Piece | bytes: Str {
   name      | "a"
   equals    | "="

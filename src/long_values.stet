@@ -2,6 +2,8 @@
 // lines that end in a backslash.
 part of lines
 
+import arrays
+
 // `text` is without the line ending, and `next` is where the next line starts.
 data Line { text: Span, next: Size }
 
@@ -80,9 +82,9 @@ fn starts_comment_in_list(text: [u8], at: Size) -> Bool {
 
 // Returns the lines of the value that starts on a setting's line, or nothing if that's the only
 // one.
-fn rows_of(setting: Setting, contents: [u8]) -> List<Row> {
+fn rows_of(setting: Setting, contents: [u8], edit reaches: List<Reach>) -> List<Row> {
   first = Line { text: setting.text_span, next: setting.line_span.end }
-  var rows = rows_until_closed(first, contents)
+  var rows = rows_until_closed(first, contents, edit reaches)
   if rows.is_empty() {
     if not setting.value.ends_with("\\") { return [] }
     rows.push(plain_row(first, contents))
@@ -98,12 +100,17 @@ fn rows_of(setting: Setting, contents: [u8]) -> List<Row> {
   if rows.size > 1 { rows } else { [] }
 }
 
-// Returns nothing unless `first` opens a list or a string that a later line closes.
-fn rows_until_closed(first: Line, contents: [u8]) -> List<Row> {
+// Returns nothing unless `first` opens a list or a string that a later line closes. `reaches` is
+// filled in once a search has failed, so that no other has to read the rest of the file in vain.
+fn rows_until_closed(first: Line, contents: [u8], edit reaches: List<Reach>) -> List<Row> {
   text = first.of(contents)
   if text.first() is not some('[' | '{') and quotes_at(text) is none { return [] }
   var nesting = Nesting {}, row = nesting.read(first, contents)
   if nesting.is_closed() or is_left_open(contents[first.text.start..]) { return [] }
+  if reaches.get(reaches.partition_point(reach => reach.start < first.next)) is some(reach)
+      and not reach.closes(nesting) {
+    return []
+  }
 
   var rows: List<Row> = [row]
   while row.line.next < contents.size {
@@ -112,7 +119,41 @@ fn rows_until_closed(first: Line, contents: [u8]) -> List<Row> {
     if nesting.is_closed() { return rows }
   }
 
+  reaches = reaches_of(rows[1..].map(each => each.line), contents)
   []
+}
+
+// The most lists that can be open at the start of a line, and be closed by the end of the file.
+// That depends on which of `open_strings` is open too, and is none if a string never closes.
+data Reach { start: Size, lists: [Int?; 3] }
+
+const open_strings: [Quotes?; 3] = [none, :double, :single]
+
+fn Reach.most_lists(self, string: Quotes?) -> Int? {
+  @lists[open_strings.find(string) else panic("they're all there")]
+}
+
+fn Reach.closes(self, nesting: Nesting) -> Bool {
+  @most_lists(nesting.string) is some(most) and nesting.lists <= most
+}
+
+// `ending` are the last lines of the file.
+fn reaches_of(ending: [Line], contents: [u8]) -> List<Reach> {
+  var reaches = List<Reach>()
+  for line in reverse ending {
+    lists = arrays.map(open_strings, string => {
+      var nesting = Nesting { string }
+      _ = nesting.read(line, contents)
+      later = reaches.last()?.most_lists(nesting.string)
+      most = if nesting.string is none { max(later else 0, 0) } else { try later }
+      some(most - nesting.lists)
+    })
+
+    reaches.push(Reach { start: line.text.start, lists })
+  }
+
+  reaches.reverse()
+  reaches
 }
 
 // Whether `text` starts with a string that lacks its closing marks, since the next ones open

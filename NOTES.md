@@ -77,6 +77,8 @@ Values on several lines
 - An override has to replace all of the value's lines. Any that it leaves are still there when the
   whole value comes back.
 - `then` keeps the comment after the value's last line. The others go with the old value.
+- An older lapse only remembered a value's first line. So what it has under an override is unknown if
+  it leaves a list or a string open, or ends in a backslash and isn't a folder like `C:\logs\`.
 - The log and `status` show the value's lines joined by blanks.
 
 `then VALUE`

@@ -100,11 +100,21 @@ fn rows_of(setting: Setting, contents: [u8], edit reaches: List<Reach>) -> List<
   if rows.size > 1 { rows } else { [] }
 }
 
+fn can_nest(text: [u8]) -> Bool {
+  text.first() is some('[' | '{') or quotes_at(text) is not none
+}
+
+// Whether a value's line leaves a list or a string open.
+pub fn is_open(text: [u8]) -> Bool {
+  var nesting = Nesting {}
+  _ = nesting.read(line_at(text, 0), text)
+  can_nest(text) and not nesting.is_closed()
+}
+
 // Returns nothing unless `first` opens a list or a string that a later line closes. `reaches` is
 // filled in once a search has failed, so that no other has to read the rest of the file in vain.
 fn rows_until_closed(first: Line, contents: [u8], edit reaches: List<Reach>) -> List<Row> {
-  text = first.of(contents)
-  if text.first() is not some('[' | '{') and quotes_at(text) is none { return [] }
+  if not can_nest(first.of(contents)) { return [] }
   var nesting = Nesting {}, row = nesting.read(first, contents)
   if nesting.is_closed() or is_left_open(contents[first.text.start..]) { return [] }
   if reaches.get(reaches.partition_point(reach => reach.start < first.next)) is some(reach)

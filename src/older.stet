@@ -1,5 +1,5 @@
-// Carries over what was remembered before edition 4 of the lines. Any line that started with a
-// bracket was a heading then, and its name ended at the first comment mark.
+// Carries over what was remembered before edition 4 of the lines. A value was one line then. Any
+// line that started with a bracket was a heading, and its name ended at the first comment mark.
 import ./lines { Key, Setting }
 import ./memory { Entry, Save }
 
@@ -49,5 +49,19 @@ pub fn carry_over(entries: Map<Key, Entry>, keys: Map<Key, Key>) -> Map<Key, Ent
   }
 
   found.retain((_, rivals) => rivals.size == 1)
-  Map.of_pairs(found.map((key, rivals) => (key, rivals[0])))
+  var kept = Map.of_pairs(found.map((key, rivals) => (key, rivals[0])))
+  for _, edit entry in kept { entry.stack.forget_where(may_be_first_line) }
+  kept
+}
+
+// `[#ff0000, #00ff00]` and `C:\logs\` only look as if they might go on.
+fn may_be_first_line(text: [u8]) -> Bool {
+  comment = lines.find_comment(text)
+  is_paired = text.count(byte => byte == '[') == text.count(byte => byte == ']')
+  is_closed_in_comment = text.starts_with("[") and is_paired and text[comment..].has(']')
+  if lines.is_open(text) and not is_closed_in_comment { return true }
+
+  stem = text[..comment].trim().strip_suffix("\\") else return false
+  is_folder = text.starts_with("\\\\") or text[1..].starts_with(":\\")
+  not is_folder or stem.last() is some(' ' | '\t' | ',' | ';')
 }

@@ -56,3 +56,49 @@ test "overrides and bookings stay in sections whose names were cut at a mark" wi
     expect once() == 0 and text() == top + units("21", "18", "")
   })
 }
+
+test "a value of which only the first line was remembered is reported, and never written"
+    with scenarios {
+  // Under a, b and d it has [, x, \ and [. Under c it has three quote marks.
+  state = [
+    "g4QAd37+5WBiRmEuY29uZoULb0d1EYLenVfDwIhFhRkF9Vntgtucq+0DYFjWYSA9IDEgIyBleHBpcmVzIDIwMjct",
+    "MDMtMDEgMTI6MDAKYiA9IDIgIyBleHBpcmVzIDIwMjctMDMtMDEgMTI6MDAKYyA9IDMgIyBleHBpcmVzIDIwMjct",
+    "MDMtMDEgMTI6MDAKZCA9IFsgIyBleHBpcmVzIDIwMjctMDMtMDEgMTM6MDAKWzcsIDE5XSwKXQpkaXIgPSBEOlwg",
+    "IyBleHBpcmVzIDIwMjctMDMtMDEgMTI6MDAKdCA9IDI0ICMgZXhwaXJlcyAyMDI3LTAzLTAxIDEyOjAwCoMsN7No",
+    "Z/xgYGBsgt8wEfBBYUCCrgHHSoNtdgSpBrPgwfwBgpSR2PNBW0FboQZUDPErlJH6m3vx2PPgWBwxICMgZXhwaXJl",
+    "cyAyMDI3LTAzLTAxIDEyOjAwQTEeAPDCwaNoBlAyMDI3LTAzLTAxIDEyOjAwWBwxICMgZXhwaXJlcyAyMDI3LTAz",
+    "LTAxIDEyOjAwwExOgt8wEfBBYkCCrgHHSoNtdgSpBrPgwfwBgpSR2PNEeCwgXER4LCBcoQZUDPErlJH6m3vx2PPg",
+    "WBwyICMgZXhwaXJlcyAyMDI3LTAzLTAxIDEyOjAwQTIeAPDCwaNoBlAyMDI3LTAzLTAxIDEyOjAwWBwyICMgZXhw",
+    "aXJlcyAyMDI3LTAzLTAxIDEyOjAwwExOgt8wEfBBY0CCrgHHSoNtdgSpBrPgwfwBgpSR2PNDIiIiQyIiIqEGVAzx",
+    "K5SR+pt78djz4FgcMyAjIGV4cGlyZXMgMjAyNy0wMy0wMSAxMjowMEEzHgDwwsGjaAZQMjAyNy0wMy0wMSAxMjow",
+    "MFgcMyAjIGV4cGlyZXMgMjAyNy0wMy0wMSAxMjowMMBMToLfMBHwQWRAgq4Bx0qDbXYEqQaz4MH8AYKUkdjzQVtB",
+    "W6EGVAzxK5SR+pt78djz4FgcWyAjIGV4cGlyZXMgMjAyNy0wMy0wMSAxMzowMEFbHgCUVpikaAZQMjAyNy0wMy0w",
+    "MSAxMzowMFgcWyAjIGV4cGlyZXMgMjAyNy0wMy0wMSAxMzowMMBMToLfMBHwQ2RpckhbNywgMTldLIKuAcdKg212",
+    "BKkGs+DB/AGClJHY80hDOlxsb2dzXEhDOlxsb2dzXKEGVAzxK5SR+pt78djz4FgeRDpcICMgZXhwaXJlcyAyMDI3",
+    "LTAzLTAxIDEyOjAwQ0Q6XB4A8MLBo2gGUDIwMjctMDMtMDEgMTI6MDBYHkQ6XCAjIGV4cGlyZXMgMjAyNy0wMy0w",
+    "MSAxMjowMMBMToLfMBHwQXRIWzcsIDE5XSyCrgHHSoNtdgSpBrPgwfwBgpSR2PNCMTlCMTmhBlQM8SuUkfqbe/HY",
+    "8+BYHTI0ICMgZXhwaXJlcyAyMDI3LTAzLTAxIDEyOjAwQjI0HgDwwsGjaAZQMjAyNy0wMy0wMSAxMjowMFgdMjQg",
+    "IyBleHBpcmVzIDIwMjctMDMtMDEgMTI6MDDATE7ghAUHVkV33vz6GuNMmB99yaQ09Rn5GB4Amw9LomQGGNbA8ERg",
+  ]
+
+  expiry = "# expires 2027-03-01 12:00"
+  top = "a = 1 {expiry}\nb = 2 {expiry}\nc = 3 {expiry}\n"
+  list = "d = [ # expires 2027-03-01 13:00\n[7, 19],\n]\n"
+  with_ledger(state, "{top}{list}dir = D:\\ {expiry}\nt = {override}\n", () => {
+    expect once() == 1 and logged("never seen") == 3 and logged("d: the value is on several") == 1
+    write_file("site/a.conf", text().replace(list, "d = [] {expiry}\n"))
+    expect once() == 1
+    move_clock(3h)
+    expect once() == 1 and text() == "{top}d = [] {expiry}\ndir = C:\\logs\\\nt = 19\n"
+  })
+}
+
+test "which remembered texts may be a value's first line" {
+  for text in ["[ # see [a]", `["a ]",`, "\{ a = [", "'''a", `a\`, `C:\a, \`, `\`] {
+    expect may_be_first_line(text)
+  }
+
+  for text in ["", "[1] # [", "[#f00, #0f0] # a", "'''a'''", "\{", `D:\ # a`, `\\bms\`, `1 # \`] {
+    expect not may_be_first_line(text)
+  }
+}

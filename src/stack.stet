@@ -92,6 +92,12 @@ pub fn Stack.has_all_under(self, other: Stack) -> Bool {
     and hidden.all(each => @overrides.has(each))
 }
 
+// Forgets the permanent value and the overrides whose texts can't be trusted.
+pub fn Stack.forget_where(edit self, is_doubtful: fn([u8]) -> Bool) {
+  if @base is :line(permanent) and is_doubtful(permanent.text) { @base = :unknown }
+  @overrides.retain(each => not is_doubtful(each.text))
+}
+
 // What has to be done to the setting's line.
 pub type Due =
   | nothing

@@ -1,5 +1,5 @@
-// Drawn edits of four settings, whose values may be on several lines. The model keeps each value as
-// one piece of text, and never parses the file.
+// Drawn edits of four settings, whose values may be on several lines, and whose expiries may be
+// misplaced. The model keeps each value as one piece of text, and never parses the file.
 //
 // Times are hours since 2027-01-08 00:00 UTC.
 import time
@@ -67,22 +67,40 @@ fn Long.text(self) -> Text {
   }
 }
 
+table Slip | rest: Str {
+  above    | ""
+  no_mark  | " // expires 22:00"
+  no_time  | " # expires soon"
+}
+
 type Which = Int where 0 <= it <= 3
 type Hours = Int where 1 <= it <= 3
 
 type Step =
   | set_short(Which, Short)
   | set_long(Which, Long)
-  | override(Which, Hours)
+  | override(Which, Hours, keeps_comment: Bool)
+  | miswrite_override(Which, Slip)
+  | delete_comment(Which)
   | add_expiry_to_long(Which, Long, is_on_first_line: Bool)
   | book_and_cancel_if_it_waits(Which)
   | pass(Hours)
 
 // `unclear` is what the file has in place of the others, until it's mended.
-data Setting { usual: Text, overrides: List<(Text, Int)> = [], unclear: Text? = none }
+data Setting {
+  usual: Text,
+  overrides: List<(Text, Int)> = [],
+  unclear: Text? = none,
+  has_comment_above: Bool = false,
+}
 
 fn Setting.text(self, now: Int) -> Text {
   @unclear else @overrides.last_where(((_, until)) => now < until)?.0 else @usual
+}
+
+fn Setting.can_be_booked(self, now: Int) -> Bool {
+  text = @text(now)
+  @unclear is none and not text.contains("\n") and not (@has_comment_above and text == @usual)
 }
 
 data Desk { ending: Text, settings: List<Setting>, memory: Memory = Memory.new(), now: Int = 0 }
@@ -100,6 +118,7 @@ fn Desk.text(self, booked: Which? = none, value: Int = 0) -> Text {
   for which, setting in @settings {
     if which % 2 == 0 { text.add("[floor{3 + which / 2}]\n") }
     if booked == which { text.add("# book now to in 1h: {name(which)} = {value}\n") }
+    if setting.has_comment_above { text.add("# expires 22:00\n") }
     text.add("{name(which)} = {setting.text(@now)}\n")
   }
 
@@ -135,7 +154,21 @@ fn Desk.take_step(edit self, step: Step, value: Int) {
   match step {
     :set_short(which, short) => @settings[which] = Setting { usual: short.text }
     :set_long(which, long) => @settings[which] = Setting { usual: long.text() }
-    :override(which, hours) => @override(which, value, hours)
+    :override(which, hours, keeps_comment) => {
+      @override(which, value, hours)
+      if not keeps_comment { @settings[which].has_comment_above = false }
+    }
+    :miswrite_override(which, slip) => {
+      @settings[which].unclear = "{value}{slip.rest}"
+      if slip is :above { @settings[which].has_comment_above = true }
+    }
+    :delete_comment(which) => {
+      edit setting = @settings[which]
+      setting.has_comment_above = false
+      if setting.unclear is some(text) and not text.contains("expires") {
+        setting = Setting { usual: text }
+      }
+    }
     :add_expiry_to_long(which, long, is_on_first_line) => {
       (first, rest) = long.text().cut('\n')
       comment = " # expires {date(@now)}"
@@ -148,7 +181,7 @@ fn Desk.take_step(edit self, step: Step, value: Int) {
     :book_and_cancel_if_it_waits(which) => {
       booked = @text(which, value)
       @save(booked)
-      if @settings[which].unclear is not none or @settings[which].text(@now).contains("\n") {
+      if not @settings[which].can_be_booked(@now) {
         @expect_file(booked, needs_attention: true)
       } else {
         @override(which, value, 1)
@@ -171,6 +204,9 @@ test "each setting goes back to its own whole value, whatever the others' are" (
   desk.save(desk.text())
   for number, step in steps + [:pass(3)] {
     desk.take_step(step, 100 + number)
-    desk.expect_file(desk.text(), desk.settings.any(each => each.unclear is not none))
+    desk.expect_file(
+      desk.text(),
+      desk.settings.any(each => each.unclear is not none or each.has_comment_above),
+    )
   }
 }

@@ -47,6 +47,9 @@ Lines
   the digit. The blank after `=` doesn't count, `-expires` is permanent, and a quote mark that
   follows a letter, a digit or a backslash opens no quotes. Quoting the value or adding
   `# no expiry` makes it permanent.
+- So it does for a setting with no expiry, straight under a comment line that starts with an expiry
+  word, even if its value is unchanged or an expiry has just put that back. Deleting the comment
+  makes it permanent, and so does adding `# no expiry`, though the comment is then still reported.
 - If an older lapse took such a line for permanent, it's reported too, but the value under it is
   unknown.
 - An expiry comment that isn't on a `name = value` line does nothing, and is reported.
@@ -124,6 +127,8 @@ Bookings
   Removing the line makes the booking wait.
 - Adding a booking's missing setting after START is a permanent edit, so it ends the booking. It
   does start if the mend leaves the setting alone, as when the booking is moved to its section.
+  Deleting an expiry comment above the setting only ends it if that changes the permanent value or
+  ends an override.
 - In an editor's old copy, a booking whose START is a date or `now` is a new one whose START is
   past. So it starts at once, and the log has both. But if START is a date and that copy edits the
   setting, the edit stands, and the booking's line just goes.

@@ -251,7 +251,11 @@ fn standing_after_save(
   earlier = before.settings.get(earlier_key) else []
   was: read Entry? = before.entries.get(earlier_key)
   has_new_text = after.settings[key].any(line => earlier.all(each => each.text != line.text))
-  if not after.entries.has(key) and (has_new_text or was is not none) { return :ended }
+
+  // Deleting a comment above the permanent value edits nothing.
+  was_temporary = was is some(entry)
+    and not (booking.standing is :unedited and entry.is_only_under_comment(earlier))
+  if not after.entries.has(key) and (has_new_text or was_temporary) { return :ended }
   if has_new_text and booking.standing is :unedited { return :edited(was?.stack.overrides else []) }
   booking.standing
 }

@@ -24,11 +24,17 @@ pub data Setting {
 pub type Misplaced =
   | unmarked       // in its value, with no # or ; to make that a comment
   | in_long_value  // on any line of a value that has several
+  | above          // on a comment line straight above it
 
 pub fn Setting.is_permanent(self) -> Bool { @expiry is none and @misplaced is none }
 
 // Whether its value is on several lines. `text` and the spans then cover them all.
 pub fn Setting.is_long(self) -> Bool { @text.has('\n') }
+
+// Whether a permanent setting's comment says so, as `# no expiry` does.
+fn Setting.denies_expiry(self) -> Bool {
+  find_expiry_word(@text.trim_start(), @value.size) is not none
+}
 
 pub fn Setting.then_value(self) -> [u8]? { @then.map(span => @text[span.start..span.end]) }
 
@@ -107,6 +113,7 @@ pub fn parse(contents: [u8]) -> Parsed {
 
   var parsed = Parsed {}, section = List<u8>(), reaches = List<Reach>()
   var start: Size = if contents.starts_with(byte_order_mark) { 3 } else { 0 }
+  var last_stray_end: Size? = none
   while start < contents.size {
     invariant start >= contents.size or starts_line(contents, start)
     invariant every setting in parsed.settings {
@@ -118,7 +125,11 @@ pub fn parse(contents: [u8]) -> Parsed {
     var line_span = Span { start, end: found.next }
     trimmed = line.trim()
     if trimmed.first() is some('#' | ';') {
-      if starts_with_expiry_word(trimmed[1..]) { parsed.strays.push(trimmed.utf8_lossy()) }
+      if starts_with_expiry_word(trimmed[1..]) {
+        parsed.strays.push(trimmed.utf8_lossy())
+        last_stray_end = line_span.end
+      }
+
       if parse_booking(trimmed, section, line_span) is some(booking) {
         parsed.bookings.push(booking)
       }
@@ -129,6 +140,10 @@ pub fn parse(contents: [u8]) -> Parsed {
         setting = with_rows(setting, rows, contents)
         parsed.lookalikes.append(lookalikes_among(rows, contents))
         parsed.bookings.append(bookings_among(rows, contents))
+      }
+
+      if last_stray_end == start and setting.is_permanent() and not setting.denies_expiry() {
+        setting.misplaced = :above
       }
 
       line_span = setting.line_span

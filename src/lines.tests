@@ -248,6 +248,21 @@ test "a booking can't be read inside a list, and is only text inside a string" {
   expect parse("x = '''\n{booking}\n'''").bookings.is_empty()
 }
 
+test "an expiry comment only holds up the setting straight under it, if that says nothing of one" {
+  (contents, is_held) = each(
+    ("  ; Expiry: tonight\r\n  t = 24 # Ann", true),
+    ("# expires 22:00\nt = [\n]", true),
+    ("# expires 22:00\n\nt = 24", false),
+    ("# expires 22:00\n# Ann\nt = 24", false),
+    ("# expires 22:00\n[a]\nt = 24", false),
+    ("# expires 22:00\nu = 1\nt = 24", false),
+    ("# sessions expire in 1h\nt = 24", false),
+    ("# expires 22:00\nt = 24 # expires 23:00", false),
+    ("# expires 22:00\nt = 24 # no expiry", false),
+  )
+  expect (parse(contents).settings.last()?.misplaced == :above) == is_held
+}
+
 table Bracketed | line: Str {
   opens         | "a = ["
   opens_two     | "a = [["

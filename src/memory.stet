@@ -32,10 +32,12 @@ pub type State =
   | removed(at: Moment)
   | unmarked_expiry
   | expiry_in_long_value
+  | expiry_above
 
 table state_for(place: Misplaced) -> State {
   :unmarked      => :unmarked_expiry
   :in_long_value => :expiry_in_long_value
+  :above         => :expiry_above
 }
 
 // When the file was saved and when it's being read, which differ after downtime.
@@ -474,6 +476,13 @@ fn Memory.displaced_overrides(self, before: Save, after: Save) -> Set<List<u8>> 
   texts
 }
 
+// Whether the setting is only reported for a comment above it, and has its permanent value.
+pub fn Entry.is_only_under_comment(self, settings: [Setting]) -> Bool {
+  @state is :expiry_above
+    and @stack.overrides.is_empty()
+    and settings.all(setting => @stack.base == :line(permanent_of(setting)))
+}
+
 fn Entry.is_just_removed(self, saved: Moment) -> Bool {
   @state is :removed(at) and saved - at < removal_grace
 }
@@ -553,7 +562,15 @@ fn see_lines(edit stack: Stack, settings: [Setting], times: Times) -> (State, Ou
   }
 
   setting = settings[settings.size - 1]
-  if setting.misplaced is some(place) { return (state_for(place), :unchanged) }
+  if setting.misplaced is some(place) {
+    // The watcher's own expiry leaves a line like this, if there's a comment above it.
+    if not stack.has_expired_to(permanent_of(setting), times.now) {
+      return (state_for(place), :unchanged)
+    }
+
+    return (state_for(place), stack.see_permanent(permanent_of(setting), times.now))
+  }
+
   span = setting.expiry else return (:clear, stack.see_permanent(permanent_of(setting), times.now))
   written = setting.text[span.start..span.end]
   var ends = expiry_of(setting, times) else return (:bad_expiry(written.utf8_lossy()), :unchanged)

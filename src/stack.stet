@@ -165,6 +165,11 @@ pub type Outcome =
   | expired(ended: List<Override>)
   | made_permanent(ended: List<Override>)
 
+// Whether that's the permanent value, and no override is still in force over it.
+pub fn Stack.has_expired_to(self, permanent: Permanent, now: Moment) -> Bool {
+  @base == :line(permanent) and @have_expired_from(0, now)
+}
+
 // Records a line that has no expiry comment.
 pub fn Stack.see_permanent(edit self, permanent: Permanent, now: Moment) -> Outcome {
   // No earlier value is left that an expiry could bring back.
@@ -182,7 +187,7 @@ pub fn Stack.see_permanent(edit self, permanent: Permanent, now: Moment) -> Outc
       == (old @base == :line(permanent) and (old @overrides).all(each => each.until <= now))
   }
 
-  is_expiry = @base == :line(permanent) and @have_expired_from(0, now)
+  is_expiry = @has_expired_to(permanent, now)
   ended = replace(edit @overrides, [])
   @base = :line(permanent)
   @before_then = none

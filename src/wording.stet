@@ -82,6 +82,7 @@ pub fn problem(entry: Entry, now: Moment) -> Text? {
     :unmarked_expiry => "the expiry isn't in a comment, so it won't be unwound. Put # or ; before it, or add # no expiry if it's permanent"
     :expiry_in_long_value =>
       "the value is on several lines, so it won't be unwound. Put it and its expiry on one line"
+    :expiry_above => "the expiry is on the line above, so it won't be unwound. Move it onto this line, or delete it if the value is permanent"
     :clear if entry.stack.due(now) is :stuck =>
       "has expired, but the value underneath was never seen. Set it by hand"
     :clear if entry.stack.base is :unknown =>

@@ -6,7 +6,7 @@ import server/scenarios {
 }
 import ./encodings { utf16 }
 import ./site {
-  at, entries, expect_values, logged, once, rename, save, text, usual, value, with_site,
+  at, entries, expect_values, logged, once, rename, save, status, text, usual, value, with_site,
   with_watcher,
 }
 
@@ -381,5 +381,59 @@ test "a booking in a UTF-16 file is reported, and starts once that's saved as UT
     expect scenarios.read_file_bytes("site/hvac.conf") == encoded
     save(usual + booking)
     expect once() == 0 and text() == if is_remembered { started } else { usual + booking }
+  })
+}
+
+test "an old copy with a dated booking doesn't run it again, over a permanent edit" with scenarios {
+  with_watcher(_ => {
+    dated = "# book 2027-01-08 18:00 to 22:00: temp = 24\n"
+    edited = usual.replace("21", "20")
+    save(usual + dated)
+    expect_values([(18, 24)])
+    is_after_end = each(true, false)
+    if is_after_end { expect_values([(22, 21)]) }
+    at(if is_after_end { "22:05" } else { "21:55" })
+    save(edited + dated)
+    if is_after_end {
+      expect status() == 1 and text() == edited + dated and logged("is already over") == 1
+      at("09T19:00")
+      save("{edited}{dated}\n")
+      expect status() == 1 and text() == "{edited}{dated}\n"
+      save(edited)
+    }
+
+    expect status() == 0 and text() == edited
+    expect logged("booking started") == 1 and logged("booked") == 1 and logged("cancelled") == 0
+  })
+}
+
+test "an END with no date follows a dated START that's past" with scenarios {
+  with_watcher(_ => {
+    (times, end) = each(
+      ("2026-01-15 18:00 to 22:00", ""),
+      ("2027-01-08 08:00 to 22:00", "08T22:00"),
+      ("2027-01-07 18:00 to mon 06:00", "11T06:00"),
+    )
+    saved = "{usual}# book {times}: temp = 24\n"
+    save(saved)
+    if end.is_empty() {
+      for clock in ["18:00", "22:00"] {
+        at(clock)
+        expect status() == 1 and text() == saved
+      }
+    } else {
+      expect text() == "[floor3]\ntemp = 24 # expires 2027-01-{end.replace("T", " ")}\n"
+      at(end)
+      expect status() == 0 and text() == usual
+    }
+  })
+}
+
+test "a booking that's made and over during downtime is left alone and reported" with scenarios {
+  with_site(() => {
+    save(usual + booking)
+    at("22:00")
+    for _ in 0..2 { expect once() == 1 and text() == usual + booking }
+    expect entries() == ["the booking for 18:00 to 22:00 does nothing, since it is already over"]
   })
 }

@@ -213,3 +213,40 @@ test "an old copy with a dated START starts at once, but not over an edit that i
     expect desk.news.count(each => each.contains("booking started")) == 1
   }
 }
+
+type HourOfWeeks = Int where -200 <= it <= 200
+type HourOfDay = Int where 0 <= it <= 23
+type Weekday = fri | sat | sun | mon | tue | wed | thu
+type Gap = Int where 0 <= it <= 50
+
+// What happens after a gap: the watcher writes what's due, or someone saves the file as it began.
+type Turn = write | old_copy | edited_old_copy
+
+test "a dated booking runs until the first such END after its START, however often it comes back" (
+  start: HourOfWeeks,
+  day: Weekday?,
+  clock: HourOfDay,
+  turns: List<(Gap, Turn)>,
+) {
+  var end: Int = start + 1
+  while end.floor_mod(24) != clock
+      or (day is some(named) and end.floor_div(24).floor_mod(7) != Int(named)) {
+    end += 1
+  }
+
+  words = "{day.map(named => "{named} ") else ""}{clock}:00"
+  line = "# book {expiry.show(hour(start), Zone.new_utc())} to {words}: t = 24\n"
+  var desk = after_saves(["t = 21\n{line}"]), now = 9, has_been_edited = false
+  for (gap, turn) in [(Gap(0), Turn.write)] + turns {
+    now += gap
+    _ = desk.at(now)
+    if turn is :edited_old_copy { has_been_edited = true }
+    if turn is not :write {
+      desk.save("t = {if has_been_edited { 20 } else { 21 }}\n{line}")
+    }
+
+    is_running = desk.at(now).starts_with("t = 24")
+    if is_running { expect start <= now < end }
+    if start <= now < end and not has_been_edited { expect is_running }
+  }
+}

@@ -1,12 +1,9 @@
 # Notes
 
 ## Open questions about the spec
-- **May a note follow `then VALUE` without a comma?** `then 20 # Ann` and `then 20 (Ann)` are
-  reported as expiries that can't be read, though such a note may follow a plain WHEN. A wrong guess
-  would change the permanent value.
-- **Is `then` alone an edit to the override, if it's saved after a START that's still waiting?** It
-  isn't taken for one, so the booking starts on top, where any other change to the comment would put
-  it underneath. That keeps `then` from hiding a booking.
+- **Is a booking already over if it's both saved and past its END during downtime?** It's taken to be,
+  since the watcher first sees it after END. So its line stays and is reported, where one that the
+  watcher had seen is removed and logged as missed.
 
 ## Rules that must always hold
 1. When an override expires, the line gets the newest override still in force, or else the
@@ -24,6 +21,8 @@
 11. A setting that has never had a `then` behaves as it would if there were no such word.
 12. A value comes back whole or not at all, and the watcher never changes just part of one.
 13. Editing one setting's value never changes what another goes back to.
+14. A booking with a dated START and an END like `22:00` never runs after the first such time that
+    follows its START.
 
 ## Other rules
 Lines
@@ -87,11 +86,15 @@ Values on several lines
 `then VALUE`
 - It takes effect in the first save in which its line can be read, even if WHEN is past. So it does
   nothing while the name is repeated, or the expiry can't be read or isn't in a comment.
-- Only a comma or the end of the line may follow VALUE. A word can't have `'` in it either, and `\"`
+- Only a comma or the end of the line may follow VALUE, so `then 20 # Ann` and `then 20 (Ann)` are
+  reported as expiries that can't be read.
+- A word can't have `'` in it either, and `\"`
   doesn't end a string. VALUE may have an expiry word, unless its own line would then be reported.
 - In `# (expires 22:00 then 20)`, the bracket could be the value's, so the expiry can't be read.
 - An override comes back with its `then`, unless a later one has changed the permanent value. In
   that case it comes back without it.
+- `then` alone is no edit to the override. If it's saved after a START that's still waiting, the
+  booking starts on top.
 - An editor's old copy that has a `then` makes that edit again.
 
 Times
@@ -109,8 +112,9 @@ Times
 
 Bookings
 - A booking's times count from the save in which it's first seen, and a START that's past counts as
-  that save's time. An END like `22:00` or `mon 06:00` is the next one after the START that counts.
-  So a booking with dates that are both past is reported, since its END isn't after its START.
+  that save's time. But an END like `22:00` or `mon 06:00` is the next one after START as written.
+- A booking that's already over when it's first seen isn't logged as booked, missed or cancelled. It's
+  reported until its line is deleted or its times are changed.
 - It's the same booking while its name and the words of its times stay the same, even in another
   section. Otherwise the log has one cancelled and another made. Deleting it, commenting it out or
   making it unreadable cancels it at once, and if it's put back, its times count afresh.
@@ -130,9 +134,9 @@ Bookings
   Deleting an expiry comment above the setting only ends it if that changes the permanent value or
   ends an override.
 - In an editor's old copy, a booking whose START is a date or `now` is a new one whose START is
-  past. So it starts at once, and the log has both. But if START is a date and that copy edits the
+  past. So unless it's over, it starts at once, and the log has both. But if START is a date and that copy edits the
   setting, the edit stands, and the booking's line just goes.
-- Once END has come, a booking is logged as missed, even if an edit would have ended it.
+- Once END has come, a booking that was seen before then is logged as missed, even if an edit would have ended it.
 - A booking in a file that's missing is reported, and is logged as missed at its END. Its line is
   removed if the file comes back later. One in a file that's replaced by another is cancelled,
   unless that file has it too. An exact copy of a file has its bookings, with the same times.

@@ -61,7 +61,7 @@ test "a booking with a problem is reported at once, and its file is left alone" 
       ("# book 6pm to 10pm: temp = 24\n", "can't be read"),
       ("# book 18:00 to 22:00: temp 24\n", "can't be read"),
       ("# book 2027-01-08 22:00 to 2027-01-08 18:00: temp = 24\n", "END isn't after its START"),
-      ("# book 2027-01-07 18:00 to 2027-01-07 22:00: temp = 24\n", "END isn't after its START"),
+      ("# book 2027-01-07 18:00 to 2027-01-07 22:00: temp = 24\n", "is already over"),
       ("# book now to now: temp = 24\n", "END isn't after its START"),
       ("# book 18:00 to 22:00: tmp = 24\n", "isn't in its section"),
       ("[floor4]\n# book now to 22:00: temp = 24\n", "isn't in its section"),

@@ -19,12 +19,14 @@ pub type Standing =
   | edited(earlier: List<Override>)  // These are the overrides that it had before.
   | ended  // by a permanent edit
   | closed  // What became of it has been logged, so its line only has to go.
+  | over  // Its END had come when it was first seen, so its line is left alone.
 
 // What keeps a booking from starting.
 pub type Obstacle = no_line | repeated | line_reported | long_value
 
-// One whose END isn't after its START is only remembered so that a later save can't move its times.
-pub fn Booking.is_valid(self) -> Bool { @start < @override.until }
+// One that's already over, or whose END isn't after its START, is only remembered so that a later
+// save can't move its times.
+pub fn Booking.is_valid(self) -> Bool { @start < @override.until and @standing is not :over }
 
 // Whether it has yet to be logged what became of it.
 pub fn Booking.is_waiting(self) -> Bool { @is_valid() and @standing is not :closed }
@@ -39,9 +41,10 @@ pub fn Booking.fate(self, now: Moment) -> Fate? {
       and @obstacle is none
       and @standing is :unedited | :edited(_))
 
-  // Its line isn't touched before its START, and isn't left after its END.
+  // Its line isn't touched before its START, and isn't left after its END, unless that had come
+  // when it was first seen.
   claim if now < @start { result is none }
-  claim if @start < @override.until <= now { result is not none }
+  claim if @start < @override.until <= now { (result is none) == (@standing is :over) }
 
   if not @is_valid() or now < @start { return none }
   if @standing is :closed { return :cleared }
@@ -175,7 +178,9 @@ pub fn Diary.see(edit self, before: Version, after: Version, times: Times) -> Li
     booking.obstacle = after.obstacle_to(booking)
     if earlier is some(known) and known.start <= times.saved {
       booking.standing = standing_after_save(booking, known.request.key, before, after)
-    } else if earlier is none and @is_edited_old_copy(booking.request, after, times) {
+    } else if earlier is none
+        and booking.is_valid()
+        and @is_edited_old_copy(booking.request, after, times) {
       booking.standing = :closed
     }
 
@@ -225,13 +230,14 @@ fn booking_on(line: BookingLine, earlier: Booking?, times: Times) -> Booking? {
     return Booking { ..known, request, override, line_span: line.line_span }
   }
 
-  start = max((try expiry.parse(request.start, times.saved, times.local)).until, times.saved)
-  end = try expiry.parse_after(request.end, times.saved, start, times.local)
+  start = (try expiry.parse(request.start, times.saved, times.local)).until
+  end = (try expiry.parse_after(request.end, times.saved, start, times.local)).until
   Booking {
     request,
-    start,
-    override: override_for(request, end.until, times),
+    start: max(start, times.saved),
+    override: override_for(request, end, times),
     line_span: line.line_span,
+    standing: if start < end <= times.now { :over } else { :unedited },
   }
 }
 
@@ -242,7 +248,7 @@ fn standing_after_save(
   before: Version,
   after: Version,
 ) -> Standing {
-  if booking.standing is :ended | :closed or booking.obstacle is some(:no_line) {
+  if booking.standing is :ended | :closed | :over or booking.obstacle is some(:no_line) {
     return booking.standing
   }
 

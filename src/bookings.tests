@@ -96,7 +96,7 @@ test "a booking waits for its line to be mended, or until it's missed" {
 }
 
 test "a START that's past counts as the save's time" {
-  var desk = after_saves(["t = 21\n", "t = 20\n# book 2027-01-07 18:00 to 22:00: t = 24\n"])
+  var desk = after_saves(["t = 21\n", "t = 20\n# book 2027-01-08 08:00 to 22:00: t = 24\n"])
   expect desk.at(9) == "t = 24 # expires 22:00\n" and desk.at(22) == "t = 20\n"
   expect desk.news[0] == "t: booked: 24 from 09:00 until 22:00"
 }

@@ -1,6 +1,6 @@
 // Drawn bookings and edits of one setting, through the real main and beside a plain model. The
 // model has no downtime: it starts each booking at its START. However late lapse runs, it has to
-// agree.
+// agree, unless it first sees a booking after its END.
 //
 // Times are hours since the machine started.
 import io
@@ -30,6 +30,9 @@ data Model {
   // What the log should say of each booking so far, by its number.
   fates: Map<Int, Text> = Map(),
   is_unseen: Bool = false,
+  unseen_booking: Int? = none,
+  // The bookings whose END had come when they were first seen.
+  over: Set<Int> = Set(),
 }
 
 fn Model.text(self) -> Text { @line + @in_file.map(each => each.line).join("") }
@@ -79,12 +82,13 @@ fn Model.save(edit self, number: Int, line: LineChange, booking: BookingChange) 
       start = @now + hours
       @in_file.push(Booked { number, value: booked, start, until: start + length, line: text })
       @to_come.push(@in_file[@in_file.size - 1])
+      @unseen_booking = number
     }
     :cancel(index) => if index < @in_file.size {
       cancelled = @in_file.remove(index).number
       @to_come.retain(each => each.number != cancelled)
       @history.retain(each => not (each.is_booked and each.number == cancelled))
-      @fates[cancelled] = "cancelled"
+      if not @over.has(cancelled) { @fates[cancelled] = "cancelled" }
     }
   }
 
@@ -99,10 +103,16 @@ fn Model.fate(self, booking: Booked) -> Text {
 }
 
 fn Model.run(edit self) {
-  expect run_command("once site").exit_code == 0
+  unseen = @unseen_booking.take()
+  @over.extend(
+    @in_file.filter(each => each.number == unseen and each.until <= @now).map(each => each.number)
+  )
+  over = @in_file.count(each => @over.has(each.number))
+  expect run_command("once site").exit_code == min(over, 1)
   @is_unseen = false
-  for each in @in_file.filter(each => each.start <= @now) { @fates[each.number] = @fate(each) }
-  @in_file.retain(each => @now < each.start)
+  due = @in_file.filter(each => each.start <= @now and not @over.has(each.number))
+  for each in due { @fates[each.number] = @fate(each) }
+  @in_file.retain(each => not due.has(each))
 
   text = read_file("site/{@name}") else ""
   @line = "{text.cut('\n').0}\n"
@@ -113,7 +123,7 @@ fn Model.run(edit self) {
 
   log = (read_file("site/shift.log") else "").lines().map(line => copy line)
   expect log.count(line => line.contains("t: booking ")) == @fates.size
-  expect log.count(line => line.contains("t: booked: ")) == @fates.size + @in_file.size
+  expect log.count(line => line.contains("t: booked: ")) == @fates.size + @in_file.size - over
   for number, fate in @fates {
     expect log.any(line => line.contains("booking {fate}") and line.ends_with("number {number}."))
   }

@@ -39,6 +39,7 @@ pub fn booking_problems(diary: Diary) -> List<Text> {
 
   for each in diary.bookings {
     why = match each.obstacle {
+      _ if each.standing is :over => "does nothing, since it is already over"
       _ if not each.is_valid() => "does nothing, since its END isn't after its START"
       some(:no_line) => "has to wait, since that name isn't in its section"
       some(:repeated) => "has to wait, since that name is on more than one line"

@@ -1,4 +1,5 @@
 // The bookings in one file. Each gets its times when it's first seen, and keeps them through saves.
+import zone { Zone }
 import ./expiry
 import ./lines { BookingLine, Key, Parsed, Request, Span }
 import ./memory { Entry, Save, Times }
@@ -111,10 +112,21 @@ pub fn Diary.write_off(edit self, now: Moment) -> List<Notice> {
 }
 
 // Brings an older lapse's diary up to date. `keys` maps its settings' keys to today's.
-pub fn Diary.carry_over(edit self, keys: Map<Key, Key>) {
+pub fn Diary.carry_over(edit self, keys: Map<Key, Key>, local: Zone) {
   @past = Map.of_pairs(@past.map((request, past) => {
     (Request { ..request, key: keys.get(request.key) else request.key }, past)
   }))
+
+  // A START that was past became the time of the save, and END was counted from that. `see` then
+  // gives the override its text.
+  for edit booking in @bookings {
+    saved = booking.start
+    start = expiry.parse(booking.request.start, saved, local) else continue
+    if saved <= start.until or booking.standing is :closed { continue }
+    end = expiry.parse_after(booking.request.end, saved, start.until, local) else continue
+    booking.override.until = end.until
+    if start.until < end.until <= saved { booking.standing = :over }
+  }
 }
 
 pub fn Diary.is_due(self, now: Moment) -> Bool {

@@ -364,7 +364,7 @@ pub fn Memory.reread(edit self, times: Times) -> News {
   if @edition < 4 {
     keys = older.new_keys(contents, lines.parse(contents).settings, @entries)
     @entries = older.carry_over(@entries, keys)
-    @diary.carry_over(keys)
+    @diary.carry_over(keys, times.local)
   }
 
   // A booking's line is as it was, even if its section has another name now.

@@ -93,6 +93,34 @@ test "a value of which only the first line was remembered is reported, and never
   })
 }
 
+test "a waiting booking whose END was counted from its save doesn't run after its true one"
+    with scenarios {
+  // Both were saved on 2027-01-09 at 12:36, outside their section. The first was to end that day.
+  state = [
+    "g4QAd37+5WJYZmEuY29uZjogdDogdGhlIGJvb2tpbmcgZm9yIDIwMjctMDEtMDcgMTg6MDAgdG8gMjI6MDAgaGFz",
+    "IHRvIHdhaXQsIHNpbmNlIHRoYXQgbmFtZSBpc24ndCBpbiBpdHMgc2VjdGlvblhqYS5jb25mOiB1OiB0aGUgYm9v",
+    "a2luZyBmb3IgMjAyNy0wMS0wNyAxODowMCB0byBtb24gMDY6MDAgaGFzIHRvIHdhaXQsIHNpbmNlIHRoYXQgbmFt",
+    "ZSBpc24ndCBpbiBpdHMgc2VjdGlvbmJGYS5jb25mhQtvR3URgt6dV8PAiEWFGQX1We2C25yr7QNgWGYjIGJvb2sg",
+    "MjAyNy0wMS0wNyAxODowMCB0byAyMjowMDogdCA9IDI0CiMgYm9vayAyMDI3LTAxLTA3IDE4OjAwIHRvIG1vbiAw",
+    "NjowMDogdSA9IDIKW2FdCnQgPSAyMQp1ID0gMQqDLDezaGf8ogZPNRg3zDv0YYSYjLzAIv+GJB/aI/RhlJGnnXmg",
+    "RTIyOjAwGCNQMjAyNy0wMS0wNyAxODowMEIyNECC3zAR8EF0QIIkH/RhGCkAHleV+FKiZAaGVAzxK5SR+pt78djz",
+    "4FgdMjQgIyBleHBpcmVzIDIwMjctMDEtMDkgMjI6MDBCMjQeADifMapkBlAyMDI3LTAxLTA5IDIyOjAwWB0yNCAj",
+    "IGV4cGlyZXMgMjAyNy0wMS0wOSAyMjowMMAPEsAi/4YkH9oj9GGUkaedeaBJbW9uIDA2OjAwGCNQMjAyNy0wMS0w",
+    "NyAxODowMEEyQILfMBHwQXVAgiQf9GEYVRgpHleV+FKiZAaGVAzxK5SR+pt78djz4FgcMiAjIGV4cGlyZXMgMjAy",
+    "Ny0wMS0xMSAwNjowMEEyHgC4EwTFZAZQMjAyNy0wMS0xMSAwNjowMFgcMiAjIGV4cGlyZXMgMjAyNy0wMS0xMSAw",
+    "NjowMMAPEmBgYOCEBQdWRXfe/Poa8kaYHzUc5RoUGvkYHleV+FKiZAYYZsDwRGA=",
+  ]
+
+  (first, second) =
+    ("# book 2027-01-07 18:00 to 22:00: t = 24\n", "# book 2027-01-07 18:00 to mon 06:00: u = 2\n")
+  with_ledger(state, "{first}{second}[a]\nt = 21\nu = 1\n", () => {
+    move_clock(24h * -51 + 4h)
+    expect once() == 1 and logged("already over") == 1
+    write_file("site/a.conf", "[a]\n{first}{second}t = 21\nu = 1\n")
+    expect once() == 1 and text() == "[a]\n{first}t = 21\nu = 2 # expires 2027-01-11 06:00\n"
+  })
+}
+
 test "which remembered texts may be a value's first line" {
   for text in ["[ # see [a]", `["a ]",`, "\{ a = [", "'''a", `a\`, `C:\a, \`, `\`] {
     expect may_be_first_line(text)

@@ -90,25 +90,30 @@ spec fn starts_line(contents: [u8], at: Int) -> Bool {
   at == 0 or contents.get(at - 1) == '\n' or (at == 3 and contents.starts_with(byte_order_mark))
 }
 
-// The setting's `line_span` is one whole line, and its `text` is the rest of that line from
-// `text_span.start`, less the line ending.
-spec fn is_one_line(setting: Setting, contents: [u8]) -> Bool {
+// The setting's `line_span` is whole lines, and its `text` is the rest of them from a point on the
+// first, less the last line ending. So there's only one line unless the setting is long.
+spec fn is_whole_lines(setting: Setting, contents: [u8]) -> Bool {
   (line, text) = (setting.line_span, setting.text_span)
   line.start < text.start
     and text.end <= line.end <= contents.size
     and starts_line(contents, line.start)
     and (line.end == contents.size or contents[line.end - 1] == '\n')
     and contents[text.start..text.end] == setting.text
-    and (every at in line.start..line.end - 1 { contents[at] != '\n' })
+    and (every at in line.start..text.start { contents[at] != '\n' })
+    and (every at in text.end..line.end - 1 { contents[at] == '\r' })
     and every at in text.end..line.end { contents[at] is '\r' | '\n' }
-    and not setting.text.has('\n')
 }
 
 pub fn parse(contents: [u8]) -> Parsed {
-  // So a splice at a setting's span can't touch another line.
-  claim every setting in result.settings { is_one_line(setting, contents) }
+  // So a splice at a setting's span can't touch another's lines.
+  claim every setting in result.settings { is_whole_lines(setting, contents) }
   claim every index in 1..result.settings.size {
     result.settings[index - 1].line_span.end <= result.settings[index].line_span.start
+  }
+
+  // A value on several lines is never an override.
+  claim every setting in result.settings {
+    if setting.is_long() { setting.expiry is none }
   }
 
   var parsed = Parsed {}, section = List<u8>(), reaches = List<Reach>()
@@ -117,7 +122,9 @@ pub fn parse(contents: [u8]) -> Parsed {
   while start < contents.size {
     invariant start >= contents.size or starts_line(contents, start)
     invariant every setting in parsed.settings {
-      is_one_line(setting, contents) and setting.line_span.end <= start
+      is_whole_lines(setting, contents)
+        and setting.line_span.end <= start
+        and if setting.is_long() { setting.expiry is none }
     }
 
     found = line_at(contents, start)

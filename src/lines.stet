@@ -86,6 +86,17 @@ const full_stops = ascii_set(".!")
 // The marks in `Ann's`, `12"` and `\"` open no quotes.
 const before_literal_quotes = ascii_set_where(c => c.is_letter() or c.is_digit() or c == '\\')
 
+// `text` is without the line ending, and `next` is where the next line starts.
+data Line { text: Span, next: Size }
+
+fn line_at(contents: [u8], start: Size) -> Line {
+  newline = start + contents[start..].find_or_end('\n')
+  text = contents[start..newline].strip_suffix("\r") else contents[start..newline]
+  Line { text: Span { start, end: start + text.size }, next: min(newline + 1, contents.size) }
+}
+
+fn Line.of(self, contents: [u8]) -> [u8] { contents[@text.start..@text.end] }
+
 spec fn starts_line(contents: [u8], at: Int) -> Bool {
   at == 0 or contents.get(at - 1) == '\n' or (at == 3 and contents.starts_with(byte_order_mark))
 }

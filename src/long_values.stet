@@ -4,17 +4,6 @@ part of lines
 
 import arrays
 
-// `text` is without the line ending, and `next` is where the next line starts.
-data Line { text: Span, next: Size }
-
-fn line_at(contents: [u8], start: Size) -> Line {
-  newline = start + contents[start..].find_or_end('\n')
-  text = contents[start..newline].strip_suffix("\r") else contents[start..newline]
-  Line { text: Span { start, end: start + text.size }, next: min(newline + 1, contents.size) }
-}
-
-fn Line.of(self, contents: [u8]) -> [u8] { contents[@text.start..@text.end] }
-
 // One line of a value. Any string with three quote marks is before `bare`, and its comment starts
 // at `comment`. Both count from the start of its text.
 data Row { line: Line, bare: Size = 0, comment: Size }

@@ -422,7 +422,7 @@ fn Memory.stack_of(self, key: Key, earlier: [Setting]) -> Stack {
 }
 
 // Returns the settings that this save removes, and those removed earlier that could still return.
-// An override can for as long as it's among `lookalikes`, inside another's value.
+// That includes an override that's inside another's value, among the last save's `lookalikes`.
 fn Memory.absent_entries(
   self,
   before: Save,

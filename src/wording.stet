@@ -122,5 +122,6 @@ fn base(it: Base) -> Text {
 
 fn value(bytes: [u8]) -> Text {
   if bytes.is_empty() { return "(empty)" }
+  if not bytes.has('\n') { return bytes.utf8_lossy() }
   bytes.split('\n').map(line => line.trim().utf8_lossy()).join(" ")
 }

@@ -1,9 +1,9 @@
 # Notes
 
 ## Open questions about the spec
-- **Is a booking already over if it's both saved and past its END during downtime?** It's taken to be,
-  since the watcher first sees it after END. So its line stays and is reported, where one that the
-  watcher had seen is removed and logged as missed.
+- **Is a booking already over if it's both saved and past its END during downtime?** It's taken to
+  be, since the watcher first sees it after END. So its line stays and is reported, where one that
+  the watcher had seen is removed and logged as missed.
 
 ## Rules that must always hold
 1. When an override expires, the line gets the newest override still in force, or else the
@@ -46,9 +46,10 @@ Lines
   the digit. The blank after `=` doesn't count, `-expires` is permanent, and a quote mark that
   follows a letter, a digit or a backslash opens no quotes. Quoting the value or adding
   `# no expiry` makes it permanent.
-- So it does for a setting with no expiry, straight under a comment line that starts with an expiry
-  word, even if its value is unchanged or an expiry has just put that back. Deleting the comment
-  makes it permanent, and so does adding `# no expiry`, though the comment is then still reported.
+- The same goes for a setting with no expiry, straight under a comment line that starts with an
+  expiry word, even if its value is unchanged or an expiry has just put that back. Deleting the
+  comment makes it permanent, and so does adding `# no expiry`, though the comment is then still
+  reported.
 - If an older lapse took such a line for permanent, it's reported too, but the value under it is
   unknown.
 - An expiry comment that isn't on a `name = value` line does nothing, and is reported.
@@ -71,16 +72,16 @@ Values on several lines
   other, if the next three don't follow an `=` too.
 - A setting that ends up among another value's lines counts as removed. An override that comes out
   again unchanged carries on, however late, and no line that comes out counts as added.
-- A backslash counts if it ends the value, even before a comment, and not if it ends a comment. A tab
-  indents as far as a space does, and a blank line continues nothing.
+- A backslash counts if it ends the value, even before a comment, and not if it ends a comment. A
+  tab indents as far as a space does, and a blank line continues nothing.
 - An expiry comment is reported even inside a string with three quote marks, and so is one like
   `// expires 22:00` outside quotes. Adding `# no expiry` after the value makes both permanent.
 - A booking among a value's lines can't be read. Inside a string, it's only text.
 - An override has to replace all of the value's lines. Any that it leaves are still there when the
   whole value comes back.
 - `then` keeps the comment after the value's last line. The others go with the old value.
-- An older lapse only remembered a value's first line. So what it has under an override is unknown if
-  it leaves a list or a string open, or ends in a backslash and isn't a folder like `C:\logs\`.
+- An older lapse only remembered a value's first line. So what it has under an override is unknown
+  if it leaves a list or a string open, or ends in a backslash and isn't a folder like `C:\logs\`.
 - The log and `status` show the value's lines joined by blanks.
 
 `then VALUE`
@@ -88,8 +89,8 @@ Values on several lines
   nothing while the name is repeated, or the expiry can't be read or isn't in a comment.
 - Only a comma or the end of the line may follow VALUE, so `then 20 # Ann` and `then 20 (Ann)` are
   reported as expiries that can't be read.
-- A word can't have `'` in it either, and `\"`
-  doesn't end a string. VALUE may have an expiry word, unless its own line would then be reported.
+- A word can't have `'` in it, and `\"` doesn't end a string. VALUE may have an expiry word, unless
+  its own line would then be reported.
 - In `# (expires 22:00 then 20)`, the bracket could be the value's, so the expiry can't be read.
 - An override comes back with its `then`, unless a later one has changed the permanent value. In
   that case it comes back without it.
@@ -113,8 +114,8 @@ Times
 Bookings
 - A booking's times count from the save in which it's first seen, and a START that's past counts as
   that save's time. But an END like `22:00` or `mon 06:00` is the next one after START as written.
-- A booking that's already over when it's first seen isn't logged as booked, missed or cancelled. It's
-  reported until its line is deleted or its times are changed.
+- A booking that's already over when it's first seen isn't logged as booked, missed or cancelled.
+  It's reported until its line is deleted or its times are changed.
 - It's the same booking while its name and the words of its times stay the same, even in another
   section. Otherwise the log has one cancelled and another made. Deleting it, commenting it out or
   making it unreadable cancels it at once, and if it's put back, its times count afresh.
@@ -134,9 +135,10 @@ Bookings
   Deleting an expiry comment above the setting only ends it if that changes the permanent value or
   ends an override.
 - In an editor's old copy, a booking whose START is a date or `now` is a new one whose START is
-  past. So unless it's over, it starts at once, and the log has both. But if START is a date and that copy edits the
-  setting, the edit stands, and the booking's line just goes.
-- Once END has come, a booking that was seen before then is logged as missed, even if an edit would have ended it.
+  past. So unless it's over, it starts at once, and the log has both. But if START is a date and
+  that copy edits the setting, the edit stands, and the booking's line just goes.
+- Once END has come, a booking that was seen before then is logged as missed, even if an edit would
+  have ended it.
 - A booking in a file that's missing is reported, and is logged as missed at its END. Its line is
   removed if the file comes back later. One in a file that's replaced by another is cancelled,
   unless that file has it too. An exact copy of a file has its bookings, with the same times.

@@ -1,4 +1,6 @@
 # Reviews
+Bugs 1, 2 and 8 have since been fixed. So have the gaps about a value on several lines, a line in a
+`"""` string, an expiry on the line above and a booking with a past date. The rest still stand.
 
 ## 2027-01-09, of 459e227
 Tried on the built program, with real saves: about 50 spellings of WHEN and `then`, clock changes,

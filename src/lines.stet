@@ -124,7 +124,7 @@ pub fn parse(contents: [u8]) -> Parsed {
 
   // A value on several lines is never an override.
   claim every setting in result.settings {
-    if setting.is_long() { setting.expiry is none }
+    if setting.text.has('\n') { setting.expiry is none }
   }
 
   var parsed = Parsed {}, section = List<u8>(), reaches = List<Reach>()
@@ -135,7 +135,7 @@ pub fn parse(contents: [u8]) -> Parsed {
     invariant every setting in parsed.settings {
       is_whole_lines(setting, contents)
         and setting.line_span.end <= start
-        and if setting.is_long() { setting.expiry is none }
+        and if setting.text.has('\n') { setting.expiry is none }
     }
 
     found = line_at(contents, start)

@@ -629,7 +629,7 @@ spec fn change_to(setting: Setting, entries: Map<Key, Entry>, now: Moment) -> Sp
   entry = try entries.get(setting.key)
   overrides = entry.stack.overrides
   shown = try overrides.last()
-  if entry.state is not :clear or setting.is_long() or now < shown.until { return none }
+  if entry.state is not :clear or setting.text.has('\n') or now < shown.until { return none }
   if overrides.find_last_where(each => now < each.until) is some(newest) {
     return Splice { span: setting.text_span, bytes: overrides[newest].text_over(entry.stack.base) }
   }

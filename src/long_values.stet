@@ -2,8 +2,6 @@
 // lines that end in a backslash.
 part of lines
 
-import arrays
-
 // One line of a value. Any string with three quote marks is before `bare`, and its comment starts
 // at `comment`. Both count from the start of its text.
 data Row { line: Line, bare: Size = 0, comment: Size }
@@ -140,13 +138,14 @@ fn Reach.closes(self, nesting: Nesting) -> Bool {
 fn reaches_of(ending: [Line], contents: [u8]) -> List<Reach> {
   var reaches = List<Reach>()
   for line in reverse ending {
-    lists = arrays.map(open_strings, string => {
+    var lists: [Int?; 3] = [none, none, none]
+    for at, string in open_strings {
       var nesting = Nesting { string }
       _ = nesting.read(line, contents)
       later = reaches.last()?.most_lists(nesting.string)
-      most = if nesting.string is none { max(later else 0, 0) } else { try later }
-      some(most - nesting.lists)
-    })
+      most = if nesting.string is none { max(later else 0, 0) } else { later else continue }
+      lists[at] = most - nesting.lists
+    }
 
     reaches.push(Reach { start: line.text.start, lists })
   }

@@ -68,8 +68,8 @@ Lines
 Values on several lines
 - The list or the string has to start the value, or be inside `{ }` that do. Brackets in quotes and
   comments don't count. One that's never closed is a value on one line, and a row like `[6, 18],`
-  is no heading even then. Three quote marks after an `=` open that line's own string, and close no
-  other, if the next three don't follow an `=` too.
+  is no heading even then. Three quote marks that start a setting's value open its own string, and
+  close no other, unless the next three start a value too or there are no more.
 - A setting that ends up among another value's lines counts as removed. An override that comes out
   again unchanged carries on, however late, and no line that comes out counts as added.
 - A backslash counts if it ends the value, even before a comment, and not if it ends a comment. A

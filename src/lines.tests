@@ -218,6 +218,21 @@ test "a backslash only continues onto a line that's indented further than the na
   expect outline("a = 1 \\{each("", "\n")}") == "a"
 }
 
+test "a value stays closed, whatever follows on that line but the rest of its table" {
+  expect outline("a=\"\"\"\r\n\"\"\"=[") == "a*"
+  expect outline("a = {each("[\n] [", "[\n] '''", "\{ b = [\n], c = [\nd = 1] }")}\ne = 1")
+    == "a* e"
+  expect outline("a = [1] [\nb = ]") == "a b"
+}
+
+test "three quote marks close a string, unless they open another setting's" {
+  expect outline("a='''\nb=='''\n'''") == "a*"
+  expect outline("a = '''\nb = '''") == "a*"
+  expect outline("a = '''\nb = '''\nc = '''\n'''") == "a* c*"
+  expect outline("a = '''\nb = '''\n'''") == "a b*"
+  expect outline("a='''\nb=''''''\n'''") == "a b" and outline("a='''\nb=new\n'''") == "a*"
+}
+
 test "no other way of continuing a value is understood" {
   expect outline(each("a = \{\n b = 2\n}", "a = \"x\n b = 2\"", "a = 1,\n b = 2", "a = x[\n b = ]"))
     == "a b"
@@ -269,6 +284,8 @@ table Bracketed | line: Str {
   opens_string  | "a = [ '''"
   open          | "[ 1,"
   close         | "]"
+  close_open    | "] ["
+  go_on         | "], ["
   double        | `"""`
   single        | "'''"
   commented     | "# '''"
@@ -298,10 +315,19 @@ table Piece | bytes: Str {
 test "changing one setting leaves every other line as it was" (pieces: List<Piece>) {
   contents = pieces.map(piece => piece.bytes).join("").into_bytes()
   before = contents.split('\n').list()
+  var is_string_left_open = false
   for index, setting in parse(contents).settings {
     changed = apply(contents, [Splice { span: setting.text_span, bytes: "new".bytes }])
-    expect parse(changed).settings[index].key == setting.key
-    expect parse(changed).settings[index].text == "new".bytes
+
+    // Without this value's quote marks, later ones may close a string that was left open above.
+    (from, place) = if is_string_left_open { (setting.line_span.start, 0) } else { (0, index) }
+    own = parse(changed[from..]).settings[place]
+    expect own.key.name == setting.key.name and own.text == "new".bytes
+    expect is_string_left_open or own.key == setting.key
+
+    if quotes_at(setting.text) is not none and not setting.is_long() and is_open(setting.text) {
+      is_string_left_open = true
+    }
 
     after = changed.split('\n').list()
     own_line = contents[..setting.line_span.start].split('\n').count() - 1

@@ -3,8 +3,11 @@
 part of lines
 
 // One line of a value. Any string with three quote marks is before `bare`, and its comment starts
-// at `comment`. Both count from the start of its text.
-data Row { line: Line, bare: Size = 0, comment: Size }
+// at `comment`. Both count from the start of its text. `fewest_lists` is the fewest that are open
+// at any point where the value could end.
+data Row { line: Line, bare: Size = 0, comment: Size, fewest_lists: Int? = none }
+
+fn Row.is_closed(self) -> Bool { @fewest_lists is some(lists) and lists <= 0 }
 
 fn Row.value(self, contents: [u8]) -> [u8] { @line.of(contents)[..@comment].trim() }
 
@@ -26,14 +29,13 @@ fn quotes_at(text: [u8]) -> Quotes? {
 // What's open at some point in a value.
 data Nesting { lists: Int = 0, string: Quotes? = none }
 
-fn Nesting.is_closed(self) -> Bool { @lists <= 0 and @string is none }
-
 // Follows the brackets and the strings through one line.
 fn Nesting.read(edit self, line: Line, contents: [u8]) -> Row {
   text = line.of(contents)
-  var at: Size = 0, bare: Size = 0
+  var at: Size = 0, bare: Size = 0, fewest_lists: Int? = none
   while at < text.size {
     byte = text[at]
+    may_close = byte == ']' or @string is not none
     if @string is some(quotes) {
       if text[at..].starts_with(quotes.marks) {
         @string = none
@@ -53,9 +55,15 @@ fn Nesting.read(edit self, line: Line, contents: [u8]) -> Row {
       if byte == ']' { @lists -= 1 }
       at += 1
     }
+
+    // Once it's closed, nothing opens it again but the rest of a table like `{ a = [], b = [`.
+    if may_close and @string is none and text.get(text.skip(at, blanks)) is not some(',' | '}') {
+      fewest_lists = min(fewest_lists else @lists, @lists)
+    }
   }
 
-  Row { line, bare, comment: at }
+  if @string is none { fewest_lists = min(fewest_lists else @lists, @lists) }
+  Row { line, bare, comment: at, fewest_lists }
 }
 
 const before_list_comment = ascii_set(",\"']")
@@ -94,8 +102,7 @@ fn can_nest(text: [u8]) -> Bool {
 // Whether a value's line leaves a list or a string open.
 pub fn is_open(text: [u8]) -> Bool {
   var nesting = Nesting {}
-  _ = nesting.read(line_at(text, 0), text)
-  can_nest(text) and not nesting.is_closed()
+  can_nest(text) and not nesting.read(line_at(text, 0), text).is_closed()
 }
 
 // Returns nothing unless `first` opens a list or a string that a later line closes. `reaches` is
@@ -103,7 +110,7 @@ pub fn is_open(text: [u8]) -> Bool {
 fn rows_until_closed(first: Line, contents: [u8], edit reaches: List<Reach>) -> List<Row> {
   if not can_nest(first.of(contents)) { return [] }
   var nesting = Nesting {}, row = nesting.read(first, contents)
-  if nesting.is_closed() or is_left_open(contents[first.text.start..]) { return [] }
+  if row.is_closed() or is_left_open(contents[first.text.start..]) { return [] }
   if reaches.get(reaches.partition_point(reach => reach.start < first.next)) is some(reach)
       and not reach.closes(nesting) {
     return []
@@ -113,7 +120,7 @@ fn rows_until_closed(first: Line, contents: [u8], edit reaches: List<Reach>) -> 
   while row.line.next < contents.size {
     row = nesting.read(line_at(contents, row.line.next), contents)
     rows.push(row)
-    if nesting.is_closed() { return rows }
+    if row.is_closed() { return rows }
   }
 
   reaches = reaches_of(rows[1..].map(each => each.line), contents)
@@ -141,10 +148,9 @@ fn reaches_of(ending: [Line], contents: [u8]) -> List<Reach> {
     var lists: [Int?; 3] = [none, none, none]
     for at, string in open_strings {
       var nesting = Nesting { string }
-      _ = nesting.read(line, contents)
-      later = reaches.last()?.most_lists(nesting.string)
-      most = if nesting.string is none { max(later else 0, 0) } else { later else continue }
-      lists[at] = most - nesting.lists
+      here = nesting.read(line, contents).fewest_lists.map(fewest => -fewest)
+      later = reaches.last()?.most_lists(nesting.string).map(most => most - nesting.lists)
+      lists[at] = [here, later].filter_map(most => most).max()
     }
 
     reaches.push(Reach { start: line.text.start, lists })
@@ -155,12 +161,18 @@ fn reaches_of(ending: [Line], contents: [u8]) -> List<Reach> {
 }
 
 // Whether `text` starts with a string that lacks its closing marks, since the next ones open
-// another setting's string. They do if they follow an = and the ones after them don't.
+// another setting's string. They do if they start a value, and the ones after them don't.
 fn is_left_open(text: [u8]) -> Bool {
   quotes = quotes_at(text) else return false
   (own, some(rest)) = text[3..].cut_bytes(quotes.marks) else return true
   (other, some(_)) = rest.cut_bytes(quotes.marks) else return false
-  own.trim_chars(blanks).ends_with("=") and not other.trim_chars(blanks).ends_with("=")
+  ends_at_value(own) and not ends_at_value(other)
+}
+
+// Whether `text` ends with a line that's just `name =`.
+fn ends_at_value(text: [u8]) -> Bool {
+  line = text.cut_last('\n').1 else return false
+  parse_setting(line, [], Span { start: 0, end: 0 }) is some(setting) and setting.text.is_empty()
 }
 
 // Returns the setting with the whole of its value. The comments before its last line are part of

@@ -1,69 +1,57 @@
 # Notes
 
-## Open questions about the spec
-- **Is a booking already over if it's both saved and past its END during downtime?** It's taken to
-  be, since the watcher first sees it after END. So its line stays and is reported, where one that
-  the watcher had seen is removed and logged as missed.
-
 ## Rules that must always hold
+The limits in [README.md](README.md#limits) have the known cases in which the program falls short.
+
 1. When an override expires, the line gets the newest override still in force, or else the
-   permanent value.
-2. An expiry never undoes a later permanent edit, even one that's saved at that very moment.
-3. After downtime, the file goes straight to the right value. An expired one is never written.
-4. An override isn't ended early, and nothing else in the file changes.
-5. The value underneath isn't forgotten in a save, a rename, a crash or a power cut.
-6. Each expiry is in the shift log, once.
-7. A booked value is never written before its START, once its END has come, or after it's cancelled.
-8. A booking starts once at most, and is never lost in silence, even in a crash. The permanent value
-   and the overrides under it are kept.
-9. A start never undoes an edit that's saved at that very moment or later.
-10. `then` never ends an override or a booking, or moves its times.
-11. A setting that has never had a `then` behaves as it would if there were no such word.
-12. A value comes back whole or not at all, and the watcher never changes just part of one.
-13. Editing one setting's value never changes what another goes back to.
-14. A booking with a dated START and an END like `22:00` never runs after the first such time that
-    follows its START.
+   permanent value. It goes straight there even after downtime, so an expired value is never written.
+2. An expiry never undoes a later permanent edit, and a booking's start never undoes any later edit.
+   That includes an edit that's saved at that very moment.
+3. An override isn't ended early, and nothing else in the file changes.
+4. The permanent value and the overrides underneath aren't forgotten in a save, a rename, a
+   booking's start, a crash or a power cut.
+5. Each expiry is in the shift log, once.
+6. A booked value is never written before its START, once its END has come, or after it's cancelled.
+   With a dated START, an END like `22:00` is the first such time that follows it.
+7. A booking starts once at most, and is never lost in silence, even in a crash.
+8. `then` never ends an override or a booking, or moves its times.
+9. A value comes back whole or not at all, and the watcher never changes just part of one.
+10. Editing one setting's value never changes what another goes back to.
 
 ## Other rules
+These are the ones that neither SPEC.md nor README.md gives.
+
 Lines
-- Settings are `name = value` lines, with optional `[sections]` and with `#` or `;` comments.
 - A `#` or `;` inside a heading's brackets is part of its name. Any after them starts a comment.
-- The word `expires`, `expire` or `expiry` anywhere in a line's comment marks it as temporary,
-  unless it's denied and has no time, as in `no expiry`, `never expires` or `expires never`. So a
-  new line with `# sessions expire in 1h` is removed an hour later. An edit with `# cache expiry` is
-  reported, and a later override goes back to the value before it.
-- The same value with a new expiry extends or shortens the override. Only another value stacks.
-- If the value underneath was never seen, as in a file that arrives with an override in it, nothing
-  is guessed. The line stays, and is reported.
+- The expiry words are `expires`, `expire` and `expiry`. One that's denied and has no time, as in
+  `no expiry`, `never expires` or `expires never`, leaves its line permanent. An edit with
+  `# cache expiry` is reported, and a later override goes back to the value before it.
 - A `#` or `;` is part of the value if it's in a quoted value or a list's string, or if it touches
   the value, as in `mon;tue`, and the line's expiry doesn't follow it.
 - A line whose expiry can't be read, or whose name is repeated in its section or in TOML's repeated
   `[[tables]]`, is left alone and reported. Its permanent value and overrides are kept until it's
   mended. A date with no time can't be read.
-- The same goes for a line like `t = 24 // expires 22:00`. Its comment, if any, has no expiry word,
+- A line counts as being like `t = 24 // expires 22:00` if its comment, if any, has no expiry word,
   and its value has one outside quotes, after a blank, `//` or `(`, and before blanks, a colon or
   both and then a digit, `in` or `now`. Any of `at`, `on`, `tomorrow` and a weekday may stand before
   the digit. The blank after `=` doesn't count, `-expires` is permanent, and a quote mark that
-  follows a letter, a digit or a backslash opens no quotes. Quoting the value or adding
-  `# no expiry` makes it permanent.
-- The same goes for a setting with no expiry, straight under a comment line that starts with an
-  expiry word, even if its value is unchanged or an expiry has just put that back. Deleting the
-  comment makes it permanent, and so does adding `# no expiry`, though the comment is then still
-  reported.
-- If an older lapse took such a line for permanent, it's reported too, but the value under it is
-  unknown.
+  follows a letter, a digit or a backslash opens no quotes.
+- An expiry counts as being on the line above if that's a comment line that starts with an expiry
+  word, even if the setting's value is unchanged or an expiry has just put that back. Adding
+  `# no expiry` to the setting makes it permanent, though the comment is then still reported.
+- If an older lapse took either kind of line for permanent, it's reported too, but the value under
+  it is unknown.
 - An expiry comment that isn't on a `name = value` line does nothing, and is reported.
 - A file may be in any encoding that extends ASCII.
 - A value comes back with the comment that it had. An override comes back with its expiry as a date.
 - Removing a line is a permanent edit, unless it's back within a minute, or comes back with the same
-  override while that's in force. A line that's moved to another existing file counts as added
-  there.
+  override while that's in force.
 - An override whose text is unchanged follows its line to a new section, or within a minute to a new
   name. If another line takes its old name in that save, the value underneath is unknown.
 - It's unknown too if a save adds an override and refills an emptied file, or drops a line that
   wasn't due to go, even a mistyped one.
-- Sections that trade names go by their names. A line that's removed during its override, and added
-  to another section with the same text, is taken to have moved.
+- A line that's removed during its override, and added to another section with the same text, is
+  taken to have moved.
 
 Values on several lines
 - The list or the string has to start the value, or be inside `{ }` that do. Brackets in quotes and
@@ -77,8 +65,6 @@ Values on several lines
 - An expiry comment is reported even inside a string with three quote marks, and so is one like
   `// expires 22:00` outside quotes. Adding `# no expiry` after the value makes both permanent.
 - A booking among a value's lines can't be read. Inside a string, it's only text.
-- An override has to replace all of the value's lines. Any that it leaves are still there when the
-  whole value comes back.
 - `then` keeps the comment after the value's last line. The others go with the old value.
 - An older lapse only remembered a value's first line. So what it has under an override is unknown
   if it leaves a list or a string open, or ends in a backslash and isn't a folder like `C:\logs\`.
@@ -103,8 +89,8 @@ Times
   Saving the same expiry again doesn't restart it.
 - `tomorrow 06:00` is on the calendar day after that save, even one just after midnight. `fri 22:00`
   is the next one, which may be that same day. `at` may stand before the time of day.
-- `24 # expires 22:00` that's saved again after it was unwound is a new override, as an editor's old
-  copy is, and the log says so. One whose expiry has a date is unwound again at once.
+- An override whose expiry has a date, and that's saved again after it was unwound, is unwound again
+  at once.
 - In a file with no bookings, an edit that comes after an expiry, but before the watcher has seen
   its own write, is read as if it came before. That takes a few milliseconds, or lasts as long as a
   crash does. So shortening an override that has just been restored stacks a new one on it.
@@ -113,9 +99,10 @@ Times
 
 Bookings
 - A booking's times count from the save in which it's first seen, and a START that's past counts as
-  that save's time. But an END like `22:00` or `mon 06:00` is the next one after START as written.
-- A booking that's already over when it's first seen isn't logged as booked, missed or cancelled.
-  It's reported until its line is deleted or its times are changed.
+  that save's time.
+- A booking is already over if its END has come when it's first seen, even if it was saved in good
+  time during downtime. It isn't logged as booked, missed or cancelled. It's reported until its line
+  is deleted or its times are changed.
 - It's the same booking while its name and the words of its times stay the same, even in another
   section. Otherwise the log has one cancelled and another made. Deleting it, commenting it out or
   making it unreadable cancels it at once, and if it's put back, its times count afresh.
@@ -149,10 +136,10 @@ Files
   report, as on a network disk, are found within 30 s.
 - A file that's open for writing isn't read or changed until it's closed. Linux only tells that to
   root or the file's owner. For anyone else, a file is read once it has been still for a second.
-- A file that starts with UTF-16's byte order mark is never changed. It's reported if it has an
-  expiry word anywhere, a booking, or remembered overrides or bookings. What's remembered of it is
-  kept until it can be read again, and that save is taken as one after downtime. So an edit that's
-  only saved as UTF-16 isn't seen, even a permanent one.
+- A file is UTF-16 if it starts with that byte order mark. An expiry word anywhere in it gets it
+  reported, and so does a remembered booking. What's remembered of it is kept until it can be read
+  again, and that save is taken as one after downtime. So an edit that's only saved as UTF-16 isn't
+  seen, even a permanent one.
 - Hidden files and folders are ignored, and symbolic links aren't followed.
 - A file is replaced whole and keeps its permissions, so its other hard links keep the old contents.
   It has to be on the same mount as the watched folder.
@@ -172,7 +159,6 @@ Files
 - A file that's renamed and edited permanently during downtime is taken for a new one, if its inode
   and its overrides don't show otherwise. The edit stands, but the old file is reported as missing,
   and the end of its overrides isn't logged.
-- A draft with a watched name is a settings file, and has its own values if it was never deleted.
 - A file that comes under a name that the watcher has missed for over a minute is taken for the old
   one, come back. But if it's then renamed over another, it counts as a draft with a fresh name
   would, unless its inode shows that it's the old file and it came back with no new override. Until

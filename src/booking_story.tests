@@ -6,8 +6,8 @@ import server/scenarios {
 }
 import ./encodings { utf16 }
 import ./site {
-  at, entries, expect_values, logged, once, rename, save, status, text, usual, value, with_site,
-  with_watcher,
+  at, entries, expect_values, log, logged, once, rename, save, save_and_run, status, status_text,
+  text, usual, value, warnings, with_site, with_watcher,
 }
 
 const booking = "# book 18:00 to 22:00: temp = 24 # board meeting\n"
@@ -435,5 +435,37 @@ test "a booking that's made and over during downtime is left alone and reported"
     at("22:00")
     for _ in 0..2 { expect once() == 1 and text() == usual + booking }
     expect entries() == ["the booking for 18:00 to 22:00 does nothing, since it is already over"]
+  })
+}
+
+test "the log says if a late booking goes under a later override, or joins one" with scenarios {
+  with_site(() => {
+    bookings = "# book 18:00 to 22:00: temp = 24\n# book 18:00 to 22:00: fan = 2\n"
+    save_and_run("temp = 21\nfan = 1\n", "a.conf")
+    save_and_run("temp = 24 # expires 20:00\nfan = 1\n{bookings}", "a.conf")
+    at("19:00")
+    save_and_run("temp = 24 # expires 20:00\nfan = 3 # expires 20:00\n{bookings}", "a.conf")
+    expect text("a.conf") == "temp = 24 # expires 2027-01-08 22:00\nfan = 3 # expires 20:00\n"
+    expect log().last_items(2) == [
+      "a.conf: fan: booking started, under a later override: 2 from 2027-01-08 18:00 until 2027-01-08 22:00",
+      "a.conf: temp: booking started, and joined an override of the same value: 24 from 2027-01-08 18:00 until 2027-01-08 22:00",
+    ]
+  })
+}
+
+test "a file with an override and a booking keeps both as UTF-16, and gets one warning"
+    with scenarios {
+  with_site(() => {
+    save_and_run("temp = 21\n", "a.conf")
+    save_and_run("temp = 23 # expires 23:00\n# book 18:00 to 22:00: temp = 24\n", "a.conf")
+    write_file("site/a.conf", utf16("temp = 21\n"))
+    expect once() == 1 and status() == 1
+    expect status_text().lines()[..3] == [
+      "a.conf: temp = 23 until 2027-01-08 23:00",
+      "  over 21",
+      "a.conf: temp: booked: 24 from 2027-01-08 18:00 until 2027-01-08 22:00",
+    ]
+    expect warnings()
+      == ["a.conf: is UTF-16, so nothing in it will be started or unwound. Save it as UTF-8"]
   })
 }

@@ -121,6 +121,26 @@ test "a waiting booking whose END was counted from its save doesn't run after it
   })
 }
 
+test "a file that an older lapse saw replaced has its overrides again under another name"
+    with scenarios {
+  // On 2027-01-08 it saw b.conf take the name of a.conf, which had 24 over 21 until 22:00.
+  state = [
+    "g4QAd37+5WBkRmEuY29uZoULb0d1EYLenVfDwIhFhRkF9Vntgtucq+0EYEp0ZW1wID0gMTkKgyw3s2hn/GBgYGDg",
+    "hAUHVkV33vz6CeAeIJVnLotkBgrA8ERRYS5jb25mIChyZXBsYWNlZCmFC29HdRGC3p1Xw8CIRYUZBfVZ7YLbnKvt",
+    "BGBYGnRlbXAgPSAyNCAjIGV4cGlyZXMgMjI6MDAKgyw3s2hn/GBgYGKC3zAR8ER0ZW1wQIKuAcdKg212BKkGs+DB",
+    "/AGClJHY80IyMUIyMaEGVAzxK5SR+pt78djz4FgdMjQgIyBleHBpcmVzIDIwMjctMDEtMDggMjI6MDBCMjQeANjH",
+    "E5ZkBkUyMjowMFIyNCAjIGV4cGlyZXMgMjI6MDDATE7ghAUHVkV33vz6DOAeoHN3LotkBhgawB2gYA==",
+  ]
+
+  with_ledger(state, "temp = 19\n", () => {
+    move_clock(24h * -52 + 1h)
+    write_file("site/c.conf", "temp = 24 # expires 22:00\n")
+    expect once() == 0 and logged("c.conf: came from a.conf (replaced), with its overrides") == 1
+    move_clock(12h)
+    expect once() == 0 and read_file("site/c.conf") == "temp = 21\n" and text() == "temp = 19\n"
+  })
+}
+
 test "which remembered texts may be a value's first line" {
   for text in ["[ # see [a]", `["a ]",`, "\{ a = [", "'''a", `a\`, `C:\a, \`, `\`] {
     expect may_be_first_line(text)

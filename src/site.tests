@@ -42,7 +42,18 @@ pub fn once() -> Int { run_command("once site").exit_code }
 pub fn text(name: Str = "hvac.conf") -> Text { read_file("site/{name}") else "" }
 pub fn logged(words: Str) -> Int { text("shift.log").count(words) }
 
-// The shift log's entries, without their times and the setting's name.
+// Saves a file, and has `once` see it and find nothing wrong.
+pub fn save_and_run(text: Str, name: Str = "hvac.conf") {
+  save(text, name)
+  expect once() == 0
+}
+
+// The shift log's entries, without their times.
+pub fn log() -> List<Text> {
+  text("shift.log").lines().map(line => copy line.slice(21, line.size) else "")
+}
+
+// The same, without the setting's name either.
 pub fn entries() -> List<Text> {
   text("shift.log").lines().map(line => copy line.cut_text("temp: ").1 else line)
 }
@@ -69,4 +80,11 @@ pub fn expect_values(changes: [(Int, Int)]) {
 pub fn status() -> Int {
   wait(3s)
   run_command("status site").exit_code
+}
+
+pub fn status_text() -> Text { run_command("status site").stdout }
+
+// What `status` says needs attention, in order.
+pub fn warnings() -> List<Text> {
+  status_text().lines().filter_map(line => line.strip_prefix("ATTENTION ").map(rest => copy rest))
 }

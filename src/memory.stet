@@ -62,54 +62,10 @@ pub fn Memory.new() -> Memory { Memory {} }
 
 pub fn Memory.holds(self, contents: [u8]) -> Bool { @contents is some(seen) and seen == contents }
 
-// Whether this very line was the override on top.
-pub fn Memory.shows(self, setting: Setting) -> Bool {
-  @entries.get(setting.key) is some(entry) and entry.stack.overrides.last()?.text == setting.text
-}
-
-// Whether a save has an override that's more than the one on top with another end or comment.
-pub fn Memory.lacks_override_in(self, contents: [u8]) -> Bool {
-  lines.parse(contents).settings.any(setting => {
-    not setting.is_permanent()
-      and @entries.get(setting.key)?.stack.overrides.last()?.value != setting.value
-  })
-}
-
 pub fn Memory.has_overrides(self) -> Bool {
   @entries.any(
     (_, entry) => entry.state is not :removed(_) and not entry.stack.overrides.is_empty()
   )
-}
-
-// Whether nothing has been learned of the file, since it has been empty or hasn't been read.
-pub fn Memory.is_blank(self) -> Bool { (@contents else []).is_empty() and @entries.is_empty() }
-
-// Whether this file is better taken for a save of the one that it's been renamed over. It is if it
-// came with an override already in it, and knows nothing that the other doesn't.
-pub fn Memory.is_draft_of(self, replaced: Memory) -> Bool {
-  earlier = by_key(lines.parse(replaced.contents else []).settings)
-  var knows_less = false
-  for key, entry in @entries {
-    if entry.state is :removed(_) { continue }
-    own = entry.stack
-    other = if earlier.get(key) is some(settings) {
-      replaced.stack_of(key, settings)
-    } else {
-      Stack.new(:absent)
-    }
-
-    // A `then` that's still on its line is no reason to say no, since the save would repeat it.
-    if own.has_own_then(other) { return false }
-
-    // Every line looks added in a draft that was first seen empty.
-    if own.first_base() is :unknown or (own.first_base() is :absent and earlier.has(key)) {
-      knows_less = true
-    } else if not other.has_all_under(own) {
-      return false
-    }
-  }
-
-  knows_less
 }
 
 // Whether `wake` is no later than the end of any override that's in force, or than any START or END
@@ -399,7 +355,7 @@ spec fn Memory.leads_to(
 // The lines that have each key, in one save.
 pub type Save = Map<Key, List<Setting>>
 
-fn by_key(settings: [Setting]) -> Save {
+pub fn by_key(settings: [Setting]) -> Save {
   claim if settings.is_empty() { result.is_empty() }
   claim every setting in settings { result.has(setting.key) }
   claim every key, group in result {
@@ -412,7 +368,7 @@ fn by_key(settings: [Setting]) -> Save {
 fn names_of(settings: [Setting]) -> Set<List<u8>> { Set.of(settings.map(each => each.key.name)) }
 
 // `earlier` are the setting's lines in the last save.
-fn Memory.stack_of(self, key: Key, earlier: [Setting]) -> Stack {
+pub fn Memory.stack_of(self, key: Key, earlier: [Setting]) -> Stack {
   if @entries.get(key) is some(entry) { return entry.stack }
 
   // A line with an expiry only lacks an entry if an older lapse didn't read it as having one.

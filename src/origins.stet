@@ -3,6 +3,7 @@
 // Neither names nor inodes are enough. A rename keeps the inode and changes the name, most editors
 // do the opposite at every save, and the inode that one save frees is often taken by the next.
 import ./bookings
+import ./drafts
 import ./ledger { Tracked }
 import ./lines { Request, Setting }
 import ./memory { Memory }
@@ -32,7 +33,7 @@ pub fn find(
   moves: [Move],
   now: Moment,
 ) -> Origins {
-  var origins = by_identity(known, sightings), drafts = Set<Text>()
+  var origins = by_identity(known, sightings), used_drafts = Set<Text>()
   var renamed_over = Set<Text>(), as_new = Map<Text, Memory>()
 
   // A file that was saved since the last look has a new identity, but its renames may be known.
@@ -62,9 +63,9 @@ pub fn find(
       if known.get(path) is some(replaced) and not moved.has(path) {
         is_over = is_recent(replaced, now)
         brought = if is_over { known[origin].as_draft() } else { known[origin].memory }
-        if is_draft(brought, sighting, replaced.memory) {
+        if drafts.is_save_of(replaced.memory, brought, sighting.contents) {
           if not is_over { as_new[path] = known[origin].as_draft() }
-          drafts.add(origin)
+          used_drafts.add(origin)
           origins[path] = path
         } else if is_over {
           renamed_over.add(path)
@@ -87,14 +88,7 @@ pub fn find(
     }
   }
 
-  Origins { by_path: origins, drafts, renamed_over, as_new }
-}
-
-// Whether a file that has been given another's name is a save of that one. `brought` is what was
-// remembered of it before.
-fn is_draft(brought: Memory, sighting: Sighting, replaced: Memory) -> Bool {
-  is_unchanged = sighting.contents is some(contents) and brought.holds(contents)
-  (brought.is_blank() and not is_unchanged) or brought.is_draft_of(replaced)
+  Origins { by_path: origins, drafts: used_drafts, renamed_over, as_new }
 }
 
 // Whether a file has come under the name of `earlier` long after that went, and hasn't been read
@@ -106,7 +100,8 @@ fn may_be_new_draft(earlier: Tracked, sighting: Sighting, now: Moment) -> Bool {
 
   if earlier.identity == sighting.identity { return false }
   contents = sighting.contents else return true
-  not earlier.identity.is_same_file(sighting.identity) or earlier.memory.lacks_override_in(contents)
+  not earlier.identity.is_same_file(sighting.identity)
+    or drafts.has_new_override(contents, earlier.memory)
 }
 
 fn by_identity(known: Map<Text, Tracked>, sightings: [Sighting]) -> Map<Text, Text> {
@@ -205,7 +200,7 @@ fn by_contents(
     if known[path].memory.holds(contents) { return true }
     earlier = gone.get(path) else return false
     differs_only_by_overrides(earlier.settings, settings)
-      or overrides.any(line => known[path].memory.shows(line))
+      or overrides.any(line => shows(known[path].memory, line))
   })
 
   // Bookings only decide if overrides don't, since a tie would cost the values underneath.
@@ -227,6 +222,11 @@ fn by_contents(
 
   first = try candidates.first()
   if candidates.all(path => known[path].memory == known[first].memory) { first } else { none }
+}
+
+// Whether this very line was the override on top.
+fn shows(earlier: Memory, line: Setting) -> Bool {
+  earlier.entries.get(line.key)?.stack.overrides.last()?.text == line.text
 }
 
 fn differs_only_by_overrides(earlier: [Setting], later: [Setting]) -> Bool {

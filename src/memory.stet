@@ -4,12 +4,9 @@ import zone { Zone }
 import ./bookings { Diary, Notice, NoticeKind, Version }
 import ./expiry { Expiry }
 import ./lines { Key, Misplaced, Setting, Span, Splice }
+import ./new_lines { Comparison }
 import ./older
 import ./stack { Base, Outcome, Override, Permanent, Stack, Then }
-
-// A line that's gone for less than this is taken to have been cut and pasted, or caught in the
-// middle of a save. After that, its removal is a permanent edit.
-const removal_grace = 1m
 
 // A setting that's simply permanent has no entry, since `contents` has all that's known of it.
 pub type Memory {
@@ -138,7 +135,13 @@ spec fn keeps(was: Stack, stack: Stack, now: Moment) -> Bool {
 }
 
 // Whether the entry has what was known of its setting, from an entry or else from its lines.
-spec fn follows(entry: Entry, was: Entry?, earlier: [Setting], then: [u8]?, now: Moment) -> Bool {
+pub spec fn follows(
+  entry: Entry,
+  was: Entry?,
+  earlier: [Setting],
+  then: [u8]?,
+  now: Moment,
+) -> Bool {
   if was is some(known) {
     return is_based(entry.stack.base, known.stack.base, then)
       and keeps(known.stack, entry.stack, now)
@@ -229,23 +232,10 @@ pub fn Memory.see(edit self, contents: [u8], times: Times) -> News {
   parsed = lines.parse(contents)
   before = by_key(previous.settings)
   after = by_key(parsed.settings)
-  absent =
-    Absentees.new(@absent_entries(before, after, previous.lookalikes, times.saved), times.saved)
+  comparison = Comparison.new(self, previous, before, parsed, after, times)
 
   prove if @contents is none { before.is_empty() }
-  prove if @contents is none and @entries.is_empty() { absent.entries.is_empty() }
-
-  // A new line that comes as another goes may be that one under a new name. That doesn't matter if
-  // the other was due to go, since nothing was under it either.
-  is_line_lost = not Set.of(parsed.others).has_all(Set.of(previous.others))
-    or before.any((key, earlier) => {
-      not after.has(key) and @stack_of(key, earlier).due(times.now) is not :remove
-    })
-
-  displaced = @displaced_overrides(before, after)
-
-  // Nor is a line new if it has come out of another's value.
-  freed = names_of(previous.lookalikes).difference(names_of(parsed.lookalikes))
+  prove if @contents is none and @entries.is_empty() { comparison.absent.entries.is_empty() }
 
   var events = List<Event>(), entries = Map<Key, Entry>(), continued = Set<Key>()
   for key, settings in after {
@@ -254,20 +244,20 @@ pub fn Memory.see(edit self, contents: [u8], times: Times) -> News {
       _rest.has(done) or @leads_to(done, entries.get(done), before, after, times)
     }
 
-    is_added = @contents is not none
-      and not is_line_lost
-      and not displaced.has(settings[0].text)
-      and not freed.has(key.name)
-    var stack = Stack.new(if is_added { :absent } else { :unknown })
-    if before.get(key) is some(earlier) {
-      stack = @stack_of(key, earlier)
-    } else if absent.origin_of(settings[0], times.saved) is some(origin) {
-      stack = absent.entries[origin].stack
-      continued.add(origin)
-      kind: EventKind = if origin == key { :returned } else { :renamed(origin) }
-      if not stack.overrides.is_empty() { events.push(Event { key, kind, after: stack }) }
-    } else if @entries.has(key) and (@contents else []).is_empty() {
-      stack = Stack.new(:unknown)  // An empty file may have been a failed save, and not a removal.
+    var stack = if before.get(key) is some(earlier) {
+      @stack_of(key, earlier)
+    } else {
+      match comparison.source_of(settings[0]) {
+        :added => Stack.new(:absent)
+        :unknown => Stack.new(:unknown)
+        :continued(origin) => {
+          kept = comparison.absent.entries[origin].stack
+          continued.add(origin)
+          kind: EventKind = if origin == key { :returned } else { :renamed(origin) }
+          if not kept.overrides.is_empty() { events.push(Event { key, kind, after: kept }) }
+          kept
+        }
+      }
     }
 
     (state, outcome) = see_lines(edit stack, settings, times)
@@ -286,7 +276,7 @@ pub fn Memory.see(edit self, contents: [u8], times: Times) -> News {
     }
   }
 
-  for key, entry in absent.entries {
+  for key, entry in comparison.absent.entries {
     invariant every done: Key { @leads_to(done, entries.get(done), before, after, times) }
 
     if after.has(key) or continued.has(key) { continue }
@@ -365,8 +355,6 @@ pub fn by_key(settings: [Setting]) -> Save {
   settings.group_by(setting => setting.key)
 }
 
-fn names_of(settings: [Setting]) -> Set<List<u8>> { Set.of(settings.map(each => each.key.name)) }
-
 // `earlier` are the setting's lines in the last save.
 pub fn Memory.stack_of(self, key: Key, earlier: [Setting]) -> Stack {
   if @entries.get(key) is some(entry) { return entry.stack }
@@ -377,61 +365,6 @@ pub fn Memory.stack_of(self, key: Key, earlier: [Setting]) -> Stack {
   )
 }
 
-// Returns the settings that this save removes, and those removed earlier that could still return.
-// That includes an override that's inside another's value, among the last save's `lookalikes`.
-fn Memory.absent_entries(
-  self,
-  before: Save,
-  after: Save,
-  lookalikes: [Setting],
-  saved: Moment,
-) -> Map<Key, Entry> {
-  claim every key, entry in result {
-    entry.state is :removed(_)
-      and if before.get(key) is some(earlier) {
-        every now: Moment { follows(entry, @entries.get(key), earlier, none, now) }
-      } else {
-        @entries.get(key) == entry
-      }
-  }
-
-  var absent = Map<Key, Entry>()
-  taken_in = Set.of(lookalikes.map(each => (each.key.name, each.text)))
-  for key, entry in @entries {
-    if entry.state is not :removed(_) { continue }
-    is_taken_in =
-      entry.stack.overrides.last() is some(shown) and taken_in.has((key.name, shown.text))
-    if entry.is_just_removed(saved) or entry.is_overridden(saved) or is_taken_in {
-      absent[key] = entry
-    }
-  }
-
-  for key, earlier in before {
-    if not after.has(key) {
-      absent[key] = Entry { stack: @stack_of(key, earlier), state: :removed(saved) }
-    }
-  }
-
-  absent
-}
-
-// Returns the texts of the overrides whose names this save gives to other lines, as it does if the
-// sections are renumbered. A new line with one of those texts may be an old one that has moved.
-fn Memory.displaced_overrides(self, before: Save, after: Save) -> Set<List<u8>> {
-  var texts = Set<List<u8>>()
-  for key, entry in @entries {
-    if entry.stack.base is :absent { continue }
-    later = after.get(key) else continue
-    for line in (before.get(key) else continue) {
-      if not line.is_permanent() and later.all(each => each.text != line.text) {
-        texts.add(line.text)
-      }
-    }
-  }
-
-  texts
-}
-
 // Whether the setting is only reported for a comment above it, and has its permanent value.
 pub fn Entry.is_only_under_comment(self, settings: [Setting]) -> Bool {
   @state is :expiry_above
@@ -439,52 +372,8 @@ pub fn Entry.is_only_under_comment(self, settings: [Setting]) -> Bool {
     and settings.all(setting => @stack.base == :line(permanent_of(setting)))
 }
 
-fn Entry.is_just_removed(self, saved: Moment) -> Bool {
-  @state is :removed(at) and saved - at < removal_grace
-}
-
 pub fn Entry.is_overridden(self, now: Moment) -> Bool {
   @stack.overrides.last() is some(shown) and shown.is_in_force(now)
-}
-
-// The absent settings by the text of their override, with their name or with their section. A
-// rename changes one of the two.
-data Absentees {
-  entries: Map<Key, Entry>,
-  by_name: Map<(List<u8>, List<u8>), List<Key>> = Map(),
-  by_section: Map<(List<u8>, List<u8>), List<Key>> = Map(),
-}
-
-fn Absentees.new(take entries: Map<Key, Entry>, saved: Moment) -> Absentees {
-  claim identical(result.entries, entries)
-
-  var absent = Absentees { entries: Map() }
-  for key, entry in entries {
-    shown = entry.stack.overrides.last() else continue
-    absent.by_name.get_or_insert((shown.text, key.name), []).push(key)
-
-    // Many settings have the same override, so a later line with another name is another setting.
-    if entry.is_just_removed(saved) {
-      absent.by_section.get_or_insert((shown.text, key.section), []).push(key)
-    }
-  }
-
-  absent.entries = entries
-  absent
-}
-
-// Finds the absent setting that a new line continues. That's one that was only just removed, or
-// else the only one with the very same override, whose name or section may have been changed.
-fn Absentees.origin_of(self, setting: Setting, saved: Moment) -> Key? {
-  key = setting.key
-  if @entries.get(key) is some(entry)
-      and (entry.is_just_removed(saved) or entry.stack.overrides.last()?.text == setting.text) {
-    return key
-  }
-
-  if @by_name.get((setting.text, key.name)) is some([only]) { return only }
-  if @by_section.get((setting.text, key.section)) is some([only]) { return only }
-  none
 }
 
 fn permanent_of(setting: Setting) -> Permanent {

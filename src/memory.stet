@@ -88,7 +88,7 @@ pub fn Memory.next_expiry(self, after: Moment) -> Moment? {
 pub fn Memory.reread(edit self, times: Times) -> News {
   if @edition == lines.edition { return News {} }
   contents = copy @contents else return News {}
-  if @edition < 4 {
+  if older.needs_carrying_over(@edition) {
     keys = older.new_keys(contents, lines.parse(contents).settings, @entries)
     @entries = older.carry_over(@entries, keys)
     @diary.carry_over(keys, times.local)

@@ -1,7 +1,12 @@
-// Carries over what was remembered before edition 4 of the lines. A value was one line then. Any
-// line that started with a bracket was a heading, and its name ended at the first comment mark.
+// Carries over what was remembered by a lapse that read values and headings differently.
 import ./lines { Key, Setting }
 import ./memory { Entry, Save }
+
+// Before this edition of the lines, a value was one line. Any line that started with a bracket was
+// a heading, and its name ended at the first comment mark.
+const first_edition_with_long_values = 4
+
+pub fn needs_carrying_over(edition: Int) -> Bool { edition < first_edition_with_long_values }
 
 // Maps the key that each setting had to the one that it has now. If several shared a key, it goes
 // to the one that shows its override.

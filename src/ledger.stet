@@ -6,7 +6,7 @@ import io
 import zone { Zone }
 import ./bookings { Notice }
 import ./memory { Memory, News, Times }
-import ./origins { Move, Origins }
+import ./origins { Arrival, Move }
 import ./own_files { Damaged }
 import ./scan { Encoding, Identity, Sighting }
 import ./swap { Note }
@@ -28,6 +28,15 @@ pub data Tracked {
 
 // What a file brings with it, if it's renamed over another.
 pub fn Tracked.as_draft(self) -> read Memory { @as_new else @memory }
+
+// Returns what's remembered of the file that continues this one.
+fn Tracked.after_arrival(self, arrival: Arrival, identity: Identity) -> Tracked {
+  match arrival {
+    :plain => Tracked { ..self, identity, presence: :here }
+    :over_another => Tracked { identity, memory: @as_draft() }
+    :under_old_name(as_new) => Tracked { ..self, identity, presence: :here, as_new }
+  }
+}
 
 pub data Ledger {
   files: Map<Text, Tracked> = Map(),
@@ -194,30 +203,20 @@ fn Ledger.follow_renames(
   now: Moment,
   local: Zone,
 ) -> List<Text> {
-  Origins { by_path: found, drafts, renamed_over, as_new } =
-    origins.find(@files, sightings, moves, now)
+  found = origins.find(@files, sightings, moves, now)
   var news = List<Text>(), files = Map<Text, Tracked>()
   for sighting in sightings {
     path = sighting.path
     origin = found.get(path) else continue
-    source = @files.get(origin) else panic("an origin is a file that's known")
-    file = if renamed_over.has(path) {
-      Tracked { identity: sighting.identity, memory: source.as_draft() }
-    } else {
-      Tracked {
-        ..source,
-        identity: sighting.identity,
-        presence: :here,
-        as_new: as_new.get(path) else source.as_new,
-      }
-    }
-
-    if origin != path and file.memory.has_overrides() {
-      news.push("{path}: came from {origin}, with its overrides")
+    source = @files.get(origin.path) else panic("an origin is a file that's known")
+    file = source.after_arrival(origin.arrival, sighting.identity)
+    if origin.path != path and file.memory.has_overrides() {
+      news.push("{path}: came from {origin.path}, with its overrides")
     }
 
     // The bookings of a copy are new ones, and so are those that were cancelled by a replacement.
-    if (origin != path and found.get(origin) == origin) or source.presence is :replaced {
+    is_copy = origin.path != path and found.get(origin.path)?.path == origin.path
+    if is_copy or source.presence is :replaced {
       for booking in file.memory.diary.waiting() {
         news.push("{path}: {wording.announce(Notice { booking, kind: :made }, local)}")
       }
@@ -226,10 +225,11 @@ fn Ledger.follow_renames(
     files[path] = file
   }
 
-  continued = Set.of(found.values())
+  continued = Set.of(found.map((_, origin) => origin.path))
+  drafts = Set.of(found.filter_map((_, origin) => origin.draft))
   for path, file in @files {
     if continued.has(path) or drafts.has(path) { continue }
-    if found.get(path) is some(successor) {
+    if found.get(path)?.path is some(successor) {
       current = files.get(path) else panic("each file with an origin has been added")
       lost = file.memory.diary.not_in(current.memory.diary)
       if file.memory.has_overrides() {

@@ -15,80 +15,117 @@ const rename_grace = 1m
 // A rename of a file or a folder that the system reported.
 pub data Move { from: Text, to: Text }
 
-pub data Origins {
-  // Maps each file's path to its path in `known`, and leaves out the files that are new. Two files
-  // have the same origin if one is a copy of the other.
-  by_path: Map<Text, Text>,
-  // The known files that have been renamed into place, and turned out to be saves of another.
-  drafts: Set<Text>,
-  // The paths of the other files that have been renamed over one.
-  renamed_over: Set<Text>,
-  // `Tracked.as_new`, for each file that has just been given a name that was long gone.
-  as_new: Map<Text, Memory>,
+// The known file that a file continues. Two files have the same one if one is a copy of the other.
+pub data Origin {
+  path: Text,
+  arrival: Arrival = :plain,
+  // The known file that has been renamed into place, if that turned out to be a save of this one.
+  draft: Text? = none,
 }
 
+// How a file came by its name, where that changes what's remembered of it.
+pub type Arrival =
+  | plain
+  | over_another                    // It replaced a file that was there, or had only just gone.
+  | under_old_name(as_new: Memory)  // The name was long gone, so it may yet prove to be a draft.
+
+// Maps each file's path to its origin, and leaves out the files that are new.
 pub fn find(
   known: Map<Text, Tracked>,
   sightings: [Sighting],
   moves: [Move],
   now: Moment,
-) -> Origins {
-  var origins = by_identity(known, sightings), used_drafts = Set<Text>()
-  var renamed_over = Set<Text>(), as_new = Map<Text, Memory>()
-
-  // A file that was saved since the last look has a new identity, but its renames may be known.
-  identified = Set.of(origins.values())
-  renamed = after_moves(known, moves, now)
-  for sighting in sightings {
-    origin = renamed.get(sighting.path) else continue
-    if not origins.has(sighting.path) and not identified.has(origin) {
-      origins[sighting.path] = origin
-    }
-  }
-
-  present = Set.of(origins.values() + sightings.map(sighting => sighting.path))
-  moved = Set.of(origins.values())
+) -> Map<Text, Origin> {
+  traced = by_identity_or_moves(known, sightings, moves, now)
+  present = Set.of(traced.values() + sightings.map(sighting => sighting.path))
   gone = just_gone(known, present, now)
+  evidence = Evidence { known, still_there: Set.of(traced.values()), traced, gone, now }
+
+  var origins = Map<Text, Origin>()
   for sighting in sightings {
-    path = sighting.path
-
-    // A file that has been UTF-16 ever since it came may turn out to be an exact copy of another.
-    is_unread = known.get(path) is some(file) and file.memory.contents is none
-    if is_unread
-        and (origins.get(path) else path) == path
-        and by_contents(known, gone, sighting, now) is some(origin)
-        and known[origin].memory.contents == sighting.contents {
-      origins[path] = origin
-    } else if origins.get(path) is some(origin) {
-      if known.get(path) is some(replaced) and not moved.has(path) {
-        is_over = is_recent(replaced, now)
-        brought = if is_over { known[origin].as_draft() } else { known[origin].memory }
-        if drafts.is_save_of(replaced.memory, brought, sighting.contents) {
-          if not is_over { as_new[path] = known[origin].as_draft() }
-          used_drafts.add(origin)
-          origins[path] = path
-        } else if is_over {
-          renamed_over.add(path)
-        }
-      }
-    } else if known.get(path) is some(file) and is_recent(file, now) {
-      origins[path] = path
-    } else if by_contents(known, gone, sighting, now) is some(origin)
-        and (gone.has(origin) or not known.has(path)) {
-      origins[path] = origin
-    } else if known.has(path) {
-      origins[path] = path
+    var origin = evidence.origin_of(sighting) else continue
+    if origin.path == sighting.path
+        and origin.arrival is :plain
+        and may_be_new_draft(known[origin.path], sighting, now) {
+      origin.arrival = :under_old_name(evidence.as_new(sighting))
     }
 
-    if origins.get(path) == path
-        and not as_new.has(path)
-        and may_be_new_draft(known[path], sighting, now) {
-      original = by_contents(known, gone, sighting, now)
-      as_new[path] = original.map(origin => known[origin].as_draft()) else Memory.new()
-    }
+    origins[sighting.path] = origin
   }
 
-  Origins { by_path: origins, drafts: used_drafts, renamed_over, as_new }
+  origins
+}
+
+// What one look at the folder shows of the files that were known before it.
+data Evidence {
+  known: read Map<Text, Tracked>,
+  traced: Map<Text, Text>,  // the known path of each file whose identity or renames give it
+  still_there: Set<Text>,   // those known paths
+  gone: Map<Text, Gone>,
+  now: Moment,
+}
+
+// Tries the surest signs first.
+fn Evidence.origin_of(self, sighting: Sighting) -> Origin? {
+  path = sighting.path
+  traced = @traced.get(path)
+  if traced is some(from) and from != path { return @after_rename(from, sighting) }
+
+  // Nothing is known of a file that has never been read, so its identity and its name say little.
+  if @original_of_unread(sighting) is some(original) { return Origin { path: original } }
+
+  // It's the very same file, or was saved by a rename, which keeps only the name.
+  if traced is not none or (@known.get(path) is some(file) and is_recent(file, @now)) {
+    return Origin { path }
+  }
+
+  // It's a copy, or was renamed and saved unseen. If its name is one that's long gone, only a file
+  // that has just gone is a better match.
+  if @by_contents(sighting) is some(original) and (@gone.has(original) or not @known.has(path)) {
+    return Origin { path: original }
+  }
+
+  // A file that's long gone has come back, or else this one is new.
+  if @known.has(path) { Origin { path } } else { none }
+}
+
+// Returns the origin of the file that was called `from`.
+fn Evidence.after_rename(self, from: Str, sighting: Sighting) -> Origin {
+  path = sighting.path
+
+  // It replaces nothing if the name was free, or if the file that had it has been renamed too.
+  replaced = @known.get(path) else return Origin { path: from }
+  if @still_there.has(path) { return Origin { path: from } }
+
+  file = @known[from]
+  if is_recent(replaced, @now) {
+    if drafts.is_save_of(replaced.memory, file.as_draft(), sighting.contents) {
+      return Origin { path, draft: from }
+    }
+
+    return Origin { path: from, arrival: :over_another }
+  }
+
+  // The name is long gone. This may be a save of that file, or a draft that's still on its way.
+  if drafts.is_save_of(replaced.memory, file.memory, sighting.contents) {
+    return Origin { path, arrival: :under_old_name(file.as_draft()), draft: from }
+  }
+
+  Origin { path: from }
+}
+
+// A file that has been UTF-16 ever since it came may turn out to be an exact copy of another.
+fn Evidence.original_of_unread(self, sighting: Sighting) -> Text? {
+  file = try @known.get(sighting.path)
+  if file.memory.contents is not none { return none }
+  original = try @by_contents(sighting)
+  if @known[original].memory.contents == sighting.contents { original } else { none }
+}
+
+// What would be remembered of a file, had its name never been used before.
+fn Evidence.as_new(self, sighting: Sighting) -> Memory {
+  original = @by_contents(sighting) else return Memory.new()
+  @known[original].as_draft()
 }
 
 // Whether a file has come under the name of `earlier` long after that went, and hasn't been read
@@ -102,6 +139,28 @@ fn may_be_new_draft(earlier: Tracked, sighting: Sighting, now: Moment) -> Bool {
   contents = sighting.contents else return true
   not earlier.identity.is_same_file(sighting.identity)
     or drafts.has_new_override(contents, earlier.memory)
+}
+
+// Maps each file's path to its path in `known`, where that doesn't have to be guessed.
+fn by_identity_or_moves(
+  known: Map<Text, Tracked>,
+  sightings: [Sighting],
+  moves: [Move],
+  now: Moment,
+) -> Map<Text, Text> {
+  var origins = by_identity(known, sightings)
+
+  // A file that was saved since the last look has a new identity, but its renames may be known.
+  identified = Set.of(origins.values())
+  renamed = after_moves(known, moves, now)
+  for sighting in sightings {
+    origin = renamed.get(sighting.path) else continue
+    if not origins.has(sighting.path) and not identified.has(origin) {
+      origins[sighting.path] = origin
+    }
+  }
+
+  origins
 }
 
 fn by_identity(known: Map<Text, Tracked>, sightings: [Sighting]) -> Map<Text, Text> {
@@ -176,12 +235,7 @@ fn just_gone(known: Map<Text, Tracked>, present: Set<Text>, now: Moment) -> Map<
 
 // Recognizes a copy, or a file that was both renamed and saved since the last look. Files for
 // different floors look much alike, so this gives up on a tie.
-fn by_contents(
-  known: Map<Text, Tracked>,
-  gone: Map<Text, Gone>,
-  sighting: Sighting,
-  now: Moment,
-) -> Text? {
+fn Evidence.by_contents(self, sighting: Sighting) -> Text? {
   contents = try sighting.contents
   parsed = lines.parse(contents)
   settings = parsed.settings
@@ -189,39 +243,39 @@ fn by_contents(
   overrides = settings.filter(setting => not setting.is_permanent())
   if overrides.is_empty()
       and booked.is_empty()
-      and not gone.any((_, file) => file.unwound == contents) {
+      and not @gone.any((_, file) => file.unwound == contents) {
     return none
   }
 
-  var candidates = known.keys().filter(path => {
+  var candidates = @known.keys().filter(path => {
     if path == sighting.path { return false }
-    if gone.get(path) is some(file) and file.unwound == contents { return true }
+    if @gone.get(path) is some(file) and file.unwound == contents { return true }
     if overrides.is_empty() { return false }
-    if known[path].memory.holds(contents) { return true }
-    earlier = gone.get(path) else return false
+    if @known[path].memory.holds(contents) { return true }
+    earlier = @gone.get(path) else return false
     differs_only_by_overrides(earlier.settings, settings)
-      or overrides.any(line => shows(known[path].memory, line))
+      or overrides.any(line => shows(@known[path].memory, line))
   })
 
   // Bookings only decide if overrides don't, since a tie would cost the values underneath.
   if candidates.is_empty() and not booked.is_empty() {
-    candidates = known.keys().filter(path => {
+    candidates = @known.keys().filter(path => {
       path != sighting.path
-        and (known[path].memory.holds(contents)
-          or (gone.get(path) is some(file) and file.booked.has_any(booked)))
+        and (@known[path].memory.holds(contents)
+          or (@gone.get(path) is some(file) and file.booked.has_any(booked)))
     })
   }
 
-  if candidates.any(path => gone.has(path)) {
-    candidates.retain(path => is_recent(known[path], now))
+  if candidates.any(path => @gone.has(path)) {
+    candidates.retain(path => is_recent(@known[path], @now))
   }
 
-  prefer(edit candidates, path => known[path].memory.holds(contents))
-  prefer(edit candidates, path => gone.has(path))
+  prefer(edit candidates, path => @known[path].memory.holds(contents))
+  prefer(edit candidates, path => @gone.has(path))
   prefer(edit candidates, path => file_name(path) == file_name(sighting.path))
 
   first = try candidates.first()
-  if candidates.all(path => known[path].memory == known[first].memory) { first } else { none }
+  if candidates.all(path => @known[path].memory == @known[first].memory) { first } else { none }
 }
 
 // Whether this very line was the override on top.

@@ -248,5 +248,5 @@ test "a reported rename only counts for a whole name, and for a file that isn't 
   _ = book.see([file("a.conf", 1, 1), file("b.conf", 2, 2)], [], Moment.epoch(), Zone.new_utc())
   saved = [file("a.conf", 1, 1), file("b.conf", 3, 3)]
   found = find(book.files, saved, [Move { from: "a.conf", to: "b.conf" }], Moment.epoch())
-  expect found.by_path.get("b.conf") == "b.conf"
+  expect found.get("b.conf")?.path == "b.conf"
 }

@@ -18,7 +18,10 @@ fn Desk.save(edit self, text: Str) {
 }
 
 fn Desk.note(edit self, news: News) {
-  @news.append(wording.tell(news, Zone.new_utc()).map(each => each.replace("2027-01-08 ", "")))
+  @news.append(
+    wording.tell("a.conf", news, Zone.new_utc())
+      .map(each => each.trim_prefix("a.conf: ").replace("2027-01-08 ", ""))
+  )
 }
 
 // Makes one write, if one is due, and returns the file without its dates.

@@ -5,38 +5,12 @@ import bytes { Bytes }
 import io
 import zone { Zone }
 import ./bookings { Notice }
-import ./memory { Memory, News, Times }
-import ./origins { Arrival, Move }
+import ./origins { Move }
 import ./own_files { Damaged }
-import ./scan { Encoding, Identity, Sighting }
+import ./scan { Sighting }
 import ./swap { Note }
+import ./tracked { Tracked }
 import ./wording
-
-// A file that is gone stays in the ledger, since it may come back.
-pub type Presence = here | missing(since: Moment) | replaced
-
-pub data Tracked {
-  identity: Identity,
-  memory: Memory,
-  presence: Presence = :here,
-  encoding: Encoding = :other,  // While it's UTF-16, `memory` is of the last save that wasn't.
-  // A file that comes under a name that's long gone may be the old one, or a new draft. `memory`
-  // takes it for the old one. This is what would be remembered had the name been new, for as long
-  // as that differs.
-  as_new: Memory? = none,
-}
-
-// What a file brings with it, if it's renamed over another.
-pub fn Tracked.as_draft(self) -> read Memory { @as_new else @memory }
-
-// Returns what's remembered of the file that continues this one.
-fn Tracked.after_arrival(self, arrival: Arrival, identity: Identity) -> Tracked {
-  match arrival {
-    :plain => Tracked { ..self, identity, presence: :here }
-    :over_another => Tracked { identity, memory: @as_draft() }
-    :under_old_name(as_new) => Tracked { ..self, identity, presence: :here, as_new }
-  }
-}
 
 pub data Ledger {
   files: Map<Text, Tracked> = Map(),
@@ -115,10 +89,7 @@ pub fn Ledger.problems(self, now: Moment) -> List<Text> {
 pub fn Ledger.reread(edit self, now: Moment, local: Zone) -> List<Text> {
   var news = List<Text>()
   for path, edit file in @files {
-    times = Times { saved: min(file.identity.modified, now), now, local }
-    for message in wording.tell(file.memory.reread(times), local) { news.push("{path}: {message}") }
-
-    if edit file.as_new is some(fresh) { _ = fresh.reread(times) }
+    news.append(wording.tell(path, file.reread(now, local), local))
   }
 
   news
@@ -130,11 +101,7 @@ pub fn Ledger.see_writes(edit self, receipts: [Note], local: Zone) -> List<Text>
   for Note { path, expected, replacement, prepared } in receipts {
     now = prepared else panic("only a note with a time is kept as a receipt")
     edit file = @files.get(path) else continue
-    for message in wording.tell(file.memory.see_write(expected, replacement, now, local), local) {
-      news.push("{path}: {message}")
-    }
-
-    if edit file.as_new is some(fresh) { _ = fresh.see_write(expected, replacement, now, local) }
+    news.append(wording.tell(path, file.see_write(expected, replacement, now, local), local))
   }
 
   news
@@ -168,30 +135,10 @@ pub fn Ledger.see(
     }
 
     if sighting.contents is none and sighting.encoding is :other { continue }
-    edit file = @files.get_or_insert(sighting.path, Tracked {
-      identity: sighting.identity,
-      memory: Memory.new(),
-    })
-
-    file.encoding = sighting.encoding
-    contents = sighting.contents else continue
-    times = Times { saved: min(sighting.identity.modified, now), now, local }
-    for message in wording.tell(catch_up(edit file.memory, contents, times), local) {
-      news.push("{sighting.path}: {message}")
-    }
-
-    if edit file.as_new is some(fresh) { _ = catch_up(edit fresh, contents, times) }
-    if file.as_new == file.memory { file.as_new = none }
+    edit file = @files.get_or_insert(sighting.path, Tracked.new(sighting.identity))
+    news.append(wording.tell(sighting.path, file.see(sighting, now, local), local))
   }
 
-  news
-}
-
-fn catch_up(edit known: Memory, contents: [u8], times: Times) -> News {
-  claim known.contents == contents
-
-  var news = if known.holds(contents) { News {} } else { known.see(contents, times) }
-  news.events.append(known.drop_hidden(times.now))
   news
 }
 
@@ -243,16 +190,13 @@ fn Ledger.follow_renames(
         news.push("{path}: {notice}; the file was replaced by {successor}")
       }
 
-      // It may only have been moved aside, as when two files trade names by way of a third. It
-      // takes the place of any that was replaced there before.
-      files["{path} (replaced)"] = Tracked { ..file, presence: :replaced }
+      var aside = file
+      aside.presence = :replaced
+      files[replaced_path(path)] = aside
     } else if not files.has(path) {
       var gone = file
-      if gone.presence is :here { gone.presence = :missing(now) }
-      if gone.presence is :missing(_) {
-        for notice in gone.memory.write_off_bookings(now) {
-          news.push("{path}: {wording.announce(notice, local)}; the file is missing")
-        }
+      for notice in gone.see_missing(now) {
+        news.push("{path}: {wording.announce(notice, local)}; the file is missing")
       }
 
       files[path] = gone
@@ -262,3 +206,12 @@ fn Ledger.follow_renames(
   @files = files
   news
 }
+
+// Where a file is remembered once another has taken its name. It may only have been moved aside, as
+// when two files trade names by way of a third. It takes the place of any that was replaced there
+// before.
+//
+// This is no real file's path, because those end in one of the watched suffixes. It would take a
+// `--suffix` like ")" and a file of this very name to clash. Saved ledgers have these paths, and
+// the log shows them, so the spelling has to stay.
+fn replaced_path(path: Str) -> Text { "{path} (replaced)" }

@@ -1,6 +1,8 @@
 // Drawn edits, drafts and renames in a folder of three floors' files. No two edits have the same
 // value, so one that ends up under the wrong line can't pass for the right one.
 import ./lines { Key }
+import ./memory { Memory }
+import ./scan { Identity }
 
 type Floor = Int where 0 <= it <= 2
 type Which = Int where 0 <= it <= 1

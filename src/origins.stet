@@ -4,10 +4,10 @@
 // do the opposite at every save, and the inode that one save frees is often taken by the next.
 import ./bookings
 import ./drafts
-import ./ledger { Tracked }
 import ./lines { Request, Setting }
 import ./memory { Memory }
 import ./scan { Sighting }
+import ./tracked { Tracked }
 
 // A look in the middle of a rename can miss a file under both names, so it may turn up a bit later.
 const rename_grace = 1m

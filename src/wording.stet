@@ -5,9 +5,9 @@ import ./expiry
 import ./memory { Entry, Event, News }
 import ./stack { Base, Override, Stack }
 
-pub fn tell(news: News, local: Zone) -> List<Text> {
-  news.events.map(event => describe(event, local))
-    + news.notices.map(notice => announce(notice, local))
+pub fn tell(path: Str, news: News, local: Zone) -> List<Text> {
+  news.events.map(event => "{path}: {describe(event, local)}")
+    + news.notices.map(notice => "{path}: {announce(notice, local)}")
 }
 
 pub fn announce(notice: Notice, local: Zone) -> Text {

@@ -1,10 +1,11 @@
 // An expiry on the line above its setting, through the real main. Each story begins on Friday
 // 2027-01-08 at 09:00 UTC.
 import server/scenarios
-import ./site { at, expect_values, logged, save, status, text, usual, value, with_watcher }
+import ./site {
+  at, expect_values, logged, save, save_temp, status, text, usual, value, with_watcher,
+}
 
 fn save_under_comment(line: Str) { save("[floor3]\n# expires 22:00\ntemp = {line}\n") }
-fn save_temp(line: Str) { save("[floor3]\ntemp = {line}\n") }
 
 test "moving the comment onto the line finds the values underneath" with scenarios {
   with_watcher(_ => {

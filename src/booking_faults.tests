@@ -1,35 +1,26 @@
-// Starts that meet a save, a rename, a crash or a failing disk, through the real main. The machine
-// starts just after 09:00 UTC on 2027-03-01.
-import io
-import sim
+// Starts that meet a save, a rename, a crash or a failing disk, through the real main.
 import tasks
-import server/scenarios { main_host, move_clock, read_file, run_command, write_file }
-import ./main
+import server/scenarios { move_clock, run_command }
+import ./site { interrupt, logged, rename, run_once, text, with_site, write, write_and_run }
 
 const bookings = "# book 10:00 to 14:00: t = 24\n# book 10:00 to 13:00: t = 25\n"
 const booked = "t = 23 # expires 15:00\n{bookings}"
-const started = "t = 25 # expires 2027-03-01 13:00\n"
+const started = "t = 25 # expires 2027-01-08 13:00\n"
 
 // The scene begins at 11:00, when both bookings are due.
 fn with_due_bookings(scene: fn()) {
-  scenarios.run(main.main, autostart: false, files: [("site/a.conf", "t = 21\n")], () => {
-    run_once()
-    write_file("site/a.conf", booked)
-    run_once()
+  with_site("t = 21\n", () => {
+    write_and_run(booked)
     move_clock(2h)
     scene()
   })
 }
 
-fn run_once() { expect run_command("once site").exit_code == 0 }
-fn text(name: Str = "a.conf") -> Text { read_file("site/{name}") else "" }
-fn logged(words: Str) -> Int { text("shift.log").count(words) }
-
 // Counts the entries that say what became of a booking, which leaves out any warning.
 fn fates() -> Int { logged(": t: booking ") }
 
 // The value after a run at each hour from 11:00 to 15:00.
-fn hourly_values(name: Str = "a.conf") -> Text {
+fn hourly_values(name: Str = "hvac.conf") -> Text {
   var values = List<Text>()
   for _ in 11..=15 {
     run_once()
@@ -38,17 +29,6 @@ fn hourly_values(name: Str = "a.conf") -> Text {
   }
 
   values.join(" ")
-}
-
-const most_operations = 320
-
-// Does something just before one of a run's file operations. Returns false if there were too few.
-fn interrupt(action: concurrent fn()) -> Bool {
-  operation = each(1..=most_operations)
-  (_, done) =
-    sim.pause_at_file_operation(operation, 1m, () => run_command("once site"), _ => action())
-  if operation == most_operations { expect done is none }
-  done is not none
 }
 
 test "whatever fails during a start, it's made and logged once, with all that's under it"
@@ -67,7 +47,7 @@ test "an edit after a crash is on top of the bookings, or cancels them if they h
   with_due_bookings(() => {
     _ = simulate(only: [:crash], () => run_command("once site"))
     has_started = text() == started
-    write_file("site/a.conf", "t = 26 # expires 12:00\n")
+    write("t = 26 # expires 12:00\n")
     expect hourly_values() == if has_started { "26 25 24 23 21" } else { "26 23 23 23 21" }
     expect logged(if has_started { "booking started" } else { "booking cancelled" }) == 2
     expect fates() == 2
@@ -78,7 +58,7 @@ test "a permanent edit at any moment of a start stands" with scenarios {
   set_time_limit(120s)
   with_due_bookings(() => {
     rest = each("", bookings)
-    if not interrupt(() => write_file("site/a.conf", "t = 20\n{rest}")) { return }
+    if not interrupt(() => write("t = 20\n{rest}")) { return }
     expect hourly_values() == "20 20 20 20 20"
     expect fates() == 2
   })
@@ -88,7 +68,7 @@ test "an override at any moment of a start stays on top of the bookings" with sc
   set_time_limit(120s)
   with_due_bookings(() => {
     is_saved = interrupt(() => {
-      write_file("site/a.conf", "t = 26 # expires 12:00\n{text().cut('\n').1 else ""}")
+      write("t = 26 # expires 12:00\n{text().cut('\n').1 else ""}")
     })
 
     if is_saved {
@@ -100,7 +80,7 @@ test "an override at any moment of a start stays on top of the bookings" with sc
 test "bookings that are deleted at any moment of their start are cancelled" with scenarios {
   set_time_limit(120s)
   with_due_bookings(() => {
-    is_saved = interrupt(() => write_file("site/a.conf", text().replace(bookings, "")))
+    is_saved = interrupt(() => write(text().replace(bookings, "")))
     if not is_saved or text() == started { return }
     expect hourly_values() == "23 23 23 23 21"
     expect logged("booking cancelled") == 2 and fates() == 2
@@ -110,10 +90,8 @@ test "bookings that are deleted at any moment of their start are cancelled" with
 test "a rename at any moment of a start costs no booking" with scenarios {
   set_time_limit(120s)
   with_due_bookings(() => {
-    is_renamed =
-      interrupt(() => main_host().run_function(() => io.rename("site/a.conf", "site/b.conf")))
-    if not is_renamed { return }
-    expect hourly_values("b.conf") == "25 25 24 23 21"
+    if not interrupt(() => rename("hvac.conf", "vent.conf")) { return }
+    expect hourly_values("vent.conf") == "25 25 24 23 21"
     expect logged("booking started") == 2 and fates() == 2
   })
 }
@@ -128,10 +106,8 @@ test "two runs at once start a booking once" with scenarios {
 test "an expiry that's written just before START, and seen after it, isn't a later edit"
     with scenarios {
   set_time_limit(120s)
-  scenarios.run(main.main, autostart: false, files: [("site/a.conf", "t = 21\n")], () => {
-    run_once()
-    write_file("site/a.conf", "t = 23 # expires 09:30\n{bookings}")
-    run_once()
+  with_site("t = 21\n", () => {
+    write_and_run("t = 23 # expires 09:30\n{bookings}")
     move_clock(45m)
     if not interrupt(() => move_clock(75m)) { return }
     expect hourly_values() == "25 25 24 21 21"

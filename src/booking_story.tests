@@ -1,13 +1,11 @@
 // Bookings, through the real main. Each story begins on Friday 2027-01-08 at 09:00 UTC.
 import io
 import tasks
-import server/scenarios {
-  HostProcess, main_host, move_clock, read_file, run_command, start_command, wait, write_file,
-}
+import server/scenarios { main_host, run_command, start_command, wait }
 import ./encodings { utf16 }
 import ./site {
-  at, entries, expect_values, log, logged, once, rename, save, save_and_run, status, status_text,
-  text, usual, value, warnings, with_site, with_watcher,
+  at, entries, expect_values, log, logged, once, raw_bytes, remove, rename, save, status,
+  status_text, text, usual, value, warnings, with_site, with_watcher, write, write_and_run,
 }
 
 const booking = "# book 18:00 to 22:00: temp = 24 # board meeting\n"
@@ -285,11 +283,6 @@ test "a start waits for a file that's open for writing, and says so" with scenar
 
 const soon = "# book in 1h to in 3h: temp = 24\n"
 
-fn remove(name: Str) {
-  main_host().run_function(() => io.remove("site/{name}"))
-  wait(1s)
-}
-
 test "a booking keeps its times in a file that's renamed and saved during downtime" with scenarios {
   with_site(() => {
     save(usual + soon)
@@ -371,14 +364,14 @@ test "a booking in a UTF-16 file is reported, and starts once that's saved as UT
     if is_remembered { save(usual + booking) }
     expect once() == 0
     encoded = utf16(contents, each(true, false))
-    write_file("site/hvac.conf", encoded)
+    write(encoded)
     for clock in ["09:30", "19:00"] {
       at(clock)
       expect once() == 1 and run_command("status site").exit_code == 1
     }
 
     expect logged("ATTENTION hvac.conf: is UTF-16") == 1
-    expect scenarios.read_file_bytes("site/hvac.conf") == encoded
+    expect raw_bytes() == encoded
     save(usual + booking)
     expect once() == 0 and text() == if is_remembered { started } else { usual + booking }
   })
@@ -441,10 +434,10 @@ test "a booking that's made and over during downtime is left alone and reported"
 test "the log says if a late booking goes under a later override, or joins one" with scenarios {
   with_site(() => {
     bookings = "# book 18:00 to 22:00: temp = 24\n# book 18:00 to 22:00: fan = 2\n"
-    save_and_run("temp = 21\nfan = 1\n", "a.conf")
-    save_and_run("temp = 24 # expires 20:00\nfan = 1\n{bookings}", "a.conf")
+    write_and_run("temp = 21\nfan = 1\n", "a.conf")
+    write_and_run("temp = 24 # expires 20:00\nfan = 1\n{bookings}", "a.conf")
     at("19:00")
-    save_and_run("temp = 24 # expires 20:00\nfan = 3 # expires 20:00\n{bookings}", "a.conf")
+    write_and_run("temp = 24 # expires 20:00\nfan = 3 # expires 20:00\n{bookings}", "a.conf")
     expect text("a.conf") == "temp = 24 # expires 2027-01-08 22:00\nfan = 3 # expires 20:00\n"
     expect log().last_items(2) == [
       "a.conf: fan: booking started, under a later override: 2 from 2027-01-08 18:00 until 2027-01-08 22:00",
@@ -456,9 +449,9 @@ test "the log says if a late booking goes under a later override, or joins one" 
 test "a file with an override and a booking keeps both as UTF-16, and gets one warning"
     with scenarios {
   with_site(() => {
-    save_and_run("temp = 21\n", "a.conf")
-    save_and_run("temp = 23 # expires 23:00\n# book 18:00 to 22:00: temp = 24\n", "a.conf")
-    write_file("site/a.conf", utf16("temp = 21\n"))
+    write_and_run("temp = 21\n", "a.conf")
+    write_and_run("temp = 23 # expires 23:00\n# book 18:00 to 22:00: temp = 24\n", "a.conf")
+    write(utf16("temp = 21\n"), "a.conf")
     expect once() == 1 and status() == 1
     expect status_text().lines()[..3] == [
       "a.conf: temp = 23 until 2027-01-08 23:00",

@@ -1,7 +1,7 @@
 // Values on several lines, through the real main. Each story begins on Friday 2027-01-08 at 09:00
 // UTC.
 import server/scenarios { start_command, wait }
-import ./site { at, log, logged, once, save, save_and_run, status, text, with_site, with_watcher }
+import ./site { at, log, logged, once, save, status, text, with_site, with_watcher, write_and_run }
 
 const zones = "zones = [ # served\n  \"east\",\n  \"west ]\", # annex\n]\n"
 const rest = "temp = 21\n"
@@ -124,8 +124,8 @@ test "an empty value comes back with its blank, and a list with no last line end
     with scenarios {
   with_site(() => {
     usual = "mode = \nzones = [\n  \"east\",\n]"
-    save_and_run(usual, "a.conf")
-    save_and_run("mode = boost # expires 22:00\nzones = [] # expires 22:00", "a.conf")
+    write_and_run(usual, "a.conf")
+    write_and_run("mode = boost # expires 22:00\nzones = [] # expires 22:00", "a.conf")
     at("22:00")
     expect once() == 0 and text("a.conf") == usual
     expect log().last_items(2) == [

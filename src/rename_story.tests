@@ -1,13 +1,13 @@
 // Files that are renamed, replaced or missing, through the real main.
 import server/scenarios
 import ./site {
-  at, log, once, rename, save_and_run, status, status_text, text, warnings, with_site,
+  at, log, once, rename, status, status_text, text, warnings, with_site, write_and_run,
 }
 
 test "a missing file's overrides and bookings are reported until it comes back" with scenarios {
   with_site(() => {
-    save_and_run("temp = 21\n", "a.conf")
-    save_and_run("temp = 23 # expires 23:00\n# book 18:00 to 22:00: temp = 24\n", "a.conf")
+    write_and_run("temp = 21\n", "a.conf")
+    write_and_run("temp = 23 # expires 23:00\n# book 18:00 to 22:00: temp = 24\n", "a.conf")
     rename("a.conf", "a.off")
     expect once() == 1 and status() == 1
     expect warnings() == [
@@ -28,9 +28,9 @@ test "a missing file's overrides and bookings are reported until it comes back" 
 test "a file that was replaced has its overrides again, if it turns up under another name"
     with scenarios {
   with_site(() => {
-    save_and_run("temp = 21\n", "a.conf")
-    save_and_run("temp = 19\n", "b.conf")
-    save_and_run("temp = 24 # expires 22:00\n", "a.conf")
+    write_and_run("temp = 21\n", "a.conf")
+    write_and_run("temp = 19\n", "b.conf")
+    write_and_run("temp = 24 # expires 22:00\n", "a.conf")
     rename("a.conf", "a.off")
     rename("b.conf", "a.conf")
     expect once() == 0 and status_text().starts_with("No overrides.\n")

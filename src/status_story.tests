@@ -1,11 +1,11 @@
 // What `status` shows, and which problems are reported, through the real main.
 import server/scenarios
-import ./site { once, save, save_and_run, status, warnings, with_site }
+import ./site { once, save, status, warnings, with_site, write_and_run }
 
 test "a file's stray expiries are reported first, then its settings, and then its bookings"
     with scenarios {
   with_site(() => {
-    save_and_run("temp = 21\n", "a.conf")
+    write_and_run("temp = 21\n", "a.conf")
     saved = """
       zones = [
         "east",

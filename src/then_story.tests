@@ -1,10 +1,9 @@
 // `then VALUE`, through the real main. Each story begins on Friday 2027-01-08 at 09:00 UTC.
 import server/scenarios { CommandResult, run_command, start_command, wait }
 import ./site {
-  at, entries, expect_values, logged, once, rename, save, text, value, with_site, with_watcher,
+  at, entries, expect_values, logged, once, rename, save, save_temp, text, value, with_site,
+  with_watcher,
 }
-
-fn save_temp(line: Str) { save("[floor3]\ntemp = {line}\n") }
 
 const change = "permanent value changed from 21 to 20"
 

@@ -1,5 +1,4 @@
 // These tests run the real main on a simulated machine, just after 09:00 UTC on 2027-03-01.
-import codec
 import file_details
 import server/scenarios {
   CommandResult, count_writes_containing, main_host, read_file, run_command, wait, write_file,
@@ -459,56 +458,6 @@ test "a value that only mentions an expiry is permanent" with scenarios {
     save_and_note(lines.join("\n"))
     expect_no_warning()
     expect logged().is_empty()
-  })
-}
-
-test "a miswritten expiry that an older lapse took for permanent is reported" with scenarios {
-  // This is what that lapse saved, after it had seen t = 21 and fan = 1, and then these lines.
-  text = "t = 24 // expires 22:00\nfan = 2 # expires 2027-03-01 12:00\n"
-  state = [
-    "g4QAd37+5WBiRmEuY29uZoNHdd6dV8OD9VntgqvtYFg7dCA9IDI0IC8vIGV4cGlyZXMgMjI6MDAKZmFuID0gMiAj",
-    "IGV4cGlyZXMgMjAyNy0wMy0wMSAxMjowMApigt8wEfBDZmFuQIKuAcdKggSpBrPB/AGClJHY80ExQTGhBfErlJH6",
-    "m3vx2PNYHDIgIyBleHBpcmVzIDIwMjctMDMtMDEgMTI6MDBBMh4A8MLBo2gGUDIwMjctMDMtMDEgMTI6MDBYHDIg",
-    "IyBleHBpcmVzIDIwMjctMDMtMDEgMTI6MDDATE6EBQdWRXfe/PoaOUCYH/ROUgIgCPkYHosCX7qdZAYYO8DwRGA=",
-  ]
-
-  with_site(() => {
-    write_file("site/a.conf", text)
-    write_file("site/.lapse/state", codec.from_base64(state.join("")) else panic("it's base64"))
-    expect_warning(unmarked)
-    expect logged().size == 1 and read_file("site/a.conf") == text
-
-    wait(3h)
-    expect_warning(unmarked)
-    expect read_file("site/a.conf") == "t = 24 // expires 22:00\nfan = 1\n"
-  })
-}
-
-test "a then that an older lapse reported takes effect, with no new save" with scenarios {
-  // This is what that lapse saved, after it had seen t = 21 # usual, an override of 23, and this.
-  text = "t = 24 # expires 2027-03-01 12:00 then 20\n"
-  state = [
-    "g4QAd37+5WFYmmEuY29uZjogdDogdGhlIGV4cGlyeSAiMjAyNy0wMy0wMSAxMjowMCB0aGVuIDIwIiBjYW4ndCBi",
-    "ZSByZWFkLCBzbyBpdCB3b24ndCBiZSB1bndvdW5kLiBXcml0ZSAyMjowMCwgMjAyNy0wMS0wOCAyMjowMCBvciBp",
-    "biAyaCwgb3IgbmV2ZXIgaWYgaXQncyBwZXJtYW5lbnRiRmEuY29uZoULb0d1EYLenVfDwIhFhRkF9Vntgtucq+0C",
-    "YFgqdCA9IDI0ICMgZXhwaXJlcyAyMDI3LTAzLTAxIDEyOjAwIHRoZW4gMjAKgyw3s2hn/GBgYGKC3zAR8EF0QIKu",
-    "AcdKggSpBrPB/AGClJHY80IyMUoyMSAjIHVzdWFsoQXxK5SR+pt78djzWB0yMyAjIGV4cGlyZXMgMjk5OS0wMS0w",
-    "MSAwMDowMEIyMx4AIDcwPl1zUDI5OTktMDEtMDEgMDA6MDBYHTIzICMgZXhwaXJlcyAyOTk5LTAxLTAxIDAwOjAw",
-    "wVTcWBgyMDI3LTAzLTAxIDEyOjAwIHRoZW4gMjDghAUHVkV33vz6GiJAmB/k3Kmu7w/5GB44hkm6n2QGGCrA8ERg",
-  ]
-
-  with_site(() => {
-    write_file("site/a.conf", text)
-    write_file("site/.lapse/state", codec.from_base64(state.join("")) else panic("it's base64"))
-    expect_no_warning()
-    expect read_file("site/a.conf") == text
-    expect logged().first() == "a.conf: t: permanent value changed from 21 to 20"
-
-    wait(3h)
-    run_once()
-    expect read_file("site/a.conf") == "t = 23 # expires 2999-01-01 00:00\n"
-    save_and_note("t = 23 # expires now\n")
-    expect read_file("site/a.conf") == "t = 20 # usual\n"
   })
 }
 

@@ -1,20 +1,66 @@
-// Ledgers that an older lapse saved, through the real main. The machine starts just after 09:00 UTC
-// on 2027-03-01.
+// Ledgers that an older lapse saved, through the real main.
 import codec
-import server/scenarios { move_clock, read_file, run_command, write_file }
-import ./main
+import server/scenarios { move_clock, wait }
+import ./site {
+  at, expect_no_warning, expect_warning, log, logged, once, run_once, text, with_new_site, write,
+  write_and_run,
+}
 
-// `state` is in base64.
-fn with_ledger(state: [Str], contents: Str, scene: fn()) {
-  scenarios.run(main.main, autostart: false, files: [("site/a.conf", contents)], () => {
-    write_file("site/.lapse/state", codec.from_base64(state.join("")) else panic("it's base64"))
+// Begins with that ledger, which is in base64, and with `contents` in a.conf.
+fn with_ledger(state: [Str], contents: Str, clock: Str = "03-01T09:00", scene: fn()) {
+  with_new_site(contents, "a.conf", clock, () => {
+    write(codec.from_base64(state.join("")) else panic("it's base64"), ".lapse/state")
     scene()
   })
 }
 
-fn once() -> Int { run_command("once site").exit_code }
-fn text() -> Text { read_file("site/a.conf") else "" }
-fn logged(words: Str) -> Int { (read_file("site/shift.log") else "").count(words) }
+test "a miswritten expiry that an older lapse took for permanent is reported" with scenarios {
+  // This is what that lapse saved, after it had seen t = 21 and fan = 1, and then these lines.
+  saved = "t = 24 // expires 22:00\nfan = 2 # expires 2027-03-01 12:00\n"
+  state = [
+    "g4QAd37+5WBiRmEuY29uZoNHdd6dV8OD9VntgqvtYFg7dCA9IDI0IC8vIGV4cGlyZXMgMjI6MDAKZmFuID0gMiAj",
+    "IGV4cGlyZXMgMjAyNy0wMy0wMSAxMjowMApigt8wEfBDZmFuQIKuAcdKggSpBrPB/AGClJHY80ExQTGhBfErlJH6",
+    "m3vx2PNYHDIgIyBleHBpcmVzIDIwMjctMDMtMDEgMTI6MDBBMh4A8MLBo2gGUDIwMjctMDMtMDEgMTI6MDBYHDIg",
+    "IyBleHBpcmVzIDIwMjctMDMtMDEgMTI6MDDATE6EBQdWRXfe/PoaOUCYH/ROUgIgCPkYHosCX7qdZAYYO8DwRGA=",
+  ]
+
+  unmarked =
+    "a.conf: t: the expiry isn't in a comment, so it won't be unwound. Put # or ; before it"
+  with_ledger(state, saved, () => {
+    expect_warning(unmarked)
+    expect log().size == 1 and text("a.conf") == saved
+
+    wait(3h)
+    expect_warning(unmarked)
+    expect text("a.conf") == "t = 24 // expires 22:00\nfan = 1\n"
+  })
+}
+
+test "a then that an older lapse reported takes effect, with no new save" with scenarios {
+  // This is what that lapse saved, after it had seen t = 21 # usual, an override of 23, and this.
+  saved = "t = 24 # expires 2027-03-01 12:00 then 20\n"
+  state = [
+    "g4QAd37+5WFYmmEuY29uZjogdDogdGhlIGV4cGlyeSAiMjAyNy0wMy0wMSAxMjowMCB0aGVuIDIwIiBjYW4ndCBi",
+    "ZSByZWFkLCBzbyBpdCB3b24ndCBiZSB1bndvdW5kLiBXcml0ZSAyMjowMCwgMjAyNy0wMS0wOCAyMjowMCBvciBp",
+    "biAyaCwgb3IgbmV2ZXIgaWYgaXQncyBwZXJtYW5lbnRiRmEuY29uZoULb0d1EYLenVfDwIhFhRkF9Vntgtucq+0C",
+    "YFgqdCA9IDI0ICMgZXhwaXJlcyAyMDI3LTAzLTAxIDEyOjAwIHRoZW4gMjAKgyw3s2hn/GBgYGKC3zAR8EF0QIKu",
+    "AcdKggSpBrPB/AGClJHY80IyMUoyMSAjIHVzdWFsoQXxK5SR+pt78djzWB0yMyAjIGV4cGlyZXMgMjk5OS0wMS0w",
+    "MSAwMDowMEIyMx4AIDcwPl1zUDI5OTktMDEtMDEgMDA6MDBYHTIzICMgZXhwaXJlcyAyOTk5LTAxLTAxIDAwOjAw",
+    "wVTcWBgyMDI3LTAzLTAxIDEyOjAwIHRoZW4gMjDghAUHVkV33vz6GiJAmB/k3Kmu7w/5GB44hkm6n2QGGCrA8ERg",
+  ]
+
+  with_ledger(state, saved, () => {
+    expect_no_warning()
+    expect text("a.conf") == saved
+    expect log().first() == "a.conf: t: permanent value changed from 21 to 20"
+
+    wait(3h)
+    run_once()
+    expect text("a.conf") == "t = 23 # expires 2999-01-01 00:00\n"
+    write_and_run("t = 23 # expires now\n", "a.conf")
+    expect text("a.conf") == "t = 20 # usual\n"
+  })
+}
 
 const override = "24 # expires 2027-03-01 12:00"
 
@@ -47,13 +93,13 @@ test "overrides and bookings stay in sections whose names were cut at a mark" wi
 
   saved = units(override, override, "# book 2027-03-01 10:00 to 11:00: boost = on\n")
   with_ledger(state, each(saved, "# saved since\n{saved}"), () => {
-    top = if text() == saved { "" } else { "# saved since\n" }
+    top = if text("a.conf") == saved { "" } else { "# saved since\n" }
     expect once() == 1 and logged("\n") == 1
     expect logged("ATTENTION a.conf: [Fan #2] boost: the booking") == 1
     move_clock(1h)
     expect once() == 1 and logged("[AHU #1] boost: booking started") == 1 and logged("started") == 1
     move_clock(2h)
-    expect once() == 0 and text() == top + units("21", "18", "")
+    expect once() == 0 and text("a.conf") == top + units("21", "18", "")
   })
 }
 
@@ -86,10 +132,10 @@ test "a value of which only the first line was remembered is reported, and never
   list = "d = [ # expires 2027-03-01 13:00\n[7, 19],\n]\n"
   with_ledger(state, "{top}{list}dir = D:\\ {expiry}\nt = {override}\n", () => {
     expect once() == 1 and logged("never seen") == 3 and logged("d: the value is on several") == 1
-    write_file("site/a.conf", text().replace(list, "d = [] {expiry}\n"))
+    write(text("a.conf").replace(list, "d = [] {expiry}\n"), "a.conf")
     expect once() == 1
     move_clock(3h)
-    expect once() == 1 and text() == "{top}d = [] {expiry}\ndir = C:\\logs\\\nt = 19\n"
+    expect once() == 1 and text("a.conf") == "{top}d = [] {expiry}\ndir = C:\\logs\\\nt = 19\n"
   })
 }
 
@@ -113,11 +159,11 @@ test "a waiting booking whose END was counted from its save doesn't run after it
 
   (first, second) =
     ("# book 2027-01-07 18:00 to 22:00: t = 24\n", "# book 2027-01-07 18:00 to mon 06:00: u = 2\n")
-  with_ledger(state, "{first}{second}[a]\nt = 21\nu = 1\n", () => {
-    move_clock(24h * -51 + 4h)
+  with_ledger(state, "{first}{second}[a]\nt = 21\nu = 1\n", "09T13:00", () => {
     expect once() == 1 and logged("already over") == 1
-    write_file("site/a.conf", "[a]\n{first}{second}t = 21\nu = 1\n")
-    expect once() == 1 and text() == "[a]\n{first}t = 21\nu = 2 # expires 2027-01-11 06:00\n"
+    write("[a]\n{first}{second}t = 21\nu = 1\n", "a.conf")
+    expect once() == 1
+      and text("a.conf") == "[a]\n{first}t = 21\nu = 2 # expires 2027-01-11 06:00\n"
   })
 }
 
@@ -132,12 +178,11 @@ test "a file that an older lapse saw replaced has its overrides again under anot
     "E5ZkBkUyMjowMFIyNCAjIGV4cGlyZXMgMjI6MDDATE7ghAUHVkV33vz6DOAeoHN3LotkBhgawB2gYA==",
   ]
 
-  with_ledger(state, "temp = 19\n", () => {
-    move_clock(24h * -52 + 1h)
-    write_file("site/c.conf", "temp = 24 # expires 22:00\n")
+  with_ledger(state, "temp = 19\n", "10:00", () => {
+    write("temp = 24 # expires 22:00\n", "c.conf")
     expect once() == 0 and logged("c.conf: came from a.conf (replaced), with its overrides") == 1
-    move_clock(12h)
-    expect once() == 0 and read_file("site/c.conf") == "temp = 21\n" and text() == "temp = 19\n"
+    at("22:00")
+    expect once() == 0 and text("c.conf") == "temp = 21\n" and text("a.conf") == "temp = 19\n"
   })
 }
 

@@ -12,9 +12,14 @@ import ./main
 pub const usual = "[floor3]\ntemp = 21\n"
 
 // Begins with one file, which lapse has yet to see.
-pub fn with_new_site(contents: Str = usual, name: Str = "hvac.conf", scene: fn()) {
+pub fn with_new_site(
+  contents: Str = usual,
+  name: Str = "hvac.conf",
+  clock: Str = "09:00",
+  scene: fn(),
+) {
   scenarios.run(main.main, autostart: false, () => {
-    at("09:00")
+    at(clock)
     write(contents, name)
     scene()
   })

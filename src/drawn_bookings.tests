@@ -2,10 +2,11 @@
 // model has no downtime: it starts each booking at its START. However late lapse runs, it has to
 // agree, unless it first sees a booking after its END.
 //
-// Times are hours since the machine started.
+// Times are hours since the story began. Saves and renames take none, unlike site.tests', so that
+// times can tie.
 import io
-import server/scenarios { main_host, move_clock, read_file, run_command }
-import ./main
+import server/scenarios { main_host, move_clock }
+import ./site { log, once, save, text, with_new_site }
 
 type Few = Int where 0 <= it <= 2
 type Hours = Int where 0 <= it <= 3
@@ -78,9 +79,9 @@ fn Model.save(edit self, number: Int, line: LineChange, booking: BookingChange) 
   match booking {
     :keep => {}
     :book(booked, hours, length) => {
-      text = "# book in {hours}h to in {hours + length}h: t = {booked} # number {number}.\n"
+      written = "# book in {hours}h to in {hours + length}h: t = {booked} # number {number}.\n"
       start = @now + hours
-      @in_file.push(Booked { number, value: booked, start, until: start + length, line: text })
+      @in_file.push(Booked { number, value: booked, start, until: start + length, line: written })
       @to_come.push(@in_file[@in_file.size - 1])
       @unseen_booking = number
     }
@@ -108,24 +109,25 @@ fn Model.run(edit self) {
     @in_file.filter(each => each.number == unseen and each.until <= @now).map(each => each.number)
   )
   over = @in_file.count(each => @over.has(each.number))
-  expect run_command("once site").exit_code == min(over, 1)
+  expect once() == min(over, 1)
   @is_unseen = false
   due = @in_file.filter(each => each.start <= @now and not @over.has(each.number))
   for each in due { @fates[each.number] = @fate(each) }
   @in_file.retain(each => not due.has(each))
 
-  text = read_file("site/{@name}") else ""
-  @line = "{text.cut('\n').0}\n"
-  expect text == @text()
+  @line = "{text(@name).cut('\n').0}\n"
+  expect text(@name) == @text()
   newest = @history.last_where(each => @now < (each.until else Int.max_value()))
   expect @line.words().get(2)?.to_int() == newest?.value
   expect @line.contains("expires") == (newest?.until is not none)
 
-  log = (read_file("site/shift.log") else "").lines().map(line => copy line)
-  expect log.count(line => line.contains("t: booking ")) == @fates.size
-  expect log.count(line => line.contains("t: booked: ")) == @fates.size + @in_file.size - over
+  entries = log()
+  expect entries.count(line => line.contains("t: booking ")) == @fates.size
+  expect entries.count(line => line.contains("t: booked: ")) == @fates.size + @in_file.size - over
   for number, fate in @fates {
-    expect log.any(line => line.contains("booking {fate}") and line.ends_with("number {number}."))
+    expect entries.any(
+      line => line.contains("booking {fate}") and line.ends_with("number {number}.")
+    )
   }
 }
 
@@ -161,6 +163,5 @@ fn check_story(steps: [Step]) {
 test "the file and the log are as if each booking had started on time" (steps: Steps)
     with scenarios {
   set_time_limit(120s)
-  files: List<(Str, [u8])> = [("site/a.conf", "t = 9\n")]
-  scenarios.run(main.main, autostart: false, files: files, () => check_story(steps))
+  with_new_site("t = 9\n", "a.conf", () => check_story(steps))
 }

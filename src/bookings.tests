@@ -1,71 +1,34 @@
 import zone { Zone }
-import ./memory { Memory, News }
-import ./wording
+import ./desks { Desk, after_saves, hour }
 
-// One file, with a watcher that looks at each save. Times are hours since 2027-01-08 00:00 UTC.
-type Desk {
-  memory: Memory = Memory.new(),
-  text: Text = "",
-  now: Moment = hour(9),
-  news: List<Text> = [],
-}
-
-fn hour(number: Int) -> Moment { Moment.from_seconds(1_799_366_400) + 1h * number }
-
-fn Desk.save(edit self, text: Str) {
-  @text = text
-  @note(@memory.see(text, Times { saved: @now, now: @now, local: Zone.new_utc() }))
-}
-
-fn Desk.note(edit self, news: News) {
-  @news.append(
-    wording.tell("a.conf", news, Zone.new_utc())
-      .map(each => each.trim_prefix("a.conf: ").replace("2027-01-08 ", ""))
-  )
-}
-
-// Makes one write, if one is due, and returns the file without its dates.
-fn Desk.at(edit self, number: Int) -> Text {
-  @now = hour(number)
-  if @memory.rewritten(@now) is some(contents) {
-    @note(@memory.see_write(@text, contents, @now, Zone.new_utc()))
-    @text = contents.utf8_lossy()
-  }
-
-  @note(News { events: @memory.drop_hidden(@now) })
-  expect @memory.rewritten(@now) is none
-  @text.replace("2027-01-08 ", "")
-}
-
-fn after_saves(texts: [Str]) -> Desk {
-  var desk = Desk {}
-  for text in texts { desk.save(text) }
-  desk
+// The saves are made at 09:00.
+fn booked_desk(texts: [Str]) -> Desk {
+  after_saves(texts, Desk { keeps_receipts: true, now: hour(9) })
 }
 
 const booking = "# book 18:00 to 22:00: t = 24 # Ann\n"
 
 test "a start removes the booking's line and sets the value, and keeps every other byte" {
   (top, bottom) = ("\u{feff}", "[b]\r\nt = 5")
-  var desk = after_saves(["{top}; book 18:00 to 22:00: t = 24\r\n  t=21  # usual\r\n{bottom}"])
+  var desk = booked_desk(["{top}; book 18:00 to 22:00: t = 24\r\n  t=21  # usual\r\n{bottom}"])
   expect desk.memory.rewritten(hour(18) - 1ms) is none
-  expect desk.at(18) == "{top}  t=24 ; expires 22:00\r\n{bottom}"
+  expect desk.at(18) == "{top}  t=24 ; expires 2027-01-08 22:00\r\n{bottom}"
   expect desk.at(22) == "{top}  t=21  # usual\r\n{bottom}"
 }
 
 test "a start and an expiry that are due together share one write" {
-  var desk = after_saves([
+  var desk = booked_desk([
     "t = 21\nfan = 1\n",
     "t = {each(23, 24)} # expires 18:00\nfan = 2 # expires 18:00\n{booking}",
   ])
-  expect desk.at(18) == "t = 24 # expires 22:00, Ann\nfan = 1\n"
+  expect desk.at(18) == "t = 24 # expires 2027-01-08 22:00, Ann\nfan = 1\n"
   expect desk.news.count(each => each.contains("expired")) == 2
   expect desk.at(22) == "t = 21\nfan = 1\n"
 }
 
 test "of two ends for the same value, the later one stands" {
-  (end, line) = each((19, "22:00, Ann"), (22, "22:00, Ann"), (23, "23:00"))
-  var desk = after_saves(["t = 21\n", "t = 24 # expires {end}:00\n{booking}"])
+  (end, line) = each((19, "2027-01-08 22:00, Ann"), (22, "2027-01-08 22:00, Ann"), (23, "23:00"))
+  var desk = booked_desk(["t = 21\n", "t = 24 # expires {end}:00\n{booking}"])
   expect desk.at(18) == "t = 24 # expires {line}\n" and desk.at(21) == "t = 24 # expires {line}\n"
   expect desk.at(max(end, 22)) == "t = 21\n"
   expect desk.news.count(each => each.contains("expired")) == 1
@@ -73,15 +36,15 @@ test "of two ends for the same value, the later one stands" {
 
 test "bookings stack in order of START, and then of their lines" {
   (first, second) = ("# book 17:00 to 23:00: t = 23\n", "# book 18:00 to 20:00: t = 26\n")
-  var desk = after_saves(["t = 21\n{booking}{second}{first}"])
-  expect desk.at(18) == "t = 26 # expires 20:00\n"
-  expect desk.at(20) == "t = 24 # expires 22:00, Ann\n"
-  expect desk.at(22) == "t = 23 # expires 23:00\n"
+  var desk = booked_desk(["t = 21\n{booking}{second}{first}"])
+  expect desk.at(18) == "t = 26 # expires 2027-01-08 20:00\n"
+  expect desk.at(20) == "t = 24 # expires 2027-01-08 22:00, Ann\n"
+  expect desk.at(22) == "t = 23 # expires 2027-01-08 23:00\n"
   expect desk.at(23) == "t = 21\n"
 }
 
 test "a booking is missed from the moment of its END" {
-  var desk = after_saves(["t = 21\n{booking}"])
+  var desk = booked_desk(["t = 21\n{booking}"])
   expect desk.memory.rewritten(hour(22) - 1ms) == "t = 24 # expires 2027-01-08 22:00, Ann\n".bytes
   expect desk.at(each(22, 100_000)) == "t = 21\n"
   expect desk.news[1..] == ["t: booking missed: 24 from 18:00 until 22:00, Ann"]
@@ -89,24 +52,24 @@ test "a booking is missed from the moment of its END" {
 
 test "a booking waits for its line to be mended, or until it's missed" {
   line = each("", "t = 21\nt = 22\n", "t = 23 # expires soon\n", "t = 23 # expires 23:00\n")
-  var desk = after_saves([line + booking])
+  var desk = booked_desk([line + booking])
   if each(true, false) {
     expect desk.at(21) == line + booking and desk.at(22) == line
   } else {
     desk.save("t = 20\n{booking}")
-    expect desk.at(18) == "t = 24 # expires 22:00, Ann\n" and desk.at(22) == "t = 20\n"
+    expect desk.at(18) == "t = 24 # expires 2027-01-08 22:00, Ann\n" and desk.at(22) == "t = 20\n"
   }
 }
 
 test "a START that's past counts as the save's time" {
-  var desk = after_saves(["t = 21\n", "t = 20\n# book 2027-01-08 08:00 to 22:00: t = 24\n"])
-  expect desk.at(9) == "t = 24 # expires 22:00\n" and desk.at(22) == "t = 20\n"
+  var desk = booked_desk(["t = 21\n", "t = 20\n# book 2027-01-08 08:00 to 22:00: t = 24\n"])
+  expect desk.at(9) == "t = 24 # expires 2027-01-08 22:00\n" and desk.at(22) == "t = 20\n"
   expect desk.news[0] == "t: booked: 24 from 09:00 until 22:00"
 }
 
 test "a write is only recorded once" {
   saved = "t = 21\n# book 2027-01-08 18:00 to 22:00: t = 24\n"
-  var desk = after_saves([saved])
+  var desk = booked_desk([saved])
   _ = desk.at(18)
   written = copy desk.text
   desk.now += 1m
@@ -118,7 +81,7 @@ test "a write is only recorded once" {
 
 // Saves each line at its hour, with no write in between, as when the file can't be changed.
 fn after_edits(edits: [(Int, Str)], rest: Str = booking) -> Desk {
-  var desk = after_saves(["t = 21\n{rest}"])
+  var desk = booked_desk(["t = 21\n{rest}"])
   for (number, line) in edits {
     desk.now = hour(number)
     desk.save("{line}\n{rest}")
@@ -135,7 +98,7 @@ test "a permanent edit from START on ends the booking, whatever follows it" {
 
 test "a save after START that leaves the setting alone doesn't stop the booking" {
   var desk = after_edits([(17, "t = 20"), (19, "fan = 1\nt = 20")])
-  expect desk.at(19) == "fan = 1\nt = 24 # expires 22:00, Ann\n"
+  expect desk.at(19) == "fan = 1\nt = 24 # expires 2027-01-08 22:00, Ann\n"
 }
 
 test "a late booking goes between the overrides from before its START and those from after" {
@@ -156,12 +119,12 @@ test "an override that's extended or saved anew after START stays on top" {
     (11, "t = 25 # expires 23:00"),
     (19, line),
   ])
-  expect desk.at(19) == "{line}\n".replace("2027-01-08 ", "")
+  expect desk.at(19) == "{line}\n"
 }
 
 test "a later override that has already expired gives way to the booking, in one write" {
   var desk = after_edits([(18, "t = 26 # expires 19:00")])
-  expect desk.at(20) == "t = 24 # expires 22:00, Ann\n" and desk.at(22) == "t = 21\n"
+  expect desk.at(20) == "t = 24 # expires 2027-01-08 22:00, Ann\n" and desk.at(22) == "t = 21\n"
 }
 
 test "an edit between two STARTs goes between their bookings" {
@@ -173,8 +136,12 @@ test "an edit between two STARTs goes between their bookings" {
 
 test "an edit after START stands even if it first has to be mended" {
   (unclear, mended, then) = each(
-    ("t = 26 # expires soon", "t = 26 # expires 20:00", "t = 24 # expires 22:00, Ann\n"),
-    ("t = 21\nt = 26 # expires 20:00", "t = 26 # expires 20:00", "t = 24 # expires 22:00, Ann\n"),
+    ("t = 26 # expires soon", "t = 26 # expires 20:00", "t = 24 # expires 2027-01-08 22:00, Ann\n"),
+    (
+      "t = 21\nt = 26 # expires 20:00",
+      "t = 26 # expires 20:00",
+      "t = 24 # expires 2027-01-08 22:00, Ann\n",
+    ),
     ("t = 23 # expires 23:00\nt = 20", "t = 20", "t = 20\n"),
     ("", "t = 20", "t = 20\n"),
   )
@@ -185,14 +152,14 @@ test "an edit after START stands even if it first has to be mended" {
 }
 
 test "a booking that's moved to its setting after START starts late" {
-  var desk = after_saves(["{booking}[a]\nt = 21\n"])
+  var desk = booked_desk(["{booking}[a]\nt = 21\n"])
   _ = desk.at(19)
   desk.save("[a]\nt = 21\n{booking}")
-  expect desk.at(19) == "[a]\nt = 24 # expires 22:00, Ann\n"
+  expect desk.at(19) == "[a]\nt = 24 # expires 2027-01-08 22:00, Ann\n"
 }
 
 test "an editor's old copy makes a new booking, and 18:00 then means tomorrow" {
-  var desk = after_saves(["t = 21\n{booking}"])
+  var desk = booked_desk(["t = 21\n{booking}"])
   _ = desk.at(18)
   desk.now += 5m
   desk.save("t = 21\n{booking}")
@@ -203,7 +170,7 @@ test "an editor's old copy makes a new booking, and 18:00 then means tomorrow" {
 test "an old copy with a dated START starts at once, but not over an edit that it has" {
   dated = "# book 2027-01-08 18:00 to 22:00: t = 24\n"
   (line, values) = each(("21", "24 24 21"), ("20", "20 20 20"), ("26 # expires 21:00", "26 24 21"))
-  var desk = after_saves(["t = 21\n{dated}"])
+  var desk = booked_desk(["t = 21\n{dated}"])
   _ = desk.at(18)
   desk.now = hour(19)
   for _ in 0..each(1, 2) {
@@ -239,7 +206,7 @@ test "a dated booking runs until the first such END after its START, however oft
 
   words = "{day.map(named => "{named} ") else ""}{clock}:00"
   line = "# book {expiry.show(hour(start), Zone.new_utc())} to {words}: t = 24\n"
-  var desk = after_saves(["t = 21\n{line}"]), now = 9, has_been_edited = false
+  var desk = booked_desk(["t = 21\n{line}"]), now = 9, has_been_edited = false
   for (gap, turn) in [(Gap(0), Turn.write)] + turns {
     now += gap
     _ = desk.at(now)

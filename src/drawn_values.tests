@@ -3,9 +3,7 @@
 //
 // Times are hours since 2027-01-08 00:00 UTC.
 import time
-import zone { Zone }
-import ./memory { Memory, Times }
-import ./wording
+import ./desks { Desk, hour }
 
 table Short | text: Str {
   number    | "21 # usual ["
@@ -103,9 +101,14 @@ fn Setting.can_be_booked(self, now: Int) -> Bool {
   @unclear is none and not text.contains("\n") and not (@has_comment_above and text == @usual)
 }
 
-data Desk { ending: Text, settings: List<Setting>, memory: Memory = Memory.new(), now: Int = 0 }
+// The model's settings, beside the desk that has the file.
+data Model {
+  ending: Text,
+  settings: List<Setting>,
+  desk: Desk = Desk { keeps_receipts: true },
+  now: Int = 0,
+}
 
-fn hour(number: Int) -> Moment { Moment.from_seconds(1_799_366_400) + 1h * number }
 fn date(number: Int) -> Text { time.format(hour(number)).first_bytes(16).replace("T", " ") }
 
 fn name(which: Int) -> Text {
@@ -113,7 +116,7 @@ fn name(which: Int) -> Text {
 }
 
 // `booked` is the setting that has a booking of `value`, if any does.
-fn Desk.text(self, booked: Which? = none, value: Int = 0) -> Text {
+fn Model.text(self, booked: Which? = none, value: Int = 0) -> Text {
   var text = ""
   for which, setting in @settings {
     if which % 2 == 0 { text.add("[floor{3 + which / 2}]\n") }
@@ -125,32 +128,22 @@ fn Desk.text(self, booked: Which? = none, value: Int = 0) -> Text {
   text.replace("\n", @ending)
 }
 
-fn Desk.save(edit self, text: Str) {
-  _ = @memory.see(text, Times { saved: hour(@now), now: hour(@now), local: Zone.new_utc() })
-  @write()
+fn Model.save(edit self, text: Str) {
+  @desk.save(text)
+  @desk.write()
 }
 
-fn Desk.write(edit self) {
-  before = copy @memory.contents else panic("it has been saved")
-  if @memory.rewritten(hour(@now)) is some(after) {
-    _ = @memory.see_write(before, after, hour(@now), Zone.new_utc())
-  }
+fn Model.expect_file(self, text: Str, needs_attention: Bool) {
+  expect @desk.memory.contents?.utf8_lossy() == text
+  expect @desk.needs_attention() == needs_attention
 }
 
-fn Desk.expect_file(self, text: Str, needs_attention: Bool) {
-  expect @memory.contents?.utf8_lossy() == text
-  expect needs_attention
-    == (not @memory.strays.is_empty()
-      or not wording.booking_problems(@memory.diary).is_empty()
-      or @memory.entries.any((_, entry) => wording.problem(entry, hour(@now)) is not none))
-}
-
-fn Desk.override(edit self, which: Which, value: Int, hours: Int) {
+fn Model.override(edit self, which: Which, value: Int, hours: Int) {
   @settings[which].overrides.push(("{value} # expires {date(@now + hours)}", @now + hours))
   @settings[which].unclear = none
 }
 
-fn Desk.take_step(edit self, step: Step, value: Int) {
+fn Model.take_step(edit self, step: Step, value: Int) {
   match step {
     :set_short(which, short) => @settings[which] = Setting { usual: short.text }
     :set_long(which, long) => @settings[which] = Setting { usual: long.text() }
@@ -190,7 +183,8 @@ fn Desk.take_step(edit self, step: Step, value: Int) {
     }
     :pass(hours) => {
       @now += hours
-      @write()
+      @desk.now = hour(@now)
+      @desk.write()
       return
     }
   }
@@ -200,13 +194,13 @@ fn Desk.take_step(edit self, step: Step, value: Int) {
 
 test "each setting goes back to its own whole value, whatever the others' are" (steps: List<Step>) {
   settings = List.filled_by(4, which => Setting { usual: "{which}" })
-  var desk = Desk { ending: each("\n", "\r\n"), settings }
-  desk.save(desk.text())
+  var model = Model { ending: each("\n", "\r\n"), settings }
+  model.save(model.text())
   for number, step in steps + [:pass(3)] {
-    desk.take_step(step, 100 + number)
-    desk.expect_file(
-      desk.text(),
-      desk.settings.any(each => each.unclear is not none or each.has_comment_above),
+    model.take_step(step, 100 + number)
+    model.expect_file(
+      model.text(),
+      model.settings.any(each => each.unclear is not none or each.has_comment_above),
     )
   }
 }

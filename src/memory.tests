@@ -1,39 +1,6 @@
 import time
+import ./desks { Desk, after_saves, hour }
 import ./wording
-
-// One file, with a watcher that looks at each save. Times are hours since 2027-01-08 00:00 UTC.
-type Desk {
-  memory: Memory = Memory {},
-  text: Text = "",
-  now: Moment = hour(0),
-  news: List<Text> = [],
-}
-
-fn hour(number: Int) -> Moment { Moment.from_seconds(1_799_366_400) + 1h * number }
-
-fn Desk.save(edit self, text: Str) {
-  @text = text
-  @note(@memory.see(text, Times { saved: @now, now: @now, local: Zone.new_utc() }).events)
-}
-
-fn Desk.note(edit self, events: [Event]) {
-  for event in events {
-    @news.push(wording.describe(event, Zone.new_utc()).replace("2027-01-08 ", ""))
-  }
-}
-
-fn Desk.at(edit self, number: Int) -> Text {
-  @now = hour(number)
-  @note(@memory.drop_hidden(@now))
-  if @memory.unwound(@now) is some(contents) { @save(contents.utf8_lossy()) }
-  @text
-}
-
-fn after_saves(texts: [Str]) -> Desk {
-  var desk = Desk {}
-  for text in texts { desk.save(text) }
-  desk
-}
 
 test "a value comes back with its comment, and the rest of the file is kept" {
   var desk = after_saves([

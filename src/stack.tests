@@ -1,4 +1,4 @@
-fn hour(number: Int) -> Moment { Moment.epoch() + 1h * number }
+import ./desks { hour }
 
 fn permanent(value: Str) -> Permanent { Permanent { value: value.bytes, text: value.bytes } }
 

@@ -1,4 +1,4 @@
-// Finds the settings in a file, and changes some of their lines while keeping every other byte.
+// Finds the settings and the headings in a file.
 part long_values
 
 import ./expiry
@@ -359,26 +359,8 @@ fn find_expiry_word(text: [u8], from: Size) -> Size? {
   none
 }
 
-// Whether a file starts with UTF-16's byte order mark, in either order. Such a file isn't parsed.
-pub fn is_utf16(contents: [u8]) -> Bool { contents.be16(0) is some(0xfeff | 0xfffe) }
-
-pub fn utf16_has_expiry_word(contents: [u8]) -> Bool {
-  find_expiry_word(narrow(contents), 0) is not none
-}
-
-pub fn utf16_has_booking(contents: [u8]) -> Bool { not parse(narrow(contents)).bookings.is_empty() }
-
-// Gives each UTF-16 unit after the byte order mark one byte, which is enough to find ASCII words.
-fn narrow(contents: [u8]) -> List<u8> {
-  is_big_endian = contents.be16(0) == 0xfeff
-  var narrowed = List<u8>()
-  for pair in contents[2..].chunks(2) {
-    unit = (if is_big_endian { pair.be16(0) } else { pair.le16(0) }) else break
-    narrowed.push(u8.of(unit) else '?')
-  }
-
-  narrowed
-}
+// Whether any word of it is an expiry word, in a comment or not.
+pub fn has_expiry_word(text: [u8]) -> Bool { find_expiry_word(text, 0) is not none }
 
 // The time runs from the expiry word to a note, or to the end of the line.
 fn find_expiry(text: [u8], comment: Size) -> Span? {
@@ -495,43 +477,4 @@ fn skip_day_words(text: [u8], from: Size) -> Size {
     if not is_known and expiry.weekday(word) is none { return at }
     at = text.skip(end, blanks)
   }
-}
-
-// Replaces some bytes of a file, or of a line.
-pub data Splice { span: Span, bytes: List<u8> }
-
-// Where the last of those splices ends.
-spec fn end_of(splices: [Splice]) -> Int { splices.last()?.span.end else 0 }
-
-spec fn part(contents: [u8], start: Int, end: Int) -> [u8] {
-  if 0 <= start <= end <= contents.size { contents[start..end] } else { [] }
-}
-
-// For each splice, the bytes that were between it and the one before, and then its own.
-spec fn spliced_so_far(contents: [u8], splices: [Splice]) -> [u8] {
-  last = splices.last() else return []
-  earlier = splices[..splices.size - 1]
-  spliced_so_far(contents, earlier) + part(contents, end_of(earlier), last.span.start) + last.bytes
-}
-
-// The contents with each span replaced, and every other byte as it was.
-pub spec fn with_splices(contents: [u8], splices: [Splice]) -> [u8] {
-  spliced_so_far(contents, splices) + part(contents, end_of(splices), contents.size)
-}
-
-// The splices have to be in order, and mustn't overlap.
-pub fn apply(contents: [u8], splices: [Splice]) -> List<u8> {
-  claim result == with_splices(contents, splices)
-
-  var spliced = List<u8>(), done: Size = 0
-  for at, splice in splices {
-    invariant done == end_of(splices[..at]) and spliced == spliced_so_far(contents, splices[..at])
-
-    spliced.extend(contents[done..splice.span.start])
-    spliced.extend(splice.bytes)
-    done = splice.span.end
-  }
-
-  spliced.extend(contents[done..])
-  spliced
 }

@@ -1,3 +1,5 @@
+import ./splices { Splice, apply }
+
 // Returns the value and the expiry of a line that's one setting.
 fn read(line: Str) -> (Text, Text?) {
   [setting] = parse(line).settings else panic("it isn't one setting")

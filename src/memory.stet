@@ -6,9 +6,10 @@ import bytes { Bytes }
 import zone { Zone }
 import ./bookings { Diary, Notice, NoticeKind, Version }
 import ./expiry { Expiry }
-import ./lines { Key, Misplaced, Setting, Span, Splice }
+import ./lines { Key, Misplaced, Setting, Span }
 import ./new_lines { Comparison }
 import ./older
+import ./splices { Splice }
 import ./stack { Base, Outcome, Override, Permanent, Stack, Then }
 
 // A setting that's simply permanent has no entry, since `contents` has all that's known of it.

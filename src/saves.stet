@@ -141,7 +141,7 @@ fn expiry_of(setting: Setting, times: Times) -> Expiry? {
 }
 
 fn with_date(setting: Setting, span: Span, ends: Expiry) -> List<u8> {
-  lines.apply(setting.text, [Splice { span, bytes: ends.dated.bytes }])
+  splices.apply(setting.text, [Splice { span, bytes: ends.dated.bytes }])
 }
 
 // `settings` are all the lines that have one key.

@@ -1,8 +1,8 @@
 // Finds the settings files below a folder, and reads the ones that nobody is still writing.
 import io
 import unix { FileInfo }
-import ./lines
 import ./own_files
+import ./utf16
 
 // `created` is in nanoseconds, and is none on a disk that doesn't keep it.
 pub data Identity { inode: Int, created: Int?, size: Int, modified: Moment }
@@ -92,11 +92,11 @@ fn read_into(edit sighting: Sighting, root: io.Folder, is_known: fn(Str, [u8]) -
   created = if FileInfo.id_of(file.handle) is :ok(id) { id.created } else { none }
   sighting.identity = identity_of(stat, created)
   contents = file.read_all()
-  if lines.is_utf16(contents) {
-    sighting.encoding = if lines.utf16_has_booking(contents) {
+  if utf16.has_mark(contents) {
+    sighting.encoding = if utf16.has_booking(contents) {
       :utf16_with_booking
     } else {
-      :utf16(lines.utf16_has_expiry_word(contents))
+      :utf16(utf16.has_expiry_word(contents))
     }
 
     return

@@ -43,14 +43,14 @@ fn Memory.settle_bookings(edit self, now: Moment) -> List<Notice> {
 
   contents = @contents else panic("a file with bookings has been read")
   save = by_key(lines.parse(contents).settings)
-  var notices = List<Notice>(), splices = List<Splice>(), started = Set<Key>()
+  var notices = List<Notice>(), changes = List<Splice>(), started = Set<Key>()
   due = @diary.take_due(save, now).map(booking => {
     (booking, booking.count_later(@entries.get(booking.request.key)?.stack.overrides else []))
   })
 
   // The stack is built from the bottom, so that each one's later overrides are still the newest.
   for (booking, later) in due.sorted_by(((booking, later)) => (-later, booking.start)) {
-    splices.push(Splice { span: booking.line_span, bytes: [] })
+    changes.push(Splice { span: booking.line_span, bytes: [] })
     key = booking.request.key
     kind: NoticeKind = match booking.fate(now) else panic("it's due") {
       :starts => {
@@ -69,9 +69,9 @@ fn Memory.settle_bookings(edit self, now: Moment) -> List<Notice> {
   for key in started {
     [setting] = save[key] else panic("a booking only starts on a single line")
     shown = @entries[key].stack.overrides.last() else panic("one has just been added")
-    splices.push(Splice { span: setting.text_span, bytes: shown.text })
+    changes.push(Splice { span: setting.text_span, bytes: shown.text })
   }
 
-  @contents = lines.apply(contents, splices.sorted_by(splice => splice.span.start))
+  @contents = splices.apply(contents, changes.sorted_by(splice => splice.span.start))
   notices
 }

@@ -30,7 +30,7 @@ pub fn Memory.unwound(self, now: Moment) -> List<u8>? {
   // Each line that's due gets its value, all at once, and no other byte changes.
   claim if @contents is some(contents) and lines.parse(contents) returns parsed {
     (result else contents)
-      == lines.with_splices(contents, changes_to(parsed.settings, @entries, now))
+      == splices.with_splices(contents, changes_to(parsed.settings, @entries, now))
   }
 
   // A file is never rewritten for nothing, or before one of its overrides has expired.
@@ -48,23 +48,23 @@ pub fn Memory.unwound(self, now: Moment) -> List<u8>? {
   }
 
   contents = try @contents
-  var splices = List<Splice>()
+  var changes = List<Splice>()
   settings = lines.parse(contents).settings
   for at, setting in settings {
-    invariant splices == changes_to(settings[..at], @entries, now)
+    invariant changes == changes_to(settings[..at], @entries, now)
 
     entry = @entries.get(setting.key) else continue
 
     // Removing a booking's line may have joined the next one to this value.
     if entry.state is not :clear or setting.is_long() { continue }
     match entry.stack.due(now) {
-      :write(text) => splices.push(Splice { span: setting.text_span, bytes: text })
-      :remove => splices.push(Splice { span: setting.line_span, bytes: [] })
+      :write(text) => changes.push(Splice { span: setting.text_span, bytes: text })
+      :remove => changes.push(Splice { span: setting.line_span, bytes: [] })
       :nothing | :stuck => {}
     }
   }
 
-  changed = lines.apply(contents, splices)
+  changed = splices.apply(contents, changes)
   if changed == contents { none } else { changed }
 }
 

@@ -31,11 +31,16 @@ fn parse_request(text: [u8], section: [u8], mark: u8) -> Request? {
   colon = try find_end_of_times(text)
   times = text[..colon].utf8_lossy().lower_ascii().words().list().join(" ")
   (start, some(end)) = times.cut_text(" to ") else return none
-  setting = try parse_setting(text[colon + 1..], section, Span { start: 0, end: 0 })
-  comment = setting.text[find_comment(setting.text)..]
+  setting = text[colon + 1..]
+  (name, text_start) = try split_setting(setting)
+  booked = setting[text_start..]
+  reading = read_text(booked)
+  if reading.expiry is not none or reading.is_unmarked { return none }
+
+  (value, comment) = (booked[..reading.comment].trim(), booked[reading.comment..])
   note = if comment.is_empty() { comment } else { comment[1..].trim() }
-  request = Request { key: setting.key, start, end, value: setting.value, note, mark }
-  if setting.is_permanent() and request.reads_back() { request } else { none }
+  request = Request { key: Key { section, name }, start, end, value, note, mark }
+  if request.reads_back() { request } else { none }
 }
 
 // That's the first colon that isn't between two digits.

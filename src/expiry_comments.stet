@@ -8,6 +8,22 @@ const note_marks = ascii_set("#;,()")
 const after_word = ascii_set_where(c => c.is_space() or c is ',' | '"' | '\'' | '#' | ';')
 const full_stops = ascii_set(".!")
 
+// What the text after a setting's `=` says of an expiry. The positions are in that text.
+data Reading {
+  comment: Size,
+  expiry: Span?,
+  then: Span?,
+  is_unmarked: Bool,  // whether the value itself has one, like `// expires 22:00`
+}
+
+fn read_text(text: [u8]) -> Reading {
+  comment = find_comment(text)
+  is_unmarked = find_expiry_word(text, comment) is none and has_unmarked_expiry(text[..comment])
+  marked = find_expiry(text, comment)
+  then = if marked is some(span) { find_then(text, comment, span.start) } else { none }
+  Reading { comment, expiry: then?.time else marked, then: then?.value, is_unmarked }
+}
+
 fn is_expiry_word(word: [u8]) -> Bool {
   ["expires", "expire", "expiry"].any(known => word.equals_no_case_ascii(known))
 }
@@ -41,7 +57,7 @@ fn find_expiry(text: [u8], comment: Size) -> Span? {
   if find_expiry_word(text, start) is not none { return Span { start, end: text.size } }
   rest = text[start..]
   written = rest[..find_note(rest)].trim_end()
-  if denies_expiry(text[comment..word_end], written) { return none }
+  if is_denial(text[comment..word_end], written) { return none }
   Span { start, end: start + written.size }
 }
 
@@ -98,7 +114,7 @@ fn find_then_word(text: [u8]) -> Size? {
 // Whether a comment says "no expiry", "expires never" or the like, and nothing that could be a
 // time. `lead` is the comment as far as its expiry word, and `written` is what's in place of the
 // time.
-fn denies_expiry(lead: [u8], written: [u8]) -> Bool {
+fn is_denial(lead: [u8], written: [u8]) -> Bool {
   answer = written.trim_chars(full_stops)
   if not answer.is_empty() {
     return ["never", "none"].any(word => answer.equals_no_case_ascii(word))

@@ -32,8 +32,9 @@ pub fn Setting.is_permanent(self) -> Bool { @expiry is none and @misplaced is no
 // Whether its value is on several lines. `text` and the spans then cover them all.
 pub fn Setting.is_long(self) -> Bool { @text.has('\n') }
 
-// Whether a permanent setting's comment says so, as `# no expiry` does.
-fn Setting.denies_expiry(self) -> Bool {
+// Whether its comment has an expiry word. On a permanent setting, that's a denial like
+// `# no expiry`.
+fn Setting.mentions_expiry(self) -> Bool {
   find_expiry_word(@text.trim_start(), @value.size) is not none
 }
 
@@ -139,7 +140,7 @@ pub fn parse(contents: [u8]) -> Parsed {
         parsed.bookings.append(bookings_among(rows, contents))
       }
 
-      if last_stray_end == start and setting.is_permanent() and not setting.denies_expiry() {
+      if last_stray_end == start and setting.is_permanent() and not setting.mentions_expiry() {
         setting.misplaced = :above
       }
 
@@ -174,26 +175,28 @@ fn parse_setting(line: [u8], section: [u8], line_span: Span) -> Setting? {
       and setting.text == line[setting.text_span.start - line_span.start..]
   }
 
+  (name, text_start) = try split_setting(line)
+  text = line[text_start..]
+  reading = read_text(text)
+  Setting {
+    key: Key { section, name },
+    value: text[..reading.comment].trim(),
+    text,
+    expiry: reading.expiry,
+    misplaced: if reading.is_unmarked { :unmarked } else { none },
+    then: reading.then,
+    text_span: Span { start: line_span.start + text_start, end: line_span.start + line.size },
+    line_span,
+  }
+}
+
+// Returns the name in `name = text`, and where the text starts.
+fn split_setting(line: [u8]) -> ([u8], Size)? {
   equals = try line.find('=')
   name = line[..equals].trim()
   if name.is_empty() or name.starts_with("[") or name.find_in(comment_marks) is not none {
     return none
   }
 
-  text_start = line.skip(equals + 1, blanks)
-  text = line[text_start..]
-  comment = find_comment(text)
-  is_unmarked = find_expiry_word(text, comment) is none and has_unmarked_expiry(text[..comment])
-  marked = find_expiry(text, comment)
-  then = if marked is some(span) { find_then(text, comment, span.start) } else { none }
-  Setting {
-    key: Key { section, name },
-    value: text[..comment].trim(),
-    text,
-    expiry: then?.time else marked,
-    misplaced: if is_unmarked { :unmarked } else { none },
-    then: then?.value,
-    text_span: Span { start: line_span.start + text_start, end: line_span.start + line.size },
-    line_span,
-  }
+  (name, line.skip(equals + 1, blanks))
 }

@@ -172,7 +172,7 @@ fn is_left_open(text: [u8]) -> Bool {
 // Whether `text` ends with a line that's just `name =`.
 fn ends_at_value(text: [u8]) -> Bool {
   line = text.cut_last('\n').1 else return false
-  parse_setting(line, [], Span { start: 0, end: 0 }) is some(setting) and setting.text.is_empty()
+  split_setting(line) is some((_, text_start)) and text_start == line.size
 }
 
 // Returns the setting with the whole of its value. The comments before its last line are part of

@@ -1,6 +1,6 @@
 // The bookings in one file. Each gets its times when it's first seen, and keeps them through saves.
 import zone { Zone }
-import ./expiry
+import ./when
 import ./lines { BookingLine, Key, Parsed, Request, Span }
 import ./memory { Entry, Save, Times }
 import ./stack { Override, Placing }
@@ -121,11 +121,11 @@ pub fn Diary.carry_over(edit self, keys: Map<Key, Key>, local: Zone) {
   // gives the override its text.
   for edit booking in @bookings {
     saved = booking.start
-    start = expiry.parse(booking.request.start, saved, local) else continue
-    if saved <= start.until or booking.standing is :closed { continue }
-    end = expiry.parse_after(booking.request.end, saved, start.until, local) else continue
-    booking.override.until = end.until
-    if start.until < end.until <= saved { booking.standing = :over }
+    start = when.parse(booking.request.start, saved, local) else continue
+    if saved <= start.moment or booking.standing is :closed { continue }
+    end = when.parse_after(booking.request.end, saved, start.moment, local) else continue
+    booking.override.until = end.moment
+    if start.moment < end.moment <= saved { booking.standing = :over }
   }
 }
 
@@ -140,7 +140,7 @@ pub spec fn Diary.is_in_time(self, wake: Moment?, now: Moment) -> Bool {
   }
 }
 
-pub fn Diary.next_time(self, after: Moment) -> Moment? {
+pub fn Diary.next_due(self, after: Moment) -> Moment? {
   claim @is_in_time(result, after)
   claim if result is some(moment) { after < moment }
 
@@ -218,8 +218,8 @@ spec fn is_on(booking: Booking, line: BookingLine) -> Bool {
 // Whether a booking has come back with the START that it had, in a save that edits its setting.
 fn Diary.is_edited_old_copy(self, request: Request, after: Version, times: Times) -> Bool {
   past = @past.get(request) else return false
-  expiry.parse(request.start, times.saved, times.local) is some(start)
-    and start.until <= past.start
+  when.parse(request.start, times.saved, times.local) is some(start)
+    and start.moment <= past.start
     and (after.settings.get(request.key) else []).any(line => line.text != past.unedited)
 }
 
@@ -242,8 +242,8 @@ fn booking_on(line: BookingLine, earlier: Booking?, times: Times) -> Booking? {
     return Booking { ..known, request, override, line_span: line.line_span }
   }
 
-  start = (try expiry.parse(request.start, times.saved, times.local)).until
-  end = (try expiry.parse_after(request.end, times.saved, start, times.local)).until
+  start = (try when.parse(request.start, times.saved, times.local)).moment
+  end = (try when.parse_after(request.end, times.saved, start, times.local)).moment
   Booking {
     request,
     start: max(start, times.saved),
@@ -279,7 +279,7 @@ fn standing_after_save(
 }
 
 fn override_for(request: Request, until: Moment, times: Times) -> Override {
-  dated = expiry.show(until, times.local)
+  dated = when.show(until, times.local)
   text = request.override_text(dated)
   Override { value: request.value, text, expiry: dated.bytes, until, dated_text: text }
 }

@@ -205,7 +205,7 @@ test "a dated booking runs until the first such END after its START, however oft
   }
 
   words = "{day.map(named => "{named} ") else ""}{clock}:00"
-  line = "# book {expiry.show(hour(start), Zone.new_utc())} to {words}: t = 24\n"
+  line = "# book {when.show(hour(start), Zone.new_utc())} to {words}: t = 24\n"
   var desk = booked_desk(["t = 21\n{line}"]), now = 9, has_been_edited = false
   for (gap, turn) in [(Gap(0), Turn.write)] + turns {
     now += gap

@@ -160,7 +160,7 @@ fn skip_day_words(text: [u8], from: Size) -> Size {
     end = text.skip(at, letters)
     word = text[at..end]
     is_known = ["at", "on", "tomorrow"].any(known => word.equals_no_case_ascii(known))
-    if not is_known and expiry.weekday(word) is none { return at }
+    if not is_known and when.weekday(word) is none { return at }
     at = text.skip(end, blanks)
   }
 }

@@ -48,7 +48,7 @@ pub fn Keeper.is_at(self, folder: Path) -> Bool {
   io.stat(folder) is some(named) and @root.stat() is some(opened) and named.is_same_file(opened)
 }
 
-pub fn Keeper.next_expiry(self, after: Moment) -> Moment? { @ledger.next_expiry(after) }
+pub fn Keeper.next_due(self, after: Moment) -> Moment? { @ledger.next_due(after) }
 
 // Returns whether anything is wrong. A problem with one file doesn't hold up the others, and goes
 // in the shift log once it has lasted for `patience`.
@@ -71,7 +71,7 @@ pub fn Keeper.round(edit self, moves: [Move], patience: Duration) -> Bool {
   var found = @look(moves)
   @save()
 
-  failures = @unwind(found)
+  failures = @write_due(found)
   if @may_be_mid_swap { found = @look([]) }
 
   var problems = found.troubles + @ledger.problems(Clock.now())
@@ -94,7 +94,7 @@ pub fn Keeper.round(edit self, moves: [Move], patience: Duration) -> Bool {
 }
 
 // Rewrites the files in which an override or a booking is due, and returns why any of them failed.
-fn Keeper.unwind(edit self, found: Scan) -> Map<Text, Text> {
+fn Keeper.write_due(edit self, found: Scan) -> Map<Text, Text> {
   proved require @is_saved()
 
   // A file is only changed from the bytes that are remembered of it, to those that are due now.

@@ -33,12 +33,13 @@ pub fn Ledger.has_seen(self, path: Str, contents: [u8]) -> Bool {
   @files.get(path) is some(file) and file.memory.holds(contents)
 }
 
-pub fn Ledger.next_expiry(self, after: Moment) -> Moment? {
+// Returns the next time at which an override ends, or a booking starts or ends.
+pub fn Ledger.next_due(self, after: Moment) -> Moment? {
   // A watcher that sleeps until then misses no expiry, START or END, and doesn't spin.
   claim every _, file in @files { file.memory.is_in_time(result, after) }
   claim if result is some(moment) { after < moment }
 
-  @files.filter_map((_, file) => file.memory.next_expiry(after)).min()
+  @files.filter_map((_, file) => file.memory.next_due(after)).min()
 }
 
 // Returns what a person has to look at, in the files as they were last seen.

@@ -2,7 +2,7 @@
 // expiry or a booking, and find the end of a value on several lines.
 part comments, expiry_comments, booking_lines, long_values
 
-import ./expiry
+import ./when
 
 // `section` has its brackets, and is empty above the first section.
 pub data Key { section: List<u8>, name: List<u8> }

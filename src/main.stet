@@ -28,7 +28,7 @@ claim never uses files except [
   shift_log.append,
 ]
 
-claim never uses swap.replace_if_unchanged except [Keeper.unwind]
+claim never uses swap.replace_if_unchanged except [Keeper.write_due]
 claim never uses swap.drop_receipts except [Keeper.round]
 claim never uses keeper.save_state except [Keeper.save]
 claim never uses shift_log.append except [Keeper.write_log]

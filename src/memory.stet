@@ -5,7 +5,7 @@ part saves, writes, starts
 import bytes { Bytes }
 import zone { Zone }
 import ./bookings { Diary, Notice, NoticeKind, Version }
-import ./expiry { Expiry }
+import ./when { When }
 import ./lines { Key, Misplaced, Setting, Span }
 import ./new_lines { Comparison }
 import ./older
@@ -73,7 +73,7 @@ pub spec fn Memory.is_in_time(self, wake: Moment?, now: Moment) -> Bool {
   }
 }
 
-pub fn Memory.next_expiry(self, after: Moment) -> Moment? {
+pub fn Memory.next_due(self, after: Moment) -> Moment? {
   claim @is_in_time(result, after)
   claim if result is some(moment) { after < moment }
 
@@ -81,7 +81,7 @@ pub fn Memory.next_expiry(self, after: Moment) -> Moment? {
     entry.stack.overrides.filter(each => each.is_in_force(after)).map(each => each.until).min()
   })
 
-  if @diary.next_time(after) is some(moment) { moments.push(moment) }
+  if @diary.next_due(after) is some(moment) { moments.push(moment) }
   moments.min()
 }
 

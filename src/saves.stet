@@ -135,12 +135,12 @@ table state_for(place: Misplaced) -> State {
 }
 
 // Returns none if the line has no expiry, or one that can't be read.
-fn expiry_of(setting: Setting, times: Times) -> Expiry? {
+fn expiry_of(setting: Setting, times: Times) -> When? {
   span = try setting.expiry
-  expiry.parse(setting.text[span.start..span.end].utf8_lossy(), times.saved, times.local)
+  when.parse(setting.text[span.start..span.end].utf8_lossy(), times.saved, times.local)
 }
 
-fn with_date(setting: Setting, span: Span, ends: Expiry) -> List<u8> {
+fn with_date(setting: Setting, span: Span, ends: When) -> List<u8> {
   splices.apply(setting.text, [Splice { span, bytes: ends.dated.bytes }])
 }
 
@@ -175,15 +175,15 @@ fn see_lines(edit stack: Stack, settings: [Setting], times: Times) -> (State, Ou
   var ends = expiry_of(setting, times) else return (:bad_expiry(written.utf8_lossy()), :unchanged)
 
   // An expiry that's saved again keeps its time, so that's the date that it has to come back with.
-  if stack.end_if_shown(setting.value, written) is some(until) and until != ends.until {
-    ends = expiry.dated(until, times.local)
+  if stack.end_if_shown(setting.value, written) is some(until) and until != ends.moment {
+    ends = when.dated(until, times.local)
   }
 
   seen = Override {
     value: setting.value,
     text: setting.text,
     expiry: written,
-    until: ends.until,
+    until: ends.moment,
     dated_text: with_date(setting, span, ends),
     then: setting.then.map(value => Then {
       value: setting.text[value.start..value.end],
@@ -271,7 +271,7 @@ spec fn is_timed(entry: Entry?, earlier: [Override], settings: [Setting], times:
   ends = expiry_of(only, times) else return state is :bad_expiry(_)
   top = stack.overrides.last() else return false
   state is :clear
-    and (top.until == ends.until or any each in earlier {
+    and (top.until == ends.moment or any each in earlier {
       each.until == top.until
         and (only.text.slice(span.start, span.end) == each.expiry
           or each.dated_text == only.text

@@ -58,7 +58,7 @@ pub fn run(folder: Path, edit keeper: Keeper) {
     }
 
     interval = if has_problem { retry } else { longest_interval }
-    has_news = changes.wait(keeper.next_expiry(began), interval)
+    has_news = changes.wait(keeper.next_due(began), interval)
     retry = if has_problem and not has_news {
       min(retry * 2, longest_interval)
     } else {
@@ -72,14 +72,14 @@ fn is_hidden_folder(path: [u8], is_folder: Bool) -> Bool {
   is_folder and scan.is_hidden(system.decode_file_name(path))
 }
 
-// Waits until something has changed, the expiry has come or `longest` has passed. Returns false in
+// Waits until something has changed, `due` has come or `longest` has passed. Returns false in
 // the last case.
-fn Changes.wait(edit self, expiry: Moment?, longest: Duration) -> Bool {
+fn Changes.wait(edit self, due: Moment?, longest: Duration) -> Bool {
   give_up = Clock.monotonic() + longest
   loop {
     var left = give_up - Clock.monotonic()
     if left <= 0s or tasks.is_canceled() { return false }
-    if expiry is some(moment) { left = min(left, moment - Clock.now()) }
+    if due is some(moment) { left = min(left, moment - Clock.now()) }
     if left <= 0s { return true }
     if @receive(min(left, clock_check)) { break }
   }

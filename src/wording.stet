@@ -1,7 +1,7 @@
 // How events and problems are put into words for the next shift.
 import zone { Zone }
 import ./bookings { Booking, Diary, Notice }
-import ./expiry
+import ./when
 import ./memory { Entry, Event, News }
 import ./stack { Base, Override, Stack }
 
@@ -27,7 +27,7 @@ pub fn announce(notice: Notice, local: Zone) -> Text {
 }
 
 pub fn booking(it: Booking, local: Zone) -> Text {
-  (start, end) = (expiry.show(it.start, local), expiry.show(it.override.until, local))
+  (start, end) = (when.show(it.start, local), when.show(it.override.until, local))
   note = if it.request.note.is_empty() { "" } else { ", {it.request.note.utf8_lossy()}" }
   "{value(it.request.value)} from {start} until {end}{note}"
 }
@@ -59,8 +59,7 @@ pub fn describe(event: Event, local: Zone) -> Text {
   shown = layer(event.after, event.after.overrides.size, local)
   what = match event.kind {
     :seen(:started) => started(event.after, local)
-    :seen(:rescheduled(was)) =>
-      "rescheduled: {shown}, and no longer until {expiry.show(was, local)}"
+    :seen(:rescheduled(was)) => "rescheduled: {shown}, and no longer until {when.show(was, local)}"
     :seen(:expired(ended)) => "expired: {list(ended, local)}; back to {shown}"
     :seen(:made_permanent(ended)) => "set permanently to {shown}, which ends {list(ended, local)}"
     :seen(:unchanged) => panic("a line that's unchanged makes no event")
@@ -109,7 +108,7 @@ fn list(overrides: [Override], local: Zone) -> Text {
 }
 
 fn override(it: Override, local: Zone) -> Text {
-  "{value(it.value)} until {expiry.show(it.until, local)}"
+  "{value(it.value)} until {when.show(it.until, local)}"
 }
 
 fn base(it: Base) -> Text {

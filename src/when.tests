@@ -6,7 +6,7 @@ fn utc(text: Str) -> Moment { time.parse("{text}:00Z") else panic("it's valid") 
 
 // It's 18:00 in Berlin, unless `saved` says otherwise.
 fn until(written: Str, saved: Str = "2027-01-08T17:00") -> Moment? {
-  parse(written, utc(saved), berlin())?.until
+  parse(written, utc(saved), berlin())?.moment
 }
 
 test "a time of day is its next occurrence" {
@@ -35,7 +35,7 @@ test "a weekday is on that day, and within a week" (seconds: u32) {
   (saved, local) = (Moment.from_seconds(seconds), Zone.new_utc())
   for days in 0..7 {
     name = local.format(each("%a", "%A"), saved + 24h * days)
-    found = parse("{name} 06:00", saved, local)?.until else panic("it can be read")
+    found = parse("{name} 06:00", saved, local)?.moment else panic("it can be read")
     expect saved < found <= saved + 24h * 7
     expect local.format("%a %H:%M:%S", found) == "{name.first_bytes(3)} 06:00:00"
   }
@@ -68,7 +68,7 @@ test "the nights when the clocks change" {
 
 test "a time that's shown reads back the same, whenever it's read" (seconds: u32, saved: u32) {
   moment = Moment.from_seconds(seconds)
-  expect parse(show(moment, berlin()), Moment.from_seconds(saved), berlin())?.until == moment
+  expect parse(show(moment, berlin()), Moment.from_seconds(saved), berlin())?.moment == moment
 }
 
 test "any text is read or refused, whatever the file's date" (text: Text, saved: Moment) {

@@ -1,9 +1,9 @@
-// The times in expiry comments and bookings.
+// Reads and spells a WHEN: the time in an expiry comment, or a booking's START or END.
 import time
 import zone { LocalTime, Zone }
 
-pub data Expiry {
-  until: Moment,
+pub data When {
+  moment: Moment,
   // The same time, spelled so that it means the same whenever it's read.
   dated: Text,
 }
@@ -21,14 +21,14 @@ pub fn weekday(word: [u8]) -> Int? {
   index + 1
 }
 
-// Reads what follows the word "expires". A time with no date counts from when the file was saved.
-pub fn parse(written: Str, saved: Moment, local: Zone) -> Expiry? {
+// A time with no date counts from when the file was saved.
+pub fn parse(written: Str, saved: Moment, local: Zone) -> When? {
   parse_after(written, saved, after: saved, local: local)
 }
 
 // The same, except that "22:00" or "mon 06:00" is the next one after `after`. All of the text has
 // to be understood, so that "10:00 pm" isn't taken for ten in the morning.
-pub fn parse_after(written: Str, saved: Moment, after: Moment, local: Zone) -> Expiry? {
+pub fn parse_after(written: Str, saved: Moment, after: Moment, local: Zone) -> When? {
   words = written.lower_ascii()
   if words == "now" { return dated(saved, local) }
   if words.strip_prefix("in ") is some(length) {
@@ -60,11 +60,11 @@ pub fn parse_after(written: Str, saved: Moment, after: Moment, local: Zone) -> E
   // A date alone doesn't say whether the override lasts through that day.
   if not clock.contains(":") { return none }
   parsed = try zone.parse_iso8601(clock.upper_ascii())
-  until = parsed.moment() else choose(parsed.moment_in(local), after)
-  Expiry { until, dated: written }
+  moment = parsed.moment() else choose(parsed.moment_in(local), after)
+  When { moment, dated: written }
 }
 
-pub fn dated(until: Moment, local: Zone) -> Expiry { Expiry { until, dated: show(until, local) } }
+pub fn dated(moment: Moment, local: Zone) -> When { When { moment, dated: show(moment, local) } }
 
 fn parse_time_of_day(clock: Str) -> time.TimeOfDay? {
   time.TimeOfDay.parse(if clock.find(':') == 1 { "0{clock}" } else { copy clock })

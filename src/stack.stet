@@ -156,8 +156,9 @@ pub fn Stack.due(self, now: Moment) -> Due {
 
 // What a line that was seen in the file turned out to mean.
 //
-// The watcher learns of its own expiries in the same way as of anyone's edits, by seeing the line.
-// So a crash just after it has written a file needs no recovery.
+// That goes for the watcher's own expiries too. In a file with no bookings, seeing the line is all
+// that it takes, even after a crash. In one with bookings, the write could pass for a cancellation
+// or a later edit, so the watcher keeps a receipt, and `Memory.see_write` reads the line from that.
 pub type Outcome =
   | unchanged
   | started
@@ -348,7 +349,6 @@ fn Stack.have_expired_from(self, first: Size, now: Moment) -> Bool {
 // Removes and returns the overrides that have expired under a newer one.
 pub fn Stack.drop_hidden(edit self, now: Moment) -> List<Override> {
   claim @base == old @base
-  claim result.all(each => each.until <= now)
   claim result
     == (old @overrides)[..max((old @overrides).size - 1, 0)].filter(each => each.until <= now)
   claim if (old @overrides).last() is some(shown) {

@@ -1,6 +1,7 @@
 // Helpers for the tests of one file's memory, with no disk and no clock. Times are hours since
 // 2027-01-08 00:00 UTC.
 import zone { Zone }
+import ./attention
 import ./memory { Memory, News, Times }
 import ./wording
 
@@ -48,13 +49,9 @@ pub fn Desk.at(edit self, number: Int) -> Text {
 fn Desk.drop_hidden(edit self) { @note(News { events: @memory.drop_hidden(@now) }) }
 
 fn Desk.note(edit self, news: News) {
-  for entry in wording.tell("a.conf", news, Zone.new_utc()) {
+  for entry in wording.news_entries("a.conf", news, Zone.new_utc()) {
     @news.push(entry.trim_prefix("a.conf: ").replace("2027-01-08 ", ""))
   }
 }
 
-pub fn Desk.needs_attention(self) -> Bool {
-  not @memory.strays.is_empty()
-    or not wording.booking_problems(@memory.diary).is_empty()
-    or @memory.entries.any((_, entry) => wording.problem(entry, @now) is not none)
-}
+pub fn Desk.needs_attention(self) -> Bool { not attention.in_lines(@memory, @now).is_empty() }

@@ -3,6 +3,7 @@
 import bytes
 import io
 import zone { Zone }
+import ./attention
 import ./ledger { Ledger }
 import ./origins { Move }
 import ./own_files
@@ -78,14 +79,10 @@ pub fn Keeper.round(edit self, moves: [Move], patience: Duration) -> Bool {
   for sighting in found.files {
     if @rewritten(sighting, began) is none { continue }
     is_expiry = @ledger.files[sighting.path].memory.unwound(began) is not none
-    what = if is_expiry { "an override has expired" } else { "a booking is due" }
-    why = failures.get(sighting.path) else "it's in use"
-    problems.push("{sighting.path}: {what}, but the file can't be changed: {why}")
+    problems.push(attention.unchanged(sighting.path, is_expiry, failures.get(sighting.path)))
   }
 
-  for path in swap.conflicts(@root) {
-    problems.push("{path}: is a save that collided with an expiry. Merge it by hand, and remove it")
-  }
+  for path in swap.conflicts(@root) { problems.push(attention.conflict(path)) }
 
   @warn(problems, patience)
   @write_log()

@@ -4,6 +4,7 @@ must only panic explicitly
 import bytes { Bytes }
 import io
 import zone { Zone }
+import ./attention
 import ./bookings { Notice }
 import ./origins { Move }
 import ./own_files { Damaged }
@@ -45,44 +46,7 @@ pub fn Ledger.next_due(self, after: Moment) -> Moment? {
 // Returns what a person has to look at, in the files as they were last seen.
 pub fn Ledger.problems(self, now: Moment) -> List<Text> {
   var found = List<Text>()
-  for path, file in @files {
-    if file.presence is :missing(_)
-        and file.memory.entries.any(
-          (_, entry) => entry.state is not :removed(_) and entry.is_overridden(now)
-        ) {
-      found.push("{path}: is missing, so its overrides won't be unwound unless it comes back")
-    }
-
-    has_bookings = not file.memory.diary.waiting().is_empty()
-    if file.presence is :missing(_) and has_bookings {
-      found.push("{path}: is missing, so its bookings won't start unless it comes back")
-    }
-
-    if file.presence is not :here { continue }
-    if file.encoding is :utf16_with_booking or (file.encoding is :utf16(_) and has_bookings) {
-      found.push("{path}: is UTF-16, so nothing in it will be started or unwound. Save it as UTF-8")
-      continue
-    }
-
-    if file.encoding is :utf16(has_expiry_word) {
-      if has_expiry_word or file.memory.has_overrides() {
-        found.push("{path}: is UTF-16, so nothing in it will be unwound. Save it as UTF-8")
-      }
-
-      continue
-    }
-
-    for line in file.memory.strays {
-      found.push("{path}: this expiry does nothing, since it isn't on a name = value line: {line}")
-    }
-
-    for key, entry in file.memory.entries {
-      if wording.problem(entry, now) is some(why) { found.push("{path}: {key.label()}: {why}") }
-    }
-
-    for why in wording.booking_problems(file.memory.diary) { found.push("{path}: {why}") }
-  }
-
+  for path, file in @files { found.append(attention.in_file(path, file, now)) }
   found
 }
 
@@ -90,7 +54,7 @@ pub fn Ledger.problems(self, now: Moment) -> List<Text> {
 pub fn Ledger.reread(edit self, now: Moment, local: Zone) -> List<Text> {
   var news = List<Text>()
   for path, edit file in @files {
-    news.append(wording.tell(path, file.reread(now, local), local))
+    news.append(wording.news_entries(path, file.reread(now, local), local))
   }
 
   news
@@ -102,7 +66,9 @@ pub fn Ledger.see_writes(edit self, receipts: [Note], local: Zone) -> List<Text>
   for Note { path, expected, replacement, prepared } in receipts {
     now = prepared else panic("only a note with a time is kept as a receipt")
     edit file = @files.get(path) else continue
-    news.append(wording.tell(path, file.see_write(expected, replacement, now, local), local))
+    news.append(
+      wording.news_entries(path, file.see_write(expected, replacement, now, local), local)
+    )
   }
 
   news
@@ -137,7 +103,7 @@ pub fn Ledger.see(
 
     if sighting.contents is none and sighting.encoding is :other { continue }
     edit file = @files.get_or_insert(sighting.path, Tracked.new(sighting.identity))
-    news.append(wording.tell(sighting.path, file.see(sighting, now, local), local))
+    news.append(wording.news_entries(sighting.path, file.see(sighting, now, local), local))
   }
 
   news
@@ -159,14 +125,14 @@ fn Ledger.follow_renames(
     source = @files.get(origin.path) else panic("an origin is a file that's known")
     file = source.after_arrival(origin.arrival, sighting.identity)
     if origin.path != path and file.memory.has_overrides() {
-      news.push("{path}: came from {origin.path}, with its overrides")
+      news.push(wording.came_from_entry(path, origin.path))
     }
 
     // The bookings of a copy are new ones, and so are those that were cancelled by a replacement.
     is_copy = origin.path != path and found.get(origin.path)?.path == origin.path
     if is_copy or source.presence is :replaced {
       for booking in file.memory.diary.waiting() {
-        news.push("{path}: {wording.announce(Notice { booking, kind: :made }, local)}")
+        news.push(wording.booking_entry(path, Notice { booking, kind: :made }, local))
       }
     }
 
@@ -181,14 +147,13 @@ fn Ledger.follow_renames(
       current = files.get(path) else panic("each file with an origin has been added")
       lost = file.memory.diary.not_in(current.memory.diary)
       if file.memory.has_overrides() {
-        news.push("{path}: replaced by {successor}, which ends the overrides that it had")
+        news.push(wording.replaced_entry(path, successor))
       } else if lost.is_empty() {
         continue
       }
 
       for booking in lost {
-        notice = wording.announce(Notice { booking, kind: :cancelled }, local)
-        news.push("{path}: {notice}; the file was replaced by {successor}")
+        news.push(wording.replaced_booking_entry(path, successor, booking, local))
       }
 
       var aside = file
@@ -197,7 +162,7 @@ fn Ledger.follow_renames(
     } else if not files.has(path) {
       var gone = file
       for notice in gone.see_missing(now) {
-        news.push("{path}: {wording.announce(notice, local)}; the file is missing")
+        news.push(wording.missing_booking_entry(path, notice, local))
       }
 
       files[path] = gone

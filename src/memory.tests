@@ -1,6 +1,6 @@
 import time
+import ./attention
 import ./desks { Desk, after_saves, hour }
-import ./wording
 
 test "a value comes back with its comment, and the rest of the file is kept" {
   var desk = after_saves([
@@ -338,7 +338,8 @@ test "two lists that only differ after a quoted # are two overrides" {
 // line is left alone and nothing under it is lost. Otherwise it checks that the line is permanent.
 fn is_reported(text: Str) -> Bool {
   var desk = after_saves(["t = 21", "t = 23 # expires 02:00", "t = {text}"])
-  has_problem = desk.memory.entries.any((_, entry) => wording.problem(entry, desk.now) is not none)
+  has_problem =
+    desk.memory.entries.any((_, entry) => attention.in_setting(entry, desk.now) is not none)
   expect desk.at(1) == "t = {text}"
   var later = copy desk
   expect later.at(99) == "t = {text}"

@@ -1,6 +1,7 @@
 // Finds the settings files below a folder, and reads the ones that nobody is still writing.
 import io
 import unix { FileInfo }
+import ./attention
 import ./own_files
 import ./utf16
 
@@ -72,12 +73,7 @@ pub fn scan(root: io.Folder, suffixes: [Text], is_known: fn(Str, [u8]) -> Bool) 
         read_into(edit found.files[found.files.size - 1], root, is_known)
       }
     } catch e {
-      match e.reason {
-        :missing => {}
-        :changed => found.troubles.push("{path}: is still being written")
-        :not_file => found.troubles.push("{path}: is a link or a special file, so it isn't watched")
-        else => found.troubles.push("{path}: can't be read: {e.reason}")
-      }
+      if e.reason is not :missing { found.troubles.push(attention.unread(path, e)) }
     }
   }
 

@@ -1,6 +1,7 @@
 // What `lapse status` prints: each override, what's under it, each booking, and what needs a
 // person.
 import zone { Zone }
+import ./attention
 import ./ledger { Ledger }
 import ./shift_log
 import ./wording
@@ -24,7 +25,7 @@ pub fn report(book: Ledger, is_watched: Bool, now: Moment, local: Zone) -> Repor
       }
 
       if not entry.is_overridden(now - leeway) {
-        warnings.push("{path}: {key.label()}: is overdue")
+        warnings.push(attention.overdue_override(path, key))
       }
     }
   }
@@ -33,10 +34,9 @@ pub fn report(book: Ledger, is_watched: Bool, now: Moment, local: Zone) -> Repor
   for path in book.files.keys().sorted() {
     if book.files[path].presence is not :here { continue }
     for booking in book.files[path].memory.diary.waiting().sorted_by(each => each.start) {
-      (label, what) = (booking.request.key.label(), wording.booking(booking, local))
-      lines.push("{path}: {label}: booked: {what}")
+      lines.push("{path}: {booking.request.key.label()}: booked: {wording.booking(booking, local)}")
       if booking.fate(now - leeway) is not none {
-        warnings.push("{path}: {label}: a booking is overdue: {what}")
+        warnings.push(attention.overdue_booking(path, booking, local))
       }
     }
   }

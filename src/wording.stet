@@ -1,16 +1,35 @@
-// How events and problems are put into words for the next shift.
+// Puts what has happened into words for the shift log, and values into words for `status` too.
+// The warnings are in attention.stet.
 import zone { Zone }
-import ./bookings { Booking, Diary, Notice }
+import ./bookings { Booking, Notice }
 import ./when
-import ./memory { Entry, Event, News }
+import ./memory { Event, News }
 import ./stack { Base, Override, Stack }
 
-pub fn tell(path: Str, news: News, local: Zone) -> List<Text> {
-  news.events.map(event => "{path}: {describe(event, local)}")
-    + news.notices.map(notice => "{path}: {announce(notice, local)}")
+// Returns the log's entries for what has happened in one file.
+pub fn news_entries(path: Str, news: News, local: Zone) -> List<Text> {
+  news.events.map(event => setting_entry(path, event, local))
+    + news.notices.map(notice => booking_entry(path, notice, local))
 }
 
-pub fn announce(notice: Notice, local: Zone) -> Text {
+pub fn came_from_entry(path: Str, origin: Str) -> Text {
+  "{path}: came from {origin}, with its overrides"
+}
+
+pub fn replaced_entry(path: Str, successor: Str) -> Text {
+  "{path}: replaced by {successor}, which ends the overrides that it had"
+}
+
+pub fn replaced_booking_entry(path: Str, successor: Str, lost: Booking, local: Zone) -> Text {
+  cancelled = booking_entry(path, Notice { booking: lost, kind: :cancelled }, local)
+  "{cancelled}; the file was replaced by {successor}"
+}
+
+pub fn missing_booking_entry(path: Str, notice: Notice, local: Zone) -> Text {
+  "{booking_entry(path, notice, local)}; the file is missing"
+}
+
+pub fn booking_entry(path: Str, notice: Notice, local: Zone) -> Text {
   what = match notice.kind {
     :made => "booked"
     :changed => "booking changed"
@@ -23,39 +42,10 @@ pub fn announce(notice: Notice, local: Zone) -> Text {
     :cleared => "removed the line of a booking that's already been dealt with"
   }
 
-  "{notice.booking.request.key.label()}: {what}: {booking(notice.booking, local)}"
+  "{path}: {notice.booking.request.key.label()}: {what}: {booking(notice.booking, local)}"
 }
 
-pub fn booking(it: Booking, local: Zone) -> Text {
-  (start, end) = (when.show(it.start, local), when.show(it.override.until, local))
-  note = if it.request.note.is_empty() { "" } else { ", {it.request.note.utf8_lossy()}" }
-  "{value(it.request.value)} from {start} until {end}{note}"
-}
-
-pub fn booking_problems(diary: Diary) -> List<Text> {
-  var found = diary.unreadable.map(line => {
-    "this booking can't be read. Write book START to END: name = value, with no expiry word, outside any value: {line}"
-  })
-
-  for each in diary.bookings {
-    why = match each.obstacle {
-      _ if each.standing is :over => "does nothing, since it is already over"
-      _ if not each.is_valid() => "does nothing, since its END isn't after its START"
-      some(:no_line) => "has to wait, since that name isn't in its section"
-      some(:repeated) => "has to wait, since that name is on more than one line"
-      some(:line_reported) => "has to wait, since that line needs attention"
-      some(:long_value) => "has to wait, since that value is on several lines"
-      none => continue
-    }
-
-    request = each.request
-    found.push("{request.key.label()}: the booking for {request.start} to {request.end} {why}")
-  }
-
-  found
-}
-
-pub fn describe(event: Event, local: Zone) -> Text {
+fn setting_entry(path: Str, event: Event, local: Zone) -> Text {
   shown = layer(event.after, event.after.overrides.size, local)
   what = match event.kind {
     :seen(:started) => started(event.after, local)
@@ -70,25 +60,7 @@ pub fn describe(event: Event, local: Zone) -> Text {
     :renamed(from) => "renamed from {from.label()}: {shown}"
   }
 
-  "{event.key.label()}: {what}"
-}
-
-// Says why a person has to look at a setting, if one does.
-pub fn problem(entry: Entry, now: Moment) -> Text? {
-  match entry.state {
-    :removed(_) => none
-    :repeated => "is on more than one line, so it won't be unwound until only one is left"
-    :bad_expiry(written) => "the expiry \"{written}\" can't be read, so it won't be unwound. Write 22:00, 2027-01-08 22:00 or in 2h, or never if it's permanent"
-    :unmarked_expiry => "the expiry isn't in a comment, so it won't be unwound. Put # or ; before it, or add # no expiry if it's permanent"
-    :expiry_in_long_value =>
-      "the value is on several lines, so it won't be unwound. Put it and its expiry on one line"
-    :expiry_above => "the expiry is on the line above, so it won't be unwound. Move it onto this line, or delete it if the value is permanent"
-    :clear if entry.stack.due(now) is :stuck =>
-      "has expired, but the value underneath was never seen. Set it by hand"
-    :clear if entry.stack.base is :unknown =>
-      "the value underneath was never seen. Save the permanent value, and then the override again"
-    :clear => none
-  }
+  "{path}: {event.key.label()}: {what}"
 }
 
 // The comment is included, since it often says who and why.
@@ -96,6 +68,12 @@ fn started(after: Stack, local: Zone) -> Text {
   newest = after.overrides.last() else panic("an override has just started")
   comment = newest.text[newest.value.size..].trim().utf8_lossy()
   "overridden: {override(newest, local)}, over {layer(after, after.overrides.size - 1, local)}  {comment}"
+}
+
+pub fn booking(it: Booking, local: Zone) -> Text {
+  (start, end) = (when.show(it.start, local), when.show(it.override.until, local))
+  note = if it.request.note.is_empty() { "" } else { ", {it.request.note.utf8_lossy()}" }
+  "{value(it.request.value)} from {start} until {end}{note}"
 }
 
 // Describes what the line would be with only the oldest `depth` overrides.

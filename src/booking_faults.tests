@@ -1,14 +1,13 @@
-// Starts that meet a save, a rename, a crash or a failing disk, through the real main.
-import tasks
+// Starts that meet a crash, a power cut or a failing disk, through the real main.
 import server/scenarios { move_clock, run_command }
-import ./site { interrupt, logged, rename, run_once, text, with_site, write, write_and_run }
+import ./site { logged, run_once, text, with_site, write, write_and_run }
 
-const bookings = "# book 10:00 to 14:00: t = 24\n# book 10:00 to 13:00: t = 25\n"
+pub const bookings = "# book 10:00 to 14:00: t = 24\n# book 10:00 to 13:00: t = 25\n"
 const booked = "t = 23 # expires 15:00\n{bookings}"
-const started = "t = 25 # expires 2027-01-08 13:00\n"
+pub const started = "t = 25 # expires 2027-01-08 13:00\n"
 
 // The scene begins at 11:00, when both bookings are due.
-fn with_due_bookings(scene: fn()) {
+pub fn with_due_bookings(scene: fn()) {
   with_site("t = 21\n", () => {
     write_and_run(booked)
     move_clock(2h)
@@ -17,10 +16,10 @@ fn with_due_bookings(scene: fn()) {
 }
 
 // Counts the entries that say what became of a booking, which leaves out any warning.
-fn fates() -> Int { logged(": t: booking ") }
+pub fn fates() -> Int { logged(": t: booking ") }
 
 // The value after a run at each hour from 11:00 to 15:00.
-fn hourly_values(name: Str = "hvac.conf") -> Text {
+pub fn hourly_values(name: Str = "hvac.conf") -> Text {
   var values = List<Text>()
   for _ in 11..=15 {
     run_once()
@@ -51,65 +50,5 @@ test "an edit after a crash is on top of the bookings, or cancels them if they h
     expect hourly_values() == if has_started { "26 25 24 23 21" } else { "26 23 23 23 21" }
     expect logged(if has_started { "booking started" } else { "booking cancelled" }) == 2
     expect fates() == 2
-  })
-}
-
-test "a permanent edit at any moment of a start stands" with scenarios {
-  set_time_limit(120s)
-  with_due_bookings(() => {
-    rest = each("", bookings)
-    if not interrupt(() => write("t = 20\n{rest}")) { return }
-    expect hourly_values() == "20 20 20 20 20"
-    expect fates() == 2
-  })
-}
-
-test "an override at any moment of a start stays on top of the bookings" with scenarios {
-  set_time_limit(120s)
-  with_due_bookings(() => {
-    is_saved = interrupt(() => {
-      write("t = 26 # expires 12:00\n{text().cut('\n').1 else ""}")
-    })
-
-    if is_saved {
-      expect hourly_values() == "26 25 24 23 21" and logged("booking started") == 2
-    }
-  })
-}
-
-test "bookings that are deleted at any moment of their start are cancelled" with scenarios {
-  set_time_limit(120s)
-  with_due_bookings(() => {
-    is_saved = interrupt(() => write(text().replace(bookings, "")))
-    if not is_saved or text() == started { return }
-    expect hourly_values() == "23 23 23 23 21"
-    expect logged("booking cancelled") == 2 and fates() == 2
-  })
-}
-
-test "a rename at any moment of a start costs no booking" with scenarios {
-  set_time_limit(120s)
-  with_due_bookings(() => {
-    if not interrupt(() => rename("hvac.conf", "vent.conf")) { return }
-    expect hourly_values("vent.conf") == "25 25 24 23 21"
-    expect logged("booking started") == 2 and fates() == 2
-  })
-}
-
-test "two runs at once start a booking once" with scenarios {
-  with_due_bookings(() => {
-    _ = simulate(only: [], () => tasks.map_index(2, _ => run_command("once site")))
-    expect text() == started and logged("booking started") == 2
-  })
-}
-
-test "an expiry that's written just before START, and seen after it, isn't a later edit"
-    with scenarios {
-  set_time_limit(120s)
-  with_site("t = 21\n", () => {
-    write_and_run("t = 23 # expires 09:30\n{bookings}")
-    move_clock(45m)
-    if not interrupt(() => move_clock(75m)) { return }
-    expect hourly_values() == "25 25 24 21 21"
   })
 }

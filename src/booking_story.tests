@@ -1,4 +1,4 @@
-// Bookings, through the real main. Each story begins on Friday 2027-01-08 at 09:00 UTC.
+// Bookings, through the real main.
 import io
 import tasks
 import server/scenarios { main_host, run_command, start_command, wait }

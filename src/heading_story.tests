@@ -1,5 +1,4 @@
-// Headings with comment marks, through the real main. Each story begins on Friday 2027-01-08 at
-// 09:00 UTC.
+// Headings with comment marks, through the real main.
 import server/scenarios { run_command }
 import ./site { at, save, status, text, with_watcher }
 

@@ -1,5 +1,4 @@
-// Values on several lines, through the real main. Each story begins on Friday 2027-01-08 at 09:00
-// UTC.
+// Values on several lines, through the real main.
 import server/scenarios { start_command, wait }
 import ./site { at, log, logged, once, save, status, text, with_site, with_watcher, write_and_run }
 

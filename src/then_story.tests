@@ -1,4 +1,4 @@
-// `then VALUE`, through the real main. Each story begins on Friday 2027-01-08 at 09:00 UTC.
+// `then VALUE`, through the real main.
 import server/scenarios { CommandResult, run_command, start_command, wait }
 import ./site {
   at, entries, expect_values, logged, once, rename, save, save_temp, text, value, with_site,

@@ -1,8 +1,11 @@
 // Drawn edits, drafts and renames in a folder of three floors' files. No two edits have the same
 // value, so one that ends up under the wrong line can't pass for the right one.
+import zone { Zone }
+import ./ledger { Ledger }
 import ./lines { Key }
 import ./memory { Memory }
-import ./scan { Identity }
+import ./origins { Move }
+import ./scan { Identity, Sighting }
 
 type Floor = Int where 0 <= it <= 2
 type Which = Int where 0 <= it <= 1

@@ -1,4 +1,4 @@
-// Whole stories, through the real main: engineers who act at the same time as the watcher.
+// Expiries that race a save, a rename or another run, through the real main.
 import io
 import tasks
 import server/scenarios { main_host, move_clock, run_command, wait }

@@ -1,5 +1,4 @@
-// An expiry on the line above its setting, through the real main. Each story begins on Friday
-// 2027-01-08 at 09:00 UTC.
+// An expiry on the line above its setting, through the real main.
 import server/scenarios
 import ./site {
   at, expect_values, logged, save, save_temp, status, text, usual, value, with_watcher,

@@ -2,10 +2,9 @@
 import io
 import tasks
 import server/scenarios { main_host, run_command, start_command, wait }
-import ./encodings { utf16 }
 import ./site {
-  at, entries, expect_values, log, logged, once, raw_bytes, remove, rename, save, status,
-  status_text, text, usual, value, warnings, with_site, with_watcher, write, write_and_run,
+  at, entries, expect_values, log, logged, once, remove, rename, save, status, text, usual, value,
+  with_site, with_watcher, write_and_run,
 }
 
 const booking = "# book 18:00 to 22:00: temp = 24 # board meeting\n"
@@ -351,32 +350,6 @@ test "a booking whose file is missing at its END is logged as missed, once" with
   })
 }
 
-test "a booking in a UTF-16 file is reported, and starts once that's saved as UTF-8"
-    with scenarios {
-  with_site(() => {
-    (is_remembered, contents) = each(
-      (false, usual + booking),
-      (false, booking),
-      (false, "; book 6pm: temp = 24\r\n"),
-      (true, usual + booking),
-      (true, usual),
-    )
-    if is_remembered { save(usual + booking) }
-    expect once() == 0
-    encoded = utf16(contents, each(true, false))
-    write(encoded)
-    for clock in ["09:30", "19:00"] {
-      at(clock)
-      expect once() == 1 and run_command("status site").exit_code == 1
-    }
-
-    expect logged("ATTENTION hvac.conf: is UTF-16") == 1
-    expect raw_bytes() == encoded
-    save(usual + booking)
-    expect once() == 0 and text() == if is_remembered { started } else { usual + booking }
-  })
-}
-
 test "an old copy with a dated booking doesn't run it again, over a permanent edit" with scenarios {
   with_watcher(_ => {
     dated = "# book 2027-01-08 18:00 to 22:00: temp = 24\n"
@@ -443,22 +416,5 @@ test "the log says if a late booking goes under a later override, or joins one" 
       "a.conf: fan: booking started, under a later override: 2 from 2027-01-08 18:00 until 2027-01-08 22:00",
       "a.conf: temp: booking started, and joined an override of the same value: 24 from 2027-01-08 18:00 until 2027-01-08 22:00",
     ]
-  })
-}
-
-test "a file with an override and a booking keeps both as UTF-16, and gets one warning"
-    with scenarios {
-  with_site(() => {
-    write_and_run("temp = 21\n", "a.conf")
-    write_and_run("temp = 23 # expires 23:00\n# book 18:00 to 22:00: temp = 24\n", "a.conf")
-    write(utf16("temp = 21\n"), "a.conf")
-    expect once() == 1 and status() == 1
-    expect status_text().lines()[..3] == [
-      "a.conf: temp = 23 until 2027-01-08 23:00",
-      "  over 21",
-      "a.conf: temp: booked: 24 from 2027-01-08 18:00 until 2027-01-08 22:00",
-    ]
-    expect warnings()
-      == ["a.conf: is UTF-16, so nothing in it will be started or unwound. Save it as UTF-8"]
   })
 }

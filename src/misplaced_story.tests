@@ -1,7 +1,8 @@
-// An expiry on the line above its setting, through the real main.
-import server/scenarios
+// An expiry that's on the line above its setting or has no comment mark, through the real main.
+import server/scenarios { wait }
 import ./site {
-  at, expect_values, logged, save, save_temp, status, text, usual, value, with_watcher,
+  at, expect_no_warning, expect_values, expect_warning, log, logged, run_once, save, save_temp,
+  status, text, usual, value, with_new_site, with_site, with_watcher, write, write_and_run,
 }
 
 fn save_under_comment(line: Str) { save("[floor3]\n# expires 22:00\ntemp = {line}\n") }
@@ -58,5 +59,65 @@ test "a booking waits for the comment to go, and ends if that makes an edit perm
     save_temp("{line}\n{booking}")
     expect status() == 0 and value() == first
     expect_values([(22, last)])
+  })
+}
+
+const unmarked =
+  "hvac.conf: t: the expiry isn't in a comment, so it won't be unwound. Put # or ; before it"
+
+test "an expiry with the wrong mark or none is reported, and can be mended" with scenarios {
+  with_site("t = 21\n", () => {
+    line = each(
+      "t = 24 // expires 22:00",
+      "t = 24 expires 22:00",
+      "t = 24 (expires 22:00)",
+      "t = 24//expires 22:00",
+      "t = 24 expires in 2h",
+      "t = 24 expires at 22:00",
+      "t = 24 // expires mon 06:00",
+      "t = 24 (Expires: 10pm)",
+      "t = 24 // board meeting, expires now",
+    )
+    write("{line}\n")
+    expect_warning(unmarked)
+    expect text() == "{line}\n"
+
+    write_and_run("t = 24 # expires now\n")
+    expect text() == "t = 21\n"
+    expect_no_warning()
+  })
+}
+
+test "an expiry with the wrong mark doesn't cost the override under it" with scenarios {
+  with_site("t = 21\n", () => {
+    write_and_run("t = 23 # expires in 1h\n")
+    wait(10m)
+    write("t = 24 // expires 22:00\n")
+    expect_warning(unmarked)
+    write_and_run("t = 24 # expires now\n")
+    expect text().starts_with("t = 23 # expires 2027-01-08 10:00")
+    wait(49m)
+    run_once()
+    expect text() != "t = 21\n"
+    wait(1m)
+    run_once()
+    expect text() == "t = 21\n"
+  })
+}
+
+test "a value that only mentions an expiry is permanent" with scenarios {
+  with_new_site("t = 21\n", () => {
+    if each(true, false) { run_once() }
+    lines = [
+      "url = http://bms/?expires=1",
+      `msg = "Pass expires 22:00"`,
+      "mode = expire",
+      "policy = lock on expiry",
+      `list = ["a expires 22:00"]`,
+      "banner = Pass expires 22:00 # no expiry",
+    ]
+    write_and_run(lines.join("\n"))
+    expect_no_warning()
+    expect log().is_empty()
   })
 }

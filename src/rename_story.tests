@@ -1,7 +1,51 @@
 // Files that are renamed, replaced or missing, through the real main.
-import server/scenarios
+import server/scenarios { run_command, wait }
 import ./site {
-  at, log, once, rename, status, status_text, text, warnings, with_site, write_and_run,
+  at, log, once, rename, run_once, status, status_text, text, warnings, with_new_site, with_site,
+  write, write_and_run,
+}
+
+test "a file that's renamed over another ends that one's overrides, and the log says so"
+    with scenarios {
+  with_new_site("t = 21\n", () => {
+    write("t = 18\n", "vent.conf")
+    run_once()
+    write_and_run("t = 24 # expires 10:00\n")
+    rename("vent.conf", "hvac.conf")
+    wait(2h)
+    run_once()
+    expect text() == "t = 18\n"
+    expect log()[1..] == ["hvac.conf: replaced by vent.conf, which ends the overrides that it had"]
+  })
+}
+
+test "a file with an override can be replaced by another, time after time" with scenarios {
+  with_new_site("t = 21\n", () => {
+    for value in [18, 19, 20] {
+      write("t = {value}\n", "vent.conf")
+      run_once()
+      write_and_run("t = 24 # expires 10:00\n")
+      rename("vent.conf", "hvac.conf")
+      run_once()
+    }
+
+    expect log().count(line => line.starts_with("hvac.conf: replaced by vent.conf")) == 3
+    write_and_run("t = 24 # expires now\n")
+    expect text() == "t = 20\n"
+  })
+}
+
+test "a missing file is reported, and unwound when it comes back" with scenarios {
+  with_site("t = 21\n", () => {
+    write_and_run("t = 24 # expires 10:00\n")
+    rename("hvac.conf", "hvac.off")
+    expect run_command("once site").stderr.contains("ATTENTION hvac.conf: is missing")
+    wait(2h)
+    run_once()
+    rename("hvac.off", "vent.conf")
+    run_once()
+    expect text("vent.conf") == "t = 21\n"
+  })
 }
 
 test "a missing file's overrides and bookings are reported until it comes back" with scenarios {

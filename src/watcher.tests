@@ -1,4 +1,5 @@
-// `lapse watch`, through the real main.
+// `lapse watch`, through the real main. That includes the renames and drafts that it takes a
+// running watcher to see.
 import io
 import tasks
 import server/scenarios {

@@ -4,7 +4,8 @@
 The limits in [README.md](README.md#limits) have the known cases in which the program falls short.
 
 1. When an override expires, the line gets the newest override still in force, or else the
-   permanent value. It goes straight there even after downtime, so an expired value is never written.
+   permanent value. It goes straight there even after downtime, so an expired value is never
+   written.
 2. An expiry never undoes a later permanent edit, and a booking's start never undoes any later edit.
    That includes an edit that's saved at that very moment.
 3. An override isn't ended early, and nothing else in the file changes.
@@ -153,6 +154,7 @@ Files
   in it and knows nothing that the other doesn't, or its lines were never seen, it's taken for a
   save of the other. A value from `then` only counts as known there once that `then` has left the
   line. Only the latest file to be replaced under a name is remembered, in case it comes back.
+  The log calls it `a.conf (replaced)`, so a `--suffix` mustn't match a real file with such a name.
 - A file that's saved by a rename continues the one that had its name. So files that trade names or
   move up one, and are then saved that way, go by their names if the renames weren't seen. That
   takes downtime, or renames in the middle of a round.
@@ -172,7 +174,7 @@ The log and the watcher
 - The log has overrides and bookings, what became of them and, marked ATTENTION, each problem that
   lasts 2 s. `once` logs problems without that wait. Permanent edits that end neither aren't logged,
   unless they're made by `then` and change the value. Entries also go to standard error.
-- `shift.log` is created with mode 640, and may be rotated. `.lapse` is private, so open it to
-  whoever should run `status`.
+- `shift.log` is created with mode 640, and may be rotated. If it's a link, nothing is added to it.
+- `.lapse` is private, so open it to whoever should run `status`.
 - Only one `watch` or `once` runs on a folder at a time. `watch` stops if the folder is moved, and
   neither starts if what's remembered is damaged.
